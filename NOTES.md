@@ -1,0 +1,18 @@
+# Notes
+
+## Open questions about the spec
+Where a wrong guess could destroy something, the program takes the answer that keeps it longer.
+
+1. **How far does an event reach?** The spec says only that rules are inherited. An event counts for the record that it's entered on and for those inside it, but it stops at a record that has its own rule, which needs an event of its own. If several count, the period runs from the latest.
+2. **Does destroying a box destroy what's in it?** Yes, so a box can't go until everything in it is due as well.
+3. **What else does a hold freeze?** Moves. Otherwise a record could be carried out from under its hold and destroyed.
+4. **Are reads and refused requests "actions"?** No. The history has everything that changed the archive, and nothing else.
+5. **Does an approval outlast its approver's token?** Yes, as a signature would. Any approver can still reject the proposal.
+
+## What must always hold
+1. Nothing is destroyed before its period has run, and a record whose trigger hasn't happened is never due.
+2. Nothing is destroyed until two different people have approved, and neither of them is the proposer.
+3. Nothing is destroyed while there's a hold on it, on anything containing it or on anything inside it, however late the hold came.
+4. What's destroyed is what the approvers signed for: the same records, in the same place, under the same rules and events.
+5. Every action is in the history, and nothing there is ever changed or removed.
+6. Only archivists catalog, propose and destroy, only approvers sign off, and only legal staff place and lift holds.
