@@ -1,0 +1,51 @@
+// Who may do what. Anyone with a token may read, and each change needs a duty.
+
+import error
+import settings
+import unicode
+import server/config
+import server/http { SignedIn }
+import server/verbs { NoDatabase }
+
+// A token's role is the sum of its duties' flags, so one person can have several.
+pub table Duty | flag: Int {
+  archivist    | 1
+  approver     | 2
+  legal        | 4
+}
+
+const largest_role = Duty.all.sum(duty => duty.flag)
+
+pub fn Duty.is_in(self, role: Int) -> Bool { (role & @flag) != 0 }
+
+// Reads the file that TOKENS names. People are told apart by their names in it.
+pub fn read_tokens() -> config.Tokens {
+  file = settings.path("TOKENS") else fail settings.invalid("TOKENS", "is required")
+  tokens = config.tokens_from_file(file)
+  names = Set.of(tokens.names())
+
+  // Otherwise a slip in the file would let Ann approve what ann proposed.
+  if Set.of(names.map(name => unicode.name_key(name))).size < names.size {
+    fail settings.invalid("TOKENS", "has one name spelled in two ways")
+  }
+
+  tokens
+}
+
+fn Duty.require_of(self, caller: SignedIn<Text>) {
+  // A mistyped role, such as 12, grants nothing.
+  if caller.role > largest_role or not @is_in(caller.role) {
+    fail error.forbidden("This takes the {self} duty.", code: "not_allowed")
+  }
+}
+
+pub check Archivist { pub readonly caller: SignedIn<Text> }
+
+pub Archivist is verbs.Caller<Text> {
+  checks = ["archivist"]
+
+  fn admit(take by: SignedIn<Text>, _given: (), edit _tx: NoDatabase) -> Archivist {
+    Duty.archivist.require_of(by)
+    Archivist { caller: by }
+  }
+}

@@ -1,0 +1,28 @@
+// Tests of the whole server. Each group of routes has its own scenes in routes/.
+
+import json
+import server/access_test { Customer }
+import server/request_search
+import server/scenarios
+import ./scene { ann, person, with_server }
+
+with scenarios
+
+// Everyone works on one archive, so the access test only has duties to keep apart.
+fn set_up(name: Str) -> Customer {
+  (bo, lee, rae) = (person("bo"), person("lee"), person("rae"))
+  expect ann().post("/records", json.object().put("title", name).finish()).status() == 201
+  Customer {
+    people: [ann(), bo, lee, rae],
+    refused: [(bo, "POST PUT DELETE /*"), (lee, "POST PUT DELETE /*"), (rae, "POST PUT DELETE /*")],
+  }
+}
+
+test "each route refuses those who lack its duty" {
+  set_time_limit(5m)
+  access_test.run(with_server, set_up, [:shared("/*")])
+}
+
+test "no sequence of requests breaks a rule" (seed: request_search.Seed) {
+  request_search.run(with_server, seed, set_up)
+}

@@ -1,0 +1,31 @@
+// What the scenes share: a server on a simulated machine, its people, and their usual requests.
+
+import server/scenarios { TestClient, as_user }
+import ./main
+
+// Ann is an archivist, Bo, Cy and Di are approvers, Lee is in legal, Max has every duty, and Rae
+// can only read.
+const roles = [("ann", 1), ("bo", 2), ("cy", 2), ("di", 2), ("lee", 4), ("max", 7), ("rae", 0)]
+
+pub fn with_server(scene: fn()) {
+  lines = roles.map(((name, role)) => "{name} {role} {token_of(name)}\n")
+  with_tokens(lines.join(""), autostart: true, scene)
+}
+
+pub fn with_tokens(tokens: Str, autostart: Bool, scene: fn()) {
+  scenarios.run(
+    main.main,
+    autostart,
+    settings: ["TOKENS=tokens"],
+    files: [("tokens", tokens)],
+    scene,
+  )
+}
+
+pub fn token_of(name: Str) -> Text { "a-long-secret-for-{name}" }
+
+pub fn person(name: Str) -> TestClient {
+  as_user(name).with_header("authorization", "Bearer {token_of(name)}")
+}
+
+pub fn ann() -> TestClient { person("ann") }
