@@ -2,6 +2,7 @@
 
 import server/saved_state { Tx }
 import server/store
+import ./history
 import ./state { State }
 
 pub type RecordId = Text
@@ -14,5 +15,6 @@ pub type Records = store.Table<RecordId, Record>
 pub fn add(edit state: State, edit tx: Tx, title: Title) -> RecordId {
   id = tx.new_id()
   state.records.insert(id, Record { title })
+  history.add(edit state, tx, :record_added(history.RecordAdded { record: id, title }))
   id
 }

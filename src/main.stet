@@ -11,11 +11,13 @@ import server/config
 import server/http
 import server/saved_state
 import ./access
+import ./routes/audit
 import ./routes/records
 import ./state { database }
 
 fn add_routes(edit router: http.Router<Text>) {
   records.add_routes(edit router)
+  audit.add_routes(edit router)
   router.health("/healthz", () => true)
 }
 

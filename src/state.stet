@@ -4,8 +4,10 @@ import server/saved_state { Tx }
 import server/store
 import ./access { Duty }
 import ./catalog { Records }
+import ./history { History }
 
-pub type State { pub records: Records = store.Table() }
+pub type State { pub records: Records = store.Table(), pub history: History = store.Table() }
+
 pub State is store.Tables
 
 pub const database = saved_state.Database<State>.new()
@@ -14,13 +16,35 @@ pub State is saved_state.Stored {
   // A change that breaks a rule saves nothing and gets 500. That's for the day that a route has a
   // bug, so the routes still refuse bad requests themselves.
   fn rules(before: State, after: State, edit tx: Tx) {
-    // A new table won't compile until it's listed here.
-    State { records } = after
-
-    is_catalog_same = records.all_changes(before.records, (_, _, _) => false)
-    tx.guard_rule(
-      "only an archivist changes the catalog",
-      is_catalog_same or Duty.archivist.is_in(tx.role),
-    )
+    check_duties(before, after, edit tx)
+    check_history(before, after, edit tx)
   }
+}
+
+// The duties that it takes to get from one State to the other. It's empty if only the history
+// differs.
+fn duties_needed(before: State, after: State) -> List<Duty> {
+  // A new table won't compile until it's listed here.
+  State { records, history: _ } = after
+
+  var needed = List<Duty>()
+  if not records.all_changes(before.records, (_, _, _) => false) { needed.push(:archivist) }
+  needed
+}
+
+fn check_duties(before: State, after: State, edit tx: Tx) {
+  has_duties = duties_needed(before, after).all(duty => duty.is_in(tx.role))
+  tx.guard_rule("a change is made by someone who has the duty", has_duties)
+}
+
+fn check_history(before: State, after: State, edit tx: Tx) {
+  only_grows = after.history.all_changes(before.history, (_, was, entry) => {
+    was is none and entry?.stamp == history.stamp(tx)
+  })
+
+  tx.guard_rule("the history only gains entries, in the caller's name", only_grows)
+
+  is_recorded =
+    after.history.size() > before.history.size() or duties_needed(before, after).is_empty()
+  tx.guard_rule("every action is in the history", is_recorded)
 }

@@ -1,0 +1,41 @@
+// The permanent history: who did what, and when.
+
+import json { Json }
+import server/saved_state { Tx }
+import server/store
+import ./catalog { RecordId }
+import ./state { State }
+
+// Who did something, and when.
+pub data Stamp is Json { by: Text, at: Moment }
+
+pub fn stamp(tx: Tx) -> Stamp { Stamp { by: tx.user_id, at: tx.now } }
+
+pub type Action = record_added(RecordAdded)
+
+pub Action is Json { tag = :member("action") }
+
+pub data RecordAdded { record: RecordId, title: Text }
+
+// The ids that an entry can be found by.
+fn Action.subjects(self) -> List<Text> {
+  match self {
+    :record_added(added) => [added.record]
+  }
+}
+
+pub data Entry { stamp: Stamp, action: Action }
+pub data EntryIndexes { about: store.Index<Text> }
+
+pub EntryIndexes is store.Indexes<Int, Entry> {
+  fn add_keys(edit self, _number: Int, entry: Entry) {
+    for id in entry.action.subjects() { @about.add(id) }
+  }
+}
+
+// Entries are numbered from 1 with no gaps, so a reader can tell that they have them all.
+pub type History = store.Table<Int, Entry, store.InMemory, EntryIndexes>
+
+pub fn add(edit state: State, tx: Tx, take action: Action) {
+  state.history.insert(state.history.size() + 1, Entry { stamp: stamp(tx), action })
+}

@@ -1,0 +1,15 @@
+// Every list is sent in pages. A page's `next` is the `from` for the following one.
+
+import json { Json }
+import server/store
+
+pub type PageSize = Int where 1 <= it <= 500
+
+pub const usual_size = 100
+
+pub data Page<T> { items: List<T>, next: Text? }
+pub Page<T: Json> is Json { writes_null = true }
+
+pub fn Page.new<T: Owned>(take page: store.Page<T>) -> Page<T> {
+  Page { items: page.items, next: page.next }
+}
