@@ -1,20 +1,57 @@
-// The archive's records.
+// The archive's records, and how they nest.
 
+import error
 import server/saved_state { Tx }
 import server/store
 import ./history
 import ./state { State }
 
+pub const max_depth = 32
+
 pub type RecordId = Text
 pub type Title = Text where not it.is_blank() and it.size <= 500, "must have 1 to 500 bytes"
 
-pub data Record { title: Title }
+// A record's containers from the outermost inward, and then the record itself. Each record stores
+// all of its own, so that what's above it and what's within it are both found without a search.
+pub type Lineage = List<RecordId> where 1 <= it.size <= max_depth
 
-pub type Records = store.Table<RecordId, Record>
+pub data Record { title: Title, lineage: Lineage }
 
-pub fn add(edit state: State, edit tx: Tx, title: Title) -> RecordId {
+pub fn Record.parent(self) -> RecordId? { @lineage.get(@lineage.size - 2) }
+
+// What the `parent` index has for a record that isn't inside another.
+pub const top_level = ""
+
+// `within` finds a record itself, and everything inside it at any depth.
+pub data RecordIndexes { parent: store.Index<RecordId>, within: store.Index<RecordId> }
+
+pub RecordIndexes is store.Indexes<RecordId, Record> {
+  fn add_keys(edit self, _id: RecordId, record: Record) {
+    @parent.add(record.parent() else top_level)
+    for id in record.lineage { @within.add(id) }
+  }
+}
+
+pub type Records = store.Table<RecordId, Record, store.InMemory, RecordIndexes>
+
+pub fn find(state: State, id: Str) -> Record {
+  state.records.get(id) else fail error.not_found("There's no such record.")
+}
+
+pub fn add(edit state: State, edit tx: Tx, title: Title, parent: RecordId?) -> RecordId {
   id = tx.new_id()
-  state.records.insert(id, Record { title })
-  history.add(edit state, tx, :record_added(history.RecordAdded { record: id, title }))
+  lineage = to_lineage(containers_under(state, parent) + [id])
+  state.records.insert(id, Record { title, lineage })
+  history.add(edit state, tx, :record_added(history.RecordAdded { record: id, title, parent }))
   id
+}
+
+// The containers that a record has if it's directly inside `parent`.
+fn containers_under(state: State, parent: RecordId?) -> List<RecordId> {
+  find(state, parent else return []).lineage
+}
+
+fn to_lineage(take ids: List<RecordId>) -> Lineage {
+  Lineage.of(ids)
+    else fail error.conflict("Records nest at most {max_depth} deep.", code: "too_deep")
 }

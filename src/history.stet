@@ -15,14 +15,16 @@ pub type Action = record_added(RecordAdded)
 
 pub Action is Json { tag = :member("action") }
 
-pub data RecordAdded { record: RecordId, title: Text }
+pub data RecordAdded { record: RecordId, title: Text, parent: RecordId? }
 
 // The ids that an entry can be found by.
 fn Action.subjects(self) -> List<Text> {
   match self {
-    :record_added(added) => [added.record]
+    :record_added(added) => [added.record] + listed(added.parent)
   }
 }
+
+fn listed(id: Text?) -> List<Text> { [id else return []] }
 
 pub data Entry { stamp: Stamp, action: Action }
 pub data EntryIndexes { about: store.Index<Text> }

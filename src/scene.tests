@@ -1,6 +1,7 @@
 // What the scenes share: a server on a simulated machine, its people, and their usual requests.
 
-import server/scenarios { TestClient, as_user }
+import json
+import server/scenarios { Reply, TestClient, as_user }
 import ./main
 
 // Ann is an archivist, Bo, Cy and Di are approvers, Lee is in legal, Max has every duty, and Rae
@@ -29,3 +30,19 @@ pub fn person(name: Str) -> TestClient {
 }
 
 pub fn ann() -> TestClient { person("ann") }
+
+// A reply's status, and then its error code if it's a refusal.
+pub fn outcome(reply: Reply) -> Text {
+  if reply.status() < 400 {
+    "{reply.status()}"
+  } else {
+    "{reply.status()} {reply.text_at("error")}"
+  }
+}
+
+pub fn object(name: Str, value: Str) -> Text { json.object().put(name, value).finish() }
+
+pub fn add_record(inside: Str? = none) -> Text {
+  body = json.object().put("title", "Papers").put("parent", inside).finish()
+  ann().post("/records", body).text_at("id")
+}

@@ -3,7 +3,7 @@
 import server/saved_state { Tx }
 import server/store
 import ./access { Duty }
-import ./catalog { Records }
+import ./catalog { Record, Records }
 import ./history { History }
 
 pub type State { pub records: Records = store.Table(), pub history: History = store.Table() }
@@ -18,6 +18,7 @@ pub State is saved_state.Stored {
   fn rules(before: State, after: State, edit tx: Tx) {
     check_duties(before, after, edit tx)
     check_history(before, after, edit tx)
+    check_catalog(before, after, edit tx)
   }
 }
 
@@ -47,4 +48,28 @@ fn check_history(before: State, after: State, edit tx: Tx) {
   is_recorded =
     after.history.size() > before.history.size() or duties_needed(before, after).is_empty()
   tx.guard_rule("every action is in the history", is_recorded)
+}
+
+fn check_catalog(before: State, after: State, edit tx: Tx) {
+  none_removed = after.records.all_changes(before.records, (_, _, record) => record is not none)
+  tx.guard_rule("a record never leaves the catalog", none_removed)
+
+  // Whatever asks what's above or within a record relies on this.
+  lineages_agree = after.records.all_changes(before.records, (id, was, now) => {
+    record = now else return true
+    was?.lineage == record.lineage
+      or (follows_parent(after, id, record) and children_follow(after, id))
+  })
+
+  tx.guard_rule("a record's lineage is its parent's, and then itself", lineages_agree)
+}
+
+fn follows_parent(state: State, id: Str, record: Record) -> Bool {
+  parent_id = record.parent() else return record.lineage == [id]
+  state.records.get(parent_id) is some(parent) and record.lineage == parent.lineage + [id]
+}
+
+fn children_follow(state: State, id: Str) -> Bool {
+  children = state.records.all_with_key(it => it.parent, id)
+  children.all(child => follows_parent(state, child.key(), child.value()))
 }

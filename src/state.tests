@@ -24,13 +24,14 @@ const lacks_duty = "a change is made by someone who has the duty"
 
 test "only an archivist changes the catalog" {
   duty = each(Duty.all)
-  broken = broken_by(State {}, duty, (state, tx) => { _ = catalog.add(edit state, edit tx, "Box") })
+  broken =
+    broken_by(State {}, duty, (state, tx) => { _ = catalog.add(edit state, edit tx, "Box", none) })
   expect broken == if duty == :archivist { none } else { lacks_duty }
 }
 
 test "the history can't be rewritten, forged or skipped" {
   var before = State {}
-  _ = before.as_ann((state, tx) => catalog.add(edit state, edit tx, "Box"))
+  _ = before.as_ann((state, tx) => catalog.add(edit state, edit tx, "Box", none))
   entry = before.history.get(1) else panic("adding a record adds an entry")
 
   only_grows = "the history only gains entries, in the caller's name"
@@ -41,7 +42,49 @@ test "the history can't be rewritten, forged or skipped" {
   }) == only_grows
 
   expect broken_by(before, :archivist, (state, tx) => {
-    _ = catalog.add(edit state, edit tx, "Box")
+    _ = catalog.add(edit state, edit tx, "Box", none)
     state.history.remove(2)
   }) == "every action is in the history"
+}
+
+// A box with a folder in it.
+data Shelf { state: State, box: Text, folder: Text }
+
+fn shelf() -> Shelf {
+  var state = State {}
+  box = state.as_ann((draft, tx) => catalog.add(edit draft, edit tx, "Box", none))
+  folder = state.as_ann((draft, tx) => catalog.add(edit draft, edit tx, "Folder", box))
+  Shelf { state, box, folder }
+}
+
+// Like `broken_by`, but adds an entry to the history, so that another rule is the first to object.
+fn broken_by_recorded(before: State, duty: Duty, make_edit: fn(edit State)) -> Text? {
+  broken_by(before, duty, (state, tx) => {
+    make_edit(edit state)
+    history.add(edit state, tx, :record_added(history.RecordAdded {
+      record: "x",
+      title: "x",
+      parent: none,
+    }))
+  })
+}
+
+test "a record can't vanish, or disagree with its parent about where it is" {
+  Shelf { state: before, box, folder } = shelf()
+  expect broken_by_recorded(before, :archivist, state => state.records.remove(folder))
+    == "a record never leaves the catalog"
+
+  wrong: List<catalog.Lineage> = [["other"], ["nowhere", "new"], [folder, "new"]]
+  for lineage in wrong {
+    expect broken_by_recorded(before, :archivist, state => state.records.put("new", Record {
+      title: "New",
+      lineage,
+    })) == "a record's lineage is its parent's, and then itself"
+  }
+
+  // The box is moved, and its folder is left behind.
+  expect broken_by_recorded(before, :archivist, state => {
+    state.records.put("new", Record { title: "New", lineage: ["new"] })
+    _ = state.records.update(box, record => { record.lineage = ["new", box] })
+  }) == "a record's lineage is its parent's, and then itself"
 }
