@@ -4,6 +4,7 @@ import json { Json }
 import server/saved_state { Tx }
 import server/store
 import ./catalog { RecordId }
+import ./retention { Rule, RuleId }
 import ./state { State }
 
 // Who did something, and when.
@@ -11,16 +12,20 @@ pub data Stamp is Json { by: Text, at: Moment }
 
 pub fn stamp(tx: Tx) -> Stamp { Stamp { by: tx.user_id, at: tx.now } }
 
-pub type Action = record_added(RecordAdded)
+pub type Action = record_added(RecordAdded) | rule_added(RuleAdded) | rule_set(RuleSet)
 
 pub Action is Json { tag = :member("action") }
 
 pub data RecordAdded { record: RecordId, title: Text, parent: RecordId? }
+pub data RuleAdded { rule: RuleId, terms: Rule }
+pub data RuleSet { record: RecordId, rule: RuleId? }
 
 // The ids that an entry can be found by.
 fn Action.subjects(self) -> List<Text> {
   match self {
     :record_added(added) => [added.record] + listed(added.parent)
+    :rule_added(added) => [added.rule]
+    :rule_set(set) => [set.record] + listed(set.rule)
   }
 }
 

@@ -13,10 +13,12 @@ import server/saved_state
 import ./access
 import ./routes/audit
 import ./routes/records
+import ./routes/rules
 import ./state { database }
 
 fn add_routes(edit router: http.Router<Text>) {
   records.add_routes(edit router)
+  rules.add_routes(edit router)
   audit.add_routes(edit router)
   router.health("/healthz", () => true)
 }

@@ -1,17 +1,17 @@
 // Tests of the whole server. Each group of routes has its own scenes in routes/.
 
-import json
 import server/access_test { Customer }
 import server/request_search
 import server/scenarios
-import ./scene { ann, person, with_server }
+import ./scene { add_rule, ann, give_rule, object, person, with_server }
 
 with scenarios
 
 // Everyone works on one archive, so the access test only has duties to keep apart.
 fn set_up(name: Str) -> Customer {
   (bo, lee, rae) = (person("bo"), person("lee"), person("rae"))
-  expect ann().post("/records", json.object().put("title", name).finish()).status() == 201
+  box = ann().post("/records", object("title", name)).text_at("id")
+  give_rule(box, add_rule("closed", `{"years":1}`))
   Customer {
     people: [ann(), bo, lee, rae],
     refused: [(bo, "POST PUT DELETE /*"), (lee, "POST PUT DELETE /*"), (rae, "POST PUT DELETE /*")],

@@ -46,3 +46,12 @@ pub fn add_record(inside: Str? = none) -> Text {
   body = json.object().put("title", "Papers").put("parent", inside).finish()
   ann().post("/records", body).text_at("id")
 }
+
+pub fn add_rule(trigger: Str, period: Str) -> Text {
+  body = `{"name":"Keep","trigger":"` + trigger + `","period":` + period + "}"
+  ann().post("/rules", body).text_at("id")
+}
+
+pub fn give_rule(record: Str, rule: Str) {
+  expect ann().put("/records/{record}/rule", object("rule", rule)).status() == 200
+}

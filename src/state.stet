@@ -5,8 +5,14 @@ import server/store
 import ./access { Duty }
 import ./catalog { Record, Records }
 import ./history { History }
+import ./retention { OwnRules, Rules }
 
-pub type State { pub records: Records = store.Table(), pub history: History = store.Table() }
+pub type State {
+  pub records: Records = store.Table(),
+  pub retention_rules: Rules = store.Table(),
+  pub own_rules: OwnRules = store.Table(),
+  pub history: History = store.Table(),
+}
 
 pub State is store.Tables
 
@@ -19,6 +25,7 @@ pub State is saved_state.Stored {
     check_duties(before, after, edit tx)
     check_history(before, after, edit tx)
     check_catalog(before, after, edit tx)
+    check_retention(before, after, edit tx)
   }
 }
 
@@ -26,10 +33,14 @@ pub State is saved_state.Stored {
 // differs.
 fn duties_needed(before: State, after: State) -> List<Duty> {
   // A new table won't compile until it's listed here.
-  State { records, history: _ } = after
+  State { records, retention_rules, own_rules, history: _ } = after
+
+  is_catalog_same = records.all_changes(before.records, (_, _, _) => false)
+    and retention_rules.all_changes(before.retention_rules, (_, _, _) => false)
+    and own_rules.all_changes(before.own_rules, (_, _, _) => false)
 
   var needed = List<Duty>()
-  if not records.all_changes(before.records, (_, _, _) => false) { needed.push(:archivist) }
+  if not is_catalog_same { needed.push(:archivist) }
   needed
 }
 
@@ -72,4 +83,9 @@ fn follows_parent(state: State, id: Str, record: Record) -> Bool {
 fn children_follow(state: State, id: Str) -> Bool {
   children = state.records.all_with_key(it => it.parent, id)
   children.all(child => follows_parent(state, child.key(), child.value()))
+}
+
+fn check_retention(before: State, after: State, edit tx: Tx) {
+  are_fixed = after.retention_rules.all_old_rows(before.retention_rules, _ => false)
+  tx.guard_rule("a retention rule is never edited or removed", are_fixed)
 }

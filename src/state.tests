@@ -47,14 +47,17 @@ test "the history can't be rewritten, forged or skipped" {
   }) == "every action is in the history"
 }
 
-// A box with a folder in it.
-data Shelf { state: State, box: Text, folder: Text }
+// A box with a folder in it, under a rule to keep it for a year after it's closed.
+data Shelf { state: State, box: Text, folder: Text, rule: Text }
 
 fn shelf() -> Shelf {
   var state = State {}
   box = state.as_ann((draft, tx) => catalog.add(edit draft, edit tx, "Box", none))
   folder = state.as_ann((draft, tx) => catalog.add(edit draft, edit tx, "Folder", box))
-  Shelf { state, box, folder }
+  terms = retention.Rule { name: "Year", trigger: "closed", period: retention.Period { years: 1 } }
+  rule = state.as_ann((draft, tx) => retention.add_rule(edit draft, edit tx, terms))
+  state.as_ann((draft, tx) => retention.set_rule(edit draft, tx, box, rule))
+  Shelf { state, box, folder, rule }
 }
 
 // Like `broken_by`, but adds an entry to the history, so that another rule is the first to object.
@@ -70,7 +73,7 @@ fn broken_by_recorded(before: State, duty: Duty, make_edit: fn(edit State)) -> T
 }
 
 test "a record can't vanish, or disagree with its parent about where it is" {
-  Shelf { state: before, box, folder } = shelf()
+  Shelf { state: before, box, folder, .. } = shelf()
   expect broken_by_recorded(before, :archivist, state => state.records.remove(folder))
     == "a record never leaves the catalog"
 
@@ -87,4 +90,11 @@ test "a record can't vanish, or disagree with its parent about where it is" {
     state.records.put("new", Record { title: "New", lineage: ["new"] })
     _ = state.records.update(box, record => { record.lineage = ["new", box] })
   }) == "a record's lineage is its parent's, and then itself"
+}
+
+test "a retention rule can't be shortened" {
+  Shelf { state: before, rule, .. } = shelf()
+  expect broken_by_recorded(before, :archivist, state => {
+    _ = state.retention_rules.update(rule, terms => { terms.period.years = 0 })
+  }) == "a retention rule is never edited or removed"
 }

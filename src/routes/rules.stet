@@ -1,0 +1,57 @@
+// The routes for retention rules, and for giving one to a record.
+
+import format { Flat }
+import json { Json }
+import server/http { Created, Reply, Request, Response, SignedIn }
+import server/verbs { Verbs }
+import ../access { Archivist }
+import ../retention { Rule, RuleId }
+import ../state { database }
+import ./pages { Page, PageSize }
+import ./records
+
+pub fn add_routes(edit router: http.Router<Text>) {
+  router.read("GET /rules", list)
+  router.read("GET /rules/:id", show)
+  router.write("POST /rules", add)
+  router.write("PUT /records/:id/rule", give)
+  router.write("DELETE /records/:id/rule", take_away)
+}
+
+data RuleView is Json { id: RuleId, terms: Flat<Rule> }
+
+fn view(id: Str, rule: Rule) -> RuleView { RuleView { id, terms: Flat(rule) } }
+
+data Wanted is http.Query { from: Text = "", limit: PageSize = pages.usual_size }
+
+fn list(_: SignedIn<Text>, request: Request, wanted: Wanted) -> Page<RuleView> {
+  database.read(request, state => {
+    Page(state.retention_rules.all().page(wanted.from, wanted.limit, (id, rule) => view(id, rule)))
+  })
+}
+
+fn show(_: SignedIn<Text>, request: Request, id: Str) -> RuleView {
+  database.read(request, state => view(id, retention.find_rule(state, id)))
+}
+
+fn add(archivist: Archivist, request: Request, rule: Rule) -> Response {
+  database.write(request, archivist.caller, (state, tx) => {
+    Created(view(retention.add_rule(edit state, edit tx, rule), rule)).respond()
+  })
+}
+
+data Chosen is Json { rule: RuleId }
+
+fn give(archivist: Archivist, request: Request, id: Str, chosen: Chosen) -> Response {
+  database.write(request, archivist.caller, (state, tx) => {
+    retention.set_rule(edit state, tx, id, chosen.rule)
+    http.json_of(200, records.current(state, id))
+  })
+}
+
+fn take_away(archivist: Archivist, request: Request, id: Str) -> Response {
+  database.write(request, archivist.caller, (state, tx) => {
+    retention.set_rule(edit state, tx, id, none)
+    http.json_of(200, records.current(state, id))
+  })
+}
