@@ -19,15 +19,16 @@ pub data Record { title: Title, lineage: Lineage }
 
 pub fn Record.parent(self) -> RecordId? { @lineage.get(@lineage.size - 2) }
 
-// What the `parent` index has for a record that isn't inside another.
-pub const top_level = ""
+// In the indexes, this id stands for the whole archive, as if that were the outermost container.
+pub const archive = ""
 
 // `within` finds a record itself, and everything inside it at any depth.
 pub data RecordIndexes { parent: store.Index<RecordId>, within: store.Index<RecordId> }
 
 pub RecordIndexes is store.Indexes<RecordId, Record> {
   fn add_keys(edit self, _id: RecordId, record: Record) {
-    @parent.add(record.parent() else top_level)
+    @parent.add(record.parent() else archive)
+    @within.add(archive)
     for id in record.lineage { @within.add(id) }
   }
 }

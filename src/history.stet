@@ -1,6 +1,7 @@
 // The permanent history: who did what, and when.
 
 import json { Json }
+import time { Date }
 import server/saved_state { Tx }
 import server/store
 import ./catalog { RecordId }
@@ -12,13 +13,19 @@ pub data Stamp is Json { by: Text, at: Moment }
 
 pub fn stamp(tx: Tx) -> Stamp { Stamp { by: tx.user_id, at: tx.now } }
 
-pub type Action = record_added(RecordAdded) | rule_added(RuleAdded) | rule_set(RuleSet)
+pub type Action =
+  | record_added(RecordAdded)
+  | rule_added(RuleAdded)
+  | rule_set(RuleSet)
+  | event_entered(Event)
+  | event_retracted(Event)
 
 pub Action is Json { tag = :member("action") }
 
 pub data RecordAdded { record: RecordId, title: Text, parent: RecordId? }
 pub data RuleAdded { rule: RuleId, terms: Rule }
 pub data RuleSet { record: RecordId, rule: RuleId? }
+pub data Event { record: RecordId, trigger: Text, date: Date }
 
 // The ids that an entry can be found by.
 fn Action.subjects(self) -> List<Text> {
@@ -26,6 +33,7 @@ fn Action.subjects(self) -> List<Text> {
     :record_added(added) => [added.record] + listed(added.parent)
     :rule_added(added) => [added.rule]
     :rule_set(set) => [set.record] + listed(set.rule)
+    :event_entered(event) | :event_retracted(event) => [event.record]
   }
 }
 

@@ -12,6 +12,7 @@ import server/http
 import server/saved_state
 import ./access
 import ./routes/audit
+import ./routes/events
 import ./routes/records
 import ./routes/rules
 import ./state { database }
@@ -19,6 +20,7 @@ import ./state { database }
 fn add_routes(edit router: http.Router<Text>) {
   records.add_routes(edit router)
   rules.add_routes(edit router)
+  events.add_routes(edit router)
   audit.add_routes(edit router)
   router.health("/healthz", () => true)
 }

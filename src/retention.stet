@@ -6,6 +6,7 @@ import server/saved_state { Tx }
 import server/store
 import ./catalog { Lineage, RecordId, Title }
 import ./history
+import ./period { Period }
 import ./state { State }
 
 pub type RuleId = Text
@@ -15,9 +16,6 @@ pub type RuleId = Text
 pub type Trigger = Text
   where 1 <= it.size <= 64 and it.bytes.all(byte => byte is 'a'..='z' | '0'..='9' | '_'),
     "must have 1 to 64 lower-case letters, digits and underscores"
-
-pub type Count = Int where 0 <= it <= 99_999
-pub data Period is Json { years: Count = 0, months: Count = 0, days: Count = 0 }
 
 // A rule is never edited, so its id always means the same terms.
 pub data Rule is Json { name: Title, trigger: Trigger, period: Period }

@@ -55,3 +55,10 @@ pub fn add_rule(trigger: Str, period: Str) -> Text {
 pub fn give_rule(record: Str, rule: Str) {
   expect ann().put("/records/{record}/rule", object("rule", rule)).status() == 200
 }
+
+pub fn enter_event(record: Str, trigger: Str, date: Str) {
+  body = json.object().put("trigger", trigger).put("date", date).finish()
+  expect ann().post("/records/{record}/events", body).status() == 200
+}
+
+pub fn is_due(record: Str) -> Bool { ann().get("/records/{record}").json_at("is_due") == "true" }

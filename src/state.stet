@@ -6,11 +6,13 @@ import ./access { Duty }
 import ./catalog { Record, Records }
 import ./history { History }
 import ./retention { OwnRules, Rules }
+import ./schedule { Events }
 
 pub type State {
   pub records: Records = store.Table(),
   pub retention_rules: Rules = store.Table(),
   pub own_rules: OwnRules = store.Table(),
+  pub events: Events = store.Table(),
   pub history: History = store.Table(),
 }
 
@@ -33,11 +35,12 @@ pub State is saved_state.Stored {
 // differs.
 fn duties_needed(before: State, after: State) -> List<Duty> {
   // A new table won't compile until it's listed here.
-  State { records, retention_rules, own_rules, history: _ } = after
+  State { records, retention_rules, own_rules, events, history: _ } = after
 
   is_catalog_same = records.all_changes(before.records, (_, _, _) => false)
     and retention_rules.all_changes(before.retention_rules, (_, _, _) => false)
     and own_rules.all_changes(before.own_rules, (_, _, _) => false)
+    and events.all_changes(before.events, (_, _, _) => false)
 
   var needed = List<Duty>()
   if not is_catalog_same { needed.push(:archivist) }

@@ -1,6 +1,8 @@
 // These break each rule in `State.rules` on purpose. The routes never do, so nothing else would
 // notice if a rule were weakened or removed.
 
+import ./period
+
 // Fake changes at one instant would make the same ids, so each is a second after the last.
 fn State.next_tx(self, who: Str, role: Int) -> Tx {
   saved_state.fake_tx(who, Moment.epoch() + 1s * @history.size(), role)
@@ -54,7 +56,7 @@ fn shelf() -> Shelf {
   var state = State {}
   box = state.as_ann((draft, tx) => catalog.add(edit draft, edit tx, "Box", none))
   folder = state.as_ann((draft, tx) => catalog.add(edit draft, edit tx, "Folder", box))
-  terms = retention.Rule { name: "Year", trigger: "closed", period: retention.Period { years: 1 } }
+  terms = retention.Rule { name: "Year", trigger: "closed", period: period.Period { years: 1 } }
   rule = state.as_ann((draft, tx) => retention.add_rule(edit draft, edit tx, terms))
   state.as_ann((draft, tx) => retention.set_rule(edit draft, tx, box, rule))
   Shelf { state, box, folder, rule }

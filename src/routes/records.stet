@@ -2,47 +2,92 @@
 
 import format { Flat }
 import json { Json }
+import time { Date }
 import server/http { Created, Reply, Request, Response, SignedIn }
 import server/verbs { Verbs }
 import ../access { Archivist }
 import ../catalog { Record, RecordId, Title }
 import ../retention { Rule, RuleId }
+import ../schedule
 import ../state { database, State }
 import ./pages { Page, PageSize }
 
 pub fn add_routes(edit router: http.Router<Text>) {
   router.read("GET /records", list)
   router.read("GET /records/:id", show)
+  router.read("GET /schedule", search)
   router.write("POST /records", add)
 }
 
 pub data InheritedRule is Json { id: RuleId, set_on: RecordId, terms: Flat<Rule> }
 
-pub data RecordView { id: RecordId, title: Text, parent: RecordId?, rule: InheritedRule? }
-pub RecordView is Json { writes_null = true }
-
-fn view(state: State, id: Str, record: Record) -> RecordView {
-  rule = retention.governing(state, record.lineage).map(found => {
-    InheritedRule { id: found.id, set_on: record.lineage[found.level], terms: Flat(found.rule) }
-  })
-
-  RecordView { id, title: record.title, parent: record.parent(), rule }
+pub data RecordView {
+  id: RecordId,
+  title: Text,
+  parent: RecordId?,
+  rule: InheritedRule? = none,
+  triggered_on: Date? = none,
+  keep_through: Date? = none,
+  is_due: Bool,
 }
 
-pub fn current(state: State, id: Str) -> RecordView { view(state, id, catalog.find(state, id)) }
+pub RecordView is Json { writes_null = true }
+
+fn view(state: State, id: Str, record: Record, now: Moment) -> RecordView {
+  is_due = schedule.is_due(state, record.lineage, time.date(now))
+  var shown = RecordView { id, title: record.title, parent: record.parent(), is_due }
+  if retention.governing(state, record.lineage) is some(governing) {
+    set_on = record.lineage[governing.level]
+    shown.rule = InheritedRule { id: governing.id, set_on, terms: Flat(governing.rule) }
+    shown.triggered_on = schedule.triggered_on(state, record.lineage, governing)
+    if shown.triggered_on is some(start) {
+      shown.keep_through = governing.rule.period.last_day(start)
+    }
+  }
+
+  shown
+}
+
+pub fn current(state: State, id: Str, now: Moment) -> RecordView {
+  view(state, id, catalog.find(state, id), now)
+}
 
 data Level is http.Query { parent: RecordId?, from: Text = "", limit: PageSize = pages.usual_size }
 
 fn list(_: SignedIn<Text>, request: Request, level: Level) -> Page<RecordView> {
+  now = Clock.now()
   database.read(request, state => {
     if level.parent is some(parent) { _ = catalog.find(state, parent) }
-    children = state.records.all_with_key(it => it.parent, level.parent else catalog.top_level)
-    Page(children.page(level.from, level.limit, (id, record) => view(state, id, record)))
+    children = state.records.all_with_key(it => it.parent, level.parent else catalog.archive)
+    Page(children.page(level.from, level.limit, (id, record) => view(state, id, record, now)))
+  })
+}
+
+data Search is http.Query {
+  within: RecordId?,
+  due: Bool?,
+  from: Text = "",
+  limit: PageSize = pages.usual_size,
+}
+
+fn search(_: SignedIn<Text>, request: Request, wanted: Search) -> Page<RecordView> {
+  now = Clock.now()
+  database.read(request, state => {
+    if wanted.within is some(id) { _ = catalog.find(state, id) }
+    found = state.records.all_with_key(it => it.within, wanted.within else catalog.archive)
+    Page(found.page(wanted.from, wanted.limit, (id, record) => {
+      if wanted.due is some(due) and due != schedule.is_due(state, record.lineage, time.date(now)) {
+        return none
+      }
+
+      some(view(state, id, record, now))
+    }))
   })
 }
 
 fn show(_: SignedIn<Text>, request: Request, id: Str) -> RecordView {
-  database.read(request, state => current(state, id))
+  now = Clock.now()
+  database.read(request, state => current(state, id, now))
 }
 
 data NewRecord is Json { title: Title, parent: RecordId? }
@@ -50,6 +95,6 @@ data NewRecord is Json { title: Title, parent: RecordId? }
 fn add(archivist: Archivist, request: Request, new: NewRecord) -> Response {
   database.write(request, archivist.caller, (state, tx) => {
     id = catalog.add(edit state, edit tx, new.title, new.parent)
-    Created(current(state, id)).respond()
+    Created(current(state, id, tx.now)).respond()
   })
 }

@@ -5,7 +5,9 @@ import json { Json }
 import server/http { Created, Reply, Request, Response, SignedIn }
 import server/verbs { Verbs }
 import ../access { Archivist }
-import ../retention { Rule, RuleId }
+import ../catalog { Title }
+import ../period { Period }
+import ../retention { Rule, RuleId, Trigger }
 import ../state { database }
 import ./pages { Page, PageSize }
 import ./records
@@ -34,7 +36,10 @@ fn show(_: SignedIn<Text>, request: Request, id: Str) -> RuleView {
   database.read(request, state => view(id, retention.find_rule(state, id)))
 }
 
-fn add(archivist: Archivist, request: Request, rule: Rule) -> Response {
+data NewRule is Json { name: Title, trigger: Trigger, period: Period }
+
+fn add(archivist: Archivist, request: Request, new: NewRule) -> Response {
+  rule = Rule { name: new.name, trigger: new.trigger, period: new.period }
   database.write(request, archivist.caller, (state, tx) => {
     Created(view(retention.add_rule(edit state, edit tx, rule), rule)).respond()
   })
@@ -45,13 +50,13 @@ data Chosen is Json { rule: RuleId }
 fn give(archivist: Archivist, request: Request, id: Str, chosen: Chosen) -> Response {
   database.write(request, archivist.caller, (state, tx) => {
     retention.set_rule(edit state, tx, id, chosen.rule)
-    http.json_of(200, records.current(state, id))
+    http.json_of(200, records.current(state, id, tx.now))
   })
 }
 
 fn take_away(archivist: Archivist, request: Request, id: Str) -> Response {
   database.write(request, archivist.caller, (state, tx) => {
     retention.set_rule(edit state, tx, id, none)
-    http.json_of(200, records.current(state, id))
+    http.json_of(200, records.current(state, id, tx.now))
   })
 }

@@ -1,0 +1,44 @@
+// The routes for trigger events.
+
+import json { Json }
+import time { Date }
+import server/http { Request, Response, SignedIn }
+import server/verbs { Verbs }
+import ../access { Archivist }
+import ../catalog
+import ../retention { Trigger }
+import ../schedule
+import ../state { database }
+import ./pages { Page, PageSize }
+import ./records
+
+pub fn add_routes(edit router: http.Router<Text>) {
+  router.read("GET /records/:id/events", list)
+  router.write("POST /records/:id/events", enter)
+  router.write("DELETE /records/:id/events/:trigger", retract)
+}
+
+data Event is Json { trigger: Trigger, date: Date }
+data Wanted is http.Query { from: Text = "", limit: PageSize = pages.usual_size }
+
+fn list(_: SignedIn<Text>, request: Request, id: Str, wanted: Wanted) -> Page<Event> {
+  database.read(request, state => {
+    _ = catalog.find(state, id)
+    events = state.events.all().under(id)
+    Page(events.page(wanted.from, wanted.limit, ((_, trigger), date) => Event { trigger, date }))
+  })
+}
+
+fn enter(archivist: Archivist, request: Request, id: Str, event: Event) -> Response {
+  database.write(request, archivist.caller, (state, tx) => {
+    schedule.enter_event(edit state, tx, id, event.trigger, event.date)
+    http.json_of(200, records.current(state, id, tx.now))
+  })
+}
+
+fn retract(archivist: Archivist, request: Request, id: Str, trigger: Trigger) -> Response {
+  database.write(request, archivist.caller, (state, tx) => {
+    schedule.retract_event(edit state, tx, id, trigger)
+    http.json_of(200, records.current(state, id, tx.now))
+  })
+}

@@ -1,0 +1,48 @@
+// Trigger events, and when they make a record due.
+
+import error
+import time { Date }
+import server/saved_state { Tx }
+import server/store
+import ./catalog { Lineage, RecordId }
+import ./history
+import ./retention { Governing, Trigger }
+import ./state { State }
+
+// The day on which each kind of event happened to a record.
+pub type Events = store.Table<(RecordId, Trigger), Date>
+
+// Enters an event, or corrects its date.
+pub fn enter_event(edit state: State, tx: Tx, record: Str, trigger: Trigger, date: Date) {
+  _ = catalog.find(state, record)
+  if date > time.date(tx.now) {
+    fail error.bad_request(
+      "An event can't be entered before it has happened.",
+      code: "future_event",
+    )
+  }
+
+  if state.events.get((record, trigger)) == date { return }
+  state.events.put((record, trigger), date)
+  history.add(edit state, tx, :event_entered(history.Event { record, trigger, date }))
+}
+
+pub fn retract_event(edit state: State, tx: Tx, record: Str, trigger: Trigger) {
+  _ = catalog.find(state, record)
+  date = state.events.get((record, trigger)) else fail error.not_found("There's no such event.")
+  state.events.remove((record, trigger))
+  history.add(edit state, tx, :event_retracted(history.Event { record, trigger, date }))
+}
+
+// The day that a record's period runs from, or none if its trigger hasn't happened. An event above
+// the record that has the rule doesn't count, since it may be about some other contract or case.
+pub fn triggered_on(state: State, lineage: Lineage, governing: Governing) -> Date? {
+  lineage[governing.level..].filter_map(id => state.events.get((id, governing.rule.trigger))).max()
+}
+
+// Whether the record's own period has run. What's inside it may still have to be kept.
+pub fn is_due(state: State, lineage: Lineage, today: Date) -> Bool {
+  governing = retention.governing(state, lineage) else return false
+  start = triggered_on(state, lineage, governing) else return false
+  governing.rule.period.has_run(start, today)
+}
