@@ -8,6 +8,10 @@ import ./state { State }
 
 pub const max_depth = 32
 
+// The most records that one move or disposal covers. Each is a single change, which other writers
+// wait for.
+pub const max_batch = 10_000
+
 pub type RecordId = Text
 pub type Title = Text where not it.is_blank() and it.size <= 500, "must have 1 to 500 bytes"
 
@@ -45,6 +49,42 @@ pub fn add(edit state: State, edit tx: Tx, title: Title, parent: RecordId?) -> R
   state.records.insert(id, Record { title, lineage })
   history.add(edit state, tx, :record_added(history.RecordAdded { record: id, title, parent }))
   id
+}
+
+// Moves a record, with all that's inside it, into `parent` or else to the top level.
+pub fn move(edit state: State, tx: Tx, id: Str, parent: RecordId?) {
+  record = find(state, id)
+  containers = containers_under(state, parent)
+  if containers.has(id) {
+    fail error.conflict("A record can't go inside itself.", code: "cycle")
+  }
+
+  if record.parent() == parent { return }
+
+  level = record.lineage.size - 1
+  for moved_id in batch(state, id) {
+    _ = state.records.update(moved_id, moved => {
+      moved.lineage = to_lineage(containers + moved.lineage[level..])
+    })
+  }
+
+  history.add(edit state, tx, :record_moved(history.RecordMoved {
+    record: id,
+    from: record.parent(),
+    to: parent,
+  }))
+}
+
+// A record and everything inside it, for an action that changes them all.
+pub fn batch(state: State, id: Str) -> List<RecordId> {
+  if state.records.count_by(it => it.within, id) > max_batch {
+    fail error.conflict(
+      "That's over {max_batch} records. Take what's inside it in parts.",
+      code: "too_many_records",
+    )
+  }
+
+  state.records.all_with_key(it => it.within, id).keys()
 }
 
 // The containers that a record has if it's directly inside `parent`.

@@ -15,6 +15,7 @@ pub fn stamp(tx: Tx) -> Stamp { Stamp { by: tx.user_id, at: tx.now } }
 
 pub type Action =
   | record_added(RecordAdded)
+  | record_moved(RecordMoved)
   | rule_added(RuleAdded)
   | rule_set(RuleSet)
   | event_entered(Event)
@@ -23,6 +24,7 @@ pub type Action =
 pub Action is Json { tag = :member("action") }
 
 pub data RecordAdded { record: RecordId, title: Text, parent: RecordId? }
+pub data RecordMoved { record: RecordId, from: RecordId?, to: RecordId? }
 pub data RuleAdded { rule: RuleId, terms: Rule }
 pub data RuleSet { record: RecordId, rule: RuleId? }
 pub data Event { record: RecordId, trigger: Text, date: Date }
@@ -31,6 +33,7 @@ pub data Event { record: RecordId, trigger: Text, date: Date }
 fn Action.subjects(self) -> List<Text> {
   match self {
     :record_added(added) => [added.record] + listed(added.parent)
+    :record_moved(moved) => [moved.record] + listed(moved.from) + listed(moved.to)
     :rule_added(added) => [added.rule]
     :rule_set(set) => [set.record] + listed(set.rule)
     :event_entered(event) | :event_retracted(event) => [event.record]

@@ -3,7 +3,9 @@
 import server/access_test { Customer }
 import server/request_search
 import server/scenarios
-import ./scene { add_rule, ann, enter_event, give_rule, object, person, with_server }
+import ./scene {
+  add_record, add_rule, ann, enter_event, give_rule, try_move, object, person, with_server,
+}
 
 with scenarios
 
@@ -13,6 +15,7 @@ fn set_up(name: Str) -> Customer {
   box = ann().post("/records", object("title", name)).text_at("id")
   give_rule(box, add_rule("closed", `{"years":1}`))
   enter_event(box, "closed", "2020-01-01")
+  expect try_move(add_record(), box) == "200"
   Customer {
     people: [ann(), bo, lee, rae],
     refused: [(bo, "POST PUT DELETE /*"), (lee, "POST PUT DELETE /*"), (rae, "POST PUT DELETE /*")],

@@ -17,6 +17,8 @@ pub fn add_routes(edit router: http.Router<Text>) {
   router.read("GET /records/:id", show)
   router.read("GET /schedule", search)
   router.write("POST /records", add)
+  router.write("PUT /records/:id/parent", move_inside)
+  router.write("DELETE /records/:id/parent", move_to_top)
 }
 
 pub data InheritedRule is Json { id: RuleId, set_on: RecordId, terms: Flat<Rule> }
@@ -96,5 +98,22 @@ fn add(archivist: Archivist, request: Request, new: NewRecord) -> Response {
   database.write(request, archivist.caller, (state, tx) => {
     id = catalog.add(edit state, edit tx, new.title, new.parent)
     Created(current(state, id, tx.now)).respond()
+  })
+}
+
+data Destination is Json { parent: RecordId }
+
+fn move_inside(archivist: Archivist, request: Request, id: Str, to: Destination) -> Response {
+  move(archivist, request, id, to.parent)
+}
+
+fn move_to_top(archivist: Archivist, request: Request, id: Str) -> Response {
+  move(archivist, request, id, none)
+}
+
+fn move(archivist: Archivist, request: Request, id: Str, parent: RecordId?) -> Response {
+  database.write(request, archivist.caller, (state, tx) => {
+    catalog.move(edit state, tx, id, parent)
+    http.json_of(200, current(state, id, tx.now))
   })
 }

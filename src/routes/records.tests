@@ -1,5 +1,5 @@
 import server/scenarios
-import ../scene { add_record, ann, outcome, with_server }
+import ../scene { add_record, add_rule, ann, give_rule, try_move, outcome, with_server }
 
 with scenarios
 
@@ -35,5 +35,36 @@ test "records nest 32 deep and no deeper" {
     for _ in 1..32 { deepest = add_record(inside: deepest) }
     body = json.object().put("title", "Slip").put("parent", deepest).finish()
     expect outcome(ann().post("/records", body)) == "409 too_deep"
+  })
+}
+
+test "a record takes its contents with it, and inherits from its new place" {
+  with_server(() => {
+    (here, there) = (add_record(), add_record())
+    box = add_record(inside: here)
+    folder = add_record(inside: box)
+    for collection in [here, there] { give_rule(collection, add_rule("closed", `{"years":1}`)) }
+
+    expect try_move(box, there) == "200"
+    expect ann().get("/records/{folder}").text_at("rule.set_on") == there
+    expect ann().get("/schedule?within={here}").int_at("items.size") == 1
+    expect ann().get("/schedule?within={there}").int_at("items.size") == 3
+
+    expect ann().delete("/records/{box}/parent").json_at("parent") == "null"
+    expect ann().get("/records/{folder}").json_at("rule") == "null"
+  })
+}
+
+test "a move can't put a record inside itself, or anything too deep" {
+  with_server(() => {
+    box = add_record()
+    folder = add_record(inside: box)
+    expect try_move(box, box) == "409 cycle" and try_move(box, folder) == "409 cycle"
+
+    var chain: List<Text> = [add_record()]
+    for level in 0..30 { chain.push(add_record(inside: chain[level])) }
+    expect try_move(box, chain[30]) == "409 too_deep"
+    expect ann().get("/records/{box}").json_at("parent") == "null"
+    expect try_move(box, chain[29]) == "200"
   })
 }
