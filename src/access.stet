@@ -49,3 +49,14 @@ pub Archivist is verbs.Caller<Text> {
     Archivist { caller: by }
   }
 }
+
+pub check Legal { pub readonly caller: SignedIn<Text> }
+
+pub Legal is verbs.Caller<Text> {
+  checks = ["legal"]
+
+  fn admit(take by: SignedIn<Text>, _given: (), edit _tx: NoDatabase) -> Legal {
+    Duty.legal.require_of(by)
+    Legal { caller: by }
+  }
+}

@@ -4,6 +4,7 @@ import error
 import server/saved_state { Tx }
 import server/store
 import ./history
+import ./holds
 import ./state { State }
 
 pub const max_depth = 32
@@ -18,6 +19,11 @@ pub type Title = Text where not it.is_blank() and it.size <= 500, "must have 1 t
 // A record's containers from the outermost inward, and then the record itself. Each record stores
 // all of its own, so that what's above it and what's within it are both found without a search.
 pub type Lineage = List<RecordId> where 1 <= it.size <= max_depth
+
+pub fn id_of(lineage: Lineage) -> RecordId { lineage[lineage.size - 1] }
+
+// Whether two records are the same, or one is inside the other.
+pub fn overlap(a: Lineage, b: Lineage) -> Bool { a.has(id_of(b)) or b.has(id_of(a)) }
 
 pub data Record { title: Title, lineage: Lineage }
 
@@ -60,6 +66,7 @@ pub fn move(edit state: State, tx: Tx, id: Str, parent: RecordId?) {
   }
 
   if record.parent() == parent { return }
+  holds.refuse_if_held(state, record.lineage)
 
   level = record.lineage.size - 1
   for moved_id in batch(state, id) {

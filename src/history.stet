@@ -5,8 +5,11 @@ import time { Date }
 import server/saved_state { Tx }
 import server/store
 import ./catalog { RecordId }
+import ./holds { HoldId }
 import ./retention { Rule, RuleId }
 import ./state { State }
+
+pub type Reason = Text where not it.is_blank() and it.size <= 2_000, "must have 1 to 2,000 bytes"
 
 // Who did something, and when.
 pub data Stamp is Json { by: Text, at: Moment }
@@ -20,6 +23,8 @@ pub type Action =
   | rule_set(RuleSet)
   | event_entered(Event)
   | event_retracted(Event)
+  | hold_placed(HoldNote)
+  | hold_lifted(HoldNote)
 
 pub Action is Json { tag = :member("action") }
 
@@ -28,6 +33,7 @@ pub data RecordMoved { record: RecordId, from: RecordId?, to: RecordId? }
 pub data RuleAdded { rule: RuleId, terms: Rule }
 pub data RuleSet { record: RecordId, rule: RuleId? }
 pub data Event { record: RecordId, trigger: Text, date: Date }
+pub data HoldNote { hold: HoldId, record: RecordId, reason: Text }
 
 // The ids that an entry can be found by.
 fn Action.subjects(self) -> List<Text> {
@@ -37,6 +43,7 @@ fn Action.subjects(self) -> List<Text> {
     :rule_added(added) => [added.rule]
     :rule_set(set) => [set.record] + listed(set.rule)
     :event_entered(event) | :event_retracted(event) => [event.record]
+    :hold_placed(note) | :hold_lifted(note) => [note.hold, note.record]
   }
 }
 

@@ -13,6 +13,7 @@ import server/saved_state
 import ./access
 import ./routes/audit
 import ./routes/events
+import ./routes/legal
 import ./routes/records
 import ./routes/rules
 import ./state { database }
@@ -21,6 +22,7 @@ fn add_routes(edit router: http.Router<Text>) {
   records.add_routes(edit router)
   rules.add_routes(edit router)
   events.add_routes(edit router)
+  legal.add_routes(edit router)
   audit.add_routes(edit router)
   router.health("/healthz", () => true)
 }

@@ -4,7 +4,8 @@ import server/access_test { Customer }
 import server/request_search
 import server/scenarios
 import ./scene {
-  add_record, add_rule, ann, enter_event, give_rule, try_move, object, person, with_server,
+  add_record, add_rule, ann, enter_event, give_rule, place_hold, try_lift, try_move, object, person,
+  with_server,
 }
 
 with scenarios
@@ -16,9 +17,16 @@ fn set_up(name: Str) -> Customer {
   give_rule(box, add_rule("closed", `{"years":1}`))
   enter_event(box, "closed", "2020-01-01")
   expect try_move(add_record(), box) == "200"
+  expect try_lift(place_hold(box)) == "200"
+  _ = place_hold(add_record())
   Customer {
     people: [ann(), bo, lee, rae],
-    refused: [(bo, "POST PUT DELETE /*"), (lee, "POST PUT DELETE /*"), (rae, "POST PUT DELETE /*")],
+    refused: [
+      (ann(), "POST /holds/*"),
+      (bo, "POST PUT DELETE /*"),
+      (lee, "POST PUT DELETE /* except /holds/*"),
+      (rae, "POST PUT DELETE /*"),
+    ],
   }
 }
 

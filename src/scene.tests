@@ -66,3 +66,12 @@ pub fn is_due(record: Str) -> Bool { ann().get("/records/{record}").json_at("is_
 pub fn try_move(record: Str, parent: Str) -> Text {
   outcome(ann().put("/records/{record}/parent", object("parent", parent)))
 }
+
+pub fn place_hold(record: Str) -> Text {
+  body = json.object().put("record", record).put("reason", "Smith v. Jones").finish()
+  person("lee").post("/holds", body).text_at("id")
+}
+
+pub fn try_lift(hold: Str) -> Text {
+  outcome(person("lee").post("/holds/{hold}/lift", object("reason", "Settled")))
+}

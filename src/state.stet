@@ -5,6 +5,7 @@ import server/store
 import ./access { Duty }
 import ./catalog { Record, Records }
 import ./history { History }
+import ./holds { Hold, Holds }
 import ./retention { OwnRules, Rules }
 import ./schedule { Events }
 
@@ -13,6 +14,7 @@ pub type State {
   pub retention_rules: Rules = store.Table(),
   pub own_rules: OwnRules = store.Table(),
   pub events: Events = store.Table(),
+  pub holds: Holds = store.Table(),
   pub history: History = store.Table(),
 }
 
@@ -28,6 +30,7 @@ pub State is saved_state.Stored {
     check_history(before, after, edit tx)
     check_catalog(before, after, edit tx)
     check_retention(before, after, edit tx)
+    check_holds(before, after, edit tx)
   }
 }
 
@@ -35,15 +38,16 @@ pub State is saved_state.Stored {
 // differs.
 fn duties_needed(before: State, after: State) -> List<Duty> {
   // A new table won't compile until it's listed here.
-  State { records, retention_rules, own_rules, events, history: _ } = after
+  State { records: _, retention_rules: _, own_rules: _, events: _, holds: _, history: _ } = after
 
-  is_catalog_same = records.all_changes(before.records, (_, _, _) => false)
-    and retention_rules.all_changes(before.retention_rules, (_, _, _) => false)
-    and own_rules.all_changes(before.own_rules, (_, _, _) => false)
-    and events.all_changes(before.events, (_, _, _) => false)
+  is_catalog_same = after.records.all_changes(before.records, (_, _, _) => false)
+    and after.retention_rules.all_changes(before.retention_rules, (_, _, _) => false)
+    and after.own_rules.all_changes(before.own_rules, (_, _, _) => false)
+    and after.events.all_changes(before.events, (_, _, _) => false)
 
   var needed = List<Duty>()
   if not is_catalog_same { needed.push(:archivist) }
+  if not after.holds.all_changes(before.holds, (_, _, _) => false) { needed.push(:legal) }
   needed
 }
 
@@ -91,4 +95,23 @@ fn children_follow(state: State, id: Str) -> Bool {
 fn check_retention(before: State, after: State, edit tx: Tx) {
   are_fixed = after.retention_rules.all_old_rows(before.retention_rules, _ => false)
   tx.guard_rule("a retention rule is never edited or removed", are_fixed)
+}
+
+fn check_holds(before: State, after: State, edit tx: Tx) {
+  only_lifted = after.holds.all_changes(before.holds, (_, was, now) => {
+    hold = now else return false
+    match was {
+      none => after.records.get(catalog.id_of(hold.lineage))?.lineage == hold.lineage
+      some(placed) => placed.lifted is none and hold == Hold { ..placed, lifted: history.stamp(tx) }
+    }
+  })
+
+  tx.guard_rule("a hold is placed on a record where it is, and then only lifted", only_lifted)
+
+  stays_put = after.records.all_changes(before.records, (_, was, now) => {
+    record = was else return true
+    now?.parent() == record.parent() or not holds.is_held(before, record.lineage)
+  })
+
+  tx.guard_rule("a held record doesn't move", stays_put)
 }

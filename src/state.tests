@@ -100,3 +100,29 @@ test "a retention rule can't be shortened" {
     _ = state.retention_rules.update(rule, terms => { terms.period.years = 0 })
   }) == "a retention rule is never edited or removed"
 }
+
+test "only legal staff place a hold" {
+  Shelf { state: before, box, .. } = shelf()
+  duty = each(Duty.all)
+  broken =
+    broken_by(before, duty, (state, tx) => { _ = holds.place(edit state, edit tx, box, "Suit") })
+  expect broken == if duty == :legal { none } else { lacks_duty }
+}
+
+test "a hold can't be erased, redirected or left behind" {
+  Shelf { state, box, folder, .. } = shelf()
+  var before = state
+  id = before.as_ann((draft, tx) => holds.place(edit draft, edit tx, box, "Suit"))
+
+  only_lifted = "a hold is placed on a record where it is, and then only lifted"
+  misplaced = Hold { ..holds.find(before, id), lineage: [folder] }
+  expect broken_by_recorded(before, :legal, draft => draft.holds.remove(id)) == only_lifted
+  for key in [id, "new"] {
+    expect broken_by_recorded(before, :legal, draft => draft.holds.put(key, misplaced))
+      == only_lifted
+  }
+
+  expect broken_by_recorded(before, :archivist, draft => {
+    _ = draft.records.update(folder, record => { record.lineage = [folder] })
+  }) == "a held record doesn't move"
+}

@@ -7,6 +7,7 @@ import server/http { Created, Reply, Request, Response, SignedIn }
 import server/verbs { Verbs }
 import ../access { Archivist }
 import ../catalog { Record, RecordId, Title }
+import ../holds
 import ../retention { Rule, RuleId }
 import ../schedule
 import ../state { database, State }
@@ -31,13 +32,15 @@ pub data RecordView {
   triggered_on: Date? = none,
   keep_through: Date? = none,
   is_due: Bool,
+  is_held: Bool,
 }
 
 pub RecordView is Json { writes_null = true }
 
 fn view(state: State, id: Str, record: Record, now: Moment) -> RecordView {
   is_due = schedule.is_due(state, record.lineage, time.date(now))
-  var shown = RecordView { id, title: record.title, parent: record.parent(), is_due }
+  is_held = holds.is_held(state, record.lineage)
+  var shown = RecordView { id, title: record.title, parent: record.parent(), is_due, is_held }
   if retention.governing(state, record.lineage) is some(governing) {
     set_on = record.lineage[governing.level]
     shown.rule = InheritedRule { id: governing.id, set_on, terms: Flat(governing.rule) }

@@ -1,0 +1,69 @@
+// The routes for legal holds.
+
+import json { Json }
+import server/http { Created, Reply, Request, Response, SignedIn }
+import server/verbs { Verbs }
+import ../access { Legal }
+import ../catalog { RecordId }
+import ../history { Reason, Stamp }
+import ../holds { Hold, HoldId }
+import ../state { database }
+import ./pages { Page, PageSize }
+
+pub fn add_routes(edit router: http.Router<Text>) {
+  router.read("GET /holds", list)
+  router.read("GET /holds/:id", show)
+  router.write("POST /holds", place)
+  router.write("POST /holds/:id/lift", lift)
+}
+
+data HoldView { id: HoldId, record: RecordId, reason: Text, placed: Stamp, lifted: Stamp? }
+HoldView is Json { writes_null = true }
+
+fn view(id: Str, hold: Hold) -> HoldView {
+  Hold { lineage, reason, placed, lifted } = hold
+  HoldView { id, record: catalog.id_of(lineage), reason, placed, lifted }
+}
+
+data Wanted is http.Query {
+  blocking: RecordId?,
+  from: Text = "",
+  limit: PageSize = pages.usual_size,
+}
+
+fn list(_: SignedIn<Text>, request: Request, wanted: Wanted) -> Page<HoldView> {
+  database.read(request, state => {
+    blocked = if wanted.blocking is some(id) { some(catalog.find(state, id)) } else { none }
+    in_force = state.holds.all_with_key(it => it.within, catalog.archive)
+    Page(in_force.page(wanted.from, wanted.limit, (id, hold) => {
+      if blocked is some(record) and not catalog.overlap(record.lineage, hold.lineage) {
+        return none
+      }
+
+      some(view(id, hold))
+    }))
+  })
+}
+
+fn show(_: SignedIn<Text>, request: Request, id: Str) -> HoldView {
+  database.read(request, state => view(id, holds.find(state, id)))
+}
+
+data NewHold is Json { record: RecordId, reason: Reason }
+
+fn place(legal: Legal, request: Request, new: NewHold) -> Response {
+  database.write(request, legal.caller, (state, tx) => {
+    tx.allow_when_full()  // Storage that's nearly full mustn't keep a record from being frozen.
+    id = holds.place(edit state, edit tx, new.record, new.reason)
+    Created(view(id, holds.find(state, id))).respond()
+  })
+}
+
+data Lifting is Json { reason: Reason }
+
+fn lift(legal: Legal, request: Request, id: Str, lifting: Lifting) -> Response {
+  database.write(request, legal.caller, (state, tx) => {
+    holds.lift(edit state, tx, id, lifting.reason)
+    http.json_of(200, view(id, holds.find(state, id)))
+  })
+}
