@@ -5,6 +5,7 @@ import time { Date }
 import server/saved_state { Tx }
 import server/store
 import ./catalog { RecordId }
+import ./disposals { DisposalId }
 import ./holds { HoldId }
 import ./retention { Rule, RuleId }
 import ./state { State }
@@ -25,6 +26,8 @@ pub type Action =
   | event_retracted(Event)
   | hold_placed(HoldNote)
   | hold_lifted(HoldNote)
+  | disposal_proposed(DisposalNote)
+  | disposal_withdrawn(DisposalNote)
 
 pub Action is Json { tag = :member("action") }
 
@@ -34,6 +37,7 @@ pub data RuleAdded { rule: RuleId, terms: Rule }
 pub data RuleSet { record: RecordId, rule: RuleId? }
 pub data Event { record: RecordId, trigger: Text, date: Date }
 pub data HoldNote { hold: HoldId, record: RecordId, reason: Text }
+pub data DisposalNote { disposal: DisposalId, record: RecordId, reason: Text? = none }
 
 // The ids that an entry can be found by.
 fn Action.subjects(self) -> List<Text> {
@@ -44,6 +48,7 @@ fn Action.subjects(self) -> List<Text> {
     :rule_set(set) => [set.record] + listed(set.rule)
     :event_entered(event) | :event_retracted(event) => [event.record]
     :hold_placed(note) | :hold_lifted(note) => [note.hold, note.record]
+    :disposal_proposed(note) | :disposal_withdrawn(note) => [note.disposal, note.record]
   }
 }
 

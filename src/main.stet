@@ -12,6 +12,7 @@ import server/http
 import server/saved_state
 import ./access
 import ./routes/audit
+import ./routes/disposal
 import ./routes/events
 import ./routes/legal
 import ./routes/records
@@ -23,6 +24,7 @@ fn add_routes(edit router: http.Router<Text>) {
   rules.add_routes(edit router)
   events.add_routes(edit router)
   legal.add_routes(edit router)
+  disposal.add_routes(edit router)
   audit.add_routes(edit router)
   router.health("/healthz", () => true)
 }

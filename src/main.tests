@@ -4,8 +4,8 @@ import server/access_test { Customer }
 import server/request_search
 import server/scenarios
 import ./scene {
-  add_record, add_rule, ann, enter_event, give_rule, place_hold, try_lift, try_move, object, person,
-  with_server,
+  add_record, add_rule, ann, enter_event, give_rule, place_hold, due_shelf, propose_disposal,
+  try_lift, try_move, object, person, with_server,
 }
 
 with scenarios
@@ -19,6 +19,7 @@ fn set_up(name: Str) -> Customer {
   expect try_move(add_record(), box) == "200"
   expect try_lift(place_hold(box)) == "200"
   _ = place_hold(add_record())
+  _ = propose_disposal(due_shelf().box)
   Customer {
     people: [ann(), bo, lee, rae],
     refused: [

@@ -75,3 +75,18 @@ pub fn place_hold(record: Str) -> Text {
 pub fn try_lift(hold: Str) -> Text {
   outcome(person("lee").post("/holds/{hold}/lift", object("reason", "Settled")))
 }
+
+// A folder in a box in a collection, all of which are due.
+pub data Shelf { collection: Text, box: Text, folder: Text }
+
+pub fn due_shelf() -> Shelf {
+  collection = add_record()
+  give_rule(collection, add_rule("closed", `{"years":1}`))
+  enter_event(collection, "closed", "2020-01-01")
+  box = add_record(inside: collection)
+  Shelf { collection, box, folder: add_record(inside: box) }
+}
+
+pub fn propose_disposal(record: Str, who: Str = "ann") -> Text {
+  person(who).post("/disposals", object("record", record)).text_at("id")
+}

@@ -4,6 +4,7 @@ import server/saved_state { Tx }
 import server/store
 import ./access { Duty }
 import ./catalog { Record, Records }
+import ./disposals { Disposal, Disposals }
 import ./history { History }
 import ./holds { Hold, Holds }
 import ./retention { OwnRules, Rules }
@@ -15,6 +16,7 @@ pub type State {
   pub own_rules: OwnRules = store.Table(),
   pub events: Events = store.Table(),
   pub holds: Holds = store.Table(),
+  pub disposals: Disposals = store.Table(),
   pub history: History = store.Table(),
 }
 
@@ -31,29 +33,38 @@ pub State is saved_state.Stored {
     check_catalog(before, after, edit tx)
     check_retention(before, after, edit tx)
     check_holds(before, after, edit tx)
+    check_disposals(before, after, edit tx)
   }
 }
 
-// The duties that it takes to get from one State to the other. It's empty if only the history
-// differs.
-fn duties_needed(before: State, after: State) -> List<Duty> {
+// Whether someone with this role could have changed every table that differs, apart from the
+// history.
+fn is_within_role(before: State, after: State, role: Int) -> Bool {
   // A new table won't compile until it's listed here.
-  State { records: _, retention_rules: _, own_rules: _, events: _, holds: _, history: _ } = after
+  State {
+    records: _,
+    retention_rules: _,
+    own_rules: _,
+    events: _,
+    holds: _,
+    disposals: _,
+    history: _,
+  } = after
 
-  is_catalog_same = after.records.all_changes(before.records, (_, _, _) => false)
-    and after.retention_rules.all_changes(before.retention_rules, (_, _, _) => false)
-    and after.own_rules.all_changes(before.own_rules, (_, _, _) => false)
-    and after.events.all_changes(before.events, (_, _, _) => false)
-
-  var needed = List<Duty>()
-  if not is_catalog_same { needed.push(:archivist) }
-  if not after.holds.all_changes(before.holds, (_, _, _) => false) { needed.push(:legal) }
-  needed
+  is_archivist = Duty.archivist.is_in(role)
+  after.records.all_changes(before.records, (_, _, _) => is_archivist)
+    and after.retention_rules.all_changes(before.retention_rules, (_, _, _) => is_archivist)
+    and after.own_rules.all_changes(before.own_rules, (_, _, _) => is_archivist)
+    and after.events.all_changes(before.events, (_, _, _) => is_archivist)
+    and after.holds.all_changes(before.holds, (_, _, _) => Duty.legal.is_in(role))
+    and after.disposals.all_changes(before.disposals, (_, _, _) => is_archivist)
 }
 
 fn check_duties(before: State, after: State, edit tx: Tx) {
-  has_duties = duties_needed(before, after).all(duty => duty.is_in(tx.role))
-  tx.guard_rule("a change is made by someone who has the duty", has_duties)
+  tx.guard_rule(
+    "a change is made by someone who has the duty",
+    is_within_role(before, after, tx.role),
+  )
 }
 
 fn check_history(before: State, after: State, edit tx: Tx) {
@@ -63,8 +74,9 @@ fn check_history(before: State, after: State, edit tx: Tx) {
 
   tx.guard_rule("the history only gains entries, in the caller's name", only_grows)
 
+  // Only a change that edits nothing needs no duty.
   is_recorded =
-    after.history.size() > before.history.size() or duties_needed(before, after).is_empty()
+    after.history.size() > before.history.size() or is_within_role(before, after, role: 0)
   tx.guard_rule("every action is in the history", is_recorded)
 }
 
@@ -114,4 +126,16 @@ fn check_holds(before: State, after: State, edit tx: Tx) {
   })
 
   tx.guard_rule("a held record doesn't move", stays_put)
+}
+
+fn check_disposals(before: State, after: State, edit tx: Tx) {
+  is_in_order = after.disposals.all_changes(before.disposals, (_, was, now) => {
+    disposal = now else return false
+    match was {
+      none => disposal.proposed == history.stamp(tx) and disposal.ending is none
+      some(open) => open.ending is none and disposal == Disposal { ..open, ending: disposal.ending }
+    }
+  })
+
+  tx.guard_rule("a disposal keeps its proposer and its record, and ends once", is_in_order)
 }

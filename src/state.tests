@@ -1,6 +1,7 @@
 // These break each rule in `State.rules` on purpose. The routes never do, so nothing else would
 // notice if a rule were weakened or removed.
 
+import time
 import ./period
 
 // Fake changes at one instant would make the same ids, so each is a second after the last.
@@ -49,7 +50,7 @@ test "the history can't be rewritten, forged or skipped" {
   }) == "every action is in the history"
 }
 
-// A box with a folder in it, under a rule to keep it for a year after it's closed.
+// A box with a folder in it, both of which are due.
 data Shelf { state: State, box: Text, folder: Text, rule: Text }
 
 fn shelf() -> Shelf {
@@ -59,6 +60,8 @@ fn shelf() -> Shelf {
   terms = retention.Rule { name: "Year", trigger: "closed", period: period.Period { years: 1 } }
   rule = state.as_ann((draft, tx) => retention.add_rule(edit draft, edit tx, terms))
   state.as_ann((draft, tx) => retention.set_rule(edit draft, tx, box, rule))
+  closed = time.Date { year: 1960, month: 1, day: 1 }
+  state.as_ann((draft, tx) => schedule.enter_event(edit draft, tx, box, "closed", closed))
   Shelf { state, box, folder, rule }
 }
 
@@ -125,4 +128,25 @@ test "a hold can't be erased, redirected or left behind" {
   expect broken_by_recorded(before, :archivist, draft => {
     _ = draft.records.update(folder, record => { record.lineage = [folder] })
   }) == "a held record doesn't move"
+}
+
+const out_of_order = "a disposal keeps its proposer and its record, and ends once"
+
+test "a disposal can't be erased, redirected or reopened" {
+  Shelf { state, box, folder, .. } = shelf()
+  var before = state
+  id = before.as_ann((draft, tx) => disposals.propose(edit draft, edit tx, folder))
+  open = disposals.find(before, id)
+
+  expect broken_by_recorded(before, :archivist, draft => draft.disposals.remove(id)) == out_of_order
+  expect broken_by_recorded(before, :archivist, draft => draft.disposals.put("forged", open))
+    == out_of_order
+  expect broken_by_recorded(before, :archivist, draft => draft.disposals.put(id, Disposal {
+    ..open,
+    lineage: [box],
+  })) == out_of_order
+
+  before.as_ann((draft, tx) => disposals.withdraw(edit draft, tx, id, "Too soon"))
+  expect broken_by_recorded(before, :archivist, draft => draft.disposals.put(id, open))
+    == out_of_order
 }

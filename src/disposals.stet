@@ -1,0 +1,103 @@
+// Proposals to destroy a record and everything inside it.
+
+import error
+import time
+import server/saved_state { Tx }
+import server/store
+import ./catalog { Lineage, RecordId }
+import ./history { Reason, Stamp }
+import ./holds
+import ./schedule
+import ./state { State }
+
+pub type DisposalId = Text
+
+pub type Outcome = withdrawn
+pub data Ending { outcome: Outcome, stamp: Stamp }
+
+// `lineage` is that of the outermost record that it covers. It's open until it has an ending.
+pub data Disposal { lineage: Lineage, record_count: Int, proposed: Stamp, ending: Ending? = none }
+
+// These find only the open disposals.
+pub data DisposalIndexes { on: store.Index<RecordId>, within: store.Index<RecordId> }
+
+pub DisposalIndexes is store.Indexes<DisposalId, Disposal> {
+  fn add_keys(edit self, _id: DisposalId, disposal: Disposal) {
+    if disposal.ending is not none { return }
+    @on.add(catalog.id_of(disposal.lineage))
+    @within.add(catalog.archive)
+    for id in disposal.lineage { @within.add(id) }
+  }
+}
+
+pub type Disposals = store.Table<DisposalId, Disposal, store.InMemory, DisposalIndexes>
+
+pub fn find(state: State, id: Str) -> Disposal {
+  state.disposals.get(id) else fail error.not_found("There's no such disposal.")
+}
+
+fn find_open(state: State, id: Str) -> Disposal {
+  disposal = find(state, id)
+  if disposal.ending is some(ending) {
+    fail error.conflict("The disposal is closed: {ending.outcome}.", code: "closed")
+  }
+
+  disposal
+}
+
+// The open disposals on, above or within a record.
+pub fn overlapping(state: State, lineage: Lineage) -> List<DisposalId> {
+  containers = lineage[..lineage.size - 1]
+  containers.flat_map(id => state.disposals.all_with_key(it => it.on, id).keys())
+    + state.disposals.all_with_key(it => it.within, catalog.id_of(lineage)).keys()
+}
+
+// Returns the records that a disposal of this one covers, or fails if any can't be destroyed now.
+fn disposable(state: State, lineage: Lineage, now: Moment) -> List<RecordId> {
+  holds.refuse_if_held(state, lineage)
+  covered = catalog.batch(state, catalog.id_of(lineage))
+  today = time.date(now)
+  for id in covered {
+    if not schedule.is_due(state, catalog.find(state, id).lineage, today) {
+      fail error.conflict("The record, or something inside it, isn't due.", code: "not_due")
+    }
+  }
+
+  covered
+}
+
+pub fn propose(edit state: State, edit tx: Tx, record: Str) -> DisposalId {
+  lineage = catalog.find(state, record).lineage
+  record_count = disposable(state, lineage, tx.now).size
+  if not overlapping(state, lineage).is_empty() {
+    fail error.conflict(
+      "There's an open disposal on, above or within the record.",
+      code: "already_proposed",
+    )
+  }
+
+  id = tx.new_id()
+  state.disposals.insert(id, Disposal { lineage, record_count, proposed: history.stamp(tx) })
+  history.add(edit state, tx, :disposal_proposed(history.DisposalNote { disposal: id, record }))
+  id
+}
+
+pub fn withdraw(edit state: State, tx: Tx, id: Str, reason: Reason) {
+  record = close(edit state, tx, id, :withdrawn)
+  history.add(edit state, tx, :disposal_withdrawn(history.DisposalNote {
+    disposal: id,
+    record,
+    reason,
+  }))
+}
+
+// Returns the outermost record that the disposal covered.
+fn close(edit state: State, tx: Tx, id: Str, outcome: Outcome) -> RecordId {
+  disposal = find_open(state, id)
+  state.disposals.put(id, Disposal {
+    ..disposal,
+    ending: Ending { outcome, stamp: history.stamp(tx) },
+  })
+
+  catalog.id_of(disposal.lineage)
+}

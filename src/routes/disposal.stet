@@ -1,0 +1,82 @@
+// The routes that take a disposal from its proposal to its end.
+
+import json { Json }
+import server/http { Created, Reply, Request, Response, SignedIn }
+import server/verbs { Verbs }
+import ../access { Archivist }
+import ../catalog { RecordId }
+import ../disposals { Disposal, DisposalId }
+import ../history { Reason, Stamp }
+import ../holds
+import ../state { database, State }
+import ./pages { Page, PageSize }
+
+pub fn add_routes(edit router: http.Router<Text>) {
+  router.read("GET /disposals", list)
+  router.read("GET /disposals/:id", show)
+  router.write("POST /disposals", propose)
+  router.write("POST /disposals/:id/withdraw", withdraw)
+}
+
+data DisposalView {
+  id: DisposalId,
+  record: RecordId,
+  record_count: Int,
+  status: Text,
+  is_held: Bool,
+  proposed: Stamp,
+  closed: Stamp?,
+}
+
+DisposalView is Json { writes_null = true }
+
+fn view(state: State, id: Str, disposal: Disposal) -> DisposalView {
+  DisposalView {
+    id,
+    record: catalog.id_of(disposal.lineage),
+    record_count: disposal.record_count,
+    status: status(disposal),
+    is_held: disposal.ending is none and holds.is_held(state, disposal.lineage),
+    proposed: disposal.proposed,
+    closed: disposal.ending?.stamp,
+  }
+}
+
+fn status(disposal: Disposal) -> Text {
+  if disposal.ending is some(ending) { return ending.outcome.name }
+  "pending"
+}
+
+fn current(state: State, id: Str) -> DisposalView { view(state, id, disposals.find(state, id)) }
+
+data Wanted is http.Query { within: RecordId?, from: Text = "", limit: PageSize = pages.usual_size }
+
+fn list(_: SignedIn<Text>, request: Request, wanted: Wanted) -> Page<DisposalView> {
+  database.read(request, state => {
+    if wanted.within is some(id) { _ = catalog.find(state, id) }
+    open = state.disposals.all_with_key(it => it.within, wanted.within else catalog.archive)
+    Page(open.page(wanted.from, wanted.limit, (id, disposal) => view(state, id, disposal)))
+  })
+}
+
+fn show(_: SignedIn<Text>, request: Request, id: Str) -> DisposalView {
+  database.read(request, state => current(state, id))
+}
+
+data Proposal is Json { record: RecordId }
+
+fn propose(archivist: Archivist, request: Request, proposal: Proposal) -> Response {
+  database.write(request, archivist.caller, (state, tx) => {
+    id = disposals.propose(edit state, edit tx, proposal.record)
+    Created(current(state, id)).respond()
+  })
+}
+
+data Explanation is Json { reason: Reason }
+
+fn withdraw(archivist: Archivist, request: Request, id: Str, why: Explanation) -> Response {
+  database.write(request, archivist.caller, (state, tx) => {
+    disposals.withdraw(edit state, tx, id, why.reason)
+    http.json_of(200, current(state, id))
+  })
+}
