@@ -60,3 +60,14 @@ pub Legal is verbs.Caller<Text> {
     Legal { caller: by }
   }
 }
+
+pub check Approver { pub readonly caller: SignedIn<Text> }
+
+pub Approver is verbs.Caller<Text> {
+  checks = ["approver"]
+
+  fn admit(take by: SignedIn<Text>, _given: (), edit _tx: NoDatabase) -> Approver {
+    Duty.approver.require_of(by)
+    Approver { caller: by }
+  }
+}

@@ -5,18 +5,28 @@ import time
 import server/saved_state { Tx }
 import server/store
 import ./catalog { Lineage, RecordId }
-import ./history { Reason, Stamp }
+import ./history { DisposalNote, Reason, Stamp }
 import ./holds
 import ./schedule
 import ./state { State }
 
 pub type DisposalId = Text
 
-pub type Outcome = withdrawn
+pub type Outcome = withdrawn | rejected
 pub data Ending { outcome: Outcome, stamp: Stamp }
 
 // `lineage` is that of the outermost record that it covers. It's open until it has an ending.
-pub data Disposal { lineage: Lineage, record_count: Int, proposed: Stamp, ending: Ending? = none }
+pub data Disposal {
+  lineage: Lineage,
+  record_count: Int,
+  proposed: Stamp,
+  approvals: List<Stamp> = [],
+  ending: Ending? = none,
+}
+
+const approvals_needed = 2
+
+pub fn Disposal.is_approved(self) -> Bool { @approvals.size >= approvals_needed }
 
 // These find only the open disposals.
 pub data DisposalIndexes { on: store.Index<RecordId>, within: store.Index<RecordId> }
@@ -78,17 +88,43 @@ pub fn propose(edit state: State, edit tx: Tx, record: Str) -> DisposalId {
 
   id = tx.new_id()
   state.disposals.insert(id, Disposal { lineage, record_count, proposed: history.stamp(tx) })
-  history.add(edit state, tx, :disposal_proposed(history.DisposalNote { disposal: id, record }))
+  history.add(edit state, tx, :disposal_proposed(DisposalNote { disposal: id, record }))
   id
+}
+
+pub fn approve(edit state: State, tx: Tx, id: Str) {
+  disposal = find_open(state, id)
+  if disposal.proposed.by == tx.user_id {
+    fail error.forbidden("You can't approve what you proposed.", code: "own_proposal")
+  }
+
+  if disposal.approvals.any(approval => approval.by == tx.user_id) {
+    fail error.conflict("You've approved it already.", code: "already_signed")
+  }
+
+  if disposal.is_approved() {
+    fail error.conflict("It has both of its approvals.", code: "already_approved")
+  }
+
+  holds.refuse_if_held(state, disposal.lineage)
+
+  state.disposals.put(id, Disposal {
+    ..disposal,
+    approvals: disposal.approvals + [history.stamp(tx)],
+  })
+
+  record = catalog.id_of(disposal.lineage)
+  history.add(edit state, tx, :disposal_approved(DisposalNote { disposal: id, record }))
+}
+
+pub fn reject(edit state: State, tx: Tx, id: Str, reason: Reason) {
+  record = close(edit state, tx, id, :rejected)
+  history.add(edit state, tx, :disposal_rejected(DisposalNote { disposal: id, record, reason }))
 }
 
 pub fn withdraw(edit state: State, tx: Tx, id: Str, reason: Reason) {
   record = close(edit state, tx, id, :withdrawn)
-  history.add(edit state, tx, :disposal_withdrawn(history.DisposalNote {
-    disposal: id,
-    record,
-    reason,
-  }))
+  history.add(edit state, tx, :disposal_withdrawn(DisposalNote { disposal: id, record, reason }))
 }
 
 // Returns the outermost record that the disposal covered.

@@ -27,6 +27,8 @@ pub type Action =
   | hold_placed(HoldNote)
   | hold_lifted(HoldNote)
   | disposal_proposed(DisposalNote)
+  | disposal_approved(DisposalNote)
+  | disposal_rejected(DisposalNote)
   | disposal_withdrawn(DisposalNote)
 
 pub Action is Json { tag = :member("action") }
@@ -48,7 +50,10 @@ fn Action.subjects(self) -> List<Text> {
     :rule_set(set) => [set.record] + listed(set.rule)
     :event_entered(event) | :event_retracted(event) => [event.record]
     :hold_placed(note) | :hold_lifted(note) => [note.hold, note.record]
-    :disposal_proposed(note) | :disposal_withdrawn(note) => [note.disposal, note.record]
+    :disposal_proposed(note)
+      | :disposal_approved(note)
+      | :disposal_rejected(note)
+      | :disposal_withdrawn(note) => [note.disposal, note.record]
   }
 }
 

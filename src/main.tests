@@ -5,7 +5,7 @@ import server/request_search
 import server/scenarios
 import ./scene {
   add_record, add_rule, ann, enter_event, give_rule, place_hold, due_shelf, propose_disposal,
-  try_lift, try_move, object, person, with_server,
+  try_approve, try_lift, try_move, object, person, with_server,
 }
 
 with scenarios
@@ -19,12 +19,12 @@ fn set_up(name: Str) -> Customer {
   expect try_move(add_record(), box) == "200"
   expect try_lift(place_hold(box)) == "200"
   _ = place_hold(add_record())
-  _ = propose_disposal(due_shelf().box)
+  expect try_approve("cy", propose_disposal(due_shelf().box)) == "200"
   Customer {
     people: [ann(), bo, lee, rae],
     refused: [
-      (ann(), "POST /holds/*"),
-      (bo, "POST PUT DELETE /*"),
+      (ann(), "POST /holds/* /disposals/:id/approve /disposals/:id/reject"),
+      (bo, "POST PUT DELETE /* except /disposals/:id/approve /disposals/:id/reject"),
       (lee, "POST PUT DELETE /* except /holds/*"),
       (rae, "POST PUT DELETE /*"),
     ],

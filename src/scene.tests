@@ -90,3 +90,7 @@ pub fn due_shelf() -> Shelf {
 pub fn propose_disposal(record: Str, who: Str = "ann") -> Text {
   person(who).post("/disposals", object("record", record)).text_at("id")
 }
+
+pub fn try_approve(who: Str, disposal: Str) -> Text {
+  outcome(person(who).post("/disposals/{disposal}/approve", ""))
+}

@@ -57,7 +57,15 @@ fn is_within_role(before: State, after: State, role: Int) -> Bool {
     and after.own_rules.all_changes(before.own_rules, (_, _, _) => is_archivist)
     and after.events.all_changes(before.events, (_, _, _) => is_archivist)
     and after.holds.all_changes(before.holds, (_, _, _) => Duty.legal.is_in(role))
-    and after.disposals.all_changes(before.disposals, (_, _, _) => is_archivist)
+    and after.disposals.all_changes(
+      before.disposals,
+      (_, was, now) => duty_for(was, now).is_in(role),
+    )
+}
+
+fn duty_for(was: Disposal?, now: Disposal?) -> Duty {
+  is_signed = was is some(open) and now is some(next) and next.approvals != open.approvals
+  if is_signed or now?.ending?.outcome == :rejected { :approver } else { :archivist }
 }
 
 fn check_duties(before: State, after: State, edit tx: Tx) {
@@ -129,13 +137,18 @@ fn check_holds(before: State, after: State, edit tx: Tx) {
 }
 
 fn check_disposals(before: State, after: State, edit tx: Tx) {
+  stamp = history.stamp(tx)
   is_in_order = after.disposals.all_changes(before.disposals, (_, was, now) => {
     disposal = now else return false
-    match was {
-      none => disposal.proposed == history.stamp(tx) and disposal.ending is none
-      some(open) => open.ending is none and disposal == Disposal { ..open, ending: disposal.ending }
-    }
+    open = was
+      else return disposal.proposed == stamp
+        and disposal.approvals.is_empty()
+        and disposal.ending is none
+
+    open.ending is none
+      and (disposal == Disposal { ..open, approvals: open.approvals + [stamp] }
+        or disposal == Disposal { ..open, ending: disposal.ending })
   })
 
-  tx.guard_rule("a disposal keeps its proposer and its record, and ends once", is_in_order)
+  tx.guard_rule("a disposal only gains the caller's own approval, or ends once", is_in_order)
 }

@@ -130,7 +130,7 @@ test "a hold can't be erased, redirected or left behind" {
   }) == "a held record doesn't move"
 }
 
-const out_of_order = "a disposal keeps its proposer and its record, and ends once"
+const out_of_order = "a disposal only gains the caller's own approval, or ends once"
 
 test "a disposal can't be erased, redirected or reopened" {
   Shelf { state, box, folder, .. } = shelf()
@@ -149,4 +149,21 @@ test "a disposal can't be erased, redirected or reopened" {
   before.as_ann((draft, tx) => disposals.withdraw(edit draft, tx, id, "Too soon"))
   expect broken_by_recorded(before, :archivist, draft => draft.disposals.put(id, open))
     == out_of_order
+}
+
+test "only an approver signs, and only in their own name" {
+  Shelf { state, box, .. } = shelf()
+  var before = state
+  id = before.as_ann((draft, tx) => disposals.propose(edit draft, edit tx, box))
+
+  duty = each(Duty.all)
+  expected = if duty == :approver { none } else { some(lacks_duty) }
+  expect broken_by(before, duty, (draft, tx) => disposals.approve(edit draft, tx, id)) == expected
+  expect broken_by(before, duty, (draft, tx) => disposals.reject(edit draft, tx, id, "No"))
+    == expected
+
+  forged = history.Stamp { by: "bo", at: Moment.epoch() }
+  expect broken_by_recorded(before, :approver, draft => {
+    _ = draft.disposals.update(id, disposal => disposal.approvals.push(forged))
+  }) == out_of_order
 }

@@ -3,7 +3,7 @@
 import json { Json }
 import server/http { Created, Reply, Request, Response, SignedIn }
 import server/verbs { Verbs }
-import ../access { Archivist }
+import ../access { Approver, Archivist }
 import ../catalog { RecordId }
 import ../disposals { Disposal, DisposalId }
 import ../history { Reason, Stamp }
@@ -15,6 +15,8 @@ pub fn add_routes(edit router: http.Router<Text>) {
   router.read("GET /disposals", list)
   router.read("GET /disposals/:id", show)
   router.write("POST /disposals", propose)
+  router.write("POST /disposals/:id/approve", approve)
+  router.write("POST /disposals/:id/reject", reject)
   router.write("POST /disposals/:id/withdraw", withdraw)
 }
 
@@ -25,6 +27,7 @@ data DisposalView {
   status: Text,
   is_held: Bool,
   proposed: Stamp,
+  approvals: List<Stamp>,
   closed: Stamp?,
 }
 
@@ -38,13 +41,14 @@ fn view(state: State, id: Str, disposal: Disposal) -> DisposalView {
     status: status(disposal),
     is_held: disposal.ending is none and holds.is_held(state, disposal.lineage),
     proposed: disposal.proposed,
+    approvals: disposal.approvals,
     closed: disposal.ending?.stamp,
   }
 }
 
 fn status(disposal: Disposal) -> Text {
   if disposal.ending is some(ending) { return ending.outcome.name }
-  "pending"
+  if disposal.is_approved() { "approved" } else { "pending" }
 }
 
 fn current(state: State, id: Str) -> DisposalView { view(state, id, disposals.find(state, id)) }
@@ -72,7 +76,21 @@ fn propose(archivist: Archivist, request: Request, proposal: Proposal) -> Respon
   })
 }
 
+fn approve(approver: Approver, request: Request, id: Str) -> Response {
+  database.write(request, approver.caller, (state, tx) => {
+    disposals.approve(edit state, tx, id)
+    http.json_of(200, current(state, id))
+  })
+}
+
 data Explanation is Json { reason: Reason }
+
+fn reject(approver: Approver, request: Request, id: Str, why: Explanation) -> Response {
+  database.write(request, approver.caller, (state, tx) => {
+    disposals.reject(edit state, tx, id, why.reason)
+    http.json_of(200, current(state, id))
+  })
+}
 
 fn withdraw(archivist: Archivist, request: Request, id: Str, why: Explanation) -> Response {
   database.write(request, archivist.caller, (state, tx) => {

@@ -1,7 +1,7 @@
 import server/scenarios
 import ../scene {
   add_record, add_rule, ann, due_shelf, enter_event, give_rule, object, outcome, person, place_hold,
-  propose_disposal, with_server,
+  propose_disposal, try_approve, try_lift, with_server,
 }
 
 with scenarios
@@ -57,5 +57,38 @@ test "a record is in one open proposal at a time" {
     expect try_close("ann", id, "withdraw") == "409 closed"
     expect ann().get("/disposals").int_at("items.size") == 0
     expect try_propose(shelf.folder) == "201"
+  })
+}
+
+test "it takes two different approvers, neither of them the proposer" {
+  with_server(() => {
+    id = propose_disposal(due_shelf().box, who: "max")
+    expect try_approve("max", id) == "403 own_proposal"
+    expect try_approve("ann", id) == "403 not_allowed"
+    expect try_approve("bo", id) == "200" and try_approve("bo", id) == "409 already_signed"
+    expect status_of(id) == "pending"
+    expect try_approve("cy", id) == "200" and status_of(id) == "approved"
+    expect try_approve("di", id) == "409 already_approved"
+  })
+}
+
+test "nobody signs for a held record" {
+  with_server(() => {
+    shelf = due_shelf()
+    id = propose_disposal(shelf.box)
+    hold = place_hold(shelf.collection)
+    expect try_approve("bo", id) == "409 held"
+    expect try_lift(hold) == "200" and try_approve("bo", id) == "200"
+  })
+}
+
+test "any approver can reject a proposal, and the next one starts with no approvals" {
+  with_server(() => {
+    shelf = due_shelf()
+    id = propose_disposal(shelf.box)
+    for who in ["bo", "cy"] { expect try_approve(who, id) == "200" }
+    expect try_close("di", id, "reject") == "200" and status_of(id) == "rejected"
+    expect try_approve("di", id) == "409 closed"
+    expect ann().get("/disposals/{propose_disposal(shelf.box)}").int_at("approvals.size") == 0
   })
 }
