@@ -3,6 +3,7 @@
 import error
 import server/saved_state { Tx }
 import server/store
+import ./disposals
 import ./history
 import ./holds
 import ./state { State }
@@ -54,6 +55,7 @@ pub fn add(edit state: State, edit tx: Tx, title: Title, parent: RecordId?) -> R
   lineage = to_lineage(containers_under(state, parent) + [id])
   state.records.insert(id, Record { title, lineage })
   history.add(edit state, tx, :record_added(history.RecordAdded { record: id, title, parent }))
+  disposals.void_around(edit state, tx, lineage)
   id
 }
 
@@ -75,11 +77,10 @@ pub fn move(edit state: State, tx: Tx, id: Str, parent: RecordId?) {
     })
   }
 
-  history.add(edit state, tx, :record_moved(history.RecordMoved {
-    record: id,
-    from: record.parent(),
-    to: parent,
-  }))
+  entry = history.RecordMoved { record: id, from: record.parent(), to: parent }
+  history.add(edit state, tx, :record_moved(entry))
+  disposals.void_around(edit state, tx, record.lineage)
+  disposals.void_around(edit state, tx, find(state, id).lineage)
 }
 
 // A record and everything inside it, for an action that changes them all.

@@ -12,7 +12,7 @@ import ./state { State }
 
 pub type DisposalId = Text
 
-pub type Outcome = withdrawn | rejected
+pub type Outcome = withdrawn | rejected | voided
 pub data Ending { outcome: Outcome, stamp: Stamp }
 
 // `lineage` is that of the outermost record that it covers. It's open until it has an ending.
@@ -56,7 +56,7 @@ fn find_open(state: State, id: Str) -> Disposal {
 }
 
 // The open disposals on, above or within a record.
-pub fn overlapping(state: State, lineage: Lineage) -> List<DisposalId> {
+fn overlapping(state: State, lineage: Lineage) -> List<DisposalId> {
   containers = lineage[..lineage.size - 1]
   containers.flat_map(id => state.disposals.all_with_key(it => it.on, id).keys())
     + state.disposals.all_with_key(it => it.within, catalog.id_of(lineage)).keys()
@@ -125,6 +125,15 @@ pub fn reject(edit state: State, tx: Tx, id: Str, reason: Reason) {
 pub fn withdraw(edit state: State, tx: Tx, id: Str, reason: Reason) {
   record = close(edit state, tx, id, :withdrawn)
   history.add(edit state, tx, :disposal_withdrawn(DisposalNote { disposal: id, record, reason }))
+}
+
+// Ends the open disposals on, above or within a record that has changed, since they may no longer
+// cover what was proposed and signed for.
+pub fn void_around(edit state: State, tx: Tx, changed: Lineage) {
+  for id in overlapping(state, changed) {
+    record = close(edit state, tx, id, :voided)
+    history.add(edit state, tx, :disposal_voided(DisposalNote { disposal: id, record }))
+  }
 }
 
 // Returns the outermost record that the disposal covered.

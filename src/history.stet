@@ -30,6 +30,7 @@ pub type Action =
   | disposal_approved(DisposalNote)
   | disposal_rejected(DisposalNote)
   | disposal_withdrawn(DisposalNote)
+  | disposal_voided(DisposalNote)
 
 pub Action is Json { tag = :member("action") }
 
@@ -53,7 +54,8 @@ fn Action.subjects(self) -> List<Text> {
     :disposal_proposed(note)
       | :disposal_approved(note)
       | :disposal_rejected(note)
-      | :disposal_withdrawn(note) => [note.disposal, note.record]
+      | :disposal_withdrawn(note)
+      | :disposal_voided(note) => [note.disposal, note.record]
   }
 }
 

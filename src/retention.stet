@@ -5,6 +5,7 @@ import json { Json }
 import server/saved_state { Tx }
 import server/store
 import ./catalog { Lineage, RecordId, Title }
+import ./disposals
 import ./history
 import ./period { Period }
 import ./state { State }
@@ -38,7 +39,7 @@ pub fn add_rule(edit state: State, edit tx: Tx, rule: Rule) -> RuleId {
 
 // With no rule, the record goes back to inheriting one.
 pub fn set_rule(edit state: State, tx: Tx, record: Str, rule: RuleId?) {
-  _ = catalog.find(state, record)
+  lineage = catalog.find(state, record).lineage
   if state.own_rules.get(record) == rule { return }
 
   if rule is some(id) {
@@ -49,6 +50,7 @@ pub fn set_rule(edit state: State, tx: Tx, record: Str, rule: RuleId?) {
   }
 
   history.add(edit state, tx, :rule_set(history.RuleSet { record, rule }))
+  disposals.void_around(edit state, tx, lineage)
 }
 
 // The rule that governs a record, and the position in its lineage of the record that has it.

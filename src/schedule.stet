@@ -5,6 +5,7 @@ import time { Date }
 import server/saved_state { Tx }
 import server/store
 import ./catalog { Lineage, RecordId }
+import ./disposals
 import ./history
 import ./retention { Governing, Trigger }
 import ./state { State }
@@ -14,7 +15,7 @@ pub type Events = store.Table<(RecordId, Trigger), Date>
 
 // Enters an event, or corrects its date.
 pub fn enter_event(edit state: State, tx: Tx, record: Str, trigger: Trigger, date: Date) {
-  _ = catalog.find(state, record)
+  lineage = catalog.find(state, record).lineage
   if date > time.date(tx.now) {
     fail error.bad_request(
       "An event can't be entered before it has happened.",
@@ -25,13 +26,15 @@ pub fn enter_event(edit state: State, tx: Tx, record: Str, trigger: Trigger, dat
   if state.events.get((record, trigger)) == date { return }
   state.events.put((record, trigger), date)
   history.add(edit state, tx, :event_entered(history.Event { record, trigger, date }))
+  disposals.void_around(edit state, tx, lineage)
 }
 
 pub fn retract_event(edit state: State, tx: Tx, record: Str, trigger: Trigger) {
-  _ = catalog.find(state, record)
+  lineage = catalog.find(state, record).lineage
   date = state.events.get((record, trigger)) else fail error.not_found("There's no such event.")
   state.events.remove((record, trigger))
   history.add(edit state, tx, :event_retracted(history.Event { record, trigger, date }))
+  disposals.void_around(edit state, tx, lineage)
 }
 
 // The day that a record's period runs from, or none if its trigger hasn't happened. An event above

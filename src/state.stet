@@ -34,6 +34,7 @@ pub State is saved_state.Stored {
     check_retention(before, after, edit tx)
     check_holds(before, after, edit tx)
     check_disposals(before, after, edit tx)
+    check_proposed_records(before, after, edit tx)
   }
 }
 
@@ -151,4 +152,36 @@ fn check_disposals(before: State, after: State, edit tx: Tx) {
   })
 
   tx.guard_rule("a disposal only gains the caller's own approval, or ends once", is_in_order)
+}
+
+fn check_proposed_records(before: State, after: State, edit tx: Tx) {
+  // What's inside a moved record keeps its parent, and is covered by the test of that record.
+  same_records = after.records.all_changes(before.records, (_, was, now) => {
+    record = now else return true
+    if was is some(earlier) {
+      if earlier.parent() == record.parent() { return true }
+      if is_proposed(after, earlier) { return false }
+    }
+
+    not is_proposed(after, record)
+  })
+
+  same_rules = after.own_rules.all_changes(before.own_rules, (id, _, _) => {
+    after.records.get(id) is some(record) and not is_proposed(after, record)
+  })
+
+  same_events = after.events.all_changes(before.events, ((id, _), _, _) => {
+    after.records.get(id) is some(record) and not is_proposed(after, record)
+  })
+
+  tx.guard_rule(
+    "an open disposal's records keep their places, rules and events",
+    same_records and same_rules and same_events,
+  )
+}
+
+// Whether there's an open disposal on, above or within the record.
+fn is_proposed(state: State, record: Record) -> Bool {
+  state.disposals.count_by(it => it.within, catalog.id_of(record.lineage)) > 0
+    or record.lineage.any(id => state.disposals.count_by(it => it.on, id) > 0)
 }

@@ -167,3 +167,19 @@ test "only an approver signs, and only in their own name" {
     _ = draft.disposals.update(id, disposal => disposal.approvals.push(forged))
   }) == out_of_order
 }
+
+test "what an open disposal covers can't change" {
+  Shelf { state, box, folder, .. } = shelf()
+  var before = state
+  _ = before.as_ann((draft, tx) => disposals.propose(edit draft, edit tx, box))
+
+  change = each("file", "move", "rule", "event")
+  broken = broken_by_recorded(before, :archivist, draft => match change {
+    "file" => draft.records.put("new", Record { title: "New", lineage: [box, "new"] })
+    "move" => draft.records.put(folder, Record { title: "Folder", lineage: [folder] })
+    "rule" => draft.own_rules.remove(box)
+    else => draft.events.remove((box, "closed"))
+  })
+
+  expect broken == "an open disposal's records keep their places, rules and events"
+}

@@ -1,7 +1,7 @@
 import server/scenarios
 import ../scene {
   add_record, add_rule, ann, due_shelf, enter_event, give_rule, object, outcome, person, place_hold,
-  propose_disposal, try_approve, try_lift, with_server,
+  propose_disposal, try_approve, try_lift, try_move, with_server,
 }
 
 with scenarios
@@ -90,5 +90,52 @@ test "any approver can reject a proposal, and the next one starts with no approv
     expect try_close("di", id, "reject") == "200" and status_of(id) == "rejected"
     expect try_approve("di", id) == "409 closed"
     expect ann().get("/disposals/{propose_disposal(shelf.box)}").int_at("approvals.size") == 0
+  })
+}
+
+type Edit = file_into | move_away | move_into | set_rule | correct_event
+
+fn Edit.apply(self, record: Str) {
+  match self {
+    :file_into => { _ = add_record(inside: record) }
+    :move_away => expect try_move(record, add_record()) == "200"
+    :move_into => expect try_move(add_record(), record) == "200"
+    :set_rule => give_rule(record, add_rule("closed", `{"years":2}`))
+    :correct_event => enter_event(record, "closed", "2019-01-01")
+  }
+}
+
+test "a change to what was signed for voids the proposal, and one beside it doesn't" {
+  change = each(Edit.all)
+  with_server(() => {
+    for target in ["collection", "box", "folder", "neighbor"] {
+      shelf = due_shelf()
+      neighbor = add_record(inside: shelf.collection)
+      id = propose_disposal(shelf.box)
+      for who in ["bo", "cy"] { expect try_approve(who, id) == "200" }
+
+      change.apply(match target {
+        "collection" => shelf.collection
+        "box" => shelf.box
+        "folder" => shelf.folder
+        else => neighbor
+      })
+
+      is_beside =
+        target == "neighbor" or (target == "collection" and change is :file_into | :move_into)
+      expect status_of(id) == if is_beside { "approved" } else { "voided" }
+      expect ann().get("/history?about={id}").contains("disposal_voided") == not is_beside
+    }
+  })
+}
+
+test "a request that changes nothing leaves a proposal open" {
+  with_server(() => {
+    shelf = due_shelf()
+    id = propose_disposal(shelf.box)
+    expect try_move(shelf.box, shelf.collection) == "200"
+    expect ann().delete("/records/{shelf.box}/rule").status() == 200
+    enter_event(shelf.collection, "closed", "2020-01-01")
+    expect status_of(id) == "pending"
   })
 }
