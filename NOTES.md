@@ -19,3 +19,5 @@ Where a wrong guess could destroy something, the program takes the answer that k
 
 ## Other rules
 - Moving a record voids the open disposals on, above or within it, and one on or above the place where it goes. So does filing a record inside what's proposed, or changing a rule or an event on, above or within it. A voided disposal has to be proposed and approved again.
+- A held record can't be proposed or approved either. Approvals from before the hold count again once it's lifted.
+- Records can still be filed or moved into a held container, and its rules and events can still be entered.

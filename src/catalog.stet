@@ -3,7 +3,7 @@
 import error
 import server/saved_state { Tx }
 import server/store
-import ./disposals
+import ./disposals { DisposalId }
 import ./history
 import ./holds
 import ./state { State }
@@ -26,7 +26,8 @@ pub fn id_of(lineage: Lineage) -> RecordId { lineage[lineage.size - 1] }
 // Whether two records are the same, or one is inside the other.
 pub fn overlap(a: Lineage, b: Lineage) -> Bool { a.has(id_of(b)) or b.has(id_of(a)) }
 
-pub data Record { title: Title, lineage: Lineage }
+// A destroyed record stays in the catalog, as it was then, but is left out of the indexes.
+pub data Record { title: Title, lineage: Lineage, destroyed_by: DisposalId? = none }
 
 pub fn Record.parent(self) -> RecordId? { @lineage.get(@lineage.size - 2) }
 
@@ -38,6 +39,7 @@ pub data RecordIndexes { parent: store.Index<RecordId>, within: store.Index<Reco
 
 pub RecordIndexes is store.Indexes<RecordId, Record> {
   fn add_keys(edit self, _id: RecordId, record: Record) {
+    if record.destroyed_by is not none { return }
     @parent.add(record.parent() else archive)
     @within.add(archive)
     for id in record.lineage { @within.add(id) }
@@ -48,6 +50,16 @@ pub type Records = store.Table<RecordId, Record, store.InMemory, RecordIndexes>
 
 pub fn find(state: State, id: Str) -> Record {
   state.records.get(id) else fail error.not_found("There's no such record.")
+}
+
+// Like `find`, but for an action, which a destroyed record refuses.
+pub fn find_kept(state: State, id: Str) -> Record {
+  record = find(state, id)
+  if record.destroyed_by is not none {
+    fail error.conflict("The record has been destroyed.", code: "destroyed")
+  }
+
+  record
 }
 
 pub fn add(edit state: State, edit tx: Tx, title: Title, parent: RecordId?) -> RecordId {
@@ -61,7 +73,7 @@ pub fn add(edit state: State, edit tx: Tx, title: Title, parent: RecordId?) -> R
 
 // Moves a record, with all that's inside it, into `parent` or else to the top level.
 pub fn move(edit state: State, tx: Tx, id: Str, parent: RecordId?) {
-  record = find(state, id)
+  record = find_kept(state, id)
   containers = containers_under(state, parent)
   if containers.has(id) {
     fail error.conflict("A record can't go inside itself.", code: "cycle")
@@ -97,7 +109,7 @@ pub fn batch(state: State, id: Str) -> List<RecordId> {
 
 // The containers that a record has if it's directly inside `parent`.
 fn containers_under(state: State, parent: RecordId?) -> List<RecordId> {
-  find(state, parent else return []).lineage
+  find_kept(state, parent else return []).lineage
 }
 
 fn to_lineage(take ids: List<RecordId>) -> Lineage {

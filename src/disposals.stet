@@ -7,12 +7,13 @@ import server/store
 import ./catalog { Lineage, RecordId }
 import ./history { DisposalNote, Reason, Stamp }
 import ./holds
+import ./retention
 import ./schedule
 import ./state { State }
 
 pub type DisposalId = Text
 
-pub type Outcome = withdrawn | rejected | voided
+pub type Outcome = withdrawn | rejected | voided | destroyed
 pub data Ending { outcome: Outcome, stamp: Stamp }
 
 // `lineage` is that of the outermost record that it covers. It's open until it has an ending.
@@ -77,7 +78,7 @@ fn disposable(state: State, lineage: Lineage, now: Moment) -> List<RecordId> {
 }
 
 pub fn propose(edit state: State, edit tx: Tx, record: Str) -> DisposalId {
-  lineage = catalog.find(state, record).lineage
+  lineage = catalog.find_kept(state, record).lineage
   record_count = disposable(state, lineage, tx.now).size
   if not overlapping(state, lineage).is_empty() {
     fail error.conflict(
@@ -115,6 +116,32 @@ pub fn approve(edit state: State, tx: Tx, id: Str) {
 
   record = catalog.id_of(disposal.lineage)
   history.add(edit state, tx, :disposal_approved(DisposalNote { disposal: id, record }))
+}
+
+// Holds and periods are tested again here, since a hold may have come after both approvals.
+pub fn destroy(edit state: State, tx: Tx, id: Str) {
+  disposal = find_open(state, id)
+  if not disposal.is_approved() {
+    fail error.conflict("It needs two approvals.", code: "not_approved")
+  }
+
+  covered = disposable(state, disposal.lineage, tx.now)
+
+  record = close(edit state, tx, id, :destroyed)
+  history.add(edit state, tx, :disposal_carried_out(DisposalNote { disposal: id, record }))
+  for covered_id in covered {
+    history.add(edit state, tx, :record_destroyed(certificate(state, id, covered_id)))
+    _ = state.records.update(covered_id, destroyed => { destroyed.destroyed_by = id })
+  }
+}
+
+// Why a record could be destroyed. Its containers' rules and events may change afterward.
+fn certificate(state: State, disposal: Str, record: Str) -> history.RecordDestroyed {
+  lineage = catalog.find(state, record).lineage
+  governing = retention.governing(state, lineage) else panic("a due record has a rule")
+  triggered_on = schedule.triggered_on(state, lineage, governing)
+    else panic("a due record's trigger has happened")
+  history.RecordDestroyed { record, disposal, rule: governing.id, triggered_on }
 }
 
 pub fn reject(edit state: State, tx: Tx, id: Str, reason: Reason) {

@@ -31,6 +31,8 @@ pub type Action =
   | disposal_rejected(DisposalNote)
   | disposal_withdrawn(DisposalNote)
   | disposal_voided(DisposalNote)
+  | disposal_carried_out(DisposalNote)
+  | record_destroyed(RecordDestroyed)
 
 pub Action is Json { tag = :member("action") }
 
@@ -41,6 +43,13 @@ pub data RuleSet { record: RecordId, rule: RuleId? }
 pub data Event { record: RecordId, trigger: Text, date: Date }
 pub data HoldNote { hold: HoldId, record: RecordId, reason: Text }
 pub data DisposalNote { disposal: DisposalId, record: RecordId, reason: Text? = none }
+
+pub data RecordDestroyed {
+  record: RecordId,
+  disposal: DisposalId,
+  rule: RuleId,
+  triggered_on: Date,
+}
 
 // The ids that an entry can be found by.
 fn Action.subjects(self) -> List<Text> {
@@ -55,7 +64,9 @@ fn Action.subjects(self) -> List<Text> {
       | :disposal_approved(note)
       | :disposal_rejected(note)
       | :disposal_withdrawn(note)
-      | :disposal_voided(note) => [note.disposal, note.record]
+      | :disposal_voided(note)
+      | :disposal_carried_out(note) => [note.disposal, note.record]
+    :record_destroyed(destroyed) => [destroyed.record, destroyed.disposal, destroyed.rule]
   }
 }
 

@@ -44,7 +44,7 @@ pub fn refuse_if_held(state: State, lineage: Lineage) {
 }
 
 pub fn place(edit state: State, edit tx: Tx, record: Str, reason: Reason) -> HoldId {
-  lineage = catalog.find(state, record).lineage
+  lineage = catalog.find_kept(state, record).lineage
   id = tx.new_id()
   state.holds.insert(id, Hold { lineage, reason, placed: history.stamp(tx) })
   history.add(edit state, tx, :hold_placed(history.HoldNote { hold: id, record, reason }))

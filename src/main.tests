@@ -5,7 +5,7 @@ import server/request_search
 import server/scenarios
 import ./scene {
   add_record, add_rule, ann, enter_event, give_rule, place_hold, due_shelf, propose_disposal,
-  try_approve, try_lift, try_move, object, person, with_server,
+  try_approve, approved_disposal, try_destroy, try_lift, try_move, object, person, with_server,
 }
 
 with scenarios
@@ -20,6 +20,8 @@ fn set_up(name: Str) -> Customer {
   expect try_lift(place_hold(box)) == "200"
   _ = place_hold(add_record())
   expect try_approve("cy", propose_disposal(due_shelf().box)) == "200"
+  expect try_destroy(approved_disposal(due_shelf().box)) == "200"
+  _ = approved_disposal(due_shelf().box)
   Customer {
     people: [ann(), bo, lee, rae],
     refused: [

@@ -39,7 +39,7 @@ pub fn add_rule(edit state: State, edit tx: Tx, rule: Rule) -> RuleId {
 
 // With no rule, the record goes back to inheriting one.
 pub fn set_rule(edit state: State, tx: Tx, record: Str, rule: RuleId?) {
-  lineage = catalog.find(state, record).lineage
+  lineage = catalog.find_kept(state, record).lineage
   if state.own_rules.get(record) == rule { return }
 
   if rule is some(id) {

@@ -94,3 +94,17 @@ pub fn propose_disposal(record: Str, who: Str = "ann") -> Text {
 pub fn try_approve(who: Str, disposal: Str) -> Text {
   outcome(person(who).post("/disposals/{disposal}/approve", ""))
 }
+
+pub fn approved_disposal(record: Str) -> Text {
+  id = propose_disposal(record)
+  for who in ["bo", "cy"] { expect try_approve(who, id) == "200" }
+  id
+}
+
+pub fn try_destroy(disposal: Str) -> Text {
+  outcome(ann().post("/disposals/{disposal}/destroy", ""))
+}
+
+pub fn is_destroyed(record: Str) -> Bool {
+  ann().get("/records/{record}").json_at("destroyed_by") != "null"
+}

@@ -15,7 +15,7 @@ pub type Events = store.Table<(RecordId, Trigger), Date>
 
 // Enters an event, or corrects its date.
 pub fn enter_event(edit state: State, tx: Tx, record: Str, trigger: Trigger, date: Date) {
-  lineage = catalog.find(state, record).lineage
+  lineage = catalog.find_kept(state, record).lineage
   if date > time.date(tx.now) {
     fail error.bad_request(
       "An event can't be entered before it has happened.",
@@ -30,7 +30,7 @@ pub fn enter_event(edit state: State, tx: Tx, record: Str, trigger: Trigger, dat
 }
 
 pub fn retract_event(edit state: State, tx: Tx, record: Str, trigger: Trigger) {
-  lineage = catalog.find(state, record).lineage
+  lineage = catalog.find_kept(state, record).lineage
   date = state.events.get((record, trigger)) else fail error.not_found("There's no such event.")
   state.events.remove((record, trigger))
   history.add(edit state, tx, :event_retracted(history.Event { record, trigger, date }))

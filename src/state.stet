@@ -1,5 +1,6 @@
 // The stored data, and the rules that every change to it has to pass.
 
+import time
 import server/saved_state { Tx }
 import server/store
 import ./access { Duty }
@@ -35,6 +36,7 @@ pub State is saved_state.Stored {
     check_holds(before, after, edit tx)
     check_disposals(before, after, edit tx)
     check_proposed_records(before, after, edit tx)
+    check_destruction(before, after, edit tx)
   }
 }
 
@@ -90,8 +92,11 @@ fn check_history(before: State, after: State, edit tx: Tx) {
 }
 
 fn check_catalog(before: State, after: State, edit tx: Tx) {
-  none_removed = after.records.all_changes(before.records, (_, _, record) => record is not none)
-  tx.guard_rule("a record never leaves the catalog", none_removed)
+  none_removed = after.records.all_changes(before.records, (_, was, now) => {
+    now is not none and was?.destroyed_by is none
+  })
+
+  tx.guard_rule("a record never leaves the catalog, or changes once it's destroyed", none_removed)
 
   // Whatever asks what's above or within a record relies on this.
   lineages_agree = after.records.all_changes(before.records, (id, was, now) => {
@@ -105,7 +110,9 @@ fn check_catalog(before: State, after: State, edit tx: Tx) {
 
 fn follows_parent(state: State, id: Str, record: Record) -> Bool {
   parent_id = record.parent() else return record.lineage == [id]
-  state.records.get(parent_id) is some(parent) and record.lineage == parent.lineage + [id]
+  state.records.get(parent_id) is some(parent)
+    and parent.destroyed_by is none
+    and record.lineage == parent.lineage + [id]
 }
 
 fn children_follow(state: State, id: Str) -> Bool {
@@ -184,4 +191,43 @@ fn check_proposed_records(before: State, after: State, edit tx: Tx) {
 fn is_proposed(state: State, record: Record) -> Bool {
   state.disposals.count_by(it => it.within, catalog.id_of(record.lineage)) > 0
     or record.lineage.any(id => state.disposals.count_by(it => it.on, id) > 0)
+}
+
+// Whether each record that the change destroys passes `test`, along with its disposal's id.
+inline fn all_destroyed(before: State, after: State, test: fn(Record, Str) -> Bool) -> Bool {
+  after.records.all_changes(before.records, (_, _, now) => {
+    record = now else return true
+    test(record, record.destroyed_by else return true)
+  })
+}
+
+fn check_destruction(before: State, after: State, edit tx: Tx) {
+  today = time.date(tx.now)
+  are_due =
+    all_destroyed(before, after, (record, _) => schedule.is_due(before, record.lineage, today))
+  tx.guard_rule("nothing is destroyed before it's due", are_due)
+
+  are_approved = all_destroyed(before, after, (record, id) => {
+    before.disposals.get(id) is some(disposal)
+      and disposal.ending is none
+      and record.lineage.has(catalog.id_of(disposal.lineage))
+      and has_two_other_approvers(disposal)
+  })
+
+  tx.guard_rule("nothing is destroyed without two other people's approval", are_approved)
+
+  are_free = all_destroyed(before, after, (record, _) => not holds.is_held(before, record.lineage))
+  tx.guard_rule("nothing is destroyed under a hold", are_free)
+
+  are_empty = all_destroyed(before, after, (record, _) => {
+    after.records.count_by(it => it.within, catalog.id_of(record.lineage)) == 0
+  })
+
+  tx.guard_rule("what's inside a destroyed record is destroyed too", are_empty)
+}
+
+fn has_two_other_approvers(disposal: Disposal) -> Bool {
+  [first, second, ..] = disposal.approvals else return false
+  proposer = disposal.proposed.by
+  first.by != second.by and first.by != proposer and second.by != proposer
 }

@@ -80,7 +80,7 @@ fn broken_by_recorded(before: State, duty: Duty, make_edit: fn(edit State)) -> T
 test "a record can't vanish, or disagree with its parent about where it is" {
   Shelf { state: before, box, folder, .. } = shelf()
   expect broken_by_recorded(before, :archivist, state => state.records.remove(folder))
-    == "a record never leaves the catalog"
+    == "a record never leaves the catalog, or changes once it's destroyed"
 
   wrong: List<catalog.Lineage> = [["other"], ["nowhere", "new"], [folder, "new"]]
   for lineage in wrong {
@@ -182,4 +182,53 @@ test "what an open disposal covers can't change" {
   })
 
   expect broken == "an open disposal's records keep their places, rules and events"
+}
+
+// A shelf whose box Ann has proposed, and these people have signed for. Returns the disposal's id
+// too.
+fn signed_shelf(signers: [Str]) -> (Shelf, Text) {
+  var made = shelf()
+  box = copy made.box
+  id = made.state.as_ann((draft, tx) => disposals.propose(edit draft, edit tx, box))
+  approvals = signers.map(by => history.Stamp { by, at: Moment.epoch() })
+  _ = made.state.disposals.update(id, disposal => { disposal.approvals = approvals })
+  (made, id)
+}
+
+fn broken_by_destroying(before: State, records: [Str], disposal: Str) -> Text? {
+  broken_by_recorded(
+    before,
+    :archivist,
+    draft => for id in records {
+      _ = draft.records.update(id, record => { record.destroyed_by = disposal })
+    },
+  )
+}
+
+test "destruction takes two approvers other than the proposer" {
+  wrong: List<List<Text>> = [[], ["bo"], ["bo", "bo"], ["ann", "bo"], ["bo", "ann"]]
+  for signers in wrong {
+    (made, id) = signed_shelf(signers.map(name => name[..]))
+    expect broken_by_destroying(made.state, [made.box, made.folder], id)
+      == "nothing is destroyed without two other people's approval"
+  }
+}
+
+test "an approved disposal can't destroy early, under a hold, in part or twice" {
+  (Shelf { state, box, folder, .. }, id) = signed_shelf(["bo", "cy"])
+  expect broken_by_destroying(state, [box, folder], id) is none
+  expect broken_by_destroying(state, [box], id)
+    == "what's inside a destroyed record is destroyed too"
+
+  var untriggered = copy state, held = copy state, done = copy state
+  untriggered.events.remove((box, "closed"))
+  expect broken_by_destroying(untriggered, [box, folder], id)
+    == "nothing is destroyed before it's due"
+
+  _ = held.as_ann((draft, tx) => holds.place(edit draft, edit tx, box, "Suit"))
+  expect broken_by_destroying(held, [folder], id) == "nothing is destroyed under a hold"
+
+  done.as_ann((draft, tx) => disposals.destroy(edit draft, tx, id))
+  expect broken_by_destroying(done, [folder], "other")
+    == "a record never leaves the catalog, or changes once it's destroyed"
 }

@@ -18,6 +18,7 @@ pub fn add_routes(edit router: http.Router<Text>) {
   router.write("POST /disposals/:id/approve", approve)
   router.write("POST /disposals/:id/reject", reject)
   router.write("POST /disposals/:id/withdraw", withdraw)
+  router.write("POST /disposals/:id/destroy", destroy)
 }
 
 data DisposalView {
@@ -95,6 +96,13 @@ fn reject(approver: Approver, request: Request, id: Str, why: Explanation) -> Re
 fn withdraw(archivist: Archivist, request: Request, id: Str, why: Explanation) -> Response {
   database.write(request, archivist.caller, (state, tx) => {
     disposals.withdraw(edit state, tx, id, why.reason)
+    http.json_of(200, current(state, id))
+  })
+}
+
+fn destroy(archivist: Archivist, request: Request, id: Str) -> Response {
+  database.write(request, archivist.caller, (state, tx) => {
+    disposals.destroy(edit state, tx, id)
     http.json_of(200, current(state, id))
   })
 }

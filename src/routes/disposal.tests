@@ -1,7 +1,8 @@
-import server/scenarios
+import server/scenarios { day, move_clock }
 import ../scene {
   add_record, add_rule, ann, due_shelf, enter_event, give_rule, object, outcome, person, place_hold,
-  propose_disposal, try_approve, try_lift, try_move, with_server,
+  propose_disposal, try_approve, try_lift, try_move, approved_disposal, is_destroyed, try_destroy,
+  with_server,
 }
 
 with scenarios
@@ -85,8 +86,7 @@ test "nobody signs for a held record" {
 test "any approver can reject a proposal, and the next one starts with no approvals" {
   with_server(() => {
     shelf = due_shelf()
-    id = propose_disposal(shelf.box)
-    for who in ["bo", "cy"] { expect try_approve(who, id) == "200" }
+    id = approved_disposal(shelf.box)
     expect try_close("di", id, "reject") == "200" and status_of(id) == "rejected"
     expect try_approve("di", id) == "409 closed"
     expect ann().get("/disposals/{propose_disposal(shelf.box)}").int_at("approvals.size") == 0
@@ -111,8 +111,7 @@ test "a change to what was signed for voids the proposal, and one beside it does
     for target in ["collection", "box", "folder", "neighbor"] {
       shelf = due_shelf()
       neighbor = add_record(inside: shelf.collection)
-      id = propose_disposal(shelf.box)
-      for who in ["bo", "cy"] { expect try_approve(who, id) == "200" }
+      id = approved_disposal(shelf.box)
 
       change.apply(match target {
         "collection" => shelf.collection
@@ -125,6 +124,7 @@ test "a change to what was signed for voids the proposal, and one beside it does
         target == "neighbor" or (target == "collection" and change is :file_into | :move_into)
       expect status_of(id) == if is_beside { "approved" } else { "voided" }
       expect ann().get("/history?about={id}").contains("disposal_voided") == not is_beside
+      expect try_destroy(id) == if is_beside { "200" } else { "409 closed" }
     }
   })
 }
@@ -137,5 +137,81 @@ test "a request that changes nothing leaves a proposal open" {
     expect ann().delete("/records/{shelf.box}/rule").status() == 200
     enter_event(shelf.collection, "closed", "2020-01-01")
     expect status_of(id) == "pending"
+  })
+}
+
+test "the second approval lets a box be destroyed, with what's in it and nothing else" {
+  with_server(() => {
+    shelf = due_shelf()
+    id = propose_disposal(shelf.box)
+    for who in ["bo", "cy"] {
+      expect try_destroy(id) == "409 not_approved"
+      expect try_approve(who, id) == "200"
+    }
+
+    expect try_destroy(id) == "200" and status_of(id) == "destroyed"
+    expect is_destroyed(shelf.box)
+      and is_destroyed(shelf.folder)
+      and not is_destroyed(shelf.collection)
+    expect ann().get("/schedule").int_at("items.size") == 1
+    expect try_destroy(id) == "409 closed"
+
+    story = ann().get("/history?about={shelf.folder}")
+    expect story.text_at("items.1.action") == "record_destroyed"
+    expect story.text_at("items.1.disposal") == id
+      and story.text_at("items.1.triggered_on") == "2020-01-01"
+  })
+}
+
+test "a hold above, on or within blocks destruction, even after both approvals" {
+  with_server(() => {
+    shelf = due_shelf()
+    neighbor = add_record(inside: shelf.collection)
+    id = approved_disposal(shelf.box)
+    for record in [shelf.collection, shelf.box, shelf.folder] {
+      hold = place_hold(record)
+      expect try_destroy(id) == "409 held" and not is_destroyed(shelf.folder)
+      expect ann().get("/disposals/{id}").json_at("is_held") == "true"
+      expect try_lift(hold) == "200"
+    }
+
+    _ = place_hold(neighbor)
+    expect try_destroy(id) == "200"
+  })
+}
+
+test "a proposal that was made while the clock was fast can't be carried out early" {
+  with_server(() => {
+    shelf = due_shelf()
+    enter_event(shelf.folder, "closed", "2027-01-01")
+    move_clock(day * 365)
+    id = approved_disposal(shelf.box)
+    move_clock(day * -365)
+    expect try_destroy(id) == "409 not_due"
+  })
+}
+
+test "a destroyed record refuses every action" {
+  with_server(() => {
+    shelf = due_shelf()
+    box = shelf.box
+    expect try_destroy(approved_disposal(box)) == "200"
+
+    for refusal in [
+      try_propose(box),
+      try_move(box, add_record()),
+      try_move(add_record(), box),
+      outcome(
+        ann().post("/records", json.object().put("title", "Late").put("parent", box).finish())
+      ),
+      outcome(ann().delete("/records/{box}/rule")),
+      outcome(ann().post("/records/{box}/events", `{"trigger":"closed","date":"2020-01-01"}`)),
+      outcome(
+        person("lee")
+          .post("/holds", json.object().put("record", box).put("reason", "Late").finish())
+      ),
+    ] {
+      expect refusal == "409 destroyed"
+    }
   })
 }

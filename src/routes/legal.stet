@@ -33,7 +33,7 @@ data Wanted is http.Query {
 
 fn list(_: SignedIn<Text>, request: Request, wanted: Wanted) -> Page<HoldView> {
   database.read(request, state => {
-    blocked = if wanted.blocking is some(id) { some(catalog.find(state, id)) } else { none }
+    blocked = if wanted.blocking is some(id) { some(catalog.find_kept(state, id)) } else { none }
     in_force = state.holds.all_with_key(it => it.within, catalog.archive)
     Page(in_force.page(wanted.from, wanted.limit, (id, hold) => {
       if blocked is some(record) and not catalog.overlap(record.lineage, hold.lineage) {

@@ -7,6 +7,7 @@ import server/http { Created, Reply, Request, Response, SignedIn }
 import server/verbs { Verbs }
 import ../access { Archivist }
 import ../catalog { Record, RecordId, Title }
+import ../disposals { DisposalId }
 import ../holds
 import ../retention { Rule, RuleId }
 import ../schedule
@@ -31,16 +32,22 @@ pub data RecordView {
   rule: InheritedRule? = none,
   triggered_on: Date? = none,
   keep_through: Date? = none,
-  is_due: Bool,
-  is_held: Bool,
+  is_due: Bool = false,
+  is_held: Bool = false,
+  destroyed_by: DisposalId?,
 }
 
 pub RecordView is Json { writes_null = true }
 
 fn view(state: State, id: Str, record: Record, now: Moment) -> RecordView {
-  is_due = schedule.is_due(state, record.lineage, time.date(now))
-  is_held = holds.is_held(state, record.lineage)
-  var shown = RecordView { id, title: record.title, parent: record.parent(), is_due, is_held }
+  Record { title, destroyed_by, .. } = record
+  var shown = RecordView { id, title, parent: record.parent(), destroyed_by }
+
+  // Nothing governs it any longer. The history has the rule and the date that it went under.
+  if destroyed_by is not none { return shown }
+
+  shown.is_due = schedule.is_due(state, record.lineage, time.date(now))
+  shown.is_held = holds.is_held(state, record.lineage)
   if retention.governing(state, record.lineage) is some(governing) {
     set_on = record.lineage[governing.level]
     shown.rule = InheritedRule { id: governing.id, set_on, terms: Flat(governing.rule) }
