@@ -20,11 +20,15 @@ import ./routes/rules
 import ./state { database }
 
 fn add_routes(edit router: http.Router<Text>) {
-  records.add_routes(edit router)
-  rules.add_routes(edit router)
-  events.add_routes(edit router)
+  // One change here may move, destroy or void the proposals of thousands of records.
+  router.with(http.Options { cpu: 20s }, group => {
+    records.add_routes(edit group)
+    rules.add_routes(edit group)
+    events.add_routes(edit group)
+    disposal.add_routes(edit group)
+  })
+
   legal.add_routes(edit router)
-  disposal.add_routes(edit router)
   audit.add_routes(edit router)
   router.health("/healthz", () => true)
 }
