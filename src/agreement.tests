@@ -1,0 +1,195 @@
+// Takes generated steps on both the server and the plain model, and compares them after each.
+
+import json
+import time
+import server/scenarios { Reply, day, move_clock, power_loss, start }
+import ./model { Kind, Model, Verdict }
+import ./scene { add_rule, ann, object, person, with_server }
+
+// Picks one of whatever there is at the time.
+type Pick = Int where 0 <= it < 8
+type DaysAgo = Int where -1 <= it <= 6
+type Signer = bo | cy | max
+
+type Step =
+  | add(Pick?)
+  | move(Pick, Pick?)
+  | set_rule(Pick, Kind?)
+  | enter(Pick, Kind, DaysAgo)
+  | retract(Pick, Kind)
+  | hold(Pick)
+  | lift(Pick)
+  | propose(Pick)
+  | approve(Pick, Signer)
+  | reject(Pick)
+  | destroy(Pick)
+  | get_approved(Pick)  // Single steps would seldom get this far.
+  | next_day
+  | power_failure
+
+// The model, and the server's ids for what's in it.
+type Pair {
+  model: Model = Model {},
+  rules: List<Text>,
+  records: List<Text> = [],
+  holds: List<Text> = [],
+  disposals: List<Text> = [],
+  entries_seen: Int,
+}
+
+fn date_of(days: Int) -> Text {
+  "{time.Date { year: 2027, month: 3, day: 1 }.plus_days(days) else panic("it's in range")}"
+}
+
+// Expects the reply and the history to match the verdict, and returns the id of what was made.
+fn Pair.agree(edit self, verdict: Verdict, reply: Reply) -> List<Text> {
+  expect (400 <= reply.status() < 500) == (verdict == :refused) and reply.status() < 500
+  entries = ann().get("/history?limit=500").int_at("items.size")
+  expect (entries > @entries_seen) == (verdict == :done)
+  @entries_seen = entries
+  if reply.status() == 201 { [reply.text_at("id")] } else { [] }
+}
+
+fn Pair.record(self, pick: Int) -> Int { pick % @records.size }
+fn Pair.path(self, pick: Int) -> Text { "/records/{@records[@record(pick)]}" }
+
+// Counts back from the newest, which is the likeliest to be open.
+fn Pair.on_disposal(
+  edit self,
+  pick: Int,
+  who: Str,
+  verb: Str,
+  body: Str,
+  decide: fn(edit Model, Int) -> Verdict,
+) {
+  if @disposals.is_empty() { return }
+  at = @disposals.size - 1 - pick % @disposals.size
+  verdict = decide(edit @model, at)
+  _ = @agree(verdict, person(who).post("/disposals/{@disposals[at]}/{verb}", body))
+}
+
+fn Pair.perform(edit self, step: Step) {
+  match step {
+    :add(pick) => {
+      parent = pick.map(n => @record(n))
+      body = json.object().put("title", "Papers").put("parent", parent.map(at => copy @records[at]))
+      made = @agree(@model.add(parent), ann().post("/records", body.finish()))
+      @records += made
+    }
+    :move(pick, to) => {
+      path = "{@path(pick)}/parent"
+      parent = to.map(n => @record(n))
+      reply = if parent is some(at) {
+        ann().put(path, object("parent", @records[at]))
+      } else {
+        ann().delete(path)
+      }
+
+      _ = @agree(@model.move(@record(pick), parent), reply)
+    }
+    :set_rule(pick, rule) => {
+      path = "{@path(pick)}/rule"
+      reply = if rule is some(kind) {
+        ann().put(path, object("rule", @rules[Int(kind)]))
+      } else {
+        ann().delete(path)
+      }
+
+      _ = @agree(@model.set_rule(@record(pick), rule), reply)
+    }
+    :enter(pick, kind, days_ago) => {
+      on = @model.today - days_ago
+      body = json.object().put("trigger", kind.trigger).put("date", date_of(on)).finish()
+      _ = @agree(
+        @model.enter(@record(pick), kind.trigger, on),
+        ann().post("{@path(pick)}/events", body),
+      )
+    }
+    :retract(pick, kind) => {
+      reply = ann().delete("{@path(pick)}/events/{kind.trigger}")
+      _ = @agree(@model.retract(@record(pick), kind.trigger), reply)
+    }
+    :hold(pick) => {
+      body = json.object().put("record", @records[@record(pick)]).put("reason", "Suit").finish()
+      made = @agree(@model.hold(@record(pick)), person("lee").post("/holds", body))
+      @holds += made
+    }
+    :lift(pick) => if not @holds.is_empty() {
+      at = pick % @holds.size
+      reply = person("lee").post("/holds/{@holds[at]}/lift", object("reason", "Settled"))
+      _ = @agree(@model.lift(at), reply)
+    }
+    :propose(pick) => {
+      reply = person("max").post("/disposals", object("record", @records[@record(pick)]))
+      made = @agree(@model.propose(@record(pick), "max"), reply)
+      @disposals += made
+    }
+    :approve(pick, signer) =>
+      @on_disposal(pick, signer.name, "approve", "", (plain, at) => plain.approve(at, signer.name))
+    :reject(pick) =>
+      @on_disposal(pick, "di", "reject", object("reason", "No"), (plain, at) => plain.close(at))
+    :destroy(pick) => @on_disposal(pick, "ann", "destroy", "", (plain, at) => plain.destroy(at))
+    :get_approved(pick) => {
+      @perform(:propose(pick))
+      for signer in [Signer.bo, :cy] { @perform(:approve(0, signer)) }
+    }
+    :next_day => {
+      move_clock(day)
+      @model.today += 1
+    }
+    :power_failure => {
+      power_loss()
+      start([])
+    }
+  }
+}
+
+fn Pair.compare(self) {
+  listed = ann().get("/schedule")
+  var row = 0
+  for at, item in @model.items {
+    if item.is_destroyed { continue }
+    expect listed.text_at("items.{row}.id") == @records[at]
+    expect listed.json_at("items.{row}.is_due") == "{@model.is_due(at)}"
+    expect listed.json_at("items.{row}.is_held") == "{@model.is_held(at)}"
+    row += 1
+  }
+
+  expect listed.int_at("items.size") == row
+  open = ann().get("/disposals")
+  for at, proposal in @model.proposals { expect open.contains(@disposals[at]) == proposal.is_open }
+}
+
+// Two boxes in a collection that's due, and a folder in the first box.
+const opening: List<Step> = [
+  :add(none),
+  :add(0),
+  :add(0),
+  :add(1),
+  :set_rule(0, :brief),
+  :enter(0, :brief, 3),
+]
+
+type Steps = List<Step> where it.size <= 24
+
+test "the server agrees with a plain model" (first: Pick, steps: Steps) with scenarios {
+  set_time_limit(5m)
+  with_server(() => {
+    rules =
+      Kind.all.map(kind => add_rule(kind.trigger, json.object().put("days", kind.days).finish()))
+    var pair = Pair { rules, entries_seen: Kind.all.size }
+    for step in opening { pair.perform(step) }
+    pair.perform(:get_approved(first))
+    for step in steps {
+      pair.perform(step)
+      pair.compare()
+    }
+
+    // Whatever can still be destroyed now is.
+    for pick in 0..pair.disposals.size {
+      pair.on_disposal(pick, "ann", "destroy", "", (plain, at) => plain.destroy(at))
+    }
+
+    pair.compare()
+  })
+}

@@ -1,0 +1,171 @@
+// A slow, plain archive, written from SPEC.md and NOTES.md. It calls nothing of the server's.
+// Records, holds and proposals are known by their positions, and days by their distance from the
+// scene's first.
+
+pub table Kind | trigger: Str | days: Int {
+  brief        | "closed"     | 1
+  lengthy      | "closed"     | 4
+  personal     | "died"       | 0
+}
+
+pub data Item {
+  parent: Int?,
+  rule: Kind? = none,
+  events: Map<Text, Int> = Map(),
+  is_destroyed: Bool = false,
+}
+
+pub data Freeze { record: Int, is_lifted: Bool = false }
+
+// A record, its parent, its rule and the day that its period runs from.
+pub data Fact { record: Int, parent: Int?, rule: Kind?, start: Int? }
+
+pub data Proposal {
+  record: Int,
+  proposer: Text,
+  facts: List<Fact>,  // as they were when it was proposed
+  signers: Set<Text> = Set(),
+  is_open: Bool = true,
+}
+
+pub data Model {
+  items: List<Item> = [],
+  freezes: List<Freeze> = [],
+  proposals: List<Proposal> = [],
+  today: Int = 0,
+}
+
+// A record contains itself.
+pub fn Model.contains(self, outer: Int, inner: Int) -> Bool {
+  outer == inner or (@items[inner].parent is some(parent) and @contains(outer, parent))
+}
+
+fn Model.touch(self, a: Int, b: Int) -> Bool { @contains(a, b) or @contains(b, a) }
+
+fn Model.fact(self, record: Int) -> Fact {
+  var at: Int? = record, path = List<Item>()
+  while at is some(level) {
+    path.push(@items[level])
+    if @items[level].rule is some(kind) {
+      start = path.filter_map(item => item.events.get(kind.trigger)).max()
+      return Fact { record, parent: @items[record].parent, rule: kind, start }
+    }
+
+    at = @items[level].parent
+  }
+
+  Fact { record, parent: @items[record].parent, rule: none, start: none }
+}
+
+fn Model.facts(self, outer: Int) -> List<Fact> {
+  all = List.filled_by(@items.size, record => @fact(record))
+  all.filter(fact => @contains(outer, fact.record) and not @items[fact.record].is_destroyed)
+}
+
+pub fn Model.is_due(self, record: Int) -> Bool {
+  fact = @fact(record)
+  fact.rule is some(kind) and fact.start is some(start) and @today - start > kind.days
+}
+
+pub fn Model.is_held(self, record: Int) -> Bool {
+  @freezes.any(freeze => not freeze.is_lifted and @touch(freeze.record, record))
+}
+
+fn Model.may_go(self, record: Int) -> Bool {
+  not @is_held(record) and @facts(record).all(fact => @is_due(fact.record))
+}
+
+fn Model.void_around(edit self, record: Int) {
+  for i in 0..@proposals.size {
+    if @touch(@proposals[i].record, record) { @proposals[i].is_open = false }
+  }
+}
+
+// Whether a request is refused, allowed but changes nothing, or done.
+pub type Verdict = refused | idle | done
+
+pub fn Model.add(edit self, parent: Int?) -> Verdict {
+  if parent is some(record) and @items[record].is_destroyed { return :refused }
+  @items.push(Item { parent })
+  @void_around(@items.size - 1)
+  :done
+}
+
+pub fn Model.move(edit self, record: Int, parent: Int?) -> Verdict {
+  if @items[record].is_destroyed { return :refused }
+  if parent is some(to) and (@items[to].is_destroyed or @contains(record, to)) { return :refused }
+  if @items[record].parent == parent { return :idle }
+  if @is_held(record) { return :refused }
+  @void_around(record)
+  @items[record].parent = parent
+  @void_around(record)
+  :done
+}
+
+pub fn Model.set_rule(edit self, record: Int, rule: Kind?) -> Verdict {
+  if @items[record].is_destroyed { return :refused }
+  if @items[record].rule == rule { return :idle }
+  @items[record].rule = rule
+  @void_around(record)
+  :done
+}
+
+pub fn Model.enter(edit self, record: Int, trigger: Str, day: Int) -> Verdict {
+  if @items[record].is_destroyed or day > @today { return :refused }
+  if @items[record].events.get(trigger) == day { return :idle }
+  @items[record].events[trigger] = day
+  @void_around(record)
+  :done
+}
+
+pub fn Model.retract(edit self, record: Int, trigger: Str) -> Verdict {
+  if @items[record].is_destroyed or not @items[record].events.has(trigger) { return :refused }
+  _ = @items[record].events.swap_remove(trigger)
+  @void_around(record)
+  :done
+}
+
+pub fn Model.hold(edit self, record: Int) -> Verdict {
+  if @items[record].is_destroyed { return :refused }
+  @freezes.push(Freeze { record })
+  :done
+}
+
+pub fn Model.lift(edit self, hold: Int) -> Verdict {
+  if replace(edit @freezes[hold].is_lifted, true) { :refused } else { :done }
+}
+
+pub fn Model.propose(edit self, record: Int, proposer: Str) -> Verdict {
+  if @items[record].is_destroyed or not @may_go(record) { return :refused }
+  if @proposals.any(other => other.is_open and @touch(other.record, record)) { return :refused }
+  @proposals.push(Proposal { record, proposer, facts: @facts(record) })
+  :done
+}
+
+pub fn Model.approve(edit self, at: Int, signer: Str) -> Verdict {
+  proposal = @proposals[at]
+  if not proposal.is_open or @is_held(proposal.record) { return :refused }
+  if signer == proposal.proposer or proposal.signers.has(signer) or proposal.signers.size == 2 {
+    return :refused
+  }
+
+  @proposals[at].signers.add(signer)
+  :done
+}
+
+pub fn Model.close(edit self, at: Int) -> Verdict {
+  if replace(edit @proposals[at].is_open, false) { :done } else { :refused }
+}
+
+pub fn Model.destroy(edit self, at: Int) -> Verdict {
+  proposal = @proposals[at]
+  if not proposal.is_open or proposal.signers.size < 2 or not @may_go(proposal.record) {
+    return :refused
+  }
+
+  // This is what voiding is for, so it's tested apart from how that's done.
+  expect @facts(proposal.record) == proposal.facts
+
+  for fact in proposal.facts { @items[fact.record].is_destroyed = true }
+  @close(at)
+}
