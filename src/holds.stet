@@ -18,6 +18,17 @@ pub data HoldIndexes { on: store.Index<RecordId>, within: store.Index<RecordId> 
 
 pub HoldIndexes is store.Indexes<HoldId, Hold> {
   fn add_keys(edit self, _id: HoldId, hold: Hold) {
+    claim every id: RecordId {
+      @on.has(id)
+        == (old @on.has(id) or (hold.lifted is none and id == catalog.id_of(hold.lineage)))
+    }
+
+    claim every id: RecordId {
+      @within.has(id)
+        == (old @within.has(id)
+          or (hold.lifted is none and (id == catalog.archive or hold.lineage.has(id))))
+    }
+
     if hold.lifted is not none { return }
     @on.add(catalog.id_of(hold.lineage))
     @within.add(catalog.archive)
@@ -33,6 +44,15 @@ pub fn find(state: State, id: Str) -> Hold {
 
 // Whether there's a hold on the record, on anything containing it or on anything inside it.
 pub fn is_held(state: State, lineage: Lineage) -> Bool {
+  claim every id: HoldId {
+    if state.holds.row(id) is some(hold) and hold.lifted is none {
+      if lineage.has(hold.lineage[hold.lineage.size - 1])
+          or hold.lineage.has(lineage[lineage.size - 1]) {
+        result
+      }
+    }
+  }
+
   state.holds.count_by(it => it.within, catalog.id_of(lineage)) > 0
     or lineage.any(id => state.holds.count_by(it => it.on, id) > 0)
 }

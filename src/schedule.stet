@@ -7,7 +7,7 @@ import server/store
 import ./catalog { Lineage, RecordId }
 import ./disposals
 import ./history
-import ./retention { Governing, Trigger }
+import ./retention { Governing, Rule, Trigger }
 import ./state { State }
 
 // The day on which each kind of event happened to a record.
@@ -45,7 +45,22 @@ pub fn triggered_on(state: State, lineage: Lineage, governing: Governing) -> Dat
 
 // Whether the record's own period has run. What's inside it may still have to be kept.
 pub fn is_due(state: State, lineage: Lineage, today: Date) -> Bool {
+  claim result == any level in 0..lineage.size {
+    state.own_rules.row(lineage[level]) is some(id)
+      and (every inner in level + 1..lineage.size { state.own_rules.row(lineage[inner]) is none })
+      and state.retention_rules.row(id) is some(rule)
+      and has_run_for_all(state, lineage[level..], rule, today)
+  }
+
   governing = retention.governing(state, lineage) else return false
   start = triggered_on(state, lineage, governing) else return false
   governing.rule.period.has_run(start, today)
+}
+
+// The rule's trigger has happened to one of these records, and its period has run from every time
+// that it did.
+spec fn has_run_for_all(state: State, records: [RecordId], rule: Rule, today: Date) -> Bool {
+  (any id in records { state.events.row((id, rule.trigger)) is not none }) and every id in records {
+    if state.events.row((id, rule.trigger)) is some(date) { rule.period.has_run(date, today) }
+  }
 }
