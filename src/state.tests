@@ -2,6 +2,10 @@
 // notice if a rule were weakened or removed.
 
 import time
+import ./access { Duty }
+import ./catalog { Record }
+import ./disposals { Disposal }
+import ./holds { Hold }
 import ./period
 
 // Fake changes at one instant would make the same ids, so each is a second after the last.

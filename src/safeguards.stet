@@ -1,0 +1,188 @@
+// The tests behind `State.rules`. Each compares the State before a change with the one after it,
+// and reads only around the rows that changed.
+
+import time
+import ./access { Duty }
+import ./catalog { Record }
+import ./disposals { Disposal }
+import ./history { Stamp }
+import ./holds { Hold }
+import ./schedule
+import ./state { State }
+
+// ## Duties
+
+// Whether someone with this role could have changed every table that differs, apart from the
+// history.
+pub fn is_within_role(before: State, after: State, role: Int) -> Bool {
+  // A new table won't compile until it's listed here.
+  State {
+    records: _,
+    retention_rules: _,
+    own_rules: _,
+    events: _,
+    holds: _,
+    disposals: _,
+    history: _,
+  } = after
+
+  is_archivist = Duty.archivist.is_in(role)
+  after.records.all_changes(before.records, (_, _, _) => is_archivist)
+    and after.retention_rules.all_changes(before.retention_rules, (_, _, _) => is_archivist)
+    and after.own_rules.all_changes(before.own_rules, (_, _, _) => is_archivist)
+    and after.events.all_changes(before.events, (_, _, _) => is_archivist)
+    and after.holds.all_changes(before.holds, (_, _, _) => Duty.legal.is_in(role))
+    and after.disposals.all_changes(
+      before.disposals,
+      (_, was, now) => duty_for(was, now).is_in(role),
+    )
+}
+
+fn duty_for(was: Disposal?, now: Disposal?) -> Duty {
+  is_signed = was is some(open) and now is some(next) and next.approvals != open.approvals
+  if is_signed or now?.ending?.outcome == :rejected { :approver } else { :archivist }
+}
+
+// ## The history
+
+pub fn history_only_grows(before: State, after: State, stamp: Stamp) -> Bool {
+  after.history.all_changes(before.history, (_, was, now) => was is none and now?.stamp == stamp)
+}
+
+pub fn is_recorded(before: State, after: State) -> Bool {
+  // Only a change that edits nothing needs no duty.
+  after.history.size() > before.history.size() or is_within_role(before, after, role: 0)
+}
+
+// ## The catalog
+
+pub fn records_stay(before: State, after: State) -> Bool {
+  after.records.all_changes(before.records, (_, was, now) => {
+    now is not none and was?.destroyed_by is none
+  })
+}
+
+// Whatever asks what's above or within a record relies on this.
+pub fn lineages_agree(before: State, after: State) -> Bool {
+  after.records.all_changes(before.records, (id, was, now) => {
+    record = now else return true
+    was?.lineage == record.lineage
+      or (follows_parent(after, id, record) and children_follow(after, id))
+  })
+}
+
+fn follows_parent(state: State, id: Str, record: Record) -> Bool {
+  parent_id = record.parent() else return record.lineage == [id]
+  state.records.get(parent_id) is some(parent)
+    and parent.destroyed_by is none
+    and record.lineage == parent.lineage + [id]
+}
+
+fn children_follow(state: State, id: Str) -> Bool {
+  children = state.records.all_with_key(it => it.parent, id)
+  children.all(child => follows_parent(state, child.key(), child.value()))
+}
+
+// ## Holds
+
+pub fn holds_are_only_lifted(before: State, after: State, stamp: Stamp) -> Bool {
+  after.holds.all_changes(before.holds, (_, was, now) => {
+    hold = now else return false
+    match was {
+      none => after.records.get(catalog.id_of(hold.lineage))?.lineage == hold.lineage
+      some(placed) => placed.lifted is none and hold == Hold { ..placed, lifted: stamp }
+    }
+  })
+}
+
+pub fn held_records_stay_put(before: State, after: State) -> Bool {
+  after.records.all_changes(before.records, (_, was, now) => {
+    record = was else return true
+    now?.parent() == record.parent() or not holds.is_held(before, record.lineage)
+  })
+}
+
+// ## Disposals
+
+pub fn disposals_go_in_order(before: State, after: State, stamp: Stamp) -> Bool {
+  after.disposals.all_changes(before.disposals, (_, was, now) => {
+    disposal = now else return false
+    open = was
+      else return disposal.proposed == stamp
+        and disposal.approvals.is_empty()
+        and disposal.ending is none
+
+    open.ending is none
+      and (disposal == Disposal { ..open, approvals: open.approvals + [stamp] }
+        or disposal == Disposal { ..open, ending: disposal.ending })
+  })
+}
+
+pub fn records_stay_as_proposed(before: State, after: State) -> Bool {
+  // What's inside a moved record keeps its parent, and is covered by the test of that record.
+  same_records = after.records.all_changes(before.records, (_, was, now) => {
+    record = now else return true
+    if was is some(earlier) {
+      if earlier.parent() == record.parent() { return true }
+      if is_proposed(after, earlier) { return false }
+    }
+
+    not is_proposed(after, record)
+  })
+
+  same_rules = after.own_rules.all_changes(before.own_rules, (id, _, _) => {
+    after.records.get(id) is some(record) and not is_proposed(after, record)
+  })
+
+  same_events = after.events.all_changes(before.events, ((id, _), _, _) => {
+    after.records.get(id) is some(record) and not is_proposed(after, record)
+  })
+
+  same_records and same_rules and same_events
+}
+
+// Whether there's an open disposal on, above or within the record.
+fn is_proposed(state: State, record: Record) -> Bool {
+  state.disposals.count_by(it => it.within, catalog.id_of(record.lineage)) > 0
+    or record.lineage.any(id => state.disposals.count_by(it => it.on, id) > 0)
+}
+
+// ## Destruction
+
+// Whether each record that the change destroys passes `test`, along with its disposal's id.
+inline fn all_destroyed(before: State, after: State, test: fn(Record, Str) -> Bool) -> Bool {
+  after.records.all_changes(before.records, (_, _, now) => {
+    record = now else return true
+    test(record, record.destroyed_by else return true)
+  })
+}
+
+pub fn destroys_only_due(before: State, after: State, now: Moment) -> Bool {
+  today = time.date(now)
+  all_destroyed(before, after, (record, _) => schedule.is_due(before, record.lineage, today))
+}
+
+pub fn destroys_only_approved(before: State, after: State) -> Bool {
+  all_destroyed(before, after, (record, id) => {
+    before.disposals.get(id) is some(disposal)
+      and disposal.ending is none
+      and record.lineage.has(catalog.id_of(disposal.lineage))
+      and has_two_other_approvers(disposal)
+  })
+}
+
+fn has_two_other_approvers(disposal: Disposal) -> Bool {
+  [first, second, ..] = disposal.approvals else return false
+  proposer = disposal.proposed.by
+  first.by != second.by and first.by != proposer and second.by != proposer
+}
+
+pub fn destroys_nothing_held(before: State, after: State) -> Bool {
+  all_destroyed(before, after, (record, _) => not holds.is_held(before, record.lineage))
+}
+
+pub fn destroys_contents_too(before: State, after: State) -> Bool {
+  all_destroyed(before, after, (record, _) => {
+    after.records.count_by(it => it.within, catalog.id_of(record.lineage)) == 0
+  })
+}
