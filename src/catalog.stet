@@ -39,6 +39,12 @@ pub data RecordIndexes { parent: store.Index<RecordId>, within: store.Index<Reco
 
 pub RecordIndexes is store.Indexes<RecordId, Record> {
   fn add_keys(edit self, _id: RecordId, record: Record) {
+    claim every id: RecordId {
+      @within.has(id)
+        == (old @within.has(id)
+          or (record.destroyed_by is none and (id == archive or record.lineage.has(id))))
+    }
+
     if record.destroyed_by is not none { return }
     @parent.add(record.parent() else archive)
     @within.add(archive)
@@ -82,12 +88,8 @@ pub fn move(edit state: State, tx: Tx, id: Str, parent: RecordId?) {
   if record.parent() == parent { return }
   holds.refuse_if_held(state, record.lineage)
 
-  level = record.lineage.size - 1
-  for moved_id in batch(state, id) {
-    _ = state.records.update(moved_id, moved => {
-      moved.lineage = to_lineage(containers + moved.lineage[level..])
-    })
-  }
+  moved = batch(state, id)
+  replace_containers(edit state.records, moved, depth: record.lineage.size - 1, containers)
 
   entry = history.RecordMoved { record: id, from: record.parent(), to: parent }
   history.add(edit state, tx, :record_moved(entry))
@@ -95,8 +97,46 @@ pub fn move(edit state: State, tx: Tx, id: Str, parent: RecordId?) {
   disposals.void_around(edit state, tx, find(state, id).lineage)
 }
 
+// Puts `containers` in place of the outermost `depth` of each record's own.
+fn replace_containers(edit records: Records, ids: [RecordId], depth: Int, containers: [RecordId]) {
+  claim every id: RecordId {
+    identical(records.row(id), (old records).row(id))
+      or ((old records).row(id) is some(was)
+        and was.destroyed_by is none
+        and records.row(id) is some(now)
+        and now.destroyed_by is none)
+  }
+
+  for id in ids {
+    record = from_batch(records, id)
+    lineage = to_lineage(containers + record.lineage[depth..])
+    records.put(id, Record { ..record, lineage })
+  }
+}
+
+pub fn mark_destroyed(edit records: Records, ids: [RecordId], disposal: DisposalId) {
+  claim every id: RecordId {
+    identical(records.row(id), (old records).row(id))
+      or (ids.has(id)
+        and (old records).row(id) is some(was)
+        and was.destroyed_by is none
+        and records.row(id) == Record { ..was, destroyed_by: disposal })
+  }
+
+  for id in ids {
+    records.put(id, Record { ..from_batch(records, id), destroyed_by: disposal })
+  }
+}
+
 // A record and everything inside it, for an action that changes them all.
 pub fn batch(state: State, id: Str) -> List<RecordId> {
+  require id != archive
+  claim if succeeds {
+    every found in result {
+      state.records.row(found) is some(record) and record.lineage.has(id)
+    }
+  }
+
   if state.records.count_by(it => it.within, id) > max_batch {
     fail error.conflict(
       "That's over {max_batch} records. Take what's inside it in parts.",
@@ -105,6 +145,12 @@ pub fn batch(state: State, id: Str) -> List<RecordId> {
   }
 
   state.records.all_with_key(it => it.within, id).keys()
+}
+
+fn from_batch(records: Records, id: Str) -> Record {
+  record = records.get(id) else panic("a batch's records exist")
+  if record.destroyed_by is not none { panic("a batch leaves out what's destroyed") }
+  record
 }
 
 // The containers that a record has if it's directly inside `parent`.

@@ -25,9 +25,10 @@ pub data Disposal {
   ending: Ending? = none,
 }
 
-const approvals_needed = 2
-
-pub fn Disposal.is_approved(self) -> Bool { @approvals.size >= approvals_needed }
+pub fn Disposal.is_approved(self) -> Bool {
+  others = @approvals.filter(approval => approval.by != @proposed.by)
+  others.any(first => others.any(second => first.by != second.by))
+}
 
 // These find only the open disposals.
 pub data DisposalIndexes { on: store.Index<RecordId>, within: store.Index<RecordId> }
@@ -65,8 +66,18 @@ fn overlapping(state: State, lineage: Lineage) -> List<DisposalId> {
 
 // Returns the records that a disposal of this one covers, or fails if any can't be destroyed now.
 fn disposable(state: State, lineage: Lineage, now: Moment) -> List<RecordId> {
-  holds.refuse_if_held(state, lineage)
+  claim if succeeds {
+    every id in result {
+      state.records.row(id) is some(record)
+        and record.lineage.has(catalog.id_of(lineage))
+        and schedule.is_due(state, record.lineage, time.date(now))
+        and not holds.is_held(state, record.lineage)
+    }
+  }
+
   covered = catalog.batch(state, catalog.id_of(lineage))
+  for id in covered { holds.refuse_if_held(state, catalog.find(state, id).lineage) }
+
   today = time.date(now)
   for id in covered {
     if not schedule.is_due(state, catalog.find(state, id).lineage, today) {
@@ -131,8 +142,9 @@ pub fn destroy(edit state: State, tx: Tx, id: Str) {
   history.add(edit state, tx, :disposal_carried_out(DisposalNote { disposal: id, record }))
   for covered_id in covered {
     history.add(edit state, tx, :record_destroyed(certificate(state, id, covered_id)))
-    _ = state.records.update(covered_id, destroyed => { destroyed.destroyed_by = id })
   }
+
+  catalog.mark_destroyed(edit state.records, covered, id)
 }
 
 // Why a record could be destroyed. Its containers' rules and events may change afterward.
@@ -157,6 +169,15 @@ pub fn withdraw(edit state: State, tx: Tx, id: Str, reason: Reason) {
 // Ends the open disposals on, above or within a record that has changed, since they may no longer
 // cover what was proposed and signed for.
 pub fn void_around(edit state: State, tx: Tx, changed: Lineage) {
+  claim state.history.size() >= (old state).history.size()
+  claim every id: DisposalId {
+    identical(state.disposals.row(id), (old state).disposals.row(id))
+      or ((old state).disposals.row(id) is some(was)
+        and was.ending is none
+        and state.disposals.row(id) is some(now)
+        and now == Disposal { ..was, ending: now.ending })
+  }
+
   for id in overlapping(state, changed) {
     record = close(edit state, tx, id, :voided)
     history.add(edit state, tx, :disposal_voided(DisposalNote { disposal: id, record }))

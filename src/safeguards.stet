@@ -172,9 +172,10 @@ pub fn destroys_only_approved(before: State, after: State) -> Bool {
 }
 
 fn has_two_other_approvers(disposal: Disposal) -> Bool {
-  [first, second, ..] = disposal.approvals else return false
   proposer = disposal.proposed.by
-  first.by != second.by and first.by != proposer and second.by != proposer
+  disposal.approvals.any(first => disposal.approvals.any(second => {
+    first.by != second.by and first.by != proposer and second.by != proposer
+  }))
 }
 
 pub fn destroys_nothing_held(before: State, after: State) -> Bool {

@@ -34,19 +34,27 @@ pub State is saved_state.Stored {
     tx.guard_rule("a change is made by someone who has the duty", has_duty)
 
     only_grows = safeguards.history_only_grows(before, after, stamp)
-    tx.guard_rule("the history only gains entries, in the caller's name", only_grows)
+    kept_only_grows =
+      tx.keeps_rule("the history only gains entries, in the caller's name", only_grows)
+    proved require kept_only_grows
 
     is_recorded = safeguards.is_recorded(before, after)
-    tx.guard_rule("every action is in the history", is_recorded)
+    kept_is_recorded = tx.keeps_rule("every action is in the history", is_recorded)
+    proved require kept_is_recorded
 
     records_stay = safeguards.records_stay(before, after)
-    tx.guard_rule("a record never leaves the catalog, or changes once it's destroyed", records_stay)
+    kept_records_stay = tx.keeps_rule(
+      "a record never leaves the catalog, or changes once it's destroyed",
+      records_stay,
+    )
+    proved require kept_records_stay
 
     lineages_agree = safeguards.lineages_agree(before, after)
     tx.guard_rule("a record's lineage is its parent's, and then itself", lineages_agree)
 
     terms_stay = after.retention_rules.all_old_rows(before.retention_rules, _ => false)
-    tx.guard_rule("a retention rule is never edited or removed", terms_stay)
+    kept_terms_stay = tx.keeps_rule("a retention rule is never edited or removed", terms_stay)
+    proved require kept_terms_stay
 
     only_lifted = safeguards.holds_are_only_lifted(before, after, stamp)
     tx.guard_rule("a hold is placed on a record where it is, and then only lifted", only_lifted)
@@ -54,19 +62,25 @@ pub State is saved_state.Stored {
     tx.guard_rule("a held record doesn't move", safeguards.held_records_stay_put(before, after))
 
     in_order = safeguards.disposals_go_in_order(before, after, stamp)
-    tx.guard_rule("a disposal only gains the caller's own approval, or ends once", in_order)
+    kept_in_order =
+      tx.keeps_rule("a disposal only gains the caller's own approval, or ends once", in_order)
+    proved require kept_in_order
 
     as_proposed = safeguards.records_stay_as_proposed(before, after)
     tx.guard_rule("an open disposal's records keep their places, rules and events", as_proposed)
 
     only_due = safeguards.destroys_only_due(before, after, tx.now)
-    tx.guard_rule("nothing is destroyed before it's due", only_due)
+    kept_only_due = tx.keeps_rule("nothing is destroyed before it's due", only_due)
+    proved require kept_only_due
 
     only_approved = safeguards.destroys_only_approved(before, after)
-    tx.guard_rule("nothing is destroyed without two other people's approval", only_approved)
+    kept_only_approved =
+      tx.keeps_rule("nothing is destroyed without two other people's approval", only_approved)
+    proved require kept_only_approved
 
     nothing_held = safeguards.destroys_nothing_held(before, after)
-    tx.guard_rule("nothing is destroyed under a hold", nothing_held)
+    kept_nothing_held = tx.keeps_rule("nothing is destroyed under a hold", nothing_held)
+    proved require kept_nothing_held
 
     with_contents = safeguards.destroys_contents_too(before, after)
     tx.guard_rule("what's inside a destroyed record is destroyed too", with_contents)
