@@ -1,5 +1,7 @@
 import server/scenarios { anonymous, run_command }
-import ./scene { ann, person, token_of, with_server, with_tokens }
+import ./scene {
+  ann, due_shelf, person, propose_disposal, token_of, try_approve, with_server, with_tokens,
+}
 
 with scenarios
 
@@ -26,5 +28,15 @@ test "a role grants just the duties that it adds up" {
 test "the server won't start if one person could pass for two" {
   with_tokens("ann 1 {token_of("ann")}\nAnn 2 {token_of("Ann")}\n", autostart: false, () => {
     expect run_command("").stderr.contains("has one name spelled in two ways")
+  })
+}
+
+test "a second token doesn't make a second person" {
+  listed = [("ann", 1, "ann"), ("ann", 2, "ann2"), ("bo", 2, "bo"), ("bo", 2, "bo2")]
+  lines = listed.map(((name, role, key)) => "{name} {role} {token_of(key)}\n")
+  with_tokens(lines.join(""), autostart: true, () => {
+    id = propose_disposal(due_shelf().box)
+    expect try_approve("ann2", id) == "403 own_proposal"
+    expect try_approve("bo", id) == "200" and try_approve("bo2", id) == "409 already_signed"
   })
 }
