@@ -21,3 +21,11 @@ Where a wrong guess could destroy something, the program takes the answer that k
 - Moving a record voids the open disposals on, above or within it, and one on or above the place where it goes. So does filing a record inside what's proposed, or changing a rule or an event on, above or within it. A voided disposal has to be proposed and approved again.
 - A held record can't be proposed or approved either. Approvals from before the hold count again once it's lifted.
 - Records can still be filed or moved into a held container, and its rules and events can still be entered.
+- A period's last day is kept whole, so a record is due from the next midnight in UTC. Years and months are added first, and end on the month's last day if it's too short: a year from February 29 is kept through February 28. A period that ends after the year 9999 never runs.
+- A record with no rule on or above it is never due. To keep something for good, give it a rule whose trigger is never entered.
+- An event can't be dated after today in UTC, and a record has one date for each trigger. A trigger's name has only lower-case letters, digits and underscores.
+- A rule can't be edited. Enter a new one, and give it to the records.
+- A record is in at most one open disposal, which takes exactly two approvals. Any archivist may withdraw it or carry it out, and anyone in legal may lift any hold.
+- A destroyed record can still be read by its id, with its title and last parent. It's left out of lists, and refuses every action.
+- A request that would change nothing, such as moving a record to where it is, succeeds, voids nothing and isn't in the history.
+- The server won't start if two names in the tokens file differ only in case. A role over 7 has no duties.

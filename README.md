@@ -1,3 +1,84 @@
 # Retention and Disposal Authority
 
-An HTTP service that stores an archive's catalog, and governs when its records may be destroyed. SPEC.md describes it.
+An HTTP service that stores an archive's catalog, and governs when its records may be destroyed. Archivists enter records, rules and events, and propose disposal of what's due. Two approvers sign off, and then an archivist carries it out, unless legal staff have placed a hold. Every action goes into a permanent history. NOTES.md has the choices that were made where SPEC.md is silent.
+
+## Running it
+Build it with `stet build`, which writes tmp/main. List the people in a file, each with a name, a role and a secret token, and start it:
+
+```sh
+for person in "ann 1" "bo 2" "cy 2" "lee 4"; do
+  echo "$person $(od -An -N24 -tx1 /dev/urandom | tr -d ' \n')"
+done > tokens
+TOKENS=tokens tmp/main &
+```
+
+A role is the sum of a person's duties: 1 for an archivist, 2 for an approver and 4 for legal staff. Everyone who's listed can read everything, so 0 suits an auditor. Give each person one name, and restart the server after you edit the file. `HOST`, `PORT` and `DATA` default to 127.0.0.1, 8080 and data/. It speaks plain HTTP, so put it behind a TLS proxy, and set `HOSTS` to its names.
+
+Once it's listening, this takes a box from the catalog to its destruction:
+
+```sh
+as() { curl -s "127.0.0.1:8080$3" -X "$2" --json "$4" -H "Authorization: Bearer $(grep "^$1 " tokens | cut -d' ' -f3)"; echo; }
+id() { cut -d'"' -f4; }
+
+rule=$(as ann POST /rules '{"name":"Contracts","trigger":"contract_ended","period":{"years":7}}' | id)
+box=$(as ann POST /records '{"title":"Acme contract"}' | id)
+as ann PUT "/records/$box/rule" "{\"rule\":\"$rule\"}"
+as ann POST "/records/$box/events" '{"trigger":"contract_ended","date":"2015-06-30"}'
+
+disposal=$(as ann POST /disposals "{\"record\":\"$box\"}" | id)
+as bo POST "/disposals/$disposal/approve"
+as cy POST "/disposals/$disposal/approve"
+
+hold=$(as lee POST /holds "{\"record\":\"$box\",\"reason\":\"Acme v. Us\"}" | id)
+as ann POST "/disposals/$disposal/destroy"  # refused: held
+as lee POST "/holds/$hold/lift" '{"reason":"Settled"}'
+as ann POST "/disposals/$disposal/destroy"
+as ann GET "/history?about=$box"
+```
+
+## Routes
+| Who | Route | Body or query | What it does |
+|-|-|-|-|
+| archivist | `POST /records` | `title`, `parent`? | Adds a record |
+| archivist | `PUT /records/:id/parent` | `parent` | Moves it, with its contents. `DELETE` moves it to the top level |
+| archivist | `POST /rules` | `name`, `trigger`, `period` of `years`, `months` and `days` | Adds a rule |
+| archivist | `PUT /records/:id/rule` | `rule` | Gives a record its own rule. `DELETE` has it inherit again |
+| archivist | `POST /records/:id/events` | `trigger`, `date` | Enters an event, or corrects its date |
+| archivist | `DELETE /records/:id/events/:trigger` | | Retracts an event |
+| archivist | `POST /disposals` | `record` | Proposes destroying a record and its contents |
+| archivist | `POST /disposals/:id/withdraw` | `reason` | Ends a proposal |
+| approver | `POST /disposals/:id/approve` | | Signs off |
+| approver | `POST /disposals/:id/reject` | `reason` | Ends a proposal, even an approved one |
+| archivist | `POST /disposals/:id/destroy` | | Carries it out |
+| legal | `POST /holds` | `record`, `reason` | Places a hold |
+| legal | `POST /holds/:id/lift` | `reason` | Lifts it |
+| any role | `GET /records` | `parent`? | Lists one level |
+| any role | `GET /schedule` | `within`?, `due`? | Lists records at any depth. `due=false` finds what keeps a box from being proposed |
+| any role | `GET /records/:id/events`, `GET /rules` | | Lists a record's own events, or the rules |
+| any role | `GET /holds` | `blocking`? | Lists the holds in force, or those that block a record |
+| any role | `GET /disposals` | `within`? | Lists the open disposals |
+| any role | `GET /history` | `about`? | Lists every action, or those that name a record, rule, hold or disposal |
+| any role | `GET /records/:id`, `/rules/:id`, `/holds/:id`, `/disposals/:id` | | Shows one |
+| no token | `GET /healthz` | | Says that it's up |
+
+A record shows the rule that governs it, `triggered_on`, `keep_through`, `is_due`, `is_held` and `destroyed_by`. A disposal's `status` is pending, approved, destroyed, rejected, withdrawn or voided. A list is `{"items":[…],"next":…}`, and takes `limit` (up to 500) and `from`, which is the last page's `next`. A refusal is `{"error":"held","message":"…"}`. A write that repeats an `Idempotency-Key` header isn't done again.
+
+Records nest up to 32 deep, and one move or disposal covers up to 10,000 of them, which takes up to about 2 seconds. The data is held in memory as well as on disk, and 300,000 records with their history took 220 MB.
+
+## What's proved, checked and tested
+**Proved for every route,** taking the store and sign-in on trust:
+- No record is destroyed unless, by the server's clock, the nearest rule's trigger has happened and its period has run.
+- No record is destroyed except under an open disposal of it or of a container, which two different names have approved, neither of them the proposer's. An approval is only ever added in the caller's own name.
+- No record is destroyed while there's a hold in force on it, above it or within it.
+- Every change adds an entry to the history in the caller's name, and no entry is edited or removed. What the entry says is only tested.
+- A retention rule is never edited, and a record never leaves the catalog or changes once it's destroyed.
+
+Those proofs go by the list of containers that each record, hold and disposal stores. That the lists are right is checked and not proved.
+
+**Checked on every change,** which is refused whole if it fails:
+- Each record's list of containers matches its parent's. A hold is placed where its record is, is only ever lifted, and keeps that record from moving.
+- The records of an open disposal keep their places, rules and events.
+- A destroyed record's contents are destroyed with it.
+- The caller has the duty that the change takes.
+
+**Only tested:** that fair requests are accepted, what replies and lists show, and what happens in races, crashes and disk faults. Generated steps compare the server with a plain model, and test/largest.py runs the largest move and disposal on the built program.
