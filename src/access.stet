@@ -16,7 +16,11 @@ pub table Duty | flag: Int {
 
 const largest_role = Duty.all.sum(duty => duty.flag)
 
-pub fn Duty.is_in(self, role: Int) -> Bool { (role & @flag) != 0 }
+pub fn Duty.is_in(self, role: Int) -> Bool {
+  claim result == (role.floor_div(@flag).floor_mod(2) == 1)
+
+  (role & @flag) != 0
+}
 
 // Reads the file that TOKENS names. People are told apart by their names in it.
 pub fn read_tokens() -> config.Tokens {

@@ -21,7 +21,11 @@ pub type Title = Text where not it.is_blank() and it.size <= 500, "must have 1 t
 // all of its own, so that what's above it and what's within it are both found without a search.
 pub type Lineage = List<RecordId> where 1 <= it.size <= max_depth
 
-pub fn id_of(lineage: Lineage) -> RecordId { lineage[lineage.size - 1] }
+pub fn id_of(lineage: Lineage) -> RecordId {
+  claim lineage.last() == result
+
+  lineage[lineage.size - 1]
+}
 
 // Whether two records are the same, or one is inside the other.
 pub fn overlap(a: Lineage, b: Lineage) -> Bool { a.has(id_of(b)) or b.has(id_of(a)) }

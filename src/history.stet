@@ -15,7 +15,12 @@ pub type Reason = Text where not it.is_blank() and it.size <= 2_000, "must have 
 // Who did something, and when.
 pub data Stamp is Json { by: Text, at: Moment }
 
-pub fn stamp(tx: Tx) -> Stamp { Stamp { by: tx.user_id, at: tx.now } }
+pub fn stamp(tx: Tx) -> Stamp {
+  // The code and the rules both call this, so only this claim would notice a mistake in it.
+  claim result.by == tx.user_id and result.at == tx.now
+
+  Stamp { by: tx.user_id, at: tx.now }
+}
 
 pub type Action =
   | record_added(RecordAdded)
