@@ -39,5 +39,6 @@ test "each route refuses those who lack its duty" {
 }
 
 test "no sequence of requests breaks a rule" (seed: request_search.Seed) {
+  set_time_limit(5m)
   request_search.run(with_server, seed, set_up)
 }
