@@ -8,6 +8,7 @@ Where a wrong guess could destroy something, the program takes the answer that k
 3. **What else does a hold freeze?** Moves. Otherwise a record could be carried out from under its hold and destroyed.
 4. **Are reads and refused requests "actions"?** No. The history has everything that changed the archive, and nothing else.
 5. **Does an approval outlast its approver's token?** Yes, as a signature would. Any approver can still reject the proposal.
+6. **What makes two people different?** Their names in the tokens file, apart from case and how an accent is typed, so bo and Bo are one person even across a restart. The server can't tell that a wholly new name, such as robert, is the same person. Before renaming someone, withdraw the open disposals that they proposed or approved.
 
 ## What must always hold
 1. Nothing is destroyed before its period has run, and a record whose trigger hasn't happened is never due.

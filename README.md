@@ -12,7 +12,7 @@ done > tokens
 TOKENS=tokens tmp/main &
 ```
 
-A role is the sum of a person's duties: 1 for an archivist, 2 for an approver and 4 for legal staff. Everyone who's listed can read everything, so 0 suits an auditor. Give each person one name, and restart the server after you edit the file. `HOST`, `PORT` and `DATA` default to 127.0.0.1, 8080 and data/. It speaks plain HTTP, so put it behind a TLS proxy, and set `HOSTS` to its names.
+A role is the sum of a person's duties: 1 for an archivist, 2 for an approver and 4 for legal staff. Everyone who's listed can read everything, so 0 suits an auditor. Give each person one name and keep to it, since a new name counts as a new person unless only its case differs. Restart the server after you edit the file. `HOST`, `PORT` and `DATA` default to 127.0.0.1, 8080 and data/. It speaks plain HTTP, so put it behind a TLS proxy, and set `HOSTS` to its names.
 
 Once it's listening, this takes a box from the catalog to its destruction:
 

@@ -22,13 +22,17 @@ pub fn Duty.is_in(self, role: Int) -> Bool {
   (role & @flag) != 0
 }
 
-// Reads the file that TOKENS names. People are told apart by their names in it.
+// People are told apart by their names in the tokens file. That file can be edited between a
+// proposal and its approvals, so Bo has to count as the bo who signed earlier.
+pub fn is_same_person(a: Str, b: Str) -> Bool { unicode.name_key(a) == unicode.name_key(b) }
+
+// Reads the file that TOKENS names.
 pub fn read_tokens() -> config.Tokens {
   file = settings.path("TOKENS") else fail settings.invalid("TOKENS", "is required")
   tokens = config.tokens_from_file(file)
   names = Set.of(tokens.names())
 
-  // Otherwise a slip in the file would let Ann approve what ann proposed.
+  // Ann and ann would count as one person, which whoever listed both may not expect.
   if Set.of(names.map(name => unicode.name_key(name))).size < names.size {
     fail settings.invalid("TOKENS", "has one name spelled in two ways")
   }

@@ -1,6 +1,7 @@
-import server/scenarios { anonymous, run_command }
+import server/scenarios { anonymous, run_command, start, write_file }
 import ./scene {
-  ann, due_shelf, person, propose_disposal, token_of, try_approve, with_server, with_tokens,
+  ann, due_shelf, person, propose_disposal, token_of, try_approve, try_destroy, with_server,
+  with_tokens,
 }
 
 with scenarios
@@ -39,4 +40,25 @@ test "a second token doesn't make a second person" {
     expect try_approve("ann2", id) == "403 own_proposal"
     expect try_approve("bo", id) == "200" and try_approve("bo2", id) == "409 already_signed"
   })
+}
+
+test "a name that's respelled across a restart is still the same person" {
+  // The last two differ in whether the accent is a character of its own.
+  (first, second) = each(("bo", "Bo"), ("BO", "bo"), ("Zo\u{eb}", "Zoe\u{308}"))
+  others = "cy 2 {token_of("cy")}\n"
+  with_tokens(
+    "ann 3 {token_of("ann")}\n{first} 2 {token_of("bo")}\n{others}",
+    autostart: true,
+    () => {
+      id = propose_disposal(due_shelf().box)
+      expect try_approve("bo", id) == "200"
+
+      write_file("tokens", "ANN 3 {token_of("ann")}\n{second} 2 {token_of("bo")}\n{others}")
+      start([])
+      expect try_approve("bo", id) == "409 already_signed"
+      expect try_approve("ann", id) == "403 own_proposal"
+      expect try_destroy(id) == "409 not_approved"
+      expect try_approve("cy", id) == "200" and try_destroy(id) == "200"
+    },
+  )
 }

@@ -4,6 +4,7 @@ import error
 import time
 import server/saved_state { Tx }
 import server/store
+import ./access { is_same_person }
 import ./catalog { Lineage, RecordId }
 import ./history { DisposalNote, Reason, Stamp }
 import ./holds
@@ -26,8 +27,8 @@ pub data Disposal {
 }
 
 pub fn Disposal.is_approved(self) -> Bool {
-  others = @approvals.filter(approval => approval.by != @proposed.by)
-  others.any(first => others.any(second => first.by != second.by))
+  others = @approvals.filter(approval => not is_same_person(approval.by, @proposed.by))
+  others.any(first => others.any(second => not is_same_person(first.by, second.by)))
 }
 
 // These find only the open disposals.
@@ -106,11 +107,11 @@ pub fn propose(edit state: State, edit tx: Tx, record: Str) -> DisposalId {
 
 pub fn approve(edit state: State, tx: Tx, id: Str) {
   disposal = find_open(state, id)
-  if disposal.proposed.by == tx.user_id {
+  if is_same_person(disposal.proposed.by, tx.user_id) {
     fail error.forbidden("You can't approve what you proposed.", code: "own_proposal")
   }
 
-  if disposal.approvals.any(approval => approval.by == tx.user_id) {
+  if disposal.approvals.any(approval => is_same_person(approval.by, tx.user_id)) {
     fail error.conflict("You've approved it already.", code: "already_signed")
   }
 

@@ -2,6 +2,7 @@
 // and reads only around the rows that changed.
 
 import time
+import unicode
 import ./access { Duty }
 import ./catalog { Record }
 import ./disposals { Disposal }
@@ -172,9 +173,10 @@ pub fn destroys_only_approved(before: State, after: State) -> Bool {
 }
 
 fn has_two_other_approvers(disposal: Disposal) -> Bool {
-  proposer = disposal.proposed.by
+  proposer = unicode.name_key(disposal.proposed.by)
   disposal.approvals.any(first => disposal.approvals.any(second => {
-    first.by != second.by and first.by != proposer and second.by != proposer
+    (one, other) = (unicode.name_key(first.by), unicode.name_key(second.by))
+    one != other and one != proposer and other != proposer
   }))
 }
 

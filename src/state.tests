@@ -210,7 +210,15 @@ fn broken_by_destroying(before: State, records: [Str], disposal: Str) -> Text? {
 }
 
 test "destruction takes two approvers other than the proposer" {
-  wrong: List<List<Text>> = [[], ["bo"], ["bo", "bo"], ["ann", "bo"], ["bo", "ann"]]
+  wrong: List<List<Text>> = [
+    [],
+    ["bo"],
+    ["bo", "bo"],
+    ["ann", "bo"],
+    ["bo", "ann"],
+    ["bo", "Bo"],
+    ["Ann", "bo"],
+  ]
   for signers in wrong {
     (made, id) = signed_shelf(signers.map(name => name[..]))
     expect broken_by_destroying(made.state, [made.box, made.folder], id)
@@ -235,4 +243,13 @@ test "an approved disposal can't destroy early, under a hold, in part or twice" 
   done.as_ann((draft, tx) => disposals.destroy(edit draft, tx, id))
   expect broken_by_destroying(done, [folder], "other")
     == "a record never leaves the catalog, or changes once it's destroyed"
+}
+
+test "a disposal that one person signed under two spellings still needs another" {
+  (made, id) = signed_shelf(["bo", "Bo"])
+  var state = made.state
+  expect not disposals.find(state, id).is_approved()
+
+  disposals.approve(edit state, state.next_tx("cy", 0), id)
+  expect broken_by(state, :archivist, (draft, tx) => disposals.destroy(edit draft, tx, id)) is none
 }
