@@ -1,27 +1,36 @@
 // Takes generated steps on both the server and the plain model, and compares them after each.
 
 import json
-import time
 import server/scenarios { Reply, day, move_clock, power_loss, start }
-import ./model { Kind, Model, Verdict }
+import ./model { Day, Kind, Model, Verdict }
 import ./scene { add_rule, ann, object, person, with_server }
 
 // Picks one of whatever there is at the time.
 type Pick = Int where 0 <= it < 8
-type DaysAgo = Int where -1 <= it <= 6
+type DaysLater = Int where 0 <= it <= 7
+
+// An event is dated in the week that starts on one of these days. Each week has the end of a short
+// month, and periods that run from it end around the scene's first days.
+table Week   | year: Int | month: Int | day: Int {
+  this_week  | 2027      | 2          | 23
+  last_month | 2027      | 1          | 27
+  leap_year  | 2024      | 2          | 26
+}
+
 type Signer = bo | cy | max
 
 type Step =
   | add(Pick?)
   | move(Pick, Pick?)
   | set_rule(Pick, Kind?)
-  | enter(Pick, Kind, DaysAgo)
+  | enter(Pick, Kind, Week, DaysLater)
   | retract(Pick, Kind)
   | hold(Pick)
   | lift(Pick)
   | propose(Pick)
   | approve(Pick, Signer)
   | reject(Pick)
+  | withdraw(Pick)
   | destroy(Pick)
   | get_approved(Pick)  // Single steps would seldom get this far.
   | next_day
@@ -37,8 +46,14 @@ type Pair {
   entries_seen: Int,
 }
 
-fn date_of(days: Int) -> Text {
-  "{time.Date { year: 2027, month: 3, day: 1 }.plus_days(days) else panic("it's in range")}"
+fn Pair.start() -> Pair {
+  rules = Kind.all.map(kind => {
+    period =
+      json.object().put("years", kind.years).put("months", kind.months).put("days", kind.days)
+    add_rule(kind.trigger, period.finish())
+  })
+
+  Pair { rules, entries_seen: Kind.all.size }
 }
 
 // Expects the reply and the history to match the verdict, and returns the id of what was made.
@@ -97,9 +112,9 @@ fn Pair.perform(edit self, step: Step) {
 
       _ = @agree(@model.set_rule(@record(pick), rule), reply)
     }
-    :enter(pick, kind, days_ago) => {
-      on = @model.today - days_ago
-      body = json.object().put("trigger", kind.trigger).put("date", date_of(on)).finish()
+    :enter(pick, kind, week, days) => {
+      on = Day { year: week.year, month: week.month, day: week.day }.plus(days: days)
+      body = json.object().put("trigger", kind.trigger).put("date", on.written()).finish()
       _ = @agree(
         @model.enter(@record(pick), kind.trigger, on),
         ann().post("{@path(pick)}/events", body),
@@ -128,6 +143,13 @@ fn Pair.perform(edit self, step: Step) {
       @on_disposal(pick, signer.name, "approve", "", (plain, at) => plain.approve(at, signer.name))
     :reject(pick) =>
       @on_disposal(pick, "di", "reject", object("reason", "No"), (plain, at) => plain.close(at))
+    :withdraw(pick) => @on_disposal(
+      pick,
+      "ann",
+      "withdraw",
+      object("reason", "Oops"),
+      (plain, at) => plain.close(at),
+    )
     :destroy(pick) => @on_disposal(pick, "ann", "destroy", "", (plain, at) => plain.destroy(at))
     :get_approved(pick) => {
       @perform(:propose(pick))
@@ -135,7 +157,7 @@ fn Pair.perform(edit self, step: Step) {
     }
     :next_day => {
       move_clock(day)
-      @model.today += 1
+      @model.today = @model.today.plus(days: 1)
     }
     :power_failure => {
       power_loss()
@@ -167,17 +189,32 @@ const opening: List<Step> = [
   :add(0),
   :add(1),
   :set_rule(0, :brief),
-  :enter(0, :brief, 3),
+  :enter(0, :brief, :this_week, 3),
 ]
+
+test "the server agrees with the model on the day that each period runs" with scenarios {
+  (kind, week) = (each(Kind.all), each(Week.all))
+  with_server(() => {
+    var pair = Pair.start()
+    for days in 0..=7 {
+      for step in [Step.add(none), :set_rule(days, kind), :enter(days, kind, week, days)] {
+        pair.perform(step)
+      }
+    }
+
+    for _ in 0..6 {
+      pair.compare()
+      pair.perform(:next_day)
+    }
+  })
+}
 
 type Steps = List<Step> where it.size <= 24
 
 test "the server agrees with a plain model" (first: Pick, steps: Steps) with scenarios {
   set_time_limit(5m)
   with_server(() => {
-    rules =
-      Kind.all.map(kind => add_rule(kind.trigger, json.object().put("days", kind.days).finish()))
-    var pair = Pair { rules, entries_seen: Kind.all.size }
+    var pair = Pair.start()
     for step in opening { pair.perform(step) }
     pair.perform(:get_approved(first))
     for step in steps {

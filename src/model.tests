@@ -1,24 +1,56 @@
 // A slow, plain archive, written from SPEC.md and NOTES.md. It calls nothing of the server's.
-// Records, holds and proposals are known by their positions, and days by their distance from the
-// scene's first.
+// Records, holds and proposals are known by their positions.
 
-pub table Kind | trigger: Str | days: Int {
-  brief        | "closed"     | 1
-  lengthy      | "closed"     | 4
-  personal     | "died"       | 0
+// The calendar is only ever stepped through, a day or a month at a time.
+pub data Day { year: Int, month: Int, day: Int }
+pub Day is Ordered
+
+pub fn Day.written(self) -> Text { "{@year}-{@month.zero_pad(2)}-{@day.zero_pad(2)}" }
+
+// The scenes stay far from the year 2100.
+fn days_in(year: Int, month: Int) -> Int {
+  if month == 2 { return if year % 4 == 0 { 29 } else { 28 } }
+  if month is 4 | 6 | 9 | 11 { 30 } else { 31 }
+}
+
+pub fn Day.plus(self, months: Int = 0, days: Int = 0) -> Day {
+  var year = @year, month = @month
+  for _ in 0..months {
+    if month == 12 { year += 1 }
+    month = month % 12 + 1
+  }
+
+  day = min(@day, days_in(year, month))
+  if days == 0 { return Day { year, month, day } }
+  next = if day < days_in(year, month) {
+    Day { year, month, day: day + 1 }
+  } else {
+    Day { year, month, day: 1 }.plus(months: 1)
+  }
+
+  next.plus(days: days - 1)
+}
+
+pub table Kind | trigger: Str | years: Int | months: Int | days: Int {
+  brief | "closed" | 0 | 0 | 1
+  lengthy | "closed" | 0 | 0 | 4
+  monthly | "closed" | 0 | 1 | 0
+  triennial | "closed" | 3 | 0 | 0
+  mixed | "closed" | 2 | 11 | 31
+  personal | "died" | 0 | 0 | 0
 }
 
 pub data Item {
   parent: Int?,
   rule: Kind? = none,
-  events: Map<Text, Int> = Map(),
+  events: Map<Text, Day> = Map(),
   is_destroyed: Bool = false,
 }
 
 pub data Freeze { record: Int, is_lifted: Bool = false }
 
 // A record, its parent, its rule and the day that its period runs from.
-pub data Fact { record: Int, parent: Int?, rule: Kind?, start: Int? }
+pub data Fact { record: Int, parent: Int?, rule: Kind?, start: Day? }
 
 pub data Proposal {
   record: Int,
@@ -32,7 +64,7 @@ pub data Model {
   items: List<Item> = [],
   freezes: List<Freeze> = [],
   proposals: List<Proposal> = [],
-  today: Int = 0,
+  today: Day = Day { year: 2027, month: 3, day: 1 },
 }
 
 // A record contains itself.
@@ -62,9 +94,14 @@ fn Model.facts(self, outer: Int) -> List<Fact> {
   all.filter(fact => @contains(outer, fact.record) and not @items[fact.record].is_destroyed)
 }
 
-pub fn Model.is_due(self, record: Int) -> Bool {
+fn Model.keep_through(self, record: Int) -> Day? {
   fact = @fact(record)
-  fact.rule is some(kind) and fact.start is some(start) and @today - start > kind.days
+  kind = try fact.rule
+  (try fact.start).plus(kind.years * 12 + kind.months, kind.days)
+}
+
+pub fn Model.is_due(self, record: Int) -> Bool {
+  @keep_through(record) is some(last) and last < @today
 }
 
 pub fn Model.is_held(self, record: Int) -> Bool {
@@ -110,7 +147,7 @@ pub fn Model.set_rule(edit self, record: Int, rule: Kind?) -> Verdict {
   :done
 }
 
-pub fn Model.enter(edit self, record: Int, trigger: Str, day: Int) -> Verdict {
+pub fn Model.enter(edit self, record: Int, trigger: Str, day: Day) -> Verdict {
   if @items[record].is_destroyed or day > @today { return :refused }
   if @items[record].events.get(trigger) == day { return :idle }
   @items[record].events[trigger] = day
