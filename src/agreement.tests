@@ -3,7 +3,7 @@
 import json
 import server/scenarios { Reply, day, move_clock, power_loss, start }
 import ./model { Day, Kind, Model, Verdict }
-import ./scene { add_rule, ann, object, person, with_server }
+import ./scene { add_rule, ann, object, outcome, person, with_server }
 
 // Picks one of whatever there is at the time.
 type Pick = Int where 0 <= it < 8
@@ -17,7 +17,7 @@ table Week   | year: Int | month: Int | day: Int {
   leap_year  | 2024      | 2          | 26
 }
 
-type Signer = bo | cy | max
+type Signer = bo | cy | di | max
 
 type Step =
   | add(Pick?)
@@ -58,7 +58,12 @@ fn Pair.start() -> Pair {
 
 // Expects the reply and the history to match the verdict, and returns the id of what was made.
 fn Pair.agree(edit self, verdict: Verdict, reply: Reply) -> List<Text> {
-  expect (400 <= reply.status() < 500) == (verdict == :refused) and reply.status() < 500
+  if verdict is :refused(refusal) {
+    expect outcome(reply) == "{refusal.status} {refusal.name}"
+  } else {
+    expect reply.status() is 200 | 201
+  }
+
   entries = ann().get("/history?limit=500").int_at("items.size")
   expect (entries > @entries_seen) == (verdict == :done)
   @entries_seen = entries

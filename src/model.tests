@@ -108,8 +108,10 @@ pub fn Model.is_held(self, record: Int) -> Bool {
   @freezes.any(freeze => not freeze.is_lifted and @touch(freeze.record, record))
 }
 
-fn Model.may_go(self, record: Int) -> Bool {
-  not @is_held(record) and @facts(record).all(fact => @is_due(fact.record))
+// Why the record and its contents can't be destroyed today, if they can't.
+fn Model.obstacle(self, record: Int) -> Refusal? {
+  if @is_held(record) { return :held }
+  if @facts(record).all(fact => @is_due(fact.record)) { none } else { :not_due }
 }
 
 fn Model.void_around(edit self, record: Int) {
@@ -118,21 +120,38 @@ fn Model.void_around(edit self, record: Int) {
   }
 }
 
+pub table Refusal | status: Int {
+  future_event | 400
+  own_proposal | 403
+  not_found | 404
+  destroyed | 409
+  cycle | 409
+  held | 409
+  lifted | 409
+  not_due | 409
+  already_proposed | 409
+  closed | 409
+  already_signed | 409
+  already_approved | 409
+  not_approved | 409
+}
+
 // Whether a request is refused, allowed but changes nothing, or done.
-pub type Verdict = refused | idle | done
+pub type Verdict = refused(Refusal) | idle | done
 
 pub fn Model.add(edit self, parent: Int?) -> Verdict {
-  if parent is some(record) and @items[record].is_destroyed { return :refused }
+  if parent is some(record) and @items[record].is_destroyed { return :refused(:destroyed) }
   @items.push(Item { parent })
   @void_around(@items.size - 1)
   :done
 }
 
 pub fn Model.move(edit self, record: Int, parent: Int?) -> Verdict {
-  if @items[record].is_destroyed { return :refused }
-  if parent is some(to) and (@items[to].is_destroyed or @contains(record, to)) { return :refused }
+  if @items[record].is_destroyed { return :refused(:destroyed) }
+  if parent is some(to) and @items[to].is_destroyed { return :refused(:destroyed) }
+  if parent is some(to) and @contains(record, to) { return :refused(:cycle) }
   if @items[record].parent == parent { return :idle }
-  if @is_held(record) { return :refused }
+  if @is_held(record) { return :refused(:held) }
   @void_around(record)
   @items[record].parent = parent
   @void_around(record)
@@ -140,7 +159,7 @@ pub fn Model.move(edit self, record: Int, parent: Int?) -> Verdict {
 }
 
 pub fn Model.set_rule(edit self, record: Int, rule: Kind?) -> Verdict {
-  if @items[record].is_destroyed { return :refused }
+  if @items[record].is_destroyed { return :refused(:destroyed) }
   if @items[record].rule == rule { return :idle }
   @items[record].rule = rule
   @void_around(record)
@@ -148,7 +167,8 @@ pub fn Model.set_rule(edit self, record: Int, rule: Kind?) -> Verdict {
 }
 
 pub fn Model.enter(edit self, record: Int, trigger: Str, day: Day) -> Verdict {
-  if @items[record].is_destroyed or day > @today { return :refused }
+  if @items[record].is_destroyed { return :refused(:destroyed) }
+  if day > @today { return :refused(:future_event) }
   if @items[record].events.get(trigger) == day { return :idle }
   @items[record].events[trigger] = day
   @void_around(record)
@@ -156,49 +176,54 @@ pub fn Model.enter(edit self, record: Int, trigger: Str, day: Day) -> Verdict {
 }
 
 pub fn Model.retract(edit self, record: Int, trigger: Str) -> Verdict {
-  if @items[record].is_destroyed or not @items[record].events.has(trigger) { return :refused }
+  if @items[record].is_destroyed { return :refused(:destroyed) }
+  if not @items[record].events.has(trigger) { return :refused(:not_found) }
   _ = @items[record].events.swap_remove(trigger)
   @void_around(record)
   :done
 }
 
 pub fn Model.hold(edit self, record: Int) -> Verdict {
-  if @items[record].is_destroyed { return :refused }
+  if @items[record].is_destroyed { return :refused(:destroyed) }
   @freezes.push(Freeze { record })
   :done
 }
 
 pub fn Model.lift(edit self, hold: Int) -> Verdict {
-  if replace(edit @freezes[hold].is_lifted, true) { :refused } else { :done }
+  if replace(edit @freezes[hold].is_lifted, true) { :refused(:lifted) } else { :done }
 }
 
 pub fn Model.propose(edit self, record: Int, proposer: Str) -> Verdict {
-  if @items[record].is_destroyed or not @may_go(record) { return :refused }
-  if @proposals.any(other => other.is_open and @touch(other.record, record)) { return :refused }
+  if @items[record].is_destroyed { return :refused(:destroyed) }
+  if @obstacle(record) is some(refusal) { return :refused(refusal) }
+  if @proposals.any(other => other.is_open and @touch(other.record, record)) {
+    return :refused(:already_proposed)
+  }
+
   @proposals.push(Proposal { record, proposer, facts: @facts(record) })
   :done
 }
 
 pub fn Model.approve(edit self, at: Int, signer: Str) -> Verdict {
   proposal = @proposals[at]
-  if not proposal.is_open or @is_held(proposal.record) { return :refused }
-  if signer == proposal.proposer or proposal.signers.has(signer) or proposal.signers.size == 2 {
-    return :refused
-  }
-
+  if not proposal.is_open { return :refused(:closed) }
+  if signer == proposal.proposer { return :refused(:own_proposal) }
+  if proposal.signers.has(signer) { return :refused(:already_signed) }
+  if proposal.signers.size == 2 { return :refused(:already_approved) }
+  if @is_held(proposal.record) { return :refused(:held) }
   @proposals[at].signers.add(signer)
   :done
 }
 
 pub fn Model.close(edit self, at: Int) -> Verdict {
-  if replace(edit @proposals[at].is_open, false) { :done } else { :refused }
+  if replace(edit @proposals[at].is_open, false) { :done } else { :refused(:closed) }
 }
 
 pub fn Model.destroy(edit self, at: Int) -> Verdict {
   proposal = @proposals[at]
-  if not proposal.is_open or proposal.signers.size < 2 or not @may_go(proposal.record) {
-    return :refused
-  }
+  if not proposal.is_open { return :refused(:closed) }
+  if proposal.signers.size < 2 { return :refused(:not_approved) }
+  if @obstacle(proposal.record) is some(refusal) { return :refused(refusal) }
 
   // This is what voiding is for, so it's tested apart from how that's done.
   expect @facts(proposal.record) == proposal.facts
