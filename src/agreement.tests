@@ -1,8 +1,8 @@
 // Takes generated steps on both the server and the plain model, and compares them after each.
 
-import json
+import json { Json }
 import server/scenarios { Reply, day, move_clock, power_loss, start }
-import ./model { Day, Kind, Model, Verdict }
+import ./model { Day, Kind, Model, ShownDisposal, ShownHold, ShownRecord, Verdict }
 import ./scene { add_rule, ann, object, outcome, person, with_server }
 
 // Picks one of whatever there is at the time.
@@ -131,13 +131,13 @@ fn Pair.perform(edit self, step: Step) {
     }
     :hold(pick) => {
       body = json.object().put("record", @records[@record(pick)]).put("reason", "Suit").finish()
-      made = @agree(@model.hold(@record(pick)), person("lee").post("/holds", body))
+      made = @agree(@model.hold(@record(pick), "lee"), person("lee").post("/holds", body))
       @holds += made
     }
     :lift(pick) => if not @holds.is_empty() {
       at = pick % @holds.size
-      reply = person("lee").post("/holds/{@holds[at]}/lift", object("reason", "Settled"))
-      _ = @agree(@model.lift(at), reply)
+      reply = person("max").post("/holds/{@holds[at]}/lift", object("reason", "Settled"))
+      _ = @agree(@model.lift(at, "max"), reply)
     }
     :propose(pick) => {
       reply = person("max").post("/disposals", object("record", @records[@record(pick)]))
@@ -146,14 +146,19 @@ fn Pair.perform(edit self, step: Step) {
     }
     :approve(pick, signer) =>
       @on_disposal(pick, signer.name, "approve", "", (plain, at) => plain.approve(at, signer.name))
-    :reject(pick) =>
-      @on_disposal(pick, "di", "reject", object("reason", "No"), (plain, at) => plain.close(at))
+    :reject(pick) => @on_disposal(
+      pick,
+      "di",
+      "reject",
+      object("reason", "No"),
+      (plain, at) => plain.close(at, :rejected, "di"),
+    )
     :withdraw(pick) => @on_disposal(
       pick,
       "ann",
       "withdraw",
       object("reason", "Oops"),
-      (plain, at) => plain.close(at),
+      (plain, at) => plain.close(at, :withdrawn, "ann"),
     )
     :destroy(pick) => @on_disposal(pick, "ann", "destroy", "", (plain, at) => plain.destroy(at))
     :get_approved(pick) => {
@@ -171,20 +176,42 @@ fn Pair.perform(edit self, step: Step) {
   }
 }
 
-fn Pair.compare(self) {
-  listed = ann().get("/schedule")
-  var row = 0
-  for at, item in @model.items {
-    if item.is_destroyed { continue }
-    expect listed.text_at("items.{row}.id") == @records[at]
-    expect listed.json_at("items.{row}.is_due") == "{@model.is_due(at)}"
-    expect listed.json_at("items.{row}.is_held") == "{@model.is_held(at)}"
-    row += 1
+// Reads one of the server's replies, with each id replaced by what the model calls it.
+fn Pair.read<T: Json + Owned>(self, path: Str) -> T {
+  var body = ann().get(path).body
+  for kind in Kind.all { body = body.replace(@rules[Int(kind)], kind.name) }
+  for ids in [@records, @holds, @disposals] {
+    for at, id in ids { body = body.replace(json.quote(id), "{at}") }
   }
 
-  expect listed.int_at("items.size") == row
-  open = ann().get("/disposals")
-  for at, proposal in @model.proposals { expect open.contains(@disposals[at]) == proposal.is_open }
+  json.decode<T>(body) catch e { panic("{path}: {e}") }
+}
+
+data Listed<T> { items: List<T> }
+Listed<T: Json> is Json
+
+fn Pair.compare(self) {
+  records = List.filled_by(@records.size, at => @model.shown_record(at))
+  expect @read<Listed<ShownRecord>>("/schedule").items
+    == records.filter(record => record.destroyed_by is none)
+  for record in records {
+    if record.destroyed_by is not none { expect @read<ShownRecord>(@path(record.id)) == record }
+  }
+
+  holds = List.filled_by(@holds.size, at => @model.shown_hold(at))
+  expect @read<Listed<ShownHold>>("/holds").items == holds.filter(hold => hold.lifted is none)
+  for hold in holds {
+    if hold.lifted is not none { expect @read<ShownHold>("/holds/{@holds[hold.id]}") == hold }
+  }
+
+  disposals = List.filled_by(@disposals.size, at => @model.shown_disposal(at))
+  expect @read<Listed<ShownDisposal>>("/disposals").items
+    == disposals.filter(disposal => disposal.closed is none)
+  for disposal in disposals {
+    if disposal.closed is not none {
+      expect @read<ShownDisposal>("/disposals/{@disposals[disposal.id]}") == disposal
+    }
+  }
 }
 
 // Two boxes in a collection that's due, and a folder in the first box.

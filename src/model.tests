@@ -1,6 +1,8 @@
 // A slow, plain archive, written from SPEC.md and NOTES.md. It calls nothing of the server's.
 // Records, holds and proposals are known by their positions.
 
+import json { Json }
+
 // The calendar is only ever stepped through, a day or a month at a time.
 pub data Day { year: Int, month: Int, day: Int }
 pub Day is Ordered
@@ -44,21 +46,34 @@ pub data Item {
   parent: Int?,
   rule: Kind? = none,
   events: Map<Text, Day> = Map(),
-  is_destroyed: Bool = false,
+  destroyed_by: Int? = none,
 }
 
-pub data Freeze { record: Int, is_lifted: Bool = false }
+fn Item.is_destroyed(self) -> Bool { @destroyed_by is not none }
+
+pub data Freeze { record: Int, placer: Text, lifter: Text? = none }
+
+// A rule, and the record that it's set on.
+pub data Inherited { id: Kind, set_on: Int }
 
 // A record, its parent, its rule and the day that its period runs from.
-pub data Fact { record: Int, parent: Int?, rule: Kind?, start: Day? }
+pub data Fact { record: Int, parent: Int?, rule: Inherited?, start: Day? }
+
+pub type End = rejected | withdrawn | voided | destroyed
 
 pub data Proposal {
   record: Int,
   proposer: Text,
   facts: List<Fact>,  // as they were when it was proposed
-  signers: Set<Text> = Set(),
-  is_open: Bool = true,
+  signers: List<Text> = [],
+  end: End? = none,
+  closer: Text? = none,
 }
+
+fn Proposal.is_open(self) -> Bool { @end is none }
+
+// Who makes every change to the catalog.
+const archivist = "ann"
 
 pub data Model {
   items: List<Item> = [],
@@ -80,7 +95,7 @@ fn Model.fact(self, record: Int) -> Fact {
     path.push(@items[level])
     if @items[level].rule is some(kind) {
       start = path.filter_map(item => item.events.get(kind.trigger)).max()
-      return Fact { record, parent: @items[record].parent, rule: kind, start }
+      return Fact { record, parent: @items[record].parent, rule: Inherited { id: kind, set_on: level }, start }
     }
 
     at = @items[level].parent
@@ -91,12 +106,12 @@ fn Model.fact(self, record: Int) -> Fact {
 
 fn Model.facts(self, outer: Int) -> List<Fact> {
   all = List.filled_by(@items.size, record => @fact(record))
-  all.filter(fact => @contains(outer, fact.record) and not @items[fact.record].is_destroyed)
+  all.filter(fact => @contains(outer, fact.record) and not @items[fact.record].is_destroyed())
 }
 
 fn Model.keep_through(self, record: Int) -> Day? {
   fact = @fact(record)
-  kind = try fact.rule
+  kind = (try fact.rule).id
   (try fact.start).plus(kind.years * 12 + kind.months, kind.days)
 }
 
@@ -105,7 +120,7 @@ pub fn Model.is_due(self, record: Int) -> Bool {
 }
 
 pub fn Model.is_held(self, record: Int) -> Bool {
-  @freezes.any(freeze => not freeze.is_lifted and @touch(freeze.record, record))
+  @freezes.any(freeze => freeze.lifter is none and @touch(freeze.record, record))
 }
 
 // Why the record and its contents can't be destroyed today, if they can't.
@@ -116,7 +131,7 @@ fn Model.obstacle(self, record: Int) -> Refusal? {
 
 fn Model.void_around(edit self, record: Int) {
   for i in 0..@proposals.size {
-    if @touch(@proposals[i].record, record) { @proposals[i].is_open = false }
+    if @touch(@proposals[i].record, record) { _ = @close(i, :voided, archivist) }
   }
 }
 
@@ -140,15 +155,15 @@ pub table Refusal | status: Int {
 pub type Verdict = refused(Refusal) | idle | done
 
 pub fn Model.add(edit self, parent: Int?) -> Verdict {
-  if parent is some(record) and @items[record].is_destroyed { return :refused(:destroyed) }
+  if parent is some(record) and @items[record].is_destroyed() { return :refused(:destroyed) }
   @items.push(Item { parent })
   @void_around(@items.size - 1)
   :done
 }
 
 pub fn Model.move(edit self, record: Int, parent: Int?) -> Verdict {
-  if @items[record].is_destroyed { return :refused(:destroyed) }
-  if parent is some(to) and @items[to].is_destroyed { return :refused(:destroyed) }
+  if @items[record].is_destroyed() { return :refused(:destroyed) }
+  if parent is some(to) and @items[to].is_destroyed() { return :refused(:destroyed) }
   if parent is some(to) and @contains(record, to) { return :refused(:cycle) }
   if @items[record].parent == parent { return :idle }
   if @is_held(record) { return :refused(:held) }
@@ -159,7 +174,7 @@ pub fn Model.move(edit self, record: Int, parent: Int?) -> Verdict {
 }
 
 pub fn Model.set_rule(edit self, record: Int, rule: Kind?) -> Verdict {
-  if @items[record].is_destroyed { return :refused(:destroyed) }
+  if @items[record].is_destroyed() { return :refused(:destroyed) }
   if @items[record].rule == rule { return :idle }
   @items[record].rule = rule
   @void_around(record)
@@ -167,7 +182,7 @@ pub fn Model.set_rule(edit self, record: Int, rule: Kind?) -> Verdict {
 }
 
 pub fn Model.enter(edit self, record: Int, trigger: Str, day: Day) -> Verdict {
-  if @items[record].is_destroyed { return :refused(:destroyed) }
+  if @items[record].is_destroyed() { return :refused(:destroyed) }
   if day > @today { return :refused(:future_event) }
   if @items[record].events.get(trigger) == day { return :idle }
   @items[record].events[trigger] = day
@@ -176,27 +191,29 @@ pub fn Model.enter(edit self, record: Int, trigger: Str, day: Day) -> Verdict {
 }
 
 pub fn Model.retract(edit self, record: Int, trigger: Str) -> Verdict {
-  if @items[record].is_destroyed { return :refused(:destroyed) }
+  if @items[record].is_destroyed() { return :refused(:destroyed) }
   if not @items[record].events.has(trigger) { return :refused(:not_found) }
   _ = @items[record].events.swap_remove(trigger)
   @void_around(record)
   :done
 }
 
-pub fn Model.hold(edit self, record: Int) -> Verdict {
-  if @items[record].is_destroyed { return :refused(:destroyed) }
-  @freezes.push(Freeze { record })
+pub fn Model.hold(edit self, record: Int, placer: Str) -> Verdict {
+  if @items[record].is_destroyed() { return :refused(:destroyed) }
+  @freezes.push(Freeze { record, placer })
   :done
 }
 
-pub fn Model.lift(edit self, hold: Int) -> Verdict {
-  if replace(edit @freezes[hold].is_lifted, true) { :refused(:lifted) } else { :done }
+pub fn Model.lift(edit self, hold: Int, lifter: Str) -> Verdict {
+  if @freezes[hold].lifter is not none { return :refused(:lifted) }
+  @freezes[hold].lifter = lifter
+  :done
 }
 
 pub fn Model.propose(edit self, record: Int, proposer: Str) -> Verdict {
-  if @items[record].is_destroyed { return :refused(:destroyed) }
+  if @items[record].is_destroyed() { return :refused(:destroyed) }
   if @obstacle(record) is some(refusal) { return :refused(refusal) }
-  if @proposals.any(other => other.is_open and @touch(other.record, record)) {
+  if @proposals.any(other => other.is_open() and @touch(other.record, record)) {
     return :refused(:already_proposed)
   }
 
@@ -206,28 +223,96 @@ pub fn Model.propose(edit self, record: Int, proposer: Str) -> Verdict {
 
 pub fn Model.approve(edit self, at: Int, signer: Str) -> Verdict {
   proposal = @proposals[at]
-  if not proposal.is_open { return :refused(:closed) }
+  if not proposal.is_open() { return :refused(:closed) }
   if signer == proposal.proposer { return :refused(:own_proposal) }
   if proposal.signers.has(signer) { return :refused(:already_signed) }
   if proposal.signers.size == 2 { return :refused(:already_approved) }
   if @is_held(proposal.record) { return :refused(:held) }
-  @proposals[at].signers.add(signer)
+  @proposals[at].signers.push(signer)
   :done
 }
 
-pub fn Model.close(edit self, at: Int) -> Verdict {
-  if replace(edit @proposals[at].is_open, false) { :done } else { :refused(:closed) }
+pub fn Model.close(edit self, at: Int, end: End, closer: Str) -> Verdict {
+  if not @proposals[at].is_open() { return :refused(:closed) }
+  @proposals[at].end = end
+  @proposals[at].closer = closer
+  :done
 }
 
 pub fn Model.destroy(edit self, at: Int) -> Verdict {
   proposal = @proposals[at]
-  if not proposal.is_open { return :refused(:closed) }
+  if not proposal.is_open() { return :refused(:closed) }
   if proposal.signers.size < 2 { return :refused(:not_approved) }
   if @obstacle(proposal.record) is some(refusal) { return :refused(refusal) }
 
   // This is what voiding is for, so it's tested apart from how that's done.
   expect @facts(proposal.record) == proposal.facts
 
-  for fact in proposal.facts { @items[fact.record].is_destroyed = true }
-  @close(at)
+  for fact in proposal.facts { @items[fact.record].destroyed_by = at }
+  @close(at, :destroyed, archivist)
+}
+
+// ## What the server should show
+// These have the fields of its replies, with a position in place of each id.
+
+pub data Signature { by: Text }
+
+fn signature(by: Text?) -> Signature? { Signature { by: try by } }
+
+pub data ShownRecord is Json {
+  id: Int,
+  parent: Int?,
+  rule: Inherited? = none,
+  triggered_on: Text? = none,
+  keep_through: Text? = none,
+  is_due: Bool = false,
+  is_held: Bool = false,
+  destroyed_by: Int? = none,
+}
+
+pub fn Model.shown_record(self, id: Int) -> ShownRecord {
+  Item { parent, destroyed_by, .. } = @items[id]
+  if destroyed_by is not none { return ShownRecord { id, parent, destroyed_by } }
+  fact = @fact(id)
+  ShownRecord {
+    id,
+    parent,
+    rule: fact.rule,
+    triggered_on: fact.start?.written(),
+    keep_through: @keep_through(id)?.written(),
+    is_due: @is_due(id),
+    is_held: @is_held(id),
+  }
+}
+
+pub data ShownHold is Json { id: Int, record: Int, placed: Signature, lifted: Signature? }
+
+pub fn Model.shown_hold(self, id: Int) -> ShownHold {
+  Freeze { record, placer, lifter } = @freezes[id]
+  ShownHold { id, record, placed: Signature { by: placer }, lifted: signature(lifter) }
+}
+
+pub data ShownDisposal is Json {
+  id: Int,
+  record: Int,
+  record_count: Int,
+  status: Text,
+  is_held: Bool,
+  proposed: Signature,
+  approvals: List<Signature>,
+  closed: Signature?,
+}
+
+pub fn Model.shown_disposal(self, id: Int) -> ShownDisposal {
+  proposal = @proposals[id]
+  ShownDisposal {
+    id,
+    record: proposal.record,
+    record_count: proposal.facts.size,
+    status: proposal.end?.name else if proposal.signers.size == 2 { "approved" } else { "pending" },
+    is_held: proposal.is_open() and @is_held(proposal.record),
+    proposed: Signature { by: proposal.proposer },
+    approvals: proposal.signers.map(by => Signature { by }),
+    closed: signature(proposal.closer),
+  }
 }
