@@ -2,7 +2,7 @@
 
 import json { Json }
 import server/scenarios { Reply, day, move_clock, power_loss, start }
-import ./model { Day, Kind, Model, ShownDisposal, ShownHold, ShownRecord, Verdict }
+import ./model { Day, Deed, Kind, Model, ShownDisposal, ShownHold, ShownRecord, Verdict }
 import ./scene { add_rule, ann, object, outcome, person, with_server }
 
 // Picks one of whatever there is at the time.
@@ -43,7 +43,7 @@ type Pair {
   records: List<Text> = [],
   holds: List<Text> = [],
   disposals: List<Text> = [],
-  entries_seen: Int,
+  deeds_compared: Int = 0,
 }
 
 fn Pair.start() -> Pair {
@@ -53,20 +53,17 @@ fn Pair.start() -> Pair {
     add_rule(kind.trigger, period.finish())
   })
 
-  Pair { rules, entries_seen: Kind.all.size }
+  Pair { rules }
 }
 
-// Expects the reply and the history to match the verdict, and returns the id of what was made.
-fn Pair.agree(edit self, verdict: Verdict, reply: Reply) -> List<Text> {
+// Expects the reply to match the verdict, and returns the id of what was made.
+fn agree(verdict: Verdict, reply: Reply) -> List<Text> {
   if verdict is :refused(refusal) {
     expect outcome(reply) == "{refusal.status} {refusal.name}"
   } else {
     expect reply.status() is 200 | 201
   }
 
-  entries = ann().get("/history?limit=500").int_at("items.size")
-  expect (entries > @entries_seen) == (verdict == :done)
-  @entries_seen = entries
   if reply.status() == 201 { [reply.text_at("id")] } else { [] }
 }
 
@@ -85,7 +82,7 @@ fn Pair.on_disposal(
   if @disposals.is_empty() { return }
   at = @disposals.size - 1 - pick % @disposals.size
   verdict = decide(edit @model, at)
-  _ = @agree(verdict, person(who).post("/disposals/{@disposals[at]}/{verb}", body))
+  _ = agree(verdict, person(who).post("/disposals/{@disposals[at]}/{verb}", body))
 }
 
 fn Pair.perform(edit self, step: Step) {
@@ -93,7 +90,7 @@ fn Pair.perform(edit self, step: Step) {
     :add(pick) => {
       parent = pick.map(n => @record(n))
       body = json.object().put("title", "Papers").put("parent", parent.map(at => copy @records[at]))
-      made = @agree(@model.add(parent), ann().post("/records", body.finish()))
+      made = agree(@model.add(parent), ann().post("/records", body.finish()))
       @records += made
     }
     :move(pick, to) => {
@@ -105,7 +102,7 @@ fn Pair.perform(edit self, step: Step) {
         ann().delete(path)
       }
 
-      _ = @agree(@model.move(@record(pick), parent), reply)
+      _ = agree(@model.move(@record(pick), parent), reply)
     }
     :set_rule(pick, rule) => {
       path = "{@path(pick)}/rule"
@@ -115,33 +112,33 @@ fn Pair.perform(edit self, step: Step) {
         ann().delete(path)
       }
 
-      _ = @agree(@model.set_rule(@record(pick), rule), reply)
+      _ = agree(@model.set_rule(@record(pick), rule), reply)
     }
     :enter(pick, kind, week, days) => {
       on = Day { year: week.year, month: week.month, day: week.day }.plus(days: days)
       body = json.object().put("trigger", kind.trigger).put("date", on.written()).finish()
-      _ = @agree(
+      _ = agree(
         @model.enter(@record(pick), kind.trigger, on),
         ann().post("{@path(pick)}/events", body),
       )
     }
     :retract(pick, kind) => {
       reply = ann().delete("{@path(pick)}/events/{kind.trigger}")
-      _ = @agree(@model.retract(@record(pick), kind.trigger), reply)
+      _ = agree(@model.retract(@record(pick), kind.trigger), reply)
     }
     :hold(pick) => {
       body = json.object().put("record", @records[@record(pick)]).put("reason", "Suit").finish()
-      made = @agree(@model.hold(@record(pick), "lee"), person("lee").post("/holds", body))
+      made = agree(@model.hold(@record(pick), "lee", "Suit"), person("lee").post("/holds", body))
       @holds += made
     }
     :lift(pick) => if not @holds.is_empty() {
       at = pick % @holds.size
       reply = person("max").post("/holds/{@holds[at]}/lift", object("reason", "Settled"))
-      _ = @agree(@model.lift(at, "max"), reply)
+      _ = agree(@model.lift(at, "max", "Settled"), reply)
     }
     :propose(pick) => {
       reply = person("max").post("/disposals", object("record", @records[@record(pick)]))
-      made = @agree(@model.propose(@record(pick), "max"), reply)
+      made = agree(@model.propose(@record(pick), "max"), reply)
       @disposals += made
     }
     :approve(pick, signer) =>
@@ -151,14 +148,14 @@ fn Pair.perform(edit self, step: Step) {
       "di",
       "reject",
       object("reason", "No"),
-      (plain, at) => plain.close(at, :rejected, "di"),
+      (plain, at) => plain.close(at, :rejected, "di", "No"),
     )
     :withdraw(pick) => @on_disposal(
       pick,
       "ann",
       "withdraw",
       object("reason", "Oops"),
-      (plain, at) => plain.close(at, :withdrawn, "ann"),
+      (plain, at) => plain.close(at, :withdrawn, "ann", "Oops"),
     )
     :destroy(pick) => @on_disposal(pick, "ann", "destroy", "", (plain, at) => plain.destroy(at))
     :get_approved(pick) => {
@@ -174,6 +171,8 @@ fn Pair.perform(edit self, step: Step) {
       start([])
     }
   }
+
+  @compare_history()
 }
 
 // Reads one of the server's replies, with each id replaced by what the model calls it.
@@ -189,6 +188,40 @@ fn Pair.read<T: Json + Owned>(self, path: Str) -> T {
 
 data Listed<T> { items: List<T> }
 Listed<T: Json> is Json
+
+// The entries of one action may come in any order.
+fn sorted(deeds: [Deed]) -> List<Text> { deeds.map(deed => json.encode(deed)).sorted() }
+
+data Mark is Json { number: Int, at: Text }
+
+// Expects the history to have gained just what the model's has, numbered in order and dated today.
+fn Pair.compare_history(edit self) {
+  deeds = @read<Listed<Deed>>("/history?limit=500").items
+  expect sorted(deeds[@deeds_compared..]) == sorted(@model.deeds[@deeds_compared..])
+
+  marks = @read<Listed<Mark>>("/history?limit=500").items
+  for at in @deeds_compared..marks.size {
+    expect marks[at].number == at + 1 and marks[at].at.starts_with(@model.today.written())
+  }
+
+  @deeds_compared = deeds.size
+}
+
+// Expects each entry to be found by every id that it names, and by no other.
+fn Pair.compare_subjects(self) {
+  for at, id in @records {
+    @expect_about(id, deed => [deed.record, deed.parent, deed.from, deed.to].has(at))
+  }
+
+  for kind in Kind.all { @expect_about(@rules[Int(kind)], deed => deed.rule == kind) }
+  for at, id in @holds { @expect_about(id, deed => deed.hold == at) }
+  for at, id in @disposals { @expect_about(id, deed => deed.disposal == at) }
+}
+
+fn Pair.expect_about(self, id: Str, names_it: fn(Deed) -> Bool) {
+  found = @read<Listed<Deed>>("/history?about={id}&limit=500").items
+  expect sorted(found) == sorted(@model.deeds.filter(deed => names_it(deed)))
+}
 
 fn Pair.compare(self) {
   records = List.filled_by(@records.size, at => @model.shown_record(at))
@@ -257,8 +290,10 @@ test "the server agrees with a plain model" (first: Pick, steps: Steps) with sce
     // Whatever can still be destroyed now is.
     for pick in 0..pair.disposals.size {
       pair.on_disposal(pick, "ann", "destroy", "", (plain, at) => plain.destroy(at))
+      pair.compare_history()
     }
 
     pair.compare()
+    pair.compare_subjects()
   })
 }

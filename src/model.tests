@@ -11,7 +11,10 @@ pub fn Day.written(self) -> Text { "{@year}-{@month.zero_pad(2)}-{@day.zero_pad(
 
 // The scenes stay far from the year 2100.
 fn days_in(year: Int, month: Int) -> Int {
-  if month == 2 { return if year % 4 == 0 { 29 } else { 28 } }
+  if month == 2 {
+    return if year % 4 == 0 { 29 } else { 28 }
+  }
+
   if month is 4 | 6 | 9 | 11 { 30 } else { 31 }
 }
 
@@ -34,12 +37,12 @@ pub fn Day.plus(self, months: Int = 0, days: Int = 0) -> Day {
 }
 
 pub table Kind | trigger: Str | years: Int | months: Int | days: Int {
-  brief | "closed" | 0 | 0 | 1
-  lengthy | "closed" | 0 | 0 | 4
-  monthly | "closed" | 0 | 1 | 0
-  triennial | "closed" | 3 | 0 | 0
-  mixed | "closed" | 2 | 11 | 31
-  personal | "died" | 0 | 0 | 0
+  brief        | "closed"     | 0          | 0           | 1
+  lengthy      | "closed"     | 0          | 0           | 4
+  monthly      | "closed"     | 0          | 1           | 0
+  triennial    | "closed"     | 3          | 0           | 0
+  mixed        | "closed"     | 2          | 11          | 31
+  personal     | "died"       | 0          | 0           | 0
 }
 
 pub data Item {
@@ -75,7 +78,25 @@ fn Proposal.is_open(self) -> Bool { @end is none }
 // Who makes every change to the catalog.
 const archivist = "ann"
 
+// An entry in the history. It has the fields of the server's, with a position in place of each id.
+pub data Deed is Json {
+  action: Text,
+  by: Text = archivist,
+  record: Int? = none,
+  parent: Int? = none,
+  from: Int? = none,
+  to: Int? = none,
+  rule: Kind? = none,
+  trigger: Text? = none,
+  date: Text? = none,
+  triggered_on: Text? = none,
+  hold: Int? = none,
+  disposal: Int? = none,
+  reason: Text? = none,
+}
+
 pub data Model {
+  deeds: List<Deed> = Kind.all.map(rule => Deed { action: "rule_added", rule }),
   items: List<Item> = [],
   freezes: List<Freeze> = [],
   proposals: List<Proposal> = [],
@@ -95,7 +116,12 @@ fn Model.fact(self, record: Int) -> Fact {
     path.push(@items[level])
     if @items[level].rule is some(kind) {
       start = path.filter_map(item => item.events.get(kind.trigger)).max()
-      return Fact { record, parent: @items[record].parent, rule: Inherited { id: kind, set_on: level }, start }
+      return Fact {
+        record,
+        parent: @items[record].parent,
+        rule: Inherited { id: kind, set_on: level },
+        start,
+      }
     }
 
     at = @items[level].parent
@@ -131,31 +157,32 @@ fn Model.obstacle(self, record: Int) -> Refusal? {
 
 fn Model.void_around(edit self, record: Int) {
   for i in 0..@proposals.size {
-    if @touch(@proposals[i].record, record) { _ = @close(i, :voided, archivist) }
+    if @touch(@proposals[i].record, record) { _ = @close(i, :voided, archivist, reason: none) }
   }
 }
 
-pub table Refusal | status: Int {
-  future_event | 400
-  own_proposal | 403
-  not_found | 404
-  destroyed | 409
-  cycle | 409
-  held | 409
-  lifted | 409
-  not_due | 409
+pub table Refusal  | status: Int {
+  future_event     | 400
+  own_proposal     | 403
+  not_found        | 404
+  destroyed        | 409
+  cycle            | 409
+  held             | 409
+  lifted           | 409
+  not_due          | 409
   already_proposed | 409
-  closed | 409
-  already_signed | 409
+  closed           | 409
+  already_signed   | 409
   already_approved | 409
-  not_approved | 409
+  not_approved     | 409
 }
 
-// Whether a request is refused, allowed but changes nothing, or done.
+// A request is idle if it's allowed, but changes nothing and so isn't in the history.
 pub type Verdict = refused(Refusal) | idle | done
 
 pub fn Model.add(edit self, parent: Int?) -> Verdict {
   if parent is some(record) and @items[record].is_destroyed() { return :refused(:destroyed) }
+  @deeds.push(Deed { action: "record_added", record: @items.size, parent })
   @items.push(Item { parent })
   @void_around(@items.size - 1)
   :done
@@ -167,6 +194,7 @@ pub fn Model.move(edit self, record: Int, parent: Int?) -> Verdict {
   if parent is some(to) and @contains(record, to) { return :refused(:cycle) }
   if @items[record].parent == parent { return :idle }
   if @is_held(record) { return :refused(:held) }
+  @deeds.push(Deed { action: "record_moved", record, from: @items[record].parent, to: parent })
   @void_around(record)
   @items[record].parent = parent
   @void_around(record)
@@ -177,6 +205,7 @@ pub fn Model.set_rule(edit self, record: Int, rule: Kind?) -> Verdict {
   if @items[record].is_destroyed() { return :refused(:destroyed) }
   if @items[record].rule == rule { return :idle }
   @items[record].rule = rule
+  @deeds.push(Deed { action: "rule_set", record, rule })
   @void_around(record)
   :done
 }
@@ -186,27 +215,37 @@ pub fn Model.enter(edit self, record: Int, trigger: Str, day: Day) -> Verdict {
   if day > @today { return :refused(:future_event) }
   if @items[record].events.get(trigger) == day { return :idle }
   @items[record].events[trigger] = day
+  @deeds.push(Deed { action: "event_entered", record, trigger, date: day.written() })
   @void_around(record)
   :done
 }
 
 pub fn Model.retract(edit self, record: Int, trigger: Str) -> Verdict {
   if @items[record].is_destroyed() { return :refused(:destroyed) }
-  if not @items[record].events.has(trigger) { return :refused(:not_found) }
-  _ = @items[record].events.swap_remove(trigger)
+  day = @items[record].events.swap_remove(trigger) else return :refused(:not_found)
+  @deeds.push(Deed { action: "event_retracted", record, trigger, date: day.written() })
   @void_around(record)
   :done
 }
 
-pub fn Model.hold(edit self, record: Int, placer: Str) -> Verdict {
+pub fn Model.hold(edit self, record: Int, placer: Str, reason: Str) -> Verdict {
   if @items[record].is_destroyed() { return :refused(:destroyed) }
+  @deeds.push(Deed { action: "hold_placed", by: placer, hold: @freezes.size, record, reason })
   @freezes.push(Freeze { record, placer })
   :done
 }
 
-pub fn Model.lift(edit self, hold: Int, lifter: Str) -> Verdict {
+pub fn Model.lift(edit self, hold: Int, lifter: Str, reason: Str) -> Verdict {
   if @freezes[hold].lifter is not none { return :refused(:lifted) }
   @freezes[hold].lifter = lifter
+  @deeds.push(Deed {
+    action: "hold_lifted",
+    by: lifter,
+    hold,
+    record: @freezes[hold].record,
+    reason,
+  })
+
   :done
 }
 
@@ -217,6 +256,7 @@ pub fn Model.propose(edit self, record: Int, proposer: Str) -> Verdict {
     return :refused(:already_proposed)
   }
 
+  @deeds.push(Deed { action: "disposal_proposed", by: proposer, disposal: @proposals.size, record })
   @proposals.push(Proposal { record, proposer, facts: @facts(record) })
   :done
 }
@@ -229,13 +269,22 @@ pub fn Model.approve(edit self, at: Int, signer: Str) -> Verdict {
   if proposal.signers.size == 2 { return :refused(:already_approved) }
   if @is_held(proposal.record) { return :refused(:held) }
   @proposals[at].signers.push(signer)
+  @deeds.push(Deed {
+    action: "disposal_approved",
+    by: signer,
+    disposal: at,
+    record: proposal.record,
+  })
+
   :done
 }
 
-pub fn Model.close(edit self, at: Int, end: End, closer: Str) -> Verdict {
+pub fn Model.close(edit self, at: Int, end: End, closer: Str, reason: Text?) -> Verdict {
   if not @proposals[at].is_open() { return :refused(:closed) }
   @proposals[at].end = end
   @proposals[at].closer = closer
+  action = if end == :destroyed { "disposal_carried_out" } else { "disposal_{end}" }
+  @deeds.push(Deed { action, by: closer, disposal: at, record: @proposals[at].record, reason })
   :done
 }
 
@@ -248,8 +297,18 @@ pub fn Model.destroy(edit self, at: Int) -> Verdict {
   // This is what voiding is for, so it's tested apart from how that's done.
   expect @facts(proposal.record) == proposal.facts
 
-  for fact in proposal.facts { @items[fact.record].destroyed_by = at }
-  @close(at, :destroyed, archivist)
+  for fact in proposal.facts {
+    @items[fact.record].destroyed_by = at
+    @deeds.push(Deed {
+      action: "record_destroyed",
+      record: fact.record,
+      disposal: at,
+      rule: fact.rule?.id,
+      triggered_on: fact.start?.written(),
+    })
+  }
+
+  @close(at, :destroyed, archivist, reason: none)
 }
 
 // ## What the server should show
