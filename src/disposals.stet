@@ -176,7 +176,8 @@ pub fn void_around(edit state: State, tx: Tx, changed: Lineage) {
       or ((old state).disposals.row(id) is some(was)
         and was.ending is none
         and state.disposals.row(id) is some(now)
-        and now == Disposal { ..was, ending: now.ending })
+        and now
+          == Disposal { ..was, ending: Ending { outcome: :voided, stamp: history.stamp(tx) } })
   }
 
   for id in overlapping(state, changed) {

@@ -4,7 +4,7 @@
 import time
 import unicode
 import ./access { Duty }
-import ./catalog { Record }
+import ./catalog { Lineage, Record }
 import ./disposals { Disposal }
 import ./history { Stamp }
 import ./holds { Hold }
@@ -84,16 +84,31 @@ fn children_follow(state: State, id: Str) -> Bool {
   children.all(child => follows_parent(state, child.key(), child.value()))
 }
 
+// Whether the catalog has a record with just this lineage, which hasn't been destroyed.
+fn is_kept_at(state: State, lineage: Lineage) -> Bool {
+  state.records.get(catalog.id_of(lineage)) is some(record)
+    and record.destroyed_by is none
+    and record.lineage == lineage
+}
+
 // ## Holds
 
 pub fn holds_are_only_lifted(before: State, after: State, stamp: Stamp) -> Bool {
   after.holds.all_changes(before.holds, (_, was, now) => {
     hold = now else return false
     match was {
-      none => after.records.get(catalog.id_of(hold.lineage))?.lineage == hold.lineage
+      none => hold.placed == stamp and hold.lifted is none
       some(placed) => placed.lifted is none and hold == Hold { ..placed, lifted: stamp }
     }
   })
+}
+
+pub fn holds_match_catalog(before: State, after: State) -> Bool {
+  after.holds.all_new_values(
+    before.holds,
+    hold => hold.lineage,
+    lineage => is_kept_at(after, lineage),
+  )
 }
 
 pub fn held_records_stay_put(before: State, after: State) -> Bool {
@@ -115,7 +130,20 @@ pub fn disposals_go_in_order(before: State, after: State, stamp: Stamp) -> Bool 
 
     open.ending is none
       and (disposal == Disposal { ..open, approvals: open.approvals + [stamp] }
-        or disposal == Disposal { ..open, ending: disposal.ending })
+        or (disposal.ending?.stamp == stamp
+          and disposal == Disposal { ..open, ending: disposal.ending }))
+  })
+}
+
+// `records_stay_as_proposed` finds open disposals by their lineages, and approvers go by the count.
+pub fn proposals_match_catalog(before: State, after: State) -> Bool {
+  after.disposals.all_changes(before.disposals, (_, was, now) => {
+    if was is not none { return true }
+    disposal = now else return true
+    is_kept_at(after, disposal.lineage)
+      and disposal.record_count
+        == after.records.count_by(it => it.within, catalog.id_of(disposal.lineage))
+      and count_open_around(after, disposal.lineage) == 1
   })
 }
 
@@ -142,10 +170,14 @@ pub fn records_stay_as_proposed(before: State, after: State) -> Bool {
   same_records and same_rules and same_events
 }
 
-// Whether there's an open disposal on, above or within the record.
 fn is_proposed(state: State, record: Record) -> Bool {
-  state.disposals.count_by(it => it.within, catalog.id_of(record.lineage)) > 0
-    or record.lineage.any(id => state.disposals.count_by(it => it.on, id) > 0)
+  count_open_around(state, record.lineage) > 0
+}
+
+// The number of open disposals on, above or within a record.
+fn count_open_around(state: State, lineage: Lineage) -> Int {
+  state.disposals.count_by(it => it.within, catalog.id_of(lineage))
+    + lineage[..lineage.size - 1].sum(id => state.disposals.count_by(it => it.on, id))
 }
 
 // ## Destruction

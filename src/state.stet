@@ -57,14 +57,24 @@ pub State is saved_state.Stored {
     proved require kept_terms_stay
 
     only_lifted = safeguards.holds_are_only_lifted(before, after, stamp)
-    tx.guard_rule("a hold is placed on a record where it is, and then only lifted", only_lifted)
+    kept_only_lifted =
+      tx.keeps_rule("a hold is placed and then only lifted, each in the caller's name", only_lifted)
+    proved require kept_only_lifted
+
+    holds_match = safeguards.holds_match_catalog(before, after)
+    tx.guard_rule("a hold is placed on a record where it is", holds_match)
 
     tx.guard_rule("a held record doesn't move", safeguards.held_records_stay_put(before, after))
 
     in_order = safeguards.disposals_go_in_order(before, after, stamp)
-    kept_in_order =
-      tx.keeps_rule("a disposal only gains the caller's own approval, or ends once", in_order)
+    kept_in_order = tx.keeps_rule(
+      "a disposal only gains an approval or ends once, in the caller's name",
+      in_order,
+    )
     proved require kept_in_order
+
+    proposals_match = safeguards.proposals_match_catalog(before, after)
+    tx.guard_rule("a new disposal agrees with the catalog, and overlaps no other", proposals_match)
 
     as_proposed = safeguards.records_stay_as_proposed(before, after)
     tx.guard_rule("an open disposal's records keep their places, rules and events", as_proposed)

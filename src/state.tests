@@ -116,25 +116,45 @@ test "only legal staff place a hold" {
   expect broken == if duty == :legal { none } else { lacks_duty }
 }
 
+const only_lifted = "a hold is placed and then only lifted, each in the caller's name"
+
+// The stamp of the change that `broken_by` makes, as if this person had made it.
+fn State.stamp_of(self, who: Str) -> history.Stamp { history.stamp(@next_tx(who, 0)) }
+
+test "a hold can't be placed or lifted in someone else's name" {
+  Shelf { state, box, .. } = shelf()
+  var before = state
+  id = before.as_ann((draft, tx) => holds.place(edit draft, edit tx, box, "Suit"))
+  (hold, own, other) = (holds.find(before, id), before.stamp_of("max"), before.stamp_of("lee"))
+
+  for (key, forged) in [
+    ("new", Hold { ..hold, placed: other }),
+    ("new", Hold { ..hold, placed: own, lifted: other }),
+    (id[..], Hold { ..hold, lifted: other }),
+  ] {
+    expect broken_by_recorded(before, :legal, draft => draft.holds.put(key, forged)) == only_lifted
+  }
+}
+
 test "a hold can't be erased, redirected or left behind" {
   Shelf { state, box, folder, .. } = shelf()
   var before = state
   id = before.as_ann((draft, tx) => holds.place(edit draft, edit tx, box, "Suit"))
 
-  only_lifted = "a hold is placed on a record where it is, and then only lifted"
   misplaced = Hold { ..holds.find(before, id), lineage: [folder] }
   expect broken_by_recorded(before, :legal, draft => draft.holds.remove(id)) == only_lifted
-  for key in [id, "new"] {
-    expect broken_by_recorded(before, :legal, draft => draft.holds.put(key, misplaced))
-      == only_lifted
-  }
+  expect broken_by_recorded(before, :legal, draft => draft.holds.put(id, misplaced)) == only_lifted
+  expect broken_by_recorded(before, :legal, draft => draft.holds.put("new", Hold {
+    ..misplaced,
+    placed: before.stamp_of("max"),
+  })) == "a hold is placed on a record where it is"
 
   expect broken_by_recorded(before, :archivist, draft => {
     _ = draft.records.update(folder, record => { record.lineage = [folder] })
   }) == "a held record doesn't move"
 }
 
-const out_of_order = "a disposal only gains the caller's own approval, or ends once"
+const out_of_order = "a disposal only gains an approval or ends once, in the caller's name"
 
 test "a disposal can't be erased, redirected or reopened" {
   Shelf { state, box, folder, .. } = shelf()
@@ -153,6 +173,36 @@ test "a disposal can't be erased, redirected or reopened" {
   before.as_ann((draft, tx) => disposals.withdraw(edit draft, tx, id, "Too soon"))
   expect broken_by_recorded(before, :archivist, draft => draft.disposals.put(id, open))
     == out_of_order
+}
+
+test "a disposal can't be ended in someone else's name" {
+  Shelf { state, box, .. } = shelf()
+  var before = state
+  id = before.as_ann((draft, tx) => disposals.propose(edit draft, edit tx, box))
+
+  ending = disposals.Ending { outcome: each(disposals.Outcome.all), stamp: before.stamp_of("bo") }
+  duty: Duty = if ending.outcome == :rejected { :approver } else { :archivist }
+  expect broken_by_recorded(before, duty, draft => {
+    _ = draft.disposals.update(id, disposal => { disposal.ending = ending })
+  }) == out_of_order
+}
+
+fn broken_by_proposing(before: State, lineage: catalog.Lineage, record_count: Int) -> Text? {
+  new = Disposal { lineage, record_count, proposed: before.stamp_of("max") }
+  broken_by_recorded(before, :archivist, draft => draft.disposals.put("new", new))
+}
+
+test "a new disposal can't misstate what it covers, or cover what another does" {
+  Shelf { state, box, folder, .. } = shelf()
+  disagrees = "a new disposal agrees with the catalog, and overlaps no other"
+  expect broken_by_proposing(state, [folder], 1) == disagrees
+  expect broken_by_proposing(state, ["nowhere"], 0) == disagrees
+  for count in [1, 3] { expect broken_by_proposing(state, [box], count) == disagrees }
+
+  var before = copy state
+  _ = before.as_ann((draft, tx) => disposals.propose(edit draft, edit tx, each(box, folder)))
+  expect broken_by_proposing(before, [box], 2) == disagrees
+  expect broken_by_proposing(before, [box, folder], 1) == disagrees
 }
 
 test "only an approver signs, and only in their own name" {
