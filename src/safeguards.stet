@@ -180,6 +180,37 @@ fn count_open_around(state: State, lineage: Lineage) -> Int {
     + lineage[..lineage.size - 1].sum(id => state.disposals.count_by(it => it.on, id))
 }
 
+pub fn voids_only_disturbed(before: State, after: State) -> Bool {
+  places = disturbed_places(before, after)
+  after.disposals.all_changes(before.disposals, (_, _, now) => {
+    disposal = now else return true
+    disposal.ending?.outcome != :voided
+      or places.any(place => catalog.overlap(place, disposal.lineage))
+  })
+}
+
+// Where the change files or moves a record, takes one from, or edits a rule or an event.
+fn disturbed_places(before: State, after: State) -> List<Lineage> {
+  var ids = List<Text>()
+  _ = after.records.all_changes(before.records, (id, was, now) => {
+    if was is none or was?.parent() != now?.parent() { ids.push(id) }
+    true
+  })
+
+  _ = after.own_rules.all_changes(before.own_rules, (id, _, _) => {
+    ids.push(id)
+    true
+  })
+
+  _ = after.events.all_changes(before.events, ((id, _), _, _) => {
+    ids.push(id)
+    true
+  })
+
+  ids.filter_map(id => before.records.get(id)?.lineage)
+    + ids.filter_map(id => after.records.get(id)?.lineage)
+}
+
 // ## Destruction
 
 // Whether each record that the change destroys passes `test`, along with its disposal's id.
@@ -219,5 +250,18 @@ pub fn destroys_nothing_held(before: State, after: State) -> Bool {
 pub fn destroys_contents_too(before: State, after: State) -> Bool {
   all_destroyed(before, after, (record, _) => {
     after.records.count_by(it => it.within, catalog.id_of(record.lineage)) == 0
+  })
+}
+
+pub fn destruction_ends_its_disposal(before: State, after: State) -> Bool {
+  all_destroyed(before, after, (_, id) => after.disposals.get(id)?.ending?.outcome == :destroyed)
+}
+
+// This looks at the outermost record, and `destroys_contents_too` at the rest.
+pub fn ending_destroys_its_record(before: State, after: State) -> Bool {
+  after.disposals.all_changes(before.disposals, (id, _, now) => {
+    disposal = now else return true
+    disposal.ending?.outcome != :destroyed
+      or after.records.get(catalog.id_of(disposal.lineage))?.destroyed_by == id
   })
 }

@@ -79,6 +79,9 @@ pub State is saved_state.Stored {
     as_proposed = safeguards.records_stay_as_proposed(before, after)
     tx.guard_rule("an open disposal's records keep their places, rules and events", as_proposed)
 
+    only_disturbed = safeguards.voids_only_disturbed(before, after)
+    tx.guard_rule("a disposal is voided only by a change on, above or within it", only_disturbed)
+
     only_due = safeguards.destroys_only_due(before, after, tx.now)
     kept_only_due = tx.keeps_rule("nothing is destroyed before it's due", only_due)
     proved require kept_only_due
@@ -94,5 +97,13 @@ pub State is saved_state.Stored {
 
     with_contents = safeguards.destroys_contents_too(before, after)
     tx.guard_rule("what's inside a destroyed record is destroyed too", with_contents)
+
+    ends_disposal = safeguards.destruction_ends_its_disposal(before, after)
+    kept_ends_disposal =
+      tx.keeps_rule("destroying a record ends its disposal as destroyed", ends_disposal)
+    proved require kept_ends_disposal
+
+    destroys_record = safeguards.ending_destroys_its_record(before, after)
+    tx.guard_rule("a disposal ends as destroyed only if its records are", destroys_record)
   }
 }

@@ -278,7 +278,7 @@ test "destruction takes two approvers other than the proposer" {
 
 test "an approved disposal can't destroy early, under a hold, in part or twice" {
   (Shelf { state, box, folder, .. }, id) = signed_shelf(["bo", "cy"])
-  expect broken_by_destroying(state, [box, folder], id) is none
+  expect broken_by(state, :archivist, (draft, tx) => disposals.destroy(edit draft, tx, id)) is none
   expect broken_by_destroying(state, [box], id)
     == "what's inside a destroyed record is destroyed too"
 
@@ -302,4 +302,34 @@ test "a disposal that one person signed under two spellings still needs another"
 
   disposals.approve(edit state, state.next_tx("cy", 0), id)
   expect broken_by(state, :archivist, (draft, tx) => disposals.destroy(edit draft, tx, id)) is none
+}
+
+fn State.end(edit self, disposal: Str, outcome: disposals.Outcome, stamp: history.Stamp) {
+  _ = @disposals.update(disposal, open => { open.ending = disposals.Ending { outcome, stamp } })
+}
+
+test "a disposal ends as destroyed just when its records are" {
+  (Shelf { state, box, folder, .. }, id) = signed_shelf(["bo", "cy"])
+  stamp = state.stamp_of("max")
+  not_ended = "destroying a record ends its disposal as destroyed"
+  expect broken_by_destroying(state, [box, folder], id) == not_ended
+  expect broken_by(state, :archivist, (draft, tx) => {
+    disposals.destroy(edit draft, tx, id)
+    draft.end(id, :withdrawn, stamp)
+  }) == not_ended
+
+  kept = "a disposal ends as destroyed only if its records are"
+  expect broken_by_recorded(state, :archivist, draft => draft.end(id, :destroyed, stamp)) == kept
+  expect broken_by(state, :archivist, (draft, tx) => {
+    disposals.destroy(edit draft, tx, id)
+    _ = draft.records.update(box, record => { record.destroyed_by = none })
+  }) == kept
+}
+
+test "a disposal isn't voided by a change somewhere else" {
+  (Shelf { state, .. }, id) = signed_shelf([])
+  expect broken_by(state, :archivist, (draft, tx) => {
+    _ = catalog.add(edit draft, edit tx, "Another box", none)
+    draft.end(id, :voided, history.stamp(tx))
+  }) == "a disposal is voided only by a change on, above or within it"
 }
