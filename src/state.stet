@@ -5,6 +5,7 @@ import server/store
 import ./catalog { Records }
 import ./disposals { Disposals }
 import ./history { History }
+import ./history_checks
 import ./holds { Holds }
 import ./retention { OwnRules, Rules }
 import ./safeguards
@@ -105,5 +106,15 @@ pub State is saved_state.Stored {
 
     destroys_record = safeguards.ending_destroys_its_record(before, after)
     tx.guard_rule("a disposal ends as destroyed only if its records are", destroys_record)
+
+    are_true = history_checks.entries_are_true(before, after)
+    tx.guard_rule("each entry in the history says what its change did", are_true)
+
+    recorded = history_checks.recorded_rows(before, after)
+    are_recorded = history_checks.changes_are_recorded(before, after, recorded)
+    tx.guard_rule("each row that changes has its own entry in the history", are_recorded)
+
+    is_counted = recorded.size == after.history.size() - before.history.size()
+    tx.guard_rule("the history has no gaps, and says nothing twice", is_counted)
   }
 }

@@ -5,6 +5,10 @@ import time
 import ./access { Duty }
 import ./catalog { Record }
 import ./disposals { Disposal }
+import ./history {
+  Action, DisposalNote, Event, HoldNote, RecordAdded, RecordDestroyed, RecordMoved, RuleAdded,
+  RuleSet,
+}
 import ./holds { Hold }
 import ./period
 
@@ -73,7 +77,7 @@ fn shelf() -> Shelf {
 fn broken_by_recorded(before: State, duty: Duty, make_edit: fn(edit State)) -> Text? {
   broken_by(before, duty, (state, tx) => {
     make_edit(edit state)
-    history.add(edit state, tx, :record_added(history.RecordAdded {
+    history.add(edit state, tx, :record_added(RecordAdded {
       record: "x",
       title: "x",
       parent: none,
@@ -332,4 +336,175 @@ test "a disposal isn't voided by a change somewhere else" {
     _ = catalog.add(edit draft, edit tx, "Another box", none)
     draft.end(id, :voided, history.stamp(tx))
   }) == "a disposal is voided only by a change on, above or within it"
+}
+
+// Every kind of action that a route can take.
+type Act =
+  | add
+  | move
+  | add_rule
+  | set_rule
+  | enter
+  | retract
+  | place
+  | lift
+  | propose
+  | approve
+  | reject
+  | withdraw
+  | destroy
+
+// Returns the State before an action that the rules accept, the one after it, and the duty that it
+// takes. The move voids two disposals, and the destruction covers two records.
+fn Act.taken(self) -> (State, State, Duty) {
+  (Shelf { state, box, folder, rule }, id) =
+    signed_shelf(if self == :destroy { ["bo", "cy"] } else { [] })
+  var before = state
+  other = before.as_ann((draft, tx) => catalog.add(edit draft, edit tx, "Other", none))
+  day = time.Date { year: 1950, month: 1, day: 1 }
+  before.as_ann((draft, tx) => retention.set_rule(edit draft, tx, other, rule))
+  before.as_ann((draft, tx) => schedule.enter_event(edit draft, tx, other, "closed", day))
+  if self == :move {
+    _ = before.as_ann((draft, tx) => disposals.propose(edit draft, edit tx, other))
+  }
+
+  loose = before.as_ann((draft, tx) => catalog.add(edit draft, edit tx, "Loose", none))
+  hold = before.as_ann((draft, tx) => holds.place(edit draft, edit tx, loose, "Suit"))
+
+  var after = copy before, tx = before.next_tx("max", 0)
+  match self {
+    :add => { _ = catalog.add(edit after, edit tx, "Letter", folder) }
+    :move => catalog.move(edit after, tx, box, other)
+    :add_rule => {
+      _ = retention.add_rule(edit after, edit tx, retention.find_rule(before, rule))
+    }
+    :set_rule => retention.set_rule(edit after, tx, folder, rule)
+    :enter => schedule.enter_event(edit after, tx, folder, "closed", day)
+    :retract => schedule.retract_event(edit after, tx, box, "closed")
+    :place => { _ = holds.place(edit after, edit tx, box, "Suit") }
+    :lift => holds.lift(edit after, tx, hold, "Settled")
+    :propose => { _ = disposals.propose(edit after, edit tx, other) }
+    :approve => disposals.approve(edit after, tx, id)
+    :reject => disposals.reject(edit after, tx, id, "No")
+    :withdraw => disposals.withdraw(edit after, tx, id, "Oops")
+    :destroy => disposals.destroy(edit after, tx, id)
+  }
+
+  (
+    before,
+    after,
+    match self {
+      :place | :lift => :legal
+      :approve | :reject => :approver
+      else => :archivist
+    },
+  )
+}
+
+// What the history has gained since `before`.
+fn State.actions_since(self, before: State) -> List<Action> {
+  @history.all().after(before.history.size()).values().map(entry => entry.action)
+}
+
+// The rule that's broken if this change has these entries in place of its own.
+fn broken_by_telling(before: State, after: State, duty: Duty, actions: [Action]) -> Text? {
+  broken_by(before, duty, (draft, tx) => {
+    draft = copy after
+    draft.history = copy before.history
+    for action in actions { history.add(edit draft, tx, action) }
+  })
+}
+
+test "no entry of an action can be left out or repeated" {
+  (before, after, duty) = each(Act.all).taken()
+  actions = after.actions_since(before)
+  expect broken_by_telling(before, after, duty, actions) is none
+
+  for at, action in actions {
+    expect broken_by_telling(before, after, duty, actions[..at] + actions[at + 1..])
+      == if actions.size == 1 {
+        "every action is in the history"
+      } else {
+        "each row that changes has its own entry in the history"
+      }
+
+    expect broken_by_telling(before, after, duty, actions + [action])
+      == "the history has no gaps, and says nothing twice"
+  }
+}
+
+// Each way to get one field of an entry wrong, and each other kind of entry with the same fields.
+// Only the history has the reason why a hold was lifted or a disposal ended, so no rule can test
+// it.
+fn misstatements(action: Action) -> List<Action> {
+  date = time.Date { year: 1900, month: 1, day: 1 }
+  wrong: List<Action> = match action {
+    :record_added(it) => [
+      :record_added(RecordAdded { ..it, record: "x" }),
+      :record_added(RecordAdded { ..it, title: "x" }),
+      :record_added(RecordAdded { ..it, parent: none }),
+      :record_moved(RecordMoved { record: it.record, from: none, to: it.parent }),
+    ]
+    :record_moved(it) => [
+      :record_moved(RecordMoved { ..it, record: "x" }),
+      :record_moved(RecordMoved { ..it, from: "x" }),
+      :record_moved(RecordMoved { ..it, to: "x" }),
+      :record_added(RecordAdded { record: it.record, title: "Box", parent: it.to }),
+    ]
+    :record_destroyed(it) => [
+      :record_destroyed(RecordDestroyed { ..it, record: "x" }),
+      :record_destroyed(RecordDestroyed { ..it, disposal: "x" }),
+      :record_destroyed(RecordDestroyed { ..it, rule: "x" }),
+      :record_destroyed(RecordDestroyed { ..it, triggered_on: date }),
+    ]
+    :rule_added(it) => [
+      :rule_added(RuleAdded { ..it, rule: "x" }),
+      :rule_added(RuleAdded { ..it, terms: retention.Rule { ..it.terms, trigger: "x" } }),
+    ]
+    :rule_set(it) => [
+      :rule_set(RuleSet { ..it, record: "x" }),
+      :rule_set(RuleSet { ..it, rule: none }),
+    ]
+    :event_entered(it) | :event_retracted(it) => [
+      it,
+      Event { ..it, record: "x" },
+      Event { ..it, trigger: "x" },
+      Event { ..it, date },
+    ].flat_map(event => [Action.event_entered(event), :event_retracted(event)])
+    :hold_placed(it) | :hold_lifted(it) => [
+      it,
+      HoldNote { ..it, record: "x" },
+      HoldNote { ..it, hold: "x" },
+    ].flat_map(note => [Action.hold_placed(note), :hold_lifted(note)])
+    :disposal_proposed(it)
+      | :disposal_approved(it)
+      | :disposal_rejected(it)
+      | :disposal_withdrawn(it)
+      | :disposal_voided(it)
+      | :disposal_carried_out(it) => [
+        it,
+        DisposalNote { ..it, record: "x" },
+        DisposalNote { ..it, disposal: "x" },
+      ].flat_map(note => [
+        Action.disposal_proposed(note),
+        :disposal_approved(note),
+        :disposal_rejected(note),
+        :disposal_withdrawn(note),
+        :disposal_voided(note),
+        :disposal_carried_out(note),
+      ])
+  }
+
+  wrong.filter(other => other != action)
+}
+
+test "no entry can be of the wrong kind, or about the wrong thing" {
+  (before, after, duty) = each(Act.all).taken()
+  actions = after.actions_since(before)
+  for at, action in actions {
+    for wrong in misstatements(action) {
+      expect broken_by_telling(before, after, duty, actions[..at] + [wrong] + actions[at + 1..])
+        == "each entry in the history says what its change did"
+    }
+  }
 }

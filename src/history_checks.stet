@@ -1,0 +1,151 @@
+// The tests behind the rules that the history says just what a change did. Each entry has to be
+// true of one row, and each row that changed has to have one.
+
+import ./catalog { Record, RecordId }
+import ./disposals { Disposal, DisposalId, Outcome }
+import ./history { Action, DisposalNote, RecordDestroyed }
+import ./holds { HoldId }
+import ./retention { RuleId, Trigger }
+import ./schedule
+import ./state { State }
+
+// ## Each entry is true
+
+pub fn entries_are_true(before: State, after: State) -> Bool {
+  after.history.all_changes(before.history, (_, _, now) => {
+    entry = now else return true
+    is_true(entry.action, before, after)
+  })
+}
+
+fn is_true(action: Action, before: State, after: State) -> Bool {
+  match action {
+    :record_added(added) => not before.records.has(added.record)
+      and after.records.get(added.record) is some(now)
+      and now.title == added.title
+      and now.parent() == added.parent
+    :record_moved(moved) => before.records.get(moved.record) is some(was)
+      and after.records.get(moved.record) is some(now)
+      and differs_only_in_place(was, now)
+      and was.parent() == moved.from
+      and now.parent() == moved.to
+      and moved.from != moved.to
+    :record_destroyed(destroyed) => before.records.get(destroyed.record) is some(was)
+      and was.destroyed_by is none
+      and after.records.get(destroyed.record) == Record { ..was, destroyed_by: destroyed.disposal }
+      and gives_grounds(destroyed, before, was)
+    :rule_added(added) => not before.retention_rules.has(added.rule)
+      and after.retention_rules.get(added.rule) == added.terms
+    :rule_set(set) =>
+      before.own_rules.get(set.record) != set.rule and after.own_rules.get(set.record) == set.rule
+    :event_entered(event) => Trigger.of(event.trigger) is some(trigger)
+      and before.events.get((event.record, trigger)) != event.date
+      and after.events.get((event.record, trigger)) == event.date
+    :event_retracted(event) => Trigger.of(event.trigger) is some(trigger)
+      and before.events.get((event.record, trigger)) == event.date
+      and not after.events.has((event.record, trigger))
+    :hold_placed(note) => not before.holds.has(note.hold)
+      and after.holds.get(note.hold) is some(now)
+      and catalog.id_of(now.lineage) == note.record
+      and now.reason == note.reason
+    :hold_lifted(note) => before.holds.get(note.hold) is some(was)
+      and was.lifted is none
+      and catalog.id_of(was.lineage) == note.record
+      and after.holds.get(note.hold)?.lifted is not none
+    :disposal_proposed(note) => not before.disposals.has(note.disposal)
+      and after.disposals.get(note.disposal) is some(now)
+      and catalog.id_of(now.lineage) == note.record
+    :disposal_approved(note) => before.disposals.get(note.disposal) is some(was)
+      and catalog.id_of(was.lineage) == note.record
+      and after.disposals.get(note.disposal) is some(now)
+      and now.approvals.size > was.approvals.size
+    :disposal_rejected(note) => ends_as(:rejected, note, before, after)
+    :disposal_withdrawn(note) => ends_as(:withdrawn, note, before, after)
+    :disposal_voided(note) => ends_as(:voided, note, before, after)
+    :disposal_carried_out(note) => ends_as(:destroyed, note, before, after)
+  }
+}
+
+fn differs_only_in_place(was: Record, now: Record) -> Bool {
+  now == Record { ..was, lineage: now.lineage }
+}
+
+// Whether the entry names the rule that governed the record, and the day that its period ran from.
+fn gives_grounds(destroyed: RecordDestroyed, state: State, record: Record) -> Bool {
+  retention.governing(state, record.lineage) is some(governing)
+    and governing.id == destroyed.rule
+    and schedule.triggered_on(state, record.lineage, governing) == destroyed.triggered_on
+}
+
+fn ends_as(outcome: Outcome, note: DisposalNote, before: State, after: State) -> Bool {
+  before.disposals.get(note.disposal) is some(was)
+    and was.ending is none
+    and catalog.id_of(was.lineage) == note.record
+    and after.disposals.get(note.disposal)?.ending?.outcome == outcome
+}
+
+// ## Each change has its entry
+
+// A row in any table but the history.
+pub type Row =
+  | record(RecordId)
+  | rule(RuleId)
+  | own_rule(RecordId)
+  | event(RecordId, Text)
+  | hold(HoldId)
+  | disposal(DisposalId)
+
+// The row that `is_true` compares an entry with.
+fn row_of(action: Action) -> Row {
+  match action {
+    :record_added(added) => :record(added.record)
+    :record_moved(moved) => :record(moved.record)
+    :record_destroyed(destroyed) => :record(destroyed.record)
+    :rule_added(added) => :rule(added.rule)
+    :rule_set(set) => :own_rule(set.record)
+    :event_entered(event) | :event_retracted(event) => :event(event.record, event.trigger)
+    :hold_placed(note) | :hold_lifted(note) => :hold(note.hold)
+    :disposal_proposed(note)
+      | :disposal_approved(note)
+      | :disposal_rejected(note)
+      | :disposal_withdrawn(note)
+      | :disposal_voided(note)
+      | :disposal_carried_out(note) => :disposal(note.disposal)
+  }
+}
+
+// The rows that the change's entries are about.
+pub fn recorded_rows(before: State, after: State) -> Set<Row> {
+  var rows = Set<Row>()
+  for number in before.history.size() + 1..after.history.size() + 1 {
+    if after.history.get(number) is some(entry) { rows.add(row_of(entry.action)) }
+  }
+
+  rows
+}
+
+pub fn changes_are_recorded(before: State, after: State, recorded: Set<Row>) -> Bool {
+  // A new table won't compile until it's listed here.
+  State { records, retention_rules, own_rules, events, holds: _, disposals: _, history: _ } = after
+
+  records.all_changes(
+    before.records,
+    (id, was, now) => recorded.has(:record(id)) or is_carried_along(was, now),
+  )
+    and retention_rules.all_changes(before.retention_rules, (id, _, _) => recorded.has(:rule(id)))
+    and own_rules.all_changes(before.own_rules, (id, _, _) => recorded.has(:own_rule(id)))
+    and events.all_changes(
+      before.events,
+      ((id, trigger), _, _) => recorded.has(:event(id, trigger)),
+    )
+    and after.holds.all_changes(before.holds, (id, _, _) => recorded.has(:hold(id)))
+    and after.disposals.all_changes(before.disposals, (id, _, _) => recorded.has(:disposal(id)))
+}
+
+// What's inside a moved record has no entry of its own.
+fn is_carried_along(was: Record?, now: Record?) -> Bool {
+  was is some(earlier)
+    and now is some(later)
+    and earlier.parent() == later.parent()
+    and differs_only_in_place(earlier, later)
+}
