@@ -6,6 +6,7 @@ import server/store
 import ./disposals { DisposalId }
 import ./history
 import ./holds
+import ./integrity { is_path, is_tree, is_within, place_of }
 import ./state { State }
 
 pub const max_depth = 32
@@ -73,9 +74,15 @@ pub fn find_kept(state: State, id: Str) -> Record {
 }
 
 pub fn add(edit state: State, edit tx: Tx, title: Title, parent: RecordId?) -> RecordId {
+  claim if succeeds and is_tree(old state.records) { is_tree(state.records) }
+
   id = tx.new_id()
   lineage = to_lineage(containers_under(state, parent) + [id])
   state.records.insert(id, Record { title, lineage })
+  prove if is_tree(old state.records) { is_tree(state.records) } by {
+    integrity.adding_keeps_tree(old state.records, state.records, id, lineage[..lineage.size - 1])
+  }
+
   history.add(edit state, tx, :record_added(history.RecordAdded { record: id, title, parent }))
   disposals.void_around(edit state, tx, lineage)
   id
@@ -83,6 +90,8 @@ pub fn add(edit state: State, edit tx: Tx, title: Title, parent: RecordId?) -> R
 
 // Moves a record, with all that's inside it, into `parent` or else to the top level.
 pub fn move(edit state: State, tx: Tx, id: Str, parent: RecordId?) {
+  claim if succeeds and is_tree(old state.records) { is_tree(state.records) }
+
   record = find_kept(state, id)
   containers = containers_under(state, parent)
   if containers.has(id) {
@@ -94,6 +103,15 @@ pub fn move(edit state: State, tx: Tx, id: Str, parent: RecordId?) {
 
   moved = batch(state, id)
   replace_containers(edit state.records, moved, depth: record.lineage.size - 1, containers)
+  prove if is_tree(old state.records) { is_tree(state.records) } by {
+    integrity.moving_keeps_tree(
+      old state.records,
+      state.records,
+      id,
+      record.lineage.size - 1,
+      containers,
+    )
+  }
 
   entry = history.RecordMoved { record: id, from: record.parent(), to: parent }
   history.add(edit state, tx, :record_moved(entry))
@@ -103,12 +121,24 @@ pub fn move(edit state: State, tx: Tx, id: Str, parent: RecordId?) {
 
 // Puts `containers` in place of the outermost `depth` of each record's own.
 fn replace_containers(edit records: Records, ids: [RecordId], depth: Int, containers: [RecordId]) {
-  claim every id: RecordId {
-    identical(records.row(id), (old records).row(id))
-      or ((old records).row(id) is some(was)
-        and was.destroyed_by is none
-        and records.row(id) is some(now)
-        and now.destroyed_by is none)
+  proved require every i in 0..ids.size {
+    every j in 0..i { ids[i] != ids[j] }
+  }
+
+  claim if succeeds {
+    every id: RecordId {
+      if ids.has(id) {
+        (old records).row(id) is some(was)
+          and was.destroyed_by is none
+          and 0 <= depth <= was.lineage.size
+          and records.row(id) is some(now)
+          and now.destroyed_by is none
+          and now.title == was.title
+          and now.lineage == containers + was.lineage[depth..]
+      } else {
+        identical(records.row(id), (old records).row(id))
+      }
+    }
   }
 
   for id in ids {
@@ -120,11 +150,13 @@ fn replace_containers(edit records: Records, ids: [RecordId], depth: Int, contai
 
 pub fn mark_destroyed(edit records: Records, ids: [RecordId], disposal: DisposalId) {
   claim every id: RecordId {
-    identical(records.row(id), (old records).row(id))
-      or (ids.has(id)
-        and (old records).row(id) is some(was)
+    if ids.has(id) {
+      (old records).row(id) is some(was)
         and was.destroyed_by is none
-        and records.row(id) == Record { ..was, destroyed_by: disposal })
+        and records.row(id) == Record { ..was, destroyed_by: disposal }
+    } else {
+      identical(records.row(id), (old records).row(id))
+    }
   }
 
   for id in ids {
@@ -136,8 +168,12 @@ pub fn mark_destroyed(edit records: Records, ids: [RecordId], disposal: Disposal
 pub fn batch(state: State, id: Str) -> List<RecordId> {
   require id != archive
   claim if succeeds {
-    every found in result {
-      state.records.row(found) is some(record) and record.lineage.has(id)
+    every found: RecordId { result.has(found) == is_within(state.records, found, id) }
+  }
+
+  claim if succeeds {
+    every i in 0..result.size {
+      every j in 0..i { result[i] != result[j] }
     }
   }
 
@@ -159,7 +195,16 @@ fn from_batch(records: Records, id: Str) -> Record {
 
 // The containers that a record has if it's directly inside `parent`.
 fn containers_under(state: State, parent: RecordId?) -> List<RecordId> {
-  find_kept(state, parent else return []).lineage
+  claim if succeeds and is_tree(state.records) {
+    is_path(state.records, result) and result.last() == parent
+  }
+
+  id = parent else return []
+  prove if is_tree(state.records) { integrity.is_in_place(state.records, id) } by {
+    integrity.place_is_path(state.records, id)
+  }
+
+  find_kept(state, id).lineage
 }
 
 fn to_lineage(take ids: List<RecordId>) -> Lineage {

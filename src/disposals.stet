@@ -8,6 +8,7 @@ import ./access { is_same_person }
 import ./catalog { Lineage, RecordId }
 import ./history { DisposalNote, Reason, Stamp }
 import ./holds
+import ./integrity { is_tree, is_within }
 import ./retention
 import ./schedule
 import ./state { State }
@@ -76,6 +77,12 @@ fn disposable(state: State, lineage: Lineage, now: Moment) -> List<RecordId> {
     }
   }
 
+  claim if succeeds {
+    every id: RecordId {
+      result.has(id) == is_within(state.records, id, catalog.id_of(lineage))
+    }
+  }
+
   covered = catalog.batch(state, catalog.id_of(lineage))
   for id in covered { holds.refuse_if_held(state, catalog.find(state, id).lineage) }
 
@@ -132,6 +139,8 @@ pub fn approve(edit state: State, tx: Tx, id: Str) {
 
 // Holds and periods are tested again here, since a hold may have come after both approvals.
 pub fn destroy(edit state: State, tx: Tx, id: Str) {
+  claim if succeeds and is_tree(old state.records) { is_tree(state.records) }
+
   disposal = find_open(state, id)
   if not disposal.is_approved() {
     fail error.conflict("It needs two approvals.", code: "not_approved")
@@ -146,6 +155,13 @@ pub fn destroy(edit state: State, tx: Tx, id: Str) {
   }
 
   catalog.mark_destroyed(edit state.records, covered, id)
+  prove if is_tree(old state.records) { is_tree(state.records) } by {
+    integrity.destroying_keeps_tree(
+      old state.records,
+      state.records,
+      catalog.id_of(disposal.lineage),
+    )
+  }
 }
 
 // Why a record could be destroyed. Its containers' rules and events may change afterward.

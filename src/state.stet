@@ -7,6 +7,7 @@ import ./disposals { Disposals }
 import ./history { History }
 import ./history_checks
 import ./holds { Holds }
+import ./integrity
 import ./retention { OwnRules, Rules }
 import ./safeguards
 import ./schedule { Events }
@@ -116,5 +117,10 @@ pub State is saved_state.Stored {
 
     is_counted = recorded.size == after.history.size() - before.history.size()
     tx.guard_rule("the history has no gaps, and says nothing twice", is_counted)
+
+    // Nothing below runs. Only the tests that break a rule on purpose skip it.
+    if not tx.skips_proof {
+      proved require if integrity.is_valid(before) { integrity.is_valid(after) }
+    }
   }
 }
