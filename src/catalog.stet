@@ -6,7 +6,7 @@ import server/store
 import ./disposals { DisposalId }
 import ./history
 import ./holds
-import ./integrity { is_path, is_tree, is_within, place_of }
+import ./integrity { is_path, is_tree, is_valid, is_within, place_of }
 import ./state { State }
 
 pub const max_depth = 32
@@ -74,7 +74,7 @@ pub fn find_kept(state: State, id: Str) -> Record {
 }
 
 pub fn add(edit state: State, edit tx: Tx, title: Title, parent: RecordId?) -> RecordId {
-  claim if succeeds and is_tree(old state.records) { is_tree(state.records) }
+  claim if succeeds and is_valid(old state) { is_valid(state) }
 
   id = tx.new_id()
   lineage = to_lineage(containers_under(state, parent) + [id])
@@ -90,7 +90,7 @@ pub fn add(edit state: State, edit tx: Tx, title: Title, parent: RecordId?) -> R
 
 // Moves a record, with all that's inside it, into `parent` or else to the top level.
 pub fn move(edit state: State, tx: Tx, id: Str, parent: RecordId?) {
-  claim if succeeds and is_tree(old state.records) { is_tree(state.records) }
+  claim if succeeds and is_valid(old state) { is_valid(state) }
 
   record = find_kept(state, id)
   containers = containers_under(state, parent)

@@ -8,7 +8,7 @@ import ./access { is_same_person }
 import ./catalog { Lineage, RecordId }
 import ./history { DisposalNote, Reason, Stamp }
 import ./holds
-import ./integrity { is_tree, is_within }
+import ./integrity { is_clear, is_valid, is_within, place_of, proposed_place }
 import ./retention
 import ./schedule
 import ./state { State }
@@ -37,6 +37,17 @@ pub data DisposalIndexes { on: store.Index<RecordId>, within: store.Index<Record
 
 pub DisposalIndexes is store.Indexes<DisposalId, Disposal> {
   fn add_keys(edit self, _id: DisposalId, disposal: Disposal) {
+    claim every id: RecordId {
+      @on.has(id)
+        == (old @on.has(id) or (disposal.ending is none and id == catalog.id_of(disposal.lineage)))
+    }
+
+    claim every id: RecordId {
+      @within.has(id)
+        == (old @within.has(id)
+          or (disposal.ending is none and (id == catalog.archive or disposal.lineage.has(id))))
+    }
+
     if disposal.ending is not none { return }
     @on.add(catalog.id_of(disposal.lineage))
     @within.add(catalog.archive)
@@ -61,9 +72,25 @@ fn find_open(state: State, id: Str) -> Disposal {
 
 // The open disposals on, above or within a record.
 fn overlapping(state: State, lineage: Lineage) -> List<DisposalId> {
-  containers = lineage[..lineage.size - 1]
-  containers.flat_map(id => state.disposals.all_with_key(it => it.on, id).keys())
-    + state.disposals.all_with_key(it => it.within, catalog.id_of(lineage)).keys()
+  claim every id: DisposalId {
+    if proposed_place(state.disposals, id) is some(place) and integrity.overlap(place, lineage) {
+      result.has(id)
+    }
+  }
+
+  var found = List<DisposalId>()
+  for level in 0..lineage.size - 1 {
+    invariant every id: DisposalId {
+      if proposed_place(state.disposals, id) is some(place)
+          and lineage[..level].has(place[place.size - 1]) {
+        found.has(id)
+      }
+    }
+
+    found += state.disposals.all_with_key(it => it.on, lineage[level]).keys()
+  }
+
+  found + state.disposals.all_with_key(it => it.within, catalog.id_of(lineage)).keys()
 }
 
 // Returns the records that a disposal of this one covers, or fails if any can't be destroyed now.
@@ -83,6 +110,12 @@ fn disposable(state: State, lineage: Lineage, now: Moment) -> List<RecordId> {
     }
   }
 
+  claim if succeeds {
+    every id in result {
+      place_of(state.records, id) is some(place) and is_clear(state.holds, place)
+    }
+  }
+
   covered = catalog.batch(state, catalog.id_of(lineage))
   for id in covered { holds.refuse_if_held(state, catalog.find(state, id).lineage) }
 
@@ -97,6 +130,8 @@ fn disposable(state: State, lineage: Lineage, now: Moment) -> List<RecordId> {
 }
 
 pub fn propose(edit state: State, edit tx: Tx, record: Str) -> DisposalId {
+  claim if succeeds and is_valid(old state) { is_valid(state) }
+
   lineage = catalog.find_kept(state, record).lineage
   record_count = disposable(state, lineage, tx.now).size
   if not overlapping(state, lineage).is_empty() {
@@ -139,7 +174,7 @@ pub fn approve(edit state: State, tx: Tx, id: Str) {
 
 // Holds and periods are tested again here, since a hold may have come after both approvals.
 pub fn destroy(edit state: State, tx: Tx, id: Str) {
-  claim if succeeds and is_tree(old state.records) { is_tree(state.records) }
+  claim if succeeds and is_valid(old state) { is_valid(state) }
 
   disposal = find_open(state, id)
   if not disposal.is_approved() {
@@ -155,12 +190,9 @@ pub fn destroy(edit state: State, tx: Tx, id: Str) {
   }
 
   catalog.mark_destroyed(edit state.records, covered, id)
-  prove if is_tree(old state.records) { is_tree(state.records) } by {
-    integrity.destroying_keeps_tree(
-      old state.records,
-      state.records,
-      catalog.id_of(disposal.lineage),
-    )
+  prove if is_valid(old state) { is_valid(state) } by {
+    prove covered.has(catalog.id_of(disposal.lineage))
+    integrity.destroying_keeps_valid(old state, state, id, disposal.lineage)
   }
 }
 
@@ -194,6 +226,14 @@ pub fn void_around(edit state: State, tx: Tx, changed: Lineage) {
         and state.disposals.row(id) is some(now)
         and now
           == Disposal { ..was, ending: Ending { outcome: :voided, stamp: history.stamp(tx) } })
+  }
+
+  claim if succeeds {
+    every id: DisposalId {
+      if proposed_place(state.disposals, id) is some(place) {
+        not integrity.overlap(place, changed)
+      }
+    }
   }
 
   for id in overlapping(state, changed) {

@@ -5,6 +5,7 @@ import server/saved_state { Tx }
 import server/store
 import ./catalog { Lineage, RecordId }
 import ./history { Reason, Stamp }
+import ./integrity
 import ./state { State }
 
 pub type HoldId = Text
@@ -58,6 +59,10 @@ pub fn is_held(state: State, lineage: Lineage) -> Bool {
 }
 
 pub fn refuse_if_held(state: State, lineage: Lineage) {
+  claim if succeeds {
+    not is_held(state, lineage) and integrity.is_clear(state.holds, lineage)
+  }
+
   if is_held(state, lineage) {
     fail error.conflict("There's a legal hold on, above or within the record.", code: "held")
   }

@@ -4,11 +4,20 @@
 part proofs/tree
 
 import ./catalog { Lineage, RecordId, Records }
+import ./disposals { DisposalId, Disposals }
+import ./holds { HoldId, Holds }
 import ./state { State }
 
-pub spec fn is_valid(state: State) -> Bool { is_tree(state.records) }
+pub spec fn is_valid(state: State) -> Bool {
+  is_tree(state.records)
+    and holds_are_in_place(state.holds, state.records)
+    and disposals_are_in_place(state.disposals, state.records)
+    and disposals_are_apart(state.disposals)
+}
 
 pub proof fn new_state_is_valid() { claim is_valid(State {}) }
+
+// ## Records
 
 // The lineage of a record that hasn't been destroyed.
 pub spec fn place_of(records: Records, id: RecordId) -> Lineage? {
@@ -39,5 +48,55 @@ pub spec fn is_in_place(records: Records, id: RecordId) -> Bool {
 pub spec fn is_path(records: Records, lineage: [RecordId]) -> Bool {
   every level in 0..lineage.size {
     place_of(records, lineage[level]) is some(outer) and outer == lineage[..level + 1]
+  }
+}
+
+// ## Holds and disposals
+
+// Whether there's a record with just this lineage, which hasn't been destroyed.
+pub spec fn is_place(records: Records, lineage: Lineage) -> Bool {
+  place_of(records, lineage[lineage.size - 1]) == some(lineage)
+}
+
+// Whether two records are the same, or one is inside the other.
+pub spec fn overlap(a: Lineage, b: Lineage) -> Bool { a.has(b[b.size - 1]) or b.has(a[a.size - 1]) }
+
+// Each hold in force has the lineage that its record has now.
+pub spec fn holds_are_in_place(holds: Holds, records: Records) -> Bool {
+  every id: HoldId {
+    if holds.row(id) is some(hold) and hold.lifted is none { is_place(records, hold.lineage) }
+  }
+}
+
+// Whether no hold in force is on, above or within this place.
+pub spec fn is_clear(holds: Holds, place: Lineage) -> Bool {
+  every id: HoldId {
+    if holds.row(id) is some(hold) and hold.lifted is none { not overlap(hold.lineage, place) }
+  }
+}
+
+// The lineage that a disposal has, if it's open.
+pub spec fn proposed_place(disposals: Disposals, id: DisposalId) -> Lineage? {
+  disposal = try disposals.contents().get(id)
+  if disposal.ending is none { some(disposal.lineage) } else { none }
+}
+
+// Each open disposal has the lineage that its outermost record has now.
+pub spec fn disposals_are_in_place(disposals: Disposals, records: Records) -> Bool {
+  every id: DisposalId {
+    if proposed_place(disposals, id) is some(lineage) { is_place(records, lineage) }
+  }
+}
+
+// No record is in two open disposals.
+pub spec fn disposals_are_apart(disposals: Disposals) -> Bool {
+  every one: DisposalId {
+    every other: DisposalId {
+      if one != other
+          and proposed_place(disposals, one) is some(a)
+          and proposed_place(disposals, other) is some(b) {
+        not overlap(a, b)
+      }
+    }
   }
 }

@@ -132,3 +132,29 @@ proof fn moved_path(
     }
   }
 }
+
+pub proof fn destroying_keeps_valid(
+  before: State,
+  after: State,
+  disposal: DisposalId,
+  lineage: Lineage,
+) {
+  spec outer = lineage[lineage.size - 1]
+
+  require is_valid(before), proposed_place(before.disposals, disposal) == some(lineage)
+  require every id: RecordId {
+    place_of(after.records, id)
+      == if is_within(before.records, id, outer) { none } else { place_of(before.records, id) }
+  }
+
+  require identical(after.holds, before.holds)
+  require is_clear(before.holds, lineage)
+  require every id: DisposalId {
+    proposed_place(after.disposals, id)
+      == if id == disposal { none } else { proposed_place(before.disposals, id) }
+  }
+
+  claim is_valid(after)
+
+  destroying_keeps_tree(before.records, after.records, outer)
+}
