@@ -7,6 +7,7 @@ import ./disposals { DisposalId }
 import ./history
 import ./holds
 import ./integrity { is_path, is_tree, is_valid, is_within, place_of }
+import ./signed
 import ./state { State }
 
 pub const max_depth = 32
@@ -75,6 +76,9 @@ pub fn find_kept(state: State, id: Str) -> Record {
 
 pub fn add(edit state: State, edit tx: Tx, title: Title, parent: RecordId?) -> RecordId {
   claim if succeeds and is_valid(old state) { is_valid(state) }
+  claim if succeeds and is_valid(old state) { signed.open_disposals_stand(old state, state) } by {
+    signed.others_stand(old state, state, result)
+  }
 
   id = tx.new_id()
   lineage = to_lineage(containers_under(state, parent) + [id])
@@ -91,6 +95,9 @@ pub fn add(edit state: State, edit tx: Tx, title: Title, parent: RecordId?) -> R
 // Moves a record, with all that's inside it, into `parent` or else to the top level.
 pub fn move(edit state: State, tx: Tx, id: Str, parent: RecordId?) {
   claim if succeeds and is_valid(old state) { is_valid(state) }
+  claim if succeeds and is_valid(old state) { signed.open_disposals_stand(old state, state) } by {
+    signed.others_stand(old state, state, id)
+  }
 
   record = find_kept(state, id)
   containers = containers_under(state, parent)

@@ -11,6 +11,7 @@ import ./holds
 import ./integrity { is_clear, is_valid, is_within, place_of, proposed_place }
 import ./retention
 import ./schedule
+import ./signed
 import ./state { State }
 
 pub type DisposalId = Text
@@ -175,6 +176,8 @@ pub fn approve(edit state: State, tx: Tx, id: Str) {
 // Holds and periods are tested again here, since a hold may have come after both approvals.
 pub fn destroy(edit state: State, tx: Tx, id: Str) {
   claim if succeeds and is_valid(old state) { is_valid(state) }
+  claim if succeeds and is_valid(old state) { signed.open_disposals_stand(old state, state) }
+  claim if succeeds and is_valid(old state) { signed.destroys_what_was_signed(old state, state) }
 
   disposal = find_open(state, id)
   if not disposal.is_approved() {
@@ -190,9 +193,12 @@ pub fn destroy(edit state: State, tx: Tx, id: Str) {
   }
 
   catalog.mark_destroyed(edit state.records, covered, id)
-  prove if is_valid(old state) { is_valid(state) } by {
+  prove if is_valid(old state) {
+    is_valid(state) and signed.open_disposals_stand(old state, state)
+  } by {
     prove covered.has(catalog.id_of(disposal.lineage))
     integrity.destroying_keeps_valid(old state, state, id, disposal.lineage)
+    signed.others_stand(old state, state, catalog.id_of(disposal.lineage))
   }
 }
 

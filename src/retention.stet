@@ -7,7 +7,9 @@ import server/store
 import ./catalog { Lineage, RecordId, Title }
 import ./disposals
 import ./history
+import ./integrity { is_valid }
 import ./period { Period }
+import ./signed
 import ./state { State }
 
 pub type RuleId = Text
@@ -39,6 +41,11 @@ pub fn add_rule(edit state: State, edit tx: Tx, rule: Rule) -> RuleId {
 
 // With no rule, the record goes back to inheriting one.
 pub fn set_rule(edit state: State, tx: Tx, record: Str, rule: RuleId?) {
+  claim if succeeds and is_valid(old state) { is_valid(state) }
+  claim if succeeds and is_valid(old state) { signed.open_disposals_stand(old state, state) } by {
+    signed.others_stand(old state, state, record)
+  }
+
   lineage = catalog.find_kept(state, record).lineage
   if state.own_rules.get(record) == rule { return }
 

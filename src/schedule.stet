@@ -7,7 +7,9 @@ import server/store
 import ./catalog { Lineage, RecordId }
 import ./disposals
 import ./history
+import ./integrity { is_valid }
 import ./retention { Governing, Rule, Trigger }
+import ./signed
 import ./state { State }
 
 // The day on which each kind of event happened to a record.
@@ -15,6 +17,11 @@ pub type Events = store.Table<(RecordId, Trigger), Date>
 
 // Enters an event, or corrects its date.
 pub fn enter_event(edit state: State, tx: Tx, record: Str, trigger: Trigger, date: Date) {
+  claim if succeeds and is_valid(old state) { is_valid(state) }
+  claim if succeeds and is_valid(old state) { signed.open_disposals_stand(old state, state) } by {
+    signed.others_stand(old state, state, record)
+  }
+
   lineage = catalog.find_kept(state, record).lineage
   if date > time.date(tx.now) {
     fail error.bad_request(
@@ -30,6 +37,11 @@ pub fn enter_event(edit state: State, tx: Tx, record: Str, trigger: Trigger, dat
 }
 
 pub fn retract_event(edit state: State, tx: Tx, record: Str, trigger: Trigger) {
+  claim if succeeds and is_valid(old state) { is_valid(state) }
+  claim if succeeds and is_valid(old state) { signed.open_disposals_stand(old state, state) } by {
+    signed.others_stand(old state, state, record)
+  }
+
   lineage = catalog.find_kept(state, record).lineage
   date = state.events.get((record, trigger)) else fail error.not_found("There's no such event.")
   state.events.remove((record, trigger))

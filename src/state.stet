@@ -7,10 +7,11 @@ import ./disposals { Disposals }
 import ./history { History }
 import ./history_checks
 import ./holds { Holds }
-import ./integrity
+import ./integrity { is_valid }
 import ./retention { OwnRules, Rules }
 import ./safeguards
 import ./schedule { Events }
+import ./signed
 
 pub type State {
   pub records: Records = store.Table(),
@@ -120,7 +121,9 @@ pub State is saved_state.Stored {
 
     // Nothing below runs. Only the tests that break a rule on purpose skip it.
     if not tx.skips_proof {
-      proved require if integrity.is_valid(before) { integrity.is_valid(after) }
+      proved require if is_valid(before) { is_valid(after) }
+      proved require if is_valid(before) { signed.open_disposals_stand(before, after) }
+      proved require if is_valid(before) { signed.destroys_what_was_signed(before, after) }
     }
   }
 }
