@@ -221,6 +221,14 @@ inline fn all_destroyed(before: State, after: State, test: fn(Record, Str) -> Bo
   })
 }
 
+// The tests below go by a record as it is afterward, so it mustn't be moved on its way out.
+pub fn destroys_in_place(before: State, after: State) -> Bool {
+  after.records.all_changes(before.records, (_, was, now) => {
+    record = now else return true
+    record.destroyed_by is none or was == Record { ..record, destroyed_by: none }
+  })
+}
+
 pub fn destroys_only_due(before: State, after: State, now: Moment) -> Bool {
   today = time.date(now)
   all_destroyed(before, after, (record, _) => schedule.is_due(before, record.lineage, today))

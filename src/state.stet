@@ -85,6 +85,10 @@ pub State is saved_state.Stored {
     only_disturbed = safeguards.voids_only_disturbed(before, after)
     tx.guard_rule("a disposal is voided only by a change on, above or within it", only_disturbed)
 
+    in_place = safeguards.destroys_in_place(before, after)
+    kept_in_place = tx.keeps_rule("a record is destroyed as it stands", in_place)
+    proved require kept_in_place
+
     only_due = safeguards.destroys_only_due(before, after, tx.now)
     kept_only_due = tx.keeps_rule("nothing is destroyed before it's due", only_due)
     proved require kept_only_due

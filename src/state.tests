@@ -308,6 +308,17 @@ test "a disposal that one person signed under two spellings still needs another"
   expect broken_by(state, :archivist, (draft, tx) => disposals.destroy(edit draft, tx, id)) is none
 }
 
+test "a record that isn't due can't be slipped into a disposal as it's carried out" {
+  (Shelf { state, box, .. }, id) = signed_shelf(["bo", "cy"])
+  var before = state
+  stray = before.as_ann((draft, tx) => catalog.add(edit draft, edit tx, "Stray", none))
+  expect broken_by(before, :archivist, (draft, tx) => {
+    draft.end(id, :destroyed, history.stamp(tx))
+    history.add(edit draft, tx, :disposal_carried_out(DisposalNote { disposal: id, record: box }))
+    draft.records.put(stray, Record { title: "Stray", lineage: [box, stray], destroyed_by: id })
+  }) == "a record is destroyed as it stands"
+}
+
 fn State.end(edit self, disposal: Str, outcome: disposals.Outcome, stamp: history.Stamp) {
   _ = @disposals.update(disposal, open => { open.ending = disposals.Ending { outcome, stamp } })
 }
