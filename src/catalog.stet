@@ -184,6 +184,8 @@ pub fn batch(state: State, id: Str) -> List<RecordId> {
     }
   }
 
+  claim if succeeds { result.size == state.records.count_by(it => it.within, id) }
+
   if state.records.count_by(it => it.within, id) > max_batch {
     fail error.conflict(
       "That's over {max_batch} records. Take what's inside it in parts.",

@@ -117,6 +117,10 @@ fn disposable(state: State, lineage: Lineage, now: Moment) -> List<RecordId> {
     }
   }
 
+  claim if succeeds {
+    result.size == state.records.count_by(it => it.within, catalog.id_of(lineage))
+  }
+
   covered = catalog.batch(state, catalog.id_of(lineage))
   for id in covered { holds.refuse_if_held(state, catalog.find(state, id).lineage) }
 

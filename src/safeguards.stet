@@ -143,8 +143,15 @@ pub fn proposals_match_catalog(before: State, after: State) -> Bool {
     is_kept_at(after, disposal.lineage)
       and disposal.record_count
         == after.records.count_by(it => it.within, catalog.id_of(disposal.lineage))
-      and count_open_around(after, disposal.lineage) == 1
   })
+}
+
+pub fn proposals_are_apart(before: State, after: State) -> Bool {
+  after.disposals.all_new_values(
+    before.disposals,
+    disposal => disposal.lineage,
+    lineage => count_open_around(after, lineage) == 1,
+  )
 }
 
 pub fn records_stay_as_proposed(before: State, after: State) -> Bool {

@@ -67,7 +67,8 @@ pub State is saved_state.Stored {
     holds_match = safeguards.holds_match_catalog(before, after)
     tx.guard_rule("a hold is placed on a record where it is", holds_match)
 
-    tx.guard_rule("a held record doesn't move", safeguards.held_records_stay_put(before, after))
+    stay_put = safeguards.held_records_stay_put(before, after)
+    tx.guard_rule("a held record doesn't move", stay_put)
 
     in_order = safeguards.disposals_go_in_order(before, after, stamp)
     kept_in_order = tx.keeps_rule(
@@ -77,7 +78,9 @@ pub State is saved_state.Stored {
     proved require kept_in_order
 
     proposals_match = safeguards.proposals_match_catalog(before, after)
-    tx.guard_rule("a new disposal agrees with the catalog, and overlaps no other", proposals_match)
+    tx.guard_rule("a new disposal's lineage and count agree with the catalog", proposals_match)
+
+    tx.guard_rule("a new disposal overlaps no other", safeguards.proposals_are_apart(before, after))
 
     as_proposed = safeguards.records_stay_as_proposed(before, after)
     tx.guard_rule("an open disposal's records keep their places, rules and events", as_proposed)
@@ -128,6 +131,8 @@ pub State is saved_state.Stored {
       proved require if is_valid(before) { is_valid(after) }
       proved require if is_valid(before) { signed.open_disposals_stand(before, after) }
       proved require if is_valid(before) { signed.destroys_what_was_signed(before, after) }
+      proved require if is_valid(before) { stay_put }
+      proved require if is_valid(before) { proposals_match }
     }
   }
 }

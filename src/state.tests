@@ -198,15 +198,15 @@ fn broken_by_proposing(before: State, lineage: catalog.Lineage, record_count: In
 
 test "a new disposal can't misstate what it covers, or cover what another does" {
   Shelf { state, box, folder, .. } = shelf()
-  disagrees = "a new disposal agrees with the catalog, and overlaps no other"
+  disagrees = "a new disposal's lineage and count agree with the catalog"
   expect broken_by_proposing(state, [folder], 1) == disagrees
   expect broken_by_proposing(state, ["nowhere"], 0) == disagrees
   for count in [1, 3] { expect broken_by_proposing(state, [box], count) == disagrees }
 
   var before = copy state
   _ = before.as_ann((draft, tx) => disposals.propose(edit draft, edit tx, each(box, folder)))
-  expect broken_by_proposing(before, [box], 2) == disagrees
-  expect broken_by_proposing(before, [box, folder], 1) == disagrees
+  expect broken_by_proposing(before, [box], 2) == "a new disposal overlaps no other"
+  expect broken_by_proposing(before, [box, folder], 1) == "a new disposal overlaps no other"
 }
 
 test "only an approver signs, and only in their own name" {
