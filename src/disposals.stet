@@ -6,7 +6,8 @@ import server/saved_state { Tx }
 import server/store
 import ./access { is_same_person }
 import ./catalog { Lineage, RecordId }
-import ./history { DisposalNote, Reason, Stamp }
+import ./history { Action, DisposalNote, Reason, Stamp }
+import ./history_checks
 import ./holds
 import ./integrity { is_clear, is_valid, is_within, place_of, proposed_place }
 import ./retention
@@ -189,13 +190,11 @@ pub fn destroy(edit state: State, tx: Tx, id: Str) {
   }
 
   covered = disposable(state, disposal.lineage, tx.now)
+  certificates = certify(state, id, covered)
 
   record = close(edit state, tx, id, :destroyed)
   history.add(edit state, tx, :disposal_carried_out(DisposalNote { disposal: id, record }))
-  for covered_id in covered {
-    history.add(edit state, tx, :record_destroyed(certificate(state, id, covered_id)))
-  }
-
+  history.add_all(edit state, tx, certificates)
   catalog.mark_destroyed(edit state.records, covered, id)
   prove if is_valid(old state) {
     is_valid(state) and signed.open_disposals_stand(old state, state)
@@ -206,8 +205,34 @@ pub fn destroy(edit state: State, tx: Tx, id: Str) {
   }
 }
 
+fn certify(state: State, disposal: Str, records: [RecordId]) -> List<Action> {
+  claim if succeeds {
+    result.size == records.size and every at in 0..records.size {
+      result[at] is :record_destroyed(destroyed)
+        and destroyed.record == records[at]
+        and destroyed.disposal == disposal
+        and state.records.row(records[at]) is some(record)
+        and history_checks.gives_grounds(destroyed, state, record)
+    }
+  }
+
+  var certificates = List<Action>()
+  for record in records {
+    certificates.push(:record_destroyed(certificate(state, disposal, record)))
+  }
+
+  certificates
+}
+
 // Why a record could be destroyed. Its containers' rules and events may change afterward.
 fn certificate(state: State, disposal: Str, record: Str) -> history.RecordDestroyed {
+  claim if succeeds {
+    result.record == record
+      and result.disposal == disposal
+      and state.records.row(record) is some(found)
+      and history_checks.gives_grounds(result, state, found)
+  }
+
   lineage = catalog.find(state, record).lineage
   governing = retention.governing(state, lineage) else panic("a due record has a rule")
   triggered_on = schedule.triggered_on(state, lineage, governing)
@@ -244,6 +269,17 @@ pub fn void_around(edit state: State, tx: Tx, changed: Lineage) {
         not integrity.overlap(place, changed)
       }
     }
+  }
+
+  claim every number: Int {
+    identical(state.history.row(number), (old state).history.row(number))
+      or ((old state).history.row(number) is none
+        and state.history.row(number) is some(entry)
+        and entry.stamp == history.stamp(tx)
+        and entry.action is :disposal_voided(note)
+        and proposed_place((old state).disposals, note.disposal) is some(place)
+        and place[place.size - 1] == note.record
+        and state.disposals.row(note.disposal)?.ending?.outcome == some(:voided))
   }
 
   for id in overlapping(state, changed) {

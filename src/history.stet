@@ -92,3 +92,18 @@ pub type History = store.Table<Int, Entry, store.InMemory, EntryIndexes>
 pub fn add(edit state: State, tx: Tx, take action: Action) {
   state.history.insert(state.history.size() + 1, Entry { stamp: stamp(tx), action })
 }
+
+pub fn add_all(edit state: State, tx: Tx, actions: [Action]) {
+  spec first = (old state).history.size() + 1
+  claim state.history.size() == (old state).history.size() + actions.size
+  claim every number: Int {
+    if first <= number < first + actions.size {
+      (old state).history.row(number) is none
+        and state.history.row(number) == Entry { stamp: stamp(tx), action: actions[number - first] }
+    } else {
+      identical(state.history.row(number), (old state).history.row(number))
+    }
+  }
+
+  for action in actions { add(edit state, tx, action) }
+}

@@ -71,7 +71,7 @@ fn differs_only_in_place(was: Record, now: Record) -> Bool {
 }
 
 // Whether the entry names the rule that governed the record, and the day that its period ran from.
-fn gives_grounds(destroyed: RecordDestroyed, state: State, record: Record) -> Bool {
+pub fn gives_grounds(destroyed: RecordDestroyed, state: State, record: Record) -> Bool {
   retention.governing(state, record.lineage) is some(governing)
     and governing.id == destroyed.rule
     and schedule.triggered_on(state, record.lineage, governing) == destroyed.triggered_on

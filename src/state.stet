@@ -133,6 +133,7 @@ pub State is saved_state.Stored {
       proved require if is_valid(before) { signed.destroys_what_was_signed(before, after) }
       proved require if is_valid(before) { stay_put }
       proved require if is_valid(before) { proposals_match }
+      proved require if is_valid(before) { are_true }
     }
   }
 }
