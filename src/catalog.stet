@@ -5,6 +5,7 @@ import server/saved_state { Tx }
 import server/store
 import ./disposals { DisposalId }
 import ./history
+import ./history_checks
 import ./holds
 import ./integrity { is_path, is_tree, is_valid, is_within, place_of }
 import ./signed
@@ -99,6 +100,20 @@ pub fn move(edit state: State, tx: Tx, id: Str, parent: RecordId?) {
     signed.others_stand(old state, state, id)
   }
 
+  claim if succeeds { history_checks.records_disposals(old state, state) }
+  claim if succeeds {
+    identical(state, old state)
+      or history_checks.is_recorded((old state).history, state.history, :record(id))
+  }
+
+  claim if succeeds and is_valid(old state) {
+    every other: RecordId {
+      other == id
+        or identical(state.records.row(other), (old state).records.row(other))
+        or history_checks.is_carried_along((old state).records.row(other), state.records.row(other))
+    }
+  }
+
   record = find_kept(state, id)
   containers = containers_under(state, parent)
   if containers.has(id) {
@@ -124,6 +139,8 @@ pub fn move(edit state: State, tx: Tx, id: Str, parent: RecordId?) {
   history.add(edit state, tx, :record_moved(entry))
   disposals.void_around(edit state, tx, record.lineage)
   disposals.void_around(edit state, tx, find(state, id).lineage)
+  prove state.history.row((old state).history.size() + 1) is some(first)
+    and history_checks.row_of(first.action) == :record(id)
 }
 
 // Puts `containers` in place of the outermost `depth` of each record's own.

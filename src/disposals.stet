@@ -183,6 +183,13 @@ pub fn destroy(edit state: State, tx: Tx, id: Str) {
   claim if succeeds and is_valid(old state) { is_valid(state) }
   claim if succeeds and is_valid(old state) { signed.open_disposals_stand(old state, state) }
   claim if succeeds and is_valid(old state) { signed.destroys_what_was_signed(old state, state) }
+  claim if succeeds { history_checks.records_disposals(old state, state) }
+  claim if succeeds {
+    every record: RecordId {
+      identical(state.records.row(record), (old state).records.row(record))
+        or history_checks.is_recorded((old state).history, state.history, :record(record))
+    }
+  }
 
   disposal = find_open(state, id)
   if not disposal.is_approved() {
@@ -194,7 +201,17 @@ pub fn destroy(edit state: State, tx: Tx, id: Str) {
 
   record = close(edit state, tx, id, :destroyed)
   history.add(edit state, tx, :disposal_carried_out(DisposalNote { disposal: id, record }))
+  spec first = state.history.size() + 1
   history.add_all(edit state, tx, certificates)
+  prove state.history.row(first - 1) is some(entry)
+    and history_checks.row_of(entry.action) == :disposal(id)
+  prove every at in 0..covered.size {
+    history_checks.is_recorded((old state).history, state.history, :record(covered[at]))
+  } by {
+    prove state.history.row(first + at) is some(certified)
+      and history_checks.row_of(certified.action) == :record(covered[at])
+  }
+
   catalog.mark_destroyed(edit state.records, covered, id)
   prove if is_valid(old state) {
     is_valid(state) and signed.open_disposals_stand(old state, state)
@@ -281,6 +298,8 @@ pub fn void_around(edit state: State, tx: Tx, changed: Lineage) {
         and place[place.size - 1] == note.record
         and state.disposals.row(note.disposal)?.ending?.outcome == some(:voided))
   }
+
+  claim history_checks.records_disposals(old state, state)
 
   for id in overlapping(state, changed) {
     record = close(edit state, tx, id, :voided)

@@ -3,7 +3,7 @@
 
 import ./catalog { Record, RecordId }
 import ./disposals { Disposal, DisposalId, Outcome }
-import ./history { Action, DisposalNote, RecordDestroyed }
+import ./history { Action, DisposalNote, History, RecordDestroyed }
 import ./holds { HoldId }
 import ./retention { RuleId, Trigger }
 import ./schedule
@@ -96,7 +96,7 @@ pub type Row =
   | disposal(DisposalId)
 
 // The row that `is_true` compares an entry with.
-fn row_of(action: Action) -> Row {
+pub fn row_of(action: Action) -> Row {
   match action {
     :record_added(added) => :record(added.record)
     :record_moved(moved) => :record(moved.record)
@@ -114,8 +114,27 @@ fn row_of(action: Action) -> Row {
   }
 }
 
+// Whether an entry that `after` has gained is about this row.
+pub spec fn is_recorded(before: History, after: History, row: Row) -> Bool {
+  any number in before.size() + 1..after.size() + 1 {
+    after.row(number) is some(entry) and row_of(entry.action) == row
+  }
+}
+
+// Whether each disposal that differs has an entry.
+pub spec fn records_disposals(before: State, after: State) -> Bool {
+  every id: DisposalId {
+    identical(after.disposals.row(id), before.disposals.row(id))
+      or is_recorded(before.history, after.history, :disposal(id))
+  }
+}
+
 // The rows that the change's entries are about.
 pub fn recorded_rows(before: State, after: State) -> Set<Row> {
+  claim every row: Row {
+    if is_recorded(before.history, after.history, row) { result.has(row) }
+  }
+
   var rows = Set<Row>()
   for number in before.history.size() + 1..after.history.size() + 1 {
     if after.history.get(number) is some(entry) { rows.add(row_of(entry.action)) }
@@ -143,7 +162,7 @@ pub fn changes_are_recorded(before: State, after: State, recorded: Set<Row>) -> 
 }
 
 // What's inside a moved record has no entry of its own.
-fn is_carried_along(was: Record?, now: Record?) -> Bool {
+pub fn is_carried_along(was: Record?, now: Record?) -> Bool {
   was is some(earlier)
     and now is some(later)
     and earlier.parent() == later.parent()

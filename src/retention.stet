@@ -7,6 +7,7 @@ import server/store
 import ./catalog { Lineage, RecordId, Title }
 import ./disposals
 import ./history
+import ./history_checks
 import ./integrity { is_valid }
 import ./period { Period }
 import ./signed
@@ -44,6 +45,12 @@ pub fn set_rule(edit state: State, tx: Tx, record: Str, rule: RuleId?) {
   claim if succeeds and is_valid(old state) { is_valid(state) }
   claim if succeeds and is_valid(old state) { signed.open_disposals_stand(old state, state) } by {
     signed.others_stand(old state, state, record)
+  }
+
+  claim if succeeds { history_checks.records_disposals(old state, state) }
+  claim if succeeds {
+    identical(state, old state)
+      or history_checks.is_recorded((old state).history, state.history, :own_rule(record))
   }
 
   lineage = catalog.find_kept(state, record).lineage

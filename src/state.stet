@@ -134,6 +134,7 @@ pub State is saved_state.Stored {
       proved require if is_valid(before) { stay_put }
       proved require if is_valid(before) { proposals_match }
       proved require if is_valid(before) { are_true }
+      proved require if is_valid(before) { are_recorded }
     }
   }
 }
