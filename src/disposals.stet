@@ -73,7 +73,7 @@ fn find_open(state: State, id: Str) -> Disposal {
 }
 
 // The open disposals on, above or within a record.
-fn overlapping(state: State, lineage: Lineage) -> List<DisposalId> {
+pub fn overlapping(state: State, lineage: Lineage) -> List<DisposalId> {
   claim every id: DisposalId {
     if proposed_place(state.disposals, id) is some(place) and integrity.overlap(place, lineage) {
       result.has(id)

@@ -17,6 +17,7 @@ import ./routes/events
 import ./routes/legal
 import ./routes/records
 import ./routes/rules
+import ./startup
 import ./state { database }
 
 fn add_routes(edit router: http.Router<Text>) {
@@ -34,6 +35,8 @@ fn add_routes(edit router: http.Router<Text>) {
 }
 
 pub fn main() {
+  claim before http.serve { startup.refuse_if_invalid returned _ }
+
   system.private_file_modes()  // so that this machine's other users can't read what it saves
   host = settings.host("HOST") else "127.0.0.1"
   port = settings.port("PORT") else 8080
@@ -43,6 +46,7 @@ pub fn main() {
   // Check the settings first, since opening the data may upgrade it, and that can't be undone.
   http_config.validate(host)
   with saved_state.Store = database.open() {
+    startup.refuse_if_invalid(database.state())
     cores.each(config.core_count(port), _ => {
       http.serve(
         host,

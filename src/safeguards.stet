@@ -85,7 +85,7 @@ fn children_follow(state: State, id: Str) -> Bool {
 }
 
 // Whether the catalog has a record with just this lineage, which hasn't been destroyed.
-fn is_kept_at(state: State, lineage: Lineage) -> Bool {
+pub fn is_kept_at(state: State, lineage: Lineage) -> Bool {
   state.records.get(catalog.id_of(lineage)) is some(record)
     and record.destroyed_by is none
     and record.lineage == lineage

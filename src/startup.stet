@@ -1,0 +1,92 @@
+// Tests the saved data once, as the server starts. Most proofs suppose that the state was valid
+// before a change, and nothing else shows that of rows that an older release saved.
+
+import error
+import ./catalog { Lineage, RecordId, Records }
+import ./disposals { DisposalId }
+import ./holds { HoldId }
+import ./integrity { is_in_place, is_tree, is_valid, place_of, proposed_place }
+import ./safeguards { is_kept_at }
+import ./state { State }
+
+pub fn refuse_if_invalid(state: State) {
+  claim if succeeds { is_valid(state) }
+
+  if not (records_nest(state) and holds_fit(state) and disposals_fit(state)) {
+    fail error.other("the saved records, holds and disposals disagree about what's where")
+  }
+}
+
+fn records_nest(state: State) -> Bool {
+  claim if result { is_tree(state.records) } by { parents_make_a_tree(state.records) }
+
+  for row in state.records.all() {
+    record = row.value()
+    if record.destroyed_by is not none { continue }
+    if catalog.id_of(record.lineage) != row.key() { return false }
+    if record.lineage.size > 1
+        and not is_kept_at(state, copy record.lineage[..record.lineage.size - 1]) {
+      return false
+    }
+  }
+
+  true
+}
+
+fn holds_fit(state: State) -> Bool {
+  claim if result { integrity.holds_are_in_place(state.holds, state.records) }
+
+  for row in state.holds.all() {
+    hold = row.value()
+    if hold.lifted is none and not is_kept_at(state, hold.lineage) { return false }
+  }
+
+  true
+}
+
+fn disposals_fit(state: State) -> Bool {
+  claim if result {
+    integrity.disposals_are_in_place(state.disposals, state.records)
+  }
+
+  claim if result { integrity.disposals_are_apart(state.disposals) }
+
+  for row in state.disposals.all() {
+    disposal = row.value()
+    if disposal.ending is not none { continue }
+    if not is_kept_at(state, disposal.lineage) { return false }
+    if disposals.overlapping(state, disposal.lineage).any(other => other != row.key()) {
+      return false
+    }
+  }
+
+  true
+}
+
+// Each record's lineage is its parent's, and then itself.
+spec fn follows_parent(records: Records, id: RecordId) -> Bool {
+  lineage = place_of(records, id) else return true
+  lineage[lineage.size - 1] == id
+    and (lineage.size == 1
+      or (place_of(records, lineage[lineage.size - 2]) is some(parent)
+        and parent == lineage[..lineage.size - 1]))
+}
+
+proof fn parents_make_a_tree(records: Records) {
+  require every id: RecordId { follows_parent(records, id) }
+  claim is_tree(records)
+
+  prove every id: RecordId { is_in_place(records, id) } by { parents_make_a_path(records, id) }
+}
+
+proof fn parents_make_a_path(records: Records, id: RecordId) {
+  require every other: RecordId { follows_parent(records, other) }
+  claim is_in_place(records, id)
+  decreases place_of(records, id)?.size else 0
+
+  prove follows_parent(records, id)
+
+  if place_of(records, id) is some(lineage) and lineage.size > 1 {
+    parents_make_a_path(records, lineage[lineage.size - 2])
+  }
+}
