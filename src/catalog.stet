@@ -225,12 +225,7 @@ fn containers_under(state: State, parent: RecordId?) -> List<RecordId> {
     is_path(state.records, result) and result.last() == parent
   }
 
-  id = parent else return []
-  prove if is_tree(state.records) { integrity.is_in_place(state.records, id) } by {
-    integrity.place_is_path(state.records, id)
-  }
-
-  find_kept(state, id).lineage
+  find_kept(state, parent else return []).lineage
 }
 
 fn to_lineage(take ids: List<RecordId>) -> Lineage {

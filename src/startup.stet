@@ -84,8 +84,6 @@ proof fn parents_make_a_path(records: Records, id: RecordId) {
   claim is_in_place(records, id)
   decreases place_of(records, id)?.size else 0
 
-  prove follows_parent(records, id)
-
   if place_of(records, id) is some(lineage) and lineage.size > 1 {
     parents_make_a_path(records, lineage[lineage.size - 2])
   }

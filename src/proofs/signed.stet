@@ -55,7 +55,5 @@ proof fn share_nothing(records: Records, place: Lineage, other: RecordId) {
   require if place_of(records, other) is some(others) { not overlap(place, others) }
   claim every id: RecordId {
     not (is_within(records, id, place[place.size - 1]) and is_within(records, id, other))
-  } by {
-    integrity.place_is_path(records, id)
   }
 }
