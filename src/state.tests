@@ -426,6 +426,14 @@ fn broken_by_telling(before: State, after: State, duty: Duty, actions: [Action])
   })
 }
 
+test "each action takes its own duty, and no other will do" {
+  (before, after, needed) = each(Act.all).taken()
+  for duty in Duty.all {
+    expect broken_by_telling(before, after, duty, after.actions_since(before))
+      == if duty == needed { none } else { some(lacks_duty) }
+  }
+}
+
 test "no entry of an action can be left out or repeated" {
   (before, after, duty) = each(Act.all).taken()
   actions = after.actions_since(before)
