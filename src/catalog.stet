@@ -36,7 +36,12 @@ pub fn overlap(a: Lineage, b: Lineage) -> Bool { a.has(id_of(b)) or b.has(id_of(
 // A destroyed record stays in the catalog, as it was then, but is left out of the indexes.
 pub data Record { title: Title, lineage: Lineage, destroyed_by: DisposalId? = none }
 
-pub fn Record.parent(self) -> RecordId? { @lineage.get(@lineage.size - 2) }
+pub fn Record.parent(self) -> RecordId? {
+  // The code and the rules both call this, so only this claim would notice a mistake in it.
+  claim result == @lineage[..@lineage.size - 1].last()
+
+  @lineage.get(@lineage.size - 2)
+}
 
 // In the indexes, this id stands for the whole archive, as if that were the outermost container.
 pub const archive = ""

@@ -222,6 +222,7 @@ pub fn destroy(edit state: State, tx: Tx, id: Str) {
   }
 }
 
+// One entry for each record, in the same order.
 fn certify(state: State, disposal: Str, records: [RecordId]) -> List<Action> {
   claim if succeeds {
     result.size == records.size and every at in 0..records.size {

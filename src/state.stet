@@ -126,7 +126,9 @@ pub State is saved_state.Stored {
     is_counted = recorded.size == after.history.size() - before.history.size()
     tx.guard_rule("the history has no gaps, and says nothing twice", is_counted)
 
-    // Nothing below runs. Only the tests that break a rule on purpose skip it.
+    // These never run. They're proved of every change from a valid state: the server starts on
+    // one, and the first line says that it stays so. Only tests that break rules on purpose skip
+    // them.
     if not tx.skips_proof {
       proved require if is_valid(before) { is_valid(after) }
       proved require if is_valid(before) { signed.open_disposals_stand(before, after) }

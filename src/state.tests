@@ -453,8 +453,6 @@ test "no entry of an action can be left out or repeated" {
 }
 
 // Each way to get one field of an entry wrong, and each other kind of entry with the same fields.
-// Only the history has the reason why a hold was lifted or a disposal ended, so no rule can test
-// it.
 fn misstatements(action: Action) -> List<Action> {
   date = time.Date { year: 1900, month: 1, day: 1 }
   wrong: List<Action> = match action {
