@@ -63,22 +63,28 @@ as ann GET "/history?about=$box"
 
 A record shows the rule that governs it, `triggered_on`, `keep_through`, `is_due`, `is_held` and `destroyed_by`. A disposal's `status` is pending, approved, destroyed, rejected, withdrawn or voided. A list is `{"items":[…],"next":…}`, and takes `limit` (up to 500) and `from`, which is the last page's `next`. A refusal is `{"error":"held","message":"…"}`. A write that repeats an `Idempotency-Key` header isn't done again.
 
-Records nest up to 32 deep, and one move or disposal covers up to 10,000 of them, which takes up to about 2 seconds. The data is held in memory as well as on disk, and 300,000 records with their history took 220 MB.
+Records nest up to 32 deep, and one move or disposal covers up to 10,000 of them, which takes up to 2 or 3 seconds. The data is held in memory as well as on disk, and 300,000 records with their history took 220 MB.
 
 ## What's proved, checked and tested
-**Proved for every route,** taking the store and sign-in on trust:
+**Proved for every route,** and checked on every change as well:
 - No record is destroyed unless, by the server's clock, the nearest rule's trigger has happened and its period has run.
-- No record is destroyed except under an open disposal of it or of a container, which two different names have approved, neither of them the proposer's. An approval is only ever added in the caller's own name.
-- No record is destroyed while there's a hold in force on it, above it or within it.
-- Every change adds an entry to the history in the caller's name, and no entry is edited or removed. What the entry says is only tested.
+- No record is destroyed except under an open disposal of it or of a container, which two different people have approved, neither of them the proposer.
+- No record is destroyed, or given another parent, while there's a hold in force on it, above it or within it.
+- What's destroyed is what was signed for. A disposal's `record_count` is right when it's proposed. For as long as it's open, it covers the same records, in the same places, under the same rules and events. It ends as destroyed just when its records are destroyed, and that's all of them and no others.
+- The list of containers that each kept record, hold in force and open disposal stores is always right, and no record is in two open disposals.
+- A hold is placed and lifted, and a disposal is proposed, approved and ended, only in the caller's own name. Neither is otherwise edited or removed.
+- Every change to a record, rule, event, hold or disposal has an entry in the history, in the caller's name. That includes each record destroyed and each disposal voided, but what's inside a moved record has no entry of its own. Each entry is of the right kind and about the right thing, and none is edited or removed.
 - A retention rule is never edited, and a record never leaves the catalog or changes once it's destroyed.
 
-Those proofs go by the list of containers that each record, hold and disposal stores. That the lists are right is checked and not proved.
+**Where the proofs stop:**
+- They take the store, the clock and sign-in on trust. A person is a name in the tokens file, whatever its case, so someone who's listed under a wholly new name counts as another.
+- They start from saved data whose lists of containers are right. The server tests that as it starts, and it's proved that wrong lists can't pass.
+- They're about what's saved, and not about requests or replies. That a hold goes on the record that was asked for, say, is only tested.
+- The rule and date in a destroyed record's entry are proved to be those that the server works out. That it works them out right is only tested, as are the reasons in the entries for lifting, rejecting and withdrawing.
 
-**Checked on every change,** which is refused whole if it fails:
-- Each record's list of containers matches its parent's. A hold is placed where its record is, is only ever lifted, and keeps that record from moving.
-- The records of an open disposal keep their places, rules and events.
-- A destroyed record's contents are destroyed with it.
+**Checked on every change, and not proved.** A change that fails one of these is refused whole:
 - The caller has the duty that the change takes.
+- A disposal is voided only by a change on, above or within it.
+- The history's numbers have no gaps, and a change doesn't say anything twice.
 
-**Only tested:** that fair requests are accepted, what replies and lists show, and what happens in races, crashes and disk faults. Generated steps compare the server with a plain model, and test/largest.py runs the largest move and disposal on the built program.
+**Only tested:** that fair requests are accepted, which refusal is given, that a held record can't be proposed or approved, what replies and lists show, and what happens in races, crashes and disk faults. Generated steps compare the server's refusals, records, holds, disposals and history with a plain model's, and test/largest.py runs the largest move and disposal on the built program.
