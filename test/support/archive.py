@@ -1,0 +1,79 @@
+"""What the scripts share: the built server, its people, and their usual requests."""
+import http.client
+import json
+import os
+import subprocess
+import threading
+import time
+from concurrent.futures import ThreadPoolExecutor
+
+MAX_BATCH, MAX_DEPTH, LONGEST_TITLE, LONGEST_REASON = 10_000, 32, "t" * 500, "r" * 2000
+ROLES = {"ann": 1, "bo": 2, "cy": 2, "lee": 4}
+
+per_thread = threading.local()
+
+
+def start(**settings):
+    with open("tokens", "w") as tokens:
+        tokens.writelines(f"{name} {role} [REDACTED]{name}\n" for name, role in ROLES.items())
+    env = {**os.environ, "TOKENS": "tokens", **settings}
+    with open("server.log", "a") as log:
+        started = subprocess.Popen([os.environ["PROGRAM"]], env=env, stdout=subprocess.PIPE, stderr=log)
+    assert started.stdout.readline(), "the server didn't start"
+    per_thread.connection = None
+    return started
+
+
+def send(who, method, path, body=None):
+    """Returns the reply's status and its body."""
+    if getattr(per_thread, "connection", None) is None:
+        per_thread.connection = http.client.HTTPConnection("127.0.0.1", int(os.environ["PORT"]))
+    headers = {"Authorization": f"Bearer [REDACTED]{who}", "Content-Type": "application/json"}
+    per_thread.connection.request(method, path, body and json.dumps(body).encode(), headers)
+    reply = per_thread.connection.getresponse()
+    return reply.status, json.loads(reply.read())
+
+
+def call(who, method, path, body=None, status=200):
+    given, reply = send(who, method, path, body)
+    assert given == status, (method, path, given, reply)
+    return reply
+
+
+def timed(name, *request, **expected):
+    began = time.monotonic()
+    reply = call(*request, **expected)
+    print(f"{name}: {time.monotonic() - began:.2f} s", flush=True)
+    return reply
+
+
+def add(parent):
+    return call("ann", "POST", "/records", {"title": LONGEST_TITLE, "parent": parent}, 201)["id"]
+
+
+def propose(record):
+    return call("ann", "POST", "/disposals", {"record": record}, 201)["id"]
+
+
+def for_each(action, items):
+    with ThreadPoolExecutor(16) as pool:
+        return list(pool.map(action, items))
+
+
+def add_chain():
+    """Returns nested containers, from the outermost inward, with room for just one more level."""
+    chain = [add(None)]
+    while len(chain) < MAX_DEPTH - 1:
+        chain.append(add(chain[-1]))
+    return chain
+
+
+def add_rule(years):
+    terms = {"name": LONGEST_TITLE, "trigger": "closed", "period": {"years": years}}
+    return call("ann", "POST", "/rules", terms, 201)["id"]
+
+
+def make_due(records, rule):
+    call("ann", "PUT", f"/records/{records[0]}/rule", {"rule": rule})
+    for record in records:
+        call("ann", "POST", f"/records/{record}/events", {"trigger": "closed", "date": "2001-01-01"})
