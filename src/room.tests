@@ -25,3 +25,30 @@ test "a record isn't destroyed when there's no room for its hold" {
     expect try_destroy(id) == "200"
   })
 }
+
+type Depth = Int where 0 <= it <= 29
+type Contents = Int where 0 <= it <= 3
+type ReasonSize = Int where 1 <= it <= 2_000
+
+// The store goes by how much a change adds, which depends on all three of these.
+test "while memory is short, a hold keeps its record whether or not it's saved" (
+  depth: Depth,
+  contents: Contents,
+  reason_size: ReasonSize,
+) {
+  set_time_limit(5m)
+  with_server(() => {
+    var record = due_shelf().collection
+    for _ in 0..depth { record = add_record(inside: record) }
+    for _ in 0..contents { _ = add_record(inside: record) }
+    id = approved_disposal(record)
+
+    runtime.simulate_memory_shortage(true)
+    is_saved = try_hold(record, "r".repeat(reason_size)) == "201"
+    _ = try_destroy(id)
+    expect not is_destroyed(record)
+
+    runtime.simulate_memory_shortage(false)
+    expect try_destroy(id) == if is_saved { "409 held" } else { "200" }
+  })
+}
