@@ -17,6 +17,7 @@ Where a wrong guess could destroy something, the program takes the answer that k
 4. What's destroyed is what the approvers signed for: the same records, in the same place, under the same rules and events.
 5. Every action is in the history, and nothing there is ever changed or removed.
 6. Only archivists catalog, propose and destroy, only approvers sign off, and only legal staff place and lift holds.
+7. Nothing is destroyed while memory is too short for a hold.
 
 ## Other rules
 - Moving a record voids the open disposals on, above or within it, and one on or above the place where it goes. So does filing a record inside what's proposed, or changing a rule or an event on, above or within it. A voided disposal has to be proposed and approved again.

@@ -63,7 +63,7 @@ as ann GET "/history?about=$box"
 
 A record shows the rule that governs it, `triggered_on`, `keep_through`, `is_due`, `is_held` and `destroyed_by`. A disposal's `status` is pending, approved, destroyed, rejected, withdrawn or voided. A list is `{"items":[…],"next":…}`, and takes `limit` (up to 500) and `from`, which is the last page's `next`. A refusal is `{"error":"held","message":"…"}`. A write that repeats an `Idempotency-Key` header isn't done again.
 
-Records nest up to 32 deep, and one move or disposal covers up to 10,000 of them, which takes up to 2 or 3 seconds. The data is held in memory as well as on disk, and 300,000 records with their history took 220 MB.
+Records nest up to 32 deep, and one move or disposal covers up to 10,000 of them, which takes up to 2 or 3 seconds. The data is held in memory as well as on disk, and 300,000 records with their history took 220 MB. Once it takes 70% of the memory limit, archivists get 507 for every change, destruction included, which leaves room for holds. Restart the server with more memory, or with a larger `STET_MEMORY` if you set that.
 
 ## What's proved, checked and tested
 **Proved for every route,** and checked on every change as well:

@@ -6,6 +6,7 @@ import unicode
 import server/config
 import server/http { SignedIn }
 import server/verbs { NoDatabase }
+import ./room
 
 // A token's role is the sum of its duties' flags, so one person can have several.
 pub table Duty | flag: Int {
@@ -54,6 +55,7 @@ pub Archivist is verbs.Caller<Text> {
 
   fn admit(take by: SignedIn<Text>, _given: (), edit _tx: NoDatabase) -> Archivist {
     Duty.archivist.require_of(by)
+    room.refuse_if_short()
     Archivist { caller: by }
   }
 }

@@ -20,14 +20,14 @@ try:
     make_due(chain[:1], add_rule(years=7))
     disputed, other = add(chain[-1]), add(chain[-1])
     path = f"/disposals/{propose(other)}"
-    for approver in ["bo", "cy"]:
-        call(approver, "POST", f"{path}/approve")
 
-    # However much the archivists have filed, there's room for the largest holds.
+    # However much the archivists have filed, there's room for the largest holds, and to sign off.
     repeat_until_full("ann", "/records", {"title": LONGEST_TITLE, "parent": chain[-1]})
     largest_hold = {"record": disputed, "reason": LONGEST_REASON}
     for _ in range(100):
         call("lee", "POST", "/holds", largest_hold, 201)
+    for approver in ["bo", "cy"]:
+        call(approver, "POST", f"{path}/approve")
 
     repeat_until_full("lee", "/holds", largest_hold)
     call("ann", "POST", f"{path}/destroy", status=507)
