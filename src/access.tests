@@ -43,8 +43,14 @@ test "a second token doesn't make a second person" {
 }
 
 test "a name that's respelled across a restart is still the same person" {
-  // The last two differ in whether the accent is a character of its own.
-  (first, second) = each(("bo", "Bo"), ("BO", "bo"), ("Zo\u{eb}", "Zoe\u{308}"))
+  (first, second) = each(
+    ("bo", "Bo"),
+    ("BO", "bo"),
+    ("Zo\u{eb}", "Zoe\u{308}"),  // The accent is a character of its own.
+    ("Işık", "IŞIK"),
+    ("ipek", "İPEK"),
+    ("bo", "bo\u{200e}"),  // Pasting a name can bring a mark that doesn't show.
+  )
   others = "cy 2 {token_of("cy")}\n"
   with_tokens(
     "ann 3 {token_of("ann")}\n{first} 2 {token_of("bo")}\n{others}",
