@@ -27,9 +27,14 @@ test "a role grants just the duties that it adds up" {
 }
 
 test "the server won't start if one person could pass for two" {
-  with_tokens("ann 1 {token_of("ann")}\nAnn 2 {token_of("Ann")}\n", autostart: false, () => {
-    expect run_command("").stderr.contains("has one name spelled in two ways")
-  })
+  (first, second) = each(("ann", "Ann"), ("Işık", "IŞIK"), ("ann", "ann\u{200b}"))
+  with_tokens(
+    "{first} 1 {token_of("ann")}\n{second} 2 {token_of("bo")}\n",
+    autostart: false,
+    () => {
+      expect run_command("").stderr.contains("has one name spelled in two ways")
+    },
+  )
 }
 
 test "a second token doesn't make a second person" {
@@ -67,4 +72,49 @@ test "a name that's respelled across a restart is still the same person" {
       expect try_approve("cy", id) == "200" and try_destroy(id) == "200"
     },
   )
+}
+
+// Each list has ways to write one letter. Turkish pairs I with ı and İ with i, and other languages
+// pair I with i, so those four are all one.
+const alphabet: List<List<Text>> = [
+  ["i", "I", "ı", "İ", "I\u{307}", "i\u{307}"],
+  ["e", "E"],
+  ["\u{eb}", "\u{cb}", "e\u{308}", "E\u{200d}\u{308}"],
+  ["z", "Z"],
+  ["\u{17c}", "\u{17b}", "z\u{307}"],
+  ["ß", "ẞ", "ss", "SS"],
+  ["σ", "ς", "Σ"],
+  ["д", "Д"],
+]
+
+const unseen: List<Text> = [
+  "",
+  "\u{ad}",
+  "\u{200b}",
+  "\u{200e}",
+  "\u{202c}",
+  "\u{fe0f}",
+  "\u{feff}",
+]
+
+type Pick = Int where 0 <= it < 8
+data Keystroke { letter: Pick, way: Pick, followed_by: Pick }
+
+fn typed(name: [Keystroke]) -> Text {
+  name
+    .map(key => {
+      ways = alphabet[key.letter]
+      ways[key.way % ways.size] + unseen[key.followed_by % unseen.size]
+    })
+    .join("")
+}
+
+test "however a name is typed, it's the same person" (name: List<Keystroke>) {
+  plain = name.map(key => Keystroke { letter: key.letter, way: 0, followed_by: 0 })
+  expect is_same_person(typed(name), typed(plain))
+}
+
+test "no two letters are taken for one" {
+  (a, b) = (each(0..alphabet.size), each(0..alphabet.size))
+  expect is_same_person(alphabet[a][0], alphabet[b][0]) == (a == b)
 }
