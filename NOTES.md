@@ -8,7 +8,7 @@ Where a wrong guess could destroy something, the program takes the answer that k
 3. **What else does a hold freeze?** Moves. Otherwise a record could be carried out from under its hold and destroyed.
 4. **Are reads and refused requests "actions"?** No. The history has everything that changed the archive, and nothing else.
 5. **Does an approval outlast its approver's token?** Yes, as a signature would. Any approver can still reject the proposal.
-6. **What makes two people different?** Their names in the tokens file, apart from case and how an accent is typed, so bo and Bo are one person even across a restart. The server can't tell that a wholly new name, such as robert, is the same person. Before renaming someone, withdraw the open disposals that they proposed or approved.
+6. **What makes two people different?** Their names in the tokens file, apart from case, how an accent is typed and characters that don't show, so bo and Bo are one person even across a restart. The Turkish ı counts as i, since I is the capital of both. The server can't tell that a wholly new name, such as robert, is the same person. Before renaming someone, withdraw the open disposals that they proposed or approved.
 
 ## What must always hold
 1. Nothing is destroyed before its period has run, and a record whose trigger hasn't happened is never due.
@@ -32,4 +32,4 @@ Where a wrong guess could destroy something, the program takes the answer that k
 - If several refusals apply, the reply names the first of these: that the record is destroyed or the disposal closed, then what's wrong with the request or its approvals, then a hold, then that it isn't due, and last that it's already proposed.
 - A request that would change nothing, such as moving a record to where it is, succeeds, voids nothing and isn't in the history.
 - The server won't start on saved data whose records, holds and open disposals disagree about what's where.
-- The server won't start if two names in the tokens file differ only in case. A role over 7 has no duties.
+- The server won't start if two names in the tokens file count as one person. A role over 7 has no duties.

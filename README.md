@@ -12,7 +12,7 @@ done > tokens
 TOKENS=tokens tmp/main &
 ```
 
-A role is the sum of a person's duties: 1 for an archivist, 2 for an approver and 4 for legal staff. Everyone who's listed can read everything, so 0 suits an auditor. Give each person one name and keep to it, since a new name counts as a new person unless only its case differs. Restart the server after you edit the file. `HOST`, `PORT` and `DATA` default to 127.0.0.1, 8080 and data/. It speaks plain HTTP, so put it behind a TLS proxy, and set `HOSTS` to its names.
+A role is the sum of a person's duties: 1 for an archivist, 2 for an approver and 4 for legal staff. Everyone who's listed can read everything, so 0 suits an auditor. Give each person one name and keep to it, since a new name counts as a new person unless it differs only in case or in characters that don't show. Restart the server after you edit the file. `HOST`, `PORT` and `DATA` default to 127.0.0.1, 8080 and data/. It speaks plain HTTP, so put it behind a TLS proxy, and set `HOSTS` to its names.
 
 Once it's listening, this takes a box from the catalog to its destruction:
 
@@ -77,7 +77,7 @@ Records nest up to 32 deep, and one move or disposal covers up to 10,000 of them
 - A retention rule is never edited, and a record never leaves the catalog or changes once it's destroyed.
 
 **Where the proofs stop:**
-- They take the store, the clock and sign-in on trust. A person is a name in the tokens file, whatever its case, so someone who's listed under a wholly new name counts as another.
+- They take the store, the clock and sign-in on trust. A person is a name in the tokens file, so someone who's listed under a wholly new name counts as another. Which spellings count as one name is only tested.
 - They start from saved data whose lists of containers are right. The server tests that as it starts, and it's proved that wrong lists can't pass.
 - They're about what's saved, and not about requests or replies. That a hold goes on the record that was asked for, say, is only tested.
 - The rule and date in a destroyed record's entry are proved to be those that the server works out. That it works them out right is only tested, as are the reasons in the entries for lifting, rejecting and withdrawing.

@@ -25,7 +25,26 @@ pub fn Duty.is_in(self, role: Int) -> Bool {
 
 // People are told apart by their names in the tokens file. That file can be edited between a
 // proposal and its approvals, so Bo has to count as the bo who signed earlier.
-pub fn is_same_person(a: Str, b: Str) -> Bool { unicode.name_key(a) == unicode.name_key(b) }
+pub fn is_same_person(a: Str, b: Str) -> Bool { person_key(a) == person_key(b) }
+
+const dot_above = '\u{307}'
+
+// Every spelling of a name has the same key. `name_key` alone would keep characters that don't
+// show, and wouldn't match a Turkish I with its ı, or İ with its i.
+pub fn person_key(name: Str) -> Text {
+  var shown = Text()
+  for c in name.chars {
+    if not unicode.is_default_ignorable(c) { shown.push_char(c) }
+  }
+
+  var key = Text()
+  for c in unicode.nfd(unicode.name_key(shown)).chars {
+    if c == dot_above and key.ends_with("i") { continue }
+    key.push_char(if c == 'ı' { 'i' } else { c })
+  }
+
+  key
+}
 
 // Reads the file that TOKENS names.
 pub fn read_tokens() -> config.Tokens {
@@ -34,7 +53,7 @@ pub fn read_tokens() -> config.Tokens {
   names = Set.of(tokens.names())
 
   // Ann and ann would count as one person, which whoever listed both may not expect.
-  if Set.of(names.map(name => unicode.name_key(name))).size < names.size {
+  if Set.of(names.map(name => person_key(name))).size < names.size {
     fail settings.invalid("TOKENS", "has one name spelled in two ways")
   }
 

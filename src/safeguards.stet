@@ -2,8 +2,7 @@
 // and reads only around the rows that changed.
 
 import time
-import unicode
-import ./access { Duty }
+import ./access { Duty, person_key }
 import ./catalog { Lineage, Record }
 import ./disposals { Disposal }
 import ./history { Stamp }
@@ -251,9 +250,9 @@ pub fn destroys_only_approved(before: State, after: State) -> Bool {
 }
 
 fn has_two_other_approvers(disposal: Disposal) -> Bool {
-  proposer = unicode.name_key(disposal.proposed.by)
+  proposer = person_key(disposal.proposed.by)
   disposal.approvals.any(first => disposal.approvals.any(second => {
-    (one, other) = (unicode.name_key(first.by), unicode.name_key(second.by))
+    (one, other) = (person_key(first.by), person_key(second.by))
     one != other and one != proposer and other != proposer
   }))
 }

@@ -272,6 +272,8 @@ test "destruction takes two approvers other than the proposer" {
     ["bo", "ann"],
     ["bo", "Bo"],
     ["Ann", "bo"],
+    ["Işık", "IŞIK"],
+    ["ann\u{200e}", "bo"],
   ]
   for signers in wrong {
     (made, id) = signed_shelf(signers.map(name => name[..]))
