@@ -13,8 +13,8 @@ import ./state { State }
 
 pub const max_depth = 32
 
-// The most records that one move or disposal covers. Each is a single change, which other writers
-// wait for.
+// The most records that one move or disposal covers, and the most open disposals within one record,
+// which an edit to it voids. Each of those is a single change, which other writers wait for.
 pub const max_batch = 10_000
 
 pub type RecordId = Text

@@ -153,6 +153,15 @@ pub fn proposals_are_apart(before: State, after: State) -> Bool {
   )
 }
 
+// A disposal's lineage never changes, so only a new one can add to what's within a record.
+pub fn proposals_can_be_voided(before: State, after: State) -> Bool {
+  after.disposals.all_new_values(
+    before.disposals,
+    disposal => disposal.lineage,
+    lineage => after.disposals.count_by(it => it.within, lineage[0]) <= catalog.max_batch,
+  )
+}
+
 pub fn records_stay_as_proposed(before: State, after: State) -> Bool {
   // What's inside a moved record keeps its parent, and is covered by the test of that record.
   same_records = after.records.all_changes(before.records, (_, was, now) => {

@@ -82,6 +82,11 @@ pub State is saved_state.Stored {
 
     tx.guard_rule("a new disposal overlaps no other", safeguards.proposals_are_apart(before, after))
 
+    can_void = safeguards.proposals_can_be_voided(before, after)
+    kept_can_void =
+      tx.keeps_rule("a record has no more open disposals than one change can void", can_void)
+    proved require kept_can_void
+
     as_proposed = safeguards.records_stay_as_proposed(before, after)
     tx.guard_rule("an open disposal's records keep their places, rules and events", as_proposed)
 

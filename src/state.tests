@@ -209,6 +209,29 @@ test "a new disposal can't misstate what it covers, or cover what another does" 
   expect broken_by_proposing(before, [box, folder], 1) == "a new disposal overlaps no other"
 }
 
+test "a record can't have more open disposals within it than a change can void" {
+  Shelf { state, box, folder, .. } = shelf()
+  var before = state
+  for n in 1..catalog.max_batch {
+    lineage: catalog.Lineage = [box, "{n}"]
+    before.records.put("{n}", Record { title: "Papers", lineage })
+    before.disposals.put("{n}", Disposal {
+      lineage,
+      record_count: 1,
+      proposed: before.stamp_of("ann"),
+    })
+  }
+
+  expect broken_by(before, :archivist, (draft, tx) => {
+    _ = disposals.propose(edit draft, edit tx, folder)
+  }) is none
+
+  letter = before.as_ann((draft, tx) => catalog.add(edit draft, edit tx, "Letter", box))
+  _ = before.as_ann((draft, tx) => disposals.propose(edit draft, edit tx, letter))
+  expect broken_by_proposing(before, [box, folder], 1)
+    == "a record has no more open disposals than one change can void"
+}
+
 test "only an approver signs, and only in their own name" {
   Shelf { state, box, .. } = shelf()
   var before = state
