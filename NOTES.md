@@ -29,7 +29,7 @@ Where a wrong guess could destroy something, the program takes the answer that k
 - A rule can't be edited. Enter a new one, and give it to the records.
 - A record is in at most one open disposal, which takes exactly two approvals. Any archivist may withdraw it or carry it out, and anyone in legal may lift any hold.
 - A destroyed record can still be read by its id, with its title and last parent. It's left out of lists, and refuses every action.
-- If several refusals apply, the reply names the first of these: that the record is destroyed or the disposal closed, then what's wrong with the request or its approvals, then a hold, then that it isn't due, and last that it's already proposed.
+- If several refusals apply, the reply names the first of these: that the record is destroyed or the disposal closed, then what's wrong with the request or its approvals, then a hold, then that it isn't due, then that it's already proposed, and last that there are too many open disposals.
 - A request that would change nothing, such as moving a record to where it is, succeeds, voids nothing and isn't in the history.
 - The server won't start on saved data whose records, holds and open disposals disagree about what's where.
 - The server won't start if two names in the tokens file count as one person. A role over 7 has no duties.

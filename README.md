@@ -63,7 +63,9 @@ as ann GET "/history?about=$box"
 
 A record shows the rule that governs it, `triggered_on`, `keep_through`, `is_due`, `is_held` and `destroyed_by`. A disposal's `status` is pending, approved, destroyed, rejected, withdrawn or voided. A list is `{"items":[…],"next":…}`, and takes `limit` (up to 500) and `from`, which is the last page's `next`. A refusal is `{"error":"held","message":"…"}`. A write that repeats an `Idempotency-Key` header isn't done again.
 
-Records nest up to 32 deep, and one move or disposal covers up to 10,000 of them, which takes up to 2 or 3 seconds. The data is held in memory as well as on disk, and 300,000 records with their history took 220 MB. Once it takes 70% of the memory limit, archivists get 507 for every change, destruction included, which leaves room for holds. Restart the server with more memory, or with a larger `STET_MEMORY` if you set that.
+Records nest up to 32 deep, and one move or disposal covers up to 10,000 of them, which takes up to 2 or 3 seconds. A top-level record can have up to 10,000 open disposals within it, since correcting its rule or event voids them all at once.
+
+The data is held in memory as well as on disk, and 300,000 records with their history took 220 MB. Once it takes 70% of the memory limit, archivists get 507 for every change, destruction included, which leaves room for holds. Restart the server with more memory, or with a larger `STET_MEMORY` if you set that.
 
 ## What's proved, checked and tested
 **Proved for every route,** and checked on every change as well:
@@ -71,6 +73,7 @@ Records nest up to 32 deep, and one move or disposal covers up to 10,000 of them
 - No record is destroyed except under an open disposal of it or of a container, which two different people have approved, neither of them the proposer.
 - No record is destroyed, or given another parent, while there's a hold in force on it, above it or within it.
 - What's destroyed is what was signed for. A disposal's `record_count` is right when it's proposed. For as long as it's open, it covers the same records, in the same places, under the same rules and events. It ends as destroyed just when its records are destroyed, and that's all of them and no others.
+- A proposal never takes a top-level record past 10,000 open disposals.
 - The list of containers that each kept record, hold in force and open disposal stores is always right, and no record is in two open disposals.
 - A hold is placed and lifted, and a disposal is proposed, approved and ended, only in the caller's own name. Neither is otherwise edited or removed.
 - Every change to a record, rule, event, hold or disposal has an entry in the history, in the caller's name. That includes each record destroyed and each disposal voided, but what's inside a moved record has no entry of its own. Each entry is of the right kind and about the right thing, and none is edited or removed.

@@ -147,6 +147,14 @@ pub fn propose(edit state: State, edit tx: Tx, record: Str) -> DisposalId {
     )
   }
 
+  // Correcting a rule or an event on the top-level record has to void them all at once.
+  if state.disposals.count_by(it => it.within, lineage[0]) >= catalog.max_batch {
+    fail error.conflict(
+      "Its top-level record has {catalog.max_batch} open disposals. Finish some of those first.",
+      code: "too_many_disposals",
+    )
+  }
+
   id = tx.new_id()
   state.disposals.insert(id, Disposal { lineage, record_count, proposed: history.stamp(tx) })
   history.add(edit state, tx, :disposal_proposed(DisposalNote { disposal: id, record }))
