@@ -77,7 +77,7 @@ The data is held in memory as well as on disk, and 300,000 records with their hi
 - The list of containers that each kept record, hold in force and open disposal stores is always right, and no record is in two open disposals.
 - A hold is placed and lifted, and a disposal is proposed, approved and ended, only in the caller's own name. Neither is otherwise edited or removed.
 - Every change to a record, rule, event, hold or disposal has an entry in the history, in the caller's name. That includes each record destroyed and each disposal voided, but what's inside a moved record has no entry of its own. Each entry is of the right kind and about the right thing, and none is edited or removed.
-- A retention rule is never edited, and a record never leaves the catalog or changes once it's destroyed.
+- A retention rule is never edited, and a record never leaves the catalog. Once it's destroyed, its title, its place and its own rule and events never change.
 
 **Where the proofs stop:**
 - They take the store, the clock and sign-in on trust. A person is a name in the tokens file, so someone who's listed under a wholly new name counts as another. Which spellings count as one name is only tested.

@@ -62,6 +62,13 @@ pub fn records_stay(before: State, after: State) -> Bool {
   })
 }
 
+pub fn destroyed_keep_their_terms(before: State, after: State) -> Bool {
+  after.own_rules.all_changes(before.own_rules, (id, _, _) => not is_destroyed(after, id))
+    and after.events.all_changes(before.events, ((id, _), _, _) => not is_destroyed(after, id))
+}
+
+fn is_destroyed(state: State, id: Str) -> Bool { state.records.get(id)?.destroyed_by is not none }
+
 // Whatever asks what's above or within a record relies on this.
 pub fn lineages_agree(before: State, after: State) -> Bool {
   after.records.all_changes(before.records, (id, was, now) => {

@@ -52,6 +52,10 @@ pub State is saved_state.Stored {
     )
     proved require kept_records_stay
 
+    keep_terms = safeguards.destroyed_keep_their_terms(before, after)
+    kept_keep_terms = tx.keeps_rule("a destroyed record keeps its own rule and events", keep_terms)
+    proved require kept_keep_terms
+
     lineages_agree = safeguards.lineages_agree(before, after)
     tx.guard_rule("a record's lineage is its parent's, and then itself", lineages_agree)
 

@@ -324,6 +324,22 @@ test "an approved disposal can't destroy early, under a hold, in part or twice" 
     == "a record never leaves the catalog, or changes once it's destroyed"
 }
 
+test "a destroyed record's rule and events can't change" {
+  (Shelf { state, box, folder, rule }, id) = signed_shelf(["bo", "cy"])
+  var before = state
+  before.as_ann((draft, tx) => disposals.destroy(edit draft, tx, id))
+
+  change = each("give", "take away", "enter", "retract")
+  broken = broken_by_recorded(before, :archivist, draft => match change {
+    "give" => draft.own_rules.put(folder, rule)
+    "take away" => draft.own_rules.remove(box)
+    "enter" => draft.events.put((box, "closed"), time.Date { year: 1950, month: 1, day: 1 })
+    else => draft.events.remove((box, "closed"))
+  })
+
+  expect broken == "a destroyed record keeps its own rule and events"
+}
+
 test "a disposal that one person signed under two spellings still needs another" {
   (made, id) = signed_shelf(["bo", "Bo"])
   var state = made.state

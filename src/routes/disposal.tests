@@ -195,6 +195,7 @@ test "a destroyed record refuses every action" {
   with_server(() => {
     shelf = due_shelf()
     box = shelf.box
+    enter_event(box, "closed", "2019-01-01")
     expect try_destroy(approved_disposal(box)) == "200"
 
     for refusal in [
@@ -206,6 +207,7 @@ test "a destroyed record refuses every action" {
       ),
       outcome(ann().delete("/records/{box}/rule")),
       outcome(ann().post("/records/{box}/events", `{"trigger":"closed","date":"2020-01-01"}`)),
+      outcome(ann().delete("/records/{box}/events/closed")),
       outcome(
         person("lee")
           .post("/holds", json.object().put("record", box).put("reason", "Late").finish())
