@@ -1,14 +1,15 @@
 # Notes
 
 ## Open questions about the spec
-Where a wrong guess could destroy something, the program takes the answer that keeps it longer.
+Each says what the program does. Where another answer would keep records longer, that's given too.
 
-1. **How far does an event reach?** The spec says only that rules are inherited. An event counts for the record that it's entered on and for those inside it, but it stops at a record that has its own rule, which needs an event of its own. If several count, the period runs from the latest.
+1. **How far does an event reach?** The spec says only that rules are inherited. An event counts for the record that it's entered on and for those inside it, but it stops at a record that has its own rule, which needs an event of its own. If several count, the period runs from the latest. So a folder with no event of its own is due at once if it's filed or moved into a box that's due, and a later event above a record's own rule doesn't delay it. Instead, each record could need its own event, or later events above could count.
 2. **Does destroying a box destroy what's in it?** Yes, so a box can't go until everything in it is due as well.
-3. **What else does a hold freeze?** Moves. Otherwise a record could be carried out from under its hold and destroyed.
+3. **What else does a hold freeze?** Moves. Otherwise a record could be carried out from under its hold and destroyed. A held record's rule can still be shortened, and approvals from before a hold count again once it's lifted. Instead, a hold could freeze rules and events, and void approvals.
 4. **Are reads and refused requests "actions"?** No. The history has everything that changed the archive, and nothing else.
-5. **Does an approval outlast its approver's token?** Yes, as a signature would. Any approver can still reject the proposal.
-6. **What makes two people different?** Their names in the tokens file, apart from case, how an accent is typed and characters that don't show, so bo and Bo are one person even across a restart. The Turkish ı counts as i, since I is the capital of both. The server can't tell that a wholly new name, such as robert, is the same person. Before renaming someone, withdraw the open disposals that they proposed or approved.
+5. **Does an approval outlast its approver's token?** Yes, as a signature would. Any approver can still reject the proposal, so do that if a token was stolen. Instead, an approval could lapse when its name leaves the tokens file.
+6. **What makes two people different?** Their names in the tokens file, apart from case, how an accent is typed and characters that don't show, so bo and Bo are one person even across a restart. The Turkish ı counts as i, since I is the capital of both. The server can't tell that a wholly new name, such as robert, is the same person, so bo can sign again as robert. Before renaming someone, withdraw the open disposals that they proposed or approved. Instead, a disposal could be voided when any name on it leaves the file.
+7. **Should a period or a date that looks like a mistake be refused?** No. A period of `{}` is no time at all, and an event may be dated 0001-01-01, as some programs send for a date that isn't set. Either makes a record due once its event's day is past. Instead, a period could need an explicit number, and dates an earliest year.
 
 ## What must always hold
 1. Nothing is destroyed before its period has run, and a record whose trigger hasn't happened is never due.
@@ -21,15 +22,15 @@ Where a wrong guess could destroy something, the program takes the answer that k
 
 ## Other rules
 - Moving a record voids the open disposals on, above or within it, and one on or above the place where it goes. So does filing a record inside what's proposed, or changing a rule or an event on, above or within it. A voided disposal has to be proposed and approved again.
-- A held record can't be proposed or approved either. Approvals from before the hold count again once it's lifted.
-- Records can still be filed or moved into a held container, and its rules and events can still be entered.
+- A held record can't be proposed or approved either.
+- Records can still be filed or moved into a held container.
 - A period's last day is kept whole, so a record is due from the next midnight in UTC. Years and months are added first, and end on the month's last day if it's too short: a year from February 29 is kept through February 28. A period that ends after the year 9999 never runs.
 - A record with no rule on or above it is never due. To keep something for good, give it a rule whose trigger is never entered.
 - An event can't be dated after today in UTC, and a record has one date for each trigger. A trigger's name has only lower-case letters, digits and underscores.
 - A rule can't be edited. Enter a new one, and give it to the records.
 - A record is in at most one open disposal, which takes exactly two approvals. Any archivist may withdraw it or carry it out, and anyone in legal may lift any hold.
 - A destroyed record can still be read by its id, with its title and last parent. It's left out of lists, and refuses every action.
-- If several refusals apply, the reply names the first of these: that the record is destroyed or the disposal closed, then what's wrong with the request or its approvals, then a hold, then that it isn't due, then that it's already proposed, and last that there are too many open disposals.
+- If several refusals apply, the reply names the first of these: a missing duty, short memory, a body that can't be read, that the record is destroyed or the disposal closed, what's wrong with the request or its approvals, a hold, that it isn't due, that it's already proposed, and last that there are too many open disposals. But a move names a hold before it says that it's too large or too deep.
 - A request that would change nothing, such as moving a record to where it is, succeeds, voids nothing and isn't in the history.
 - The server won't start on saved data whose records, holds and open disposals disagree about what's where.
 - The server won't start if two names in the tokens file count as one person. A role over 7 has no duties.

@@ -61,7 +61,7 @@ as ann GET "/history?about=$box"
 | any role | `GET /records/:id`, `/rules/:id`, `/holds/:id`, `/disposals/:id` | | Shows one |
 | no token | `GET /healthz` | | Says that it's up |
 
-A record shows the rule that governs it, `triggered_on`, `keep_through`, `is_due`, `is_held` and `destroyed_by`. A disposal's `status` is pending, approved, destroyed, rejected, withdrawn or voided. A list is `{"items":[…],"next":…}`, and takes `limit` (up to 500) and `from`, which is the last page's `next`. A refusal is `{"error":"held","message":"…"}`. A write that repeats an `Idempotency-Key` header isn't done again.
+A record shows the rule that governs it, `triggered_on`, `keep_through`, `is_due`, `is_held` and `destroyed_by`. A disposal's `status` is pending, approved, destroyed, rejected, withdrawn or voided. A list is `{"items":[…],"next":…}`, and takes `limit` (up to 500) and `from`, which is the last page's `next`. A refusal is `{"error":"held","message":"…"}`. A write that repeats an `Idempotency-Key` header within a day isn't done again. Each person may use 100,000 keys a day, and gets 429 after that.
 
 Records nest up to 32 deep, and one move or disposal covers up to 10,000 of them, which takes up to 2 or 3 seconds. A top-level record can have up to 10,000 open disposals within it, since correcting its rule or event voids them all at once.
 
@@ -90,4 +90,4 @@ The data is held in memory as well as on disk, and 300,000 records with their hi
 - A disposal is voided only by a change on, above or within it.
 - The history's numbers have no gaps, and a change doesn't say anything twice.
 
-**Only tested:** that fair requests are accepted, which refusal is given, that a held record can't be proposed or approved, what replies and lists show, and what happens in races, crashes and disk faults. Generated steps compare the server's refusals, records, holds, disposals and history with a plain model's, and test/largest.py runs the largest move and disposal on the built program.
+**Only tested:** that fair requests are accepted, which refusal is given, that a held record can't be proposed or approved, what replies and lists show, and what happens in races, crashes and disk faults, and when memory is short. Generated steps compare the server's refusals, records, holds, disposals and history with a plain model's, and the scripts in test/ run the built program with the largest move, disposal and voiding, and with its memory full.
