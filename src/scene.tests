@@ -1,12 +1,21 @@
 // What the scenes share: a server on a simulated machine, its people, and their usual requests.
 
 import json
-import server/scenarios { Reply, TestClient, as_user }
+import server/scenarios { Reply, TestClient, as_user, read_file, start, write_file }
 import ./main
 
-// Ann is an archivist, Bo, Cy and Di are approvers, Lee is in legal, Max has every duty, and Rae
-// can only read.
-const roles = [("ann", 1), ("bo", 2), ("cy", 2), ("di", 2), ("lee", 4), ("max", 7), ("rae", 0)]
+// Ann is an archivist, Bo, Cy and Di are approvers, Mo is both, Lee is in legal, Max has every
+// duty, and Rae can only read.
+const roles = [
+  ("ann", 1),
+  ("bo", 2),
+  ("cy", 2),
+  ("di", 2),
+  ("mo", 3),
+  ("lee", 4),
+  ("max", 7),
+  ("rae", 0),
+]
 
 pub fn with_server(scene: fn()) {
   lines = roles.map(((name, role)) => "{name} {role} {token_of(name)}\n")
@@ -24,6 +33,21 @@ pub fn with_tokens(tokens: Str, autostart: Bool, scene: fn()) {
 }
 
 pub fn token_of(name: Str) -> Text { "a-long-secret-for-{name}" }
+
+// Lists this person's token under a name and a role, and restarts the server.
+pub fn relist(who: Str, name: Str, role: Int) {
+  replace_listing(who, "{name} {role} {token_of(who)}\n")
+}
+
+// Takes this person's token out of the file, and restarts the server.
+pub fn unlist(who: Str) { replace_listing(who, "") }
+
+fn replace_listing(who: Str, listing: Str) {
+  tokens = read_file("tokens") else panic("the server was started with it")
+  others = tokens.lines().filter(line => not line.ends_with(token_of(who)))
+  write_file("tokens", others.map(line => "{line}\n").join("") + listing)
+  start([])
+}
 
 pub fn person(name: Str) -> TestClient {
   as_user(name).with_header("authorization", "Bearer {token_of(name)}")
@@ -87,6 +111,14 @@ pub fn due_shelf() -> Shelf {
   Shelf { collection, box, folder: add_record(inside: box) }
 }
 
+// A box with a rule and an event of its own, which is kept through 2022-06-30.
+pub fn due_box() -> Text {
+  box = add_record()
+  give_rule(box, add_rule("closed", `{"years":7}`))
+  enter_event(box, "closed", "2015-06-30")
+  box
+}
+
 pub fn propose_disposal(record: Str, who: Str = "ann") -> Text {
   person(who).post("/disposals", object("record", record)).text_at("id")
 }
@@ -104,6 +136,12 @@ pub fn approved_disposal(record: Str) -> Text {
 pub fn try_destroy(disposal: Str) -> Text {
   outcome(ann().post("/disposals/{disposal}/destroy", ""))
 }
+
+pub fn try_close(who: Str, disposal: Str, verb: Str) -> Text {
+  outcome(person(who).post("/disposals/{disposal}/{verb}", object("reason", "Of lasting value")))
+}
+
+pub fn status_of(disposal: Str) -> Text { ann().get("/disposals/{disposal}").text_at("status") }
 
 pub fn is_destroyed(record: Str) -> Bool {
   ann().get("/records/{record}").json_at("destroyed_by") != "null"

@@ -2,18 +2,12 @@ import server/scenarios { day, move_clock }
 import ../scene {
   add_record, add_rule, ann, due_shelf, enter_event, give_rule, object, outcome, person, place_hold,
   propose_disposal, try_approve, try_lift, try_move, approved_disposal, is_destroyed, try_destroy,
-  with_server,
+  status_of, try_close, with_server,
 }
 
 with scenarios
 
 fn try_propose(record: Str) -> Text { outcome(ann().post("/disposals", object("record", record))) }
-
-fn try_close(who: Str, disposal: Str, verb: Str) -> Text {
-  outcome(person(who).post("/disposals/{disposal}/{verb}", object("reason", "Of lasting value")))
-}
-
-fn status_of(disposal: Str) -> Text { ann().get("/disposals/{disposal}").text_at("status") }
 
 test "a proposal covers a record and everything inside it" {
   with_server(() => {
