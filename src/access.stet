@@ -46,6 +46,23 @@ pub fn person_key(name: Str) -> Text {
   key
 }
 
+// Everyone in the tokens file, whatever their role.
+pub type Roster { keys: Set<Text> }
+
+pub fn Roster.new(names: [Text]) -> Roster {
+  // The code and the rules both go by the roster, so only this claim would notice a mistake in it.
+  claim every name: Text {
+    result.has(name) == names.any(listed => is_same_person(listed, name))
+  }
+
+  Roster { keys: Set.of(names.map(name => person_key(name))) }
+}
+
+pub fn Roster.has(self, name: Str) -> Bool { @keys.has(person_key(name)) }
+
+// The roster that the server started with.
+pub fn roster() -> Frozen<Roster> { settings.Given<Roster>.get() }
+
 // Reads the file that TOKENS names.
 pub fn read_tokens() -> config.Tokens {
   file = settings.path("TOKENS") else fail settings.invalid("TOKENS", "is required")

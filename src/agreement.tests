@@ -3,7 +3,7 @@
 import json { Json }
 import server/scenarios { Reply, day, move_clock, power_loss, start }
 import ./model { Day, Deed, Kind, Model, ShownDisposal, ShownHold, ShownRecord, Verdict }
-import ./scene { add_rule, ann, object, outcome, person, with_server }
+import ./scene { add_rule, ann, object, outcome, person, relist, with_server }
 
 // Picks one of whatever there is at the time.
 type Pick = Int where 0 <= it < 8
@@ -17,7 +17,12 @@ table Week   | year: Int | month: Int | day: Int {
   leap_year  | 2024      | 2          | 26
 }
 
-type Signer = bo | cy | di | max
+table Signer | role: Int {
+  bo         | 2
+  cy         | 2
+  di         | 2
+  max        | 7
+}
 
 type Step =
   | add(Pick?)
@@ -33,6 +38,7 @@ type Step =
   | withdraw(Pick)
   | destroy(Pick)
   | get_approved(Pick)  // Single steps would seldom get this far.
+  | rename(Signer)
   | next_day
   | power_failure
 
@@ -134,21 +140,26 @@ fn Pair.perform(edit self, step: Step) {
     :lift(pick) => if not @holds.is_empty() {
       at = pick % @holds.size
       reply = person("max").post("/holds/{@holds[at]}/lift", object("reason", "Settled"))
-      _ = agree(@model.lift(at, "max", "Settled"), reply)
+      _ = agree(@model.lift(at, @model.name_of("max"), "Settled"), reply)
     }
     :propose(pick) => {
       reply = person("max").post("/disposals", object("record", @records[@record(pick)]))
-      made = agree(@model.propose(@record(pick), "max"), reply)
+      made = agree(@model.propose(@record(pick), @model.name_of("max")), reply)
       @disposals += made
     }
-    :approve(pick, signer) =>
-      @on_disposal(pick, signer.name, "approve", "", (plain, at) => plain.approve(at, signer.name))
+    :approve(pick, signer) => @on_disposal(
+      pick,
+      signer.name,
+      "approve",
+      "",
+      (plain, at) => plain.approve(at, plain.name_of(signer.name)),
+    )
     :reject(pick) => @on_disposal(
       pick,
       "di",
       "reject",
       object("reason", "No"),
-      (plain, at) => plain.close(at, :rejected, "di", "No"),
+      (plain, at) => plain.close(at, :rejected, plain.name_of("di"), "No"),
     )
     :withdraw(pick) => @on_disposal(
       pick,
@@ -161,6 +172,10 @@ fn Pair.perform(edit self, step: Step) {
     :get_approved(pick) => {
       @perform(:propose(pick))
       for signer in [Signer.bo, :cy] { @perform(:approve(0, signer)) }
+    }
+    :rename(signer) => {
+      @model.rename(signer.name)
+      relist(signer.name, @model.name_of(signer.name), signer.role)
     }
     :next_day => {
       move_clock(day)

@@ -45,7 +45,8 @@ pub fn main() {
 
   // Check the settings first, since opening the data may upgrade it, and that can't be undone.
   http_config.validate(host)
-  with saved_state.Store = database.open() {
+  roster = access.Roster(tokens.names())
+  with settings.Given = settings.give(roster), saved_state.Store = database.open() {
     startup.refuse_if_invalid(database.state())
     cores.each(config.core_count(port), _ => {
       http.serve(

@@ -101,6 +101,22 @@ pub data Model {
   freezes: List<Freeze> = [],
   proposals: List<Proposal> = [],
   today: Day = Day { year: 2027, month: 3, day: 1 },
+  unlisted: Set<Text> = Set(),  // the names that have left the tokens file
+}
+
+// Each person has two names, and is listed under one of them at a time.
+pub fn Model.name_of(self, person: Str) -> Text {
+  if @unlisted.has(person) { "{person}_smith" } else { copy person }
+}
+
+pub fn Model.rename(edit self, person: Str) {
+  was = @name_of(person)
+  @unlisted.retain(name => not name.starts_with(person))
+  @unlisted.add(was)
+}
+
+fn Model.lacks_signer(self, proposal: Proposal) -> Bool {
+  @unlisted.has(proposal.proposer) or proposal.signers.any(name => @unlisted.has(name))
 }
 
 // A record contains itself.
@@ -172,6 +188,7 @@ pub table Refusal  | status: Int {
   not_due          | 409
   already_proposed | 409
   closed           | 409
+  signer_unlisted  | 409
   already_signed   | 409
   already_approved | 409
   not_approved     | 409
@@ -264,6 +281,7 @@ pub fn Model.propose(edit self, record: Int, proposer: Str) -> Verdict {
 pub fn Model.approve(edit self, at: Int, signer: Str) -> Verdict {
   proposal = @proposals[at]
   if not proposal.is_open() { return :refused(:closed) }
+  if @lacks_signer(proposal) { return :refused(:signer_unlisted) }
   if signer == proposal.proposer { return :refused(:own_proposal) }
   if proposal.signers.has(signer) { return :refused(:already_signed) }
   if proposal.signers.size == 2 { return :refused(:already_approved) }
@@ -291,6 +309,7 @@ pub fn Model.close(edit self, at: Int, end: End, closer: Str, reason: Text?) -> 
 pub fn Model.destroy(edit self, at: Int) -> Verdict {
   proposal = @proposals[at]
   if not proposal.is_open() { return :refused(:closed) }
+  if @lacks_signer(proposal) { return :refused(:signer_unlisted) }
   if proposal.signers.size < 2 { return :refused(:not_approved) }
   if @obstacle(proposal.record) is some(refusal) { return :refused(refusal) }
 

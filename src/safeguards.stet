@@ -2,7 +2,7 @@
 // and reads only around the rows that changed.
 
 import time
-import ./access { Duty, person_key }
+import ./access { Duty, Roster, person_key }
 import ./catalog { Lineage, Record }
 import ./disposals { Disposal }
 import ./history { Stamp }
@@ -138,6 +138,15 @@ pub fn disposals_go_in_order(before: State, after: State, stamp: Stamp) -> Bool 
       and (disposal == Disposal { ..open, approvals: open.approvals + [stamp] }
         or (disposal.ending?.stamp == stamp
           and disposal == Disposal { ..open, ending: disposal.ending }))
+  })
+}
+
+// A name that has left the tokens file may be in it again as another, or have been a thief's.
+pub fn signers_are_listed(before: State, after: State, roster: Roster) -> Bool {
+  after.disposals.all_changes(before.disposals, (_, was, now) => {
+    open = was else return true
+    if now?.approvals == open.approvals and now?.ending?.outcome != :destroyed { return true }
+    roster.has(open.proposed.by) and open.approvals.all(approval => roster.has(approval.by))
   })
 }
 

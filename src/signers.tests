@@ -95,3 +95,25 @@ test "a disposal whose signers are all missing names them as they signed, and ca
     expect status_of(id) == "voided" and not is_destroyed(box)
   })
 }
+
+// Mo proposes. In each turn, someone is listed under one of three names, and tries to approve.
+type Approver = mo | bo | cy
+type Alias = Int where 0 <= it <= 2
+type Turns = List<(Approver, Alias)> where 2 <= it.size <= 8
+
+test "however people are renamed, nobody signs a disposal twice" (turns: Turns) {
+  set_time_limit(5m)
+  with_server(() => {
+    id = propose_disposal(due_box(), who: "mo")
+    var signed = Set.of([Approver.mo])
+    for (who, alias) in turns {
+      relist(who.name, who.name + "e".repeat(alias), 3)
+      if try_approve(who.name, id) == "200" {
+        expect not signed.has(who)
+        signed.add(who)
+      }
+    }
+
+    if try_destroy(id) == "200" { expect signed.size == 3 }
+  })
+}

@@ -2,6 +2,7 @@
 
 import server/saved_state { Tx }
 import server/store
+import ./access
 import ./catalog { Records }
 import ./disposals { Disposals }
 import ./history { History }
@@ -80,6 +81,11 @@ pub State is saved_state.Stored {
       in_order,
     )
     proved require kept_in_order
+
+    are_listed = safeguards.signers_are_listed(before, after, access.roster())
+    kept_are_listed =
+      tx.keeps_rule("nothing is approved or destroyed while a signer is unlisted", are_listed)
+    proved require kept_are_listed
 
     proposals_match = safeguards.proposals_match_catalog(before, after)
     tx.guard_rule("a new disposal's lineage and count agree with the catalog", proposals_match)

@@ -1,8 +1,9 @@
 // These break each rule in `State.rules` on purpose. The routes never do, so nothing else would
 // notice if a rule were weakened or removed.
 
+import settings
 import time
-import ./access { Duty }
+import ./access { Duty, Roster }
 import ./catalog { Record }
 import ./disposals { Disposal }
 import ./history {
@@ -11,6 +12,8 @@ import ./history {
 }
 import ./holds { Hold }
 import ./period
+
+with settings.Given = settings.give(Roster(["ann", "bo", "cy", "max", "Işık"]))
 
 // Fake changes at one instant would make the same ids, so each is a second after the last.
 fn State.next_tx(self, who: Str, role: Int) -> Tx {
@@ -362,6 +365,30 @@ test "a record that isn't due can't be slipped into a disposal as it's carried o
 
 fn State.end(edit self, disposal: Str, outcome: disposals.Outcome, stamp: history.Stamp) {
   _ = @disposals.update(disposal, open => { open.ending = disposals.Ending { outcome, stamp } })
+}
+
+test "a disposal can only be withdrawn or rejected while any of its signers is unlisted" {
+  (Shelf { state, .. }, id) = signed_shelf(["bo", "cy"])
+  listed: List<Text> = ["ann", "bo", "cy", "max"]
+  missing = each("ann", "bo", "cy")
+  var destroyed = copy state
+  disposals.destroy(edit destroyed, state.next_tx("max", 0), id)
+
+  with settings.Given = settings.give(Roster(listed.filter(name => name != missing))) {
+    unlisted = "nothing is approved or destroyed while a signer is unlisted"
+    expect broken_by(state, :archivist, (draft, _) => { draft = copy destroyed }) == unlisted
+    expect broken_by_recorded(state, :approver, draft => {
+      _ = draft.disposals.update(id, disposal => disposal.approvals.push(state.stamp_of("max")))
+    }) == unlisted
+
+    expect broken_by(state, :approver, (draft, tx) => disposals.reject(edit draft, tx, id, "No"))
+      is none
+    expect broken_by(
+      state,
+      :archivist,
+      (draft, tx) => disposals.withdraw(edit draft, tx, id, "Oops"),
+    ) is none
+  }
 }
 
 test "a disposal ends as destroyed just when its records are" {
