@@ -7,9 +7,7 @@ Each says what the program does. Where another answer would keep records longer,
 2. **Does destroying a box destroy what's in it?** Yes, so a box can't go until everything in it is due as well.
 3. **What else does a hold freeze?** Moves. Otherwise a record could be carried out from under its hold and destroyed. A held record's rule can still be shortened, and approvals from before a hold count again once it's lifted. Instead, a hold could freeze rules and events, and void approvals.
 4. **Are reads and refused requests "actions"?** No. The history has everything that changed the archive, and nothing else.
-5. **Does an approval outlast its approver's token?** Yes, as a signature would. Any approver can still reject the proposal, so do that if a token was stolen. Instead, an approval could lapse when its name leaves the tokens file.
-6. **What makes two people different?** Their names in the tokens file, apart from case, how an accent is typed and characters that don't show, so bo and Bo are one person even across a restart. The Turkish ı counts as i, since I is the capital of both. The server can't tell that a wholly new name, such as robert, is the same person, so bo can sign again as robert. Before renaming someone, withdraw the open disposals that they proposed or approved. Instead, a disposal could be voided when any name on it leaves the file.
-7. **Should a period or a date that looks like a mistake be refused?** No. A period of `{}` is no time at all, and an event may be dated 0001-01-01, as some programs send for a date that isn't set. Either makes a record due once its event's day is past. Instead, a period could need an explicit number, and dates an earliest year.
+5. **Should a period or a date that looks like a mistake be refused?** No. A period of `{}` is no time at all, and an event may be dated 0001-01-01, as some programs send for a date that isn't set. Either makes a record due once its event's day is past. Instead, a period could need an explicit number, and dates an earliest year.
 
 ## What must always hold
 1. Nothing is destroyed before its period has run, and a record whose trigger hasn't happened is never due.
@@ -19,6 +17,7 @@ Each says what the program does. Where another answer would keep records longer,
 5. Every action is in the history, and nothing there is ever changed or removed.
 6. Only archivists catalog, propose and destroy, only approvers sign off, and only legal staff place and lift holds.
 7. Nothing is destroyed while memory is too short for a hold.
+8. Nothing is approved or destroyed while the proposer or an approver of its disposal is missing from the tokens file, so renaming someone never lets them sign twice.
 
 ## Other rules
 - Moving a record voids the open disposals on, above or within it, and one on or above the place where it goes. So does filing a record inside what's proposed, or changing a rule or an event on, above or within it. A voided disposal has to be proposed and approved again.
@@ -30,7 +29,8 @@ Each says what the program does. Where another answer would keep records longer,
 - A rule can't be edited. Enter a new one, and give it to the records.
 - A record is in at most one open disposal, which takes exactly two approvals. Any archivist may withdraw it or carry it out, and anyone in legal may lift any hold.
 - A destroyed record can still be read by its id, with its title and last parent. It's left out of lists, and refuses every action.
-- If several refusals apply, the reply names the first of these: a missing duty, short memory, a body that can't be read, that the record is destroyed or the disposal closed, what's wrong with the request or its approvals, a hold, that it isn't due, that it's already proposed, and last that there are too many open disposals. But a move names a hold before it says that it's too large or too deep.
+- If several refusals apply, the reply names the first of these: a missing duty, short memory, a body that can't be read, that the record is destroyed or the disposal closed, that a signer is unlisted, what's wrong with the request or its approvals, a hold, that it isn't due, that it's already proposed, and last that there are too many open disposals. But a move names a hold before it says that it's too large or too deep.
 - A request that would change nothing, such as moving a record to where it is, succeeds, voids nothing and isn't in the history.
 - The server won't start on saved data whose records, holds and open disposals disagree about what's where.
+- People are told apart by their names in the tokens file, apart from case, how an accent is typed and characters that don't show. The Turkish ı counts as i, since I is the capital of both.
 - The server won't start if two names in the tokens file count as one person. A role over 7 has no duties.

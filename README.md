@@ -12,7 +12,7 @@ done > tokens
 TOKENS=tokens tmp/main &
 ```
 
-A role is the sum of a person's duties: 1 for an archivist, 2 for an approver and 4 for legal staff. Everyone who's listed can read everything, so 0 suits an auditor. Give each person one name and keep to it, since a new name counts as a new person unless it differs only in case or in characters that don't show. Restart the server after you edit the file. `HOST`, `PORT` and `DATA` default to 127.0.0.1, 8080 and data/. It speaks plain HTTP, so put it behind a TLS proxy, and set `HOSTS` to its names.
+A role is the sum of a person's duties: 1 for an archivist, 2 for an approver and 4 for legal staff. Everyone who's listed can read everything, so 0 suits an auditor. Restart the server after you edit the file. `HOST`, `PORT` and `DATA` default to 127.0.0.1, 8080 and data/. It speaks plain HTTP, so put it behind a TLS proxy, and set `HOSTS` to its names.
 
 Once it's listening, this takes a box from the catalog to its destruction:
 
@@ -35,6 +35,13 @@ as lee POST "/holds/$hold/lift" '{"reason":"Settled"}'
 as ann POST "/disposals/$disposal/destroy"
 as ann GET "/history?about=$box"
 ```
+
+## When people are renamed or leave
+An open disposal can be approved or carried out only while its proposer, and everyone who has approved it, is listed in the tokens file. Otherwise both requests get 409 `signer_unlisted`, which names those who are missing. The disposal stays open with its signatures, so it can go on if they're listed again, or be withdrawn or rejected and proposed anew. Any role and any token count as listed, and so does a spelling that differs only in case or in characters that don't show.
+
+- **To keep a leaver's signatures good,** leave their name in the file until those disposals have closed, with role 0 and a new token that you give to nobody.
+- **If a token was stolen,** remove the name, and withdraw or reject what was signed with it before you list that name again. A new token alone leaves the thief's signatures good.
+- **The server only knows names.** One person who's listed under two names at once counts as two, and a name that's handed to someone else takes its signatures along.
 
 ## Routes
 | Who | Route | Body or query | What it does |
@@ -71,6 +78,7 @@ The data is held in memory as well as on disk, and 300,000 records with their hi
 **Proved for every route,** and checked on every change as well:
 - No record is destroyed unless, by the server's clock, the nearest rule's trigger has happened and its period has run.
 - No record is destroyed except under an open disposal of it or of a container, which two different people have approved, neither of them the proposer.
+- No disposal is approved or carried out while its proposer, or anyone who has already approved it, is missing from the names that the server started with.
 - No record is destroyed, or given another parent, while there's a hold in force on it, above it or within it.
 - What's destroyed is what was signed for. A disposal's `record_count` is right when it's proposed. For as long as it's open, it covers the same records, in the same places, under the same rules and events. It ends as destroyed just when its records are destroyed, and that's all of them and no others.
 - A proposal never takes a top-level record past 10,000 open disposals.
@@ -80,7 +88,7 @@ The data is held in memory as well as on disk, and 300,000 records with their hi
 - A retention rule is never edited, and a record never leaves the catalog. Once it's destroyed, its title, its place and its own rule and events never change.
 
 **Where the proofs stop:**
-- They take the store, the clock and sign-in on trust. A person is a name in the tokens file, so someone who's listed under a wholly new name counts as another. Which spellings count as one name is only tested.
+- They take the store, the clock and sign-in on trust. A person is a name in the tokens file, so someone who's listed under two names counts as two. That the server starts with just the names in that file, and which spellings count as one name, are only tested.
 - They start from saved data whose lists of containers are right. The server tests that as it starts, and it's proved that wrong lists can't pass.
 - They're about what's saved, and not about requests or replies. That a hold goes on the record that was asked for, say, is only tested.
 - The rule and date in a destroyed record's entry are proved to be those that the server works out. That it works them out right is only tested, as are the reasons in the entries for lifting, rejecting and withdrawing.

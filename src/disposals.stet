@@ -72,6 +72,18 @@ fn find_open(state: State, id: Str) -> Disposal {
   disposal
 }
 
+fn refuse_if_signer_unlisted(disposal: Disposal) {
+  signers = [disposal.proposed.by] + disposal.approvals.map(approval => approval.by)
+  missing = signers.filter(name => not access.roster().has(name))
+  if not missing.is_empty() {
+    fail error.with_sentence(
+      error.conflict(code: "signer_unlisted"),
+      `Not everyone who proposed or approved it is in the tokens file. Missing: {names}.`,
+      [("names", missing.join(", "))],
+    )
+  }
+}
+
 // The open disposals on, above or within a record.
 pub fn overlapping(state: State, lineage: Lineage) -> List<DisposalId> {
   claim every id: DisposalId {
@@ -163,6 +175,7 @@ pub fn propose(edit state: State, edit tx: Tx, record: Str) -> DisposalId {
 
 pub fn approve(edit state: State, tx: Tx, id: Str) {
   disposal = find_open(state, id)
+  refuse_if_signer_unlisted(disposal)
   if is_same_person(disposal.proposed.by, tx.user_id) {
     fail error.forbidden("You can't approve what you proposed.", code: "own_proposal")
   }
@@ -200,6 +213,7 @@ pub fn destroy(edit state: State, tx: Tx, id: Str) {
   }
 
   disposal = find_open(state, id)
+  refuse_if_signer_unlisted(disposal)
   if not disposal.is_approved() {
     fail error.conflict("It needs two approvals.", code: "not_approved")
   }

@@ -16,6 +16,7 @@ import ./routes/disposal
 import ./routes/events
 import ./routes/legal
 import ./routes/records
+import ./routes/refusals
 import ./routes/rules
 import ./startup
 import ./state { database }
@@ -54,7 +55,7 @@ pub fn main() {
         port,
         http_config,
         request => auth.by_token(request.bearer(), tokens),
-        http.coded_errors,
+        refusals.reply,
         add_routes,
         store: database.upkeep(),
       )
