@@ -2,7 +2,7 @@ import server/scenarios { day, move_clock }
 import ../scene {
   add_record, add_rule, ann, due_shelf, enter_event, give_rule, object, outcome, person, place_hold,
   propose_disposal, try_approve, try_lift, try_move, approved_disposal, is_destroyed, try_destroy,
-  status_of, try_close, with_server,
+  due_box, status_of, try_close, with_server,
 }
 
 with scenarios
@@ -209,5 +209,35 @@ test "a destroyed record refuses every action" {
     ] {
       expect refusal == "409 destroyed"
     }
+  })
+}
+
+// `verb` may end with a query.
+fn try_saying(who: Str, disposal: Str, verb: Str, body: Str) -> Text {
+  outcome(person(who).post("/disposals/{disposal}/{verb}", body))
+}
+
+test "a no isn't taken for an approval" {
+  with_server(() => {
+    id = propose_disposal(due_box())
+    expect try_saying("bo", id, "approve", `{"approve":false}`) == "400 unknown_name"
+    expect try_saying("bo", id, "approve", "false") == "400 bad_request"
+    expect try_saying("bo", id, "approve?approve=false", "") == "400 bad_request"
+    expect ann().get("/disposals/{id}").int_at("approvals.size") == 0
+    expect try_saying("ann", id, "approve", `{"approve":false}`) == "403 not_allowed"
+
+    expect try_approve("bo", id) == "200" and try_saying("cy", id, "approve", `{}`) == "200"
+    expect status_of(id) == "approved"
+  })
+}
+
+test "a dry run doesn't destroy" {
+  with_server(() => {
+    box = due_box()
+    id = approved_disposal(box)
+    expect try_saying("ann", id, "destroy", `{"dry_run":true}`) == "400 unknown_name"
+    expect try_saying("ann", id, "destroy?dry_run=true", "") == "400 bad_request"
+    expect not is_destroyed(box)
+    expect try_destroy(id) == "200"
   })
 }
