@@ -241,3 +241,60 @@ test "a dry run doesn't destroy" {
     expect try_destroy(id) == "200"
   })
 }
+
+// Something that a request could say beside its verb.
+type Extra = field(Text, json.Sample) | item(json.Sample) | junk(Text) | parameter(Text, Text?)
+type Extras = List<Extra> where 1 <= it.size <= 20
+
+test "a request to approve or destroy that says anything more changes nothing" (extras: Extras) {
+  set_time_limit(5m)
+  with_server(() => {
+    (pending, approved) = (propose_disposal(due_box()), approved_disposal(due_box()))
+    history = ann().get("/history").body
+    for (who, id, verb) in [("bo", pending, "approve"), ("ann", approved, "destroy")] {
+      for extra in extras {
+        match extra {
+          :field(name, value) => {
+            body = json.object().put(name, value.tree()).finish()
+            expect try_saying(who, id, verb, body) == "400 unknown_name"
+          }
+          :item(value) => {
+            body = json.encode([value.tree()])
+            expect try_saying(who, id, verb, body) == "400 bad_request"
+          }
+          :junk(text) => expect try_saying(who, id, verb, "\{}{text}!") == "400 bad_request"
+          :parameter(name, value) => {
+            query = "p{name.percent_encode()}" + (value.map(it => "={it.percent_encode()}") else "")
+            for body in ["", `{}`] {
+              expect try_saying(who, id, "{verb}?{query}", body) == "400 bad_request"
+            }
+          }
+        }
+      }
+    }
+
+    expect ann().get("/history").body == history
+  })
+}
+
+test "only an empty body or object says nothing, whatever has become of the disposal" {
+  (who, verb) = each(("di", "approve"), ("ann", "destroy"))
+  with_server(() => {
+    id = propose_disposal(due_box())
+    expect try_close("ann", id, "withdraw") == "200"
+    for (disposal, refusal) in [(id[..], "409 closed"), ("nope", "404 not_found")] {
+      for body in ["", `{}`, " \{ }\n"] { expect try_saying(who, disposal, verb, body) == refusal }
+      for query in ["?", "?&"] {
+        expect try_saying(who, disposal, verb + query, "") == refusal
+      }
+
+      for body in [" ", "null", "true", "0", `""`, "[]", `{`, "dry_run=true"] {
+        expect try_saying(who, disposal, verb, body) == "400 bad_request"
+      }
+
+      for query in ["?dry_run", "?dry_run=", "?=", "?&a", "?%ff"] {
+        expect try_saying(who, disposal, verb + query, "") == "400 bad_request"
+      }
+    }
+  })
+}
