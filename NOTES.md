@@ -18,6 +18,7 @@ Each says what the program does. Where another answer would keep records longer,
 6. Only archivists catalog, propose and destroy, only approvers sign off, and only legal staff place and lift holds.
 7. Nothing is destroyed while memory is too short for a hold.
 8. Nothing is approved or destroyed while the proposer or an approver of its disposal is missing from the tokens file, so renaming someone never lets them sign twice.
+9. A request to approve or destroy that says anything more is refused, and changes nothing.
 
 ## Other rules
 - Moving a record voids the open disposals on, above or within it, and one on or above the place where it goes. So does filing a record inside what's proposed, or changing a rule or an event on, above or within it. A voided disposal has to be proposed and approved again.
@@ -29,7 +30,7 @@ Each says what the program does. Where another answer would keep records longer,
 - A rule can't be edited. Enter a new one, and give it to the records.
 - A record is in at most one open disposal, which takes exactly two approvals. Any archivist may withdraw it or carry it out, and anyone in legal may lift any hold.
 - A destroyed record can still be read by its id, with its title and last parent. It's left out of lists, and refuses every action.
-- If several refusals apply, the reply names the first of these: a missing duty, short memory, a body that can't be read, that the record is destroyed or the disposal closed, that a signer is unlisted, what's wrong with the request or its approvals, a hold, that it isn't due, that it's already proposed, and last that there are too many open disposals. But a move names a hold before it says that it's too large or too deep.
+- If several refusals apply, the reply names the first of these: a missing duty, short memory, a body that can't be read or a query on approve or destroy, that the record is destroyed or the disposal closed, that a signer is unlisted, what's wrong with the request or its approvals, a hold, that it isn't due, that it's already proposed, and last that there are too many open disposals. But a move names a hold before it says that it's too large or too deep.
 - A request that would change nothing, such as moving a record to where it is, succeeds, voids nothing and isn't in the history.
 - The server won't start on saved data whose records, holds and open disposals disagree about what's where.
 - People are told apart by their names in the tokens file, apart from case, how an accent is typed and characters that don't show. The Turkish ı counts as i, since I is the capital of both.

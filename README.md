@@ -54,9 +54,9 @@ An open disposal can be approved or carried out only while its proposer, and eve
 | archivist | `DELETE /records/:id/events/:trigger` | | Retracts an event |
 | archivist | `POST /disposals` | `record` | Proposes destroying a record and its contents |
 | archivist | `POST /disposals/:id/withdraw` | `reason` | Ends a proposal |
-| approver | `POST /disposals/:id/approve` | | Signs off |
+| approver | `POST /disposals/:id/approve` | none | Signs off |
 | approver | `POST /disposals/:id/reject` | `reason` | Ends a proposal, even an approved one |
-| archivist | `POST /disposals/:id/destroy` | | Carries it out |
+| archivist | `POST /disposals/:id/destroy` | none | Carries it out |
 | legal | `POST /holds` | `record`, `reason` | Places a hold |
 | legal | `POST /holds/:id/lift` | `reason` | Lifts it |
 | any role | `GET /records` | `parent`? | Lists one level |
@@ -67,6 +67,8 @@ An open disposal can be approved or carried out only while its proposer, and eve
 | any role | `GET /history` | `about`? | Lists every action, or those that name a record, rule, hold or disposal |
 | any role | `GET /records/:id`, `/rules/:id`, `/holds/:id`, `/disposals/:id` | | Shows one |
 | no token | `GET /healthz` | | Says that it's up |
+
+Approve and destroy take no body, an empty one or `{}`, and no query parameter. Anything else gets 400 and changes nothing, so there is no dry run.
 
 A record shows the rule that governs it, `triggered_on`, `keep_through`, `is_due`, `is_held` and `destroyed_by`. A disposal's `status` is pending, approved, destroyed, rejected, withdrawn or voided. A list is `{"items":[…],"next":…}`, and takes `limit` (up to 500) and `from`, which is the last page's `next`. A refusal is `{"error":"held","message":"…"}`. A write that repeats an `Idempotency-Key` header within a day isn't done again. Each person may use 100,000 keys a day, and gets 429 after that.
 
@@ -98,4 +100,4 @@ The data is held in memory as well as on disk, and 300,000 records with their hi
 - A disposal is voided only by a change on, above or within it.
 - The history's numbers have no gaps, and a change doesn't say anything twice.
 
-**Only tested:** that fair requests are accepted, which refusal is given, that a held record can't be proposed or approved, what replies and lists show, and what happens in races, crashes and disk faults, and when memory is short. Generated steps compare the server's refusals, records, holds, disposals and history with a plain model's, and the scripts in test/ run the built program with the largest move, disposal and voiding, and with its memory full.
+**Only tested:** that fair requests are accepted, which refusal is given, that a held record can't be proposed or approved, that approve and destroy refuse a request that says more, what replies and lists show, and what happens in races, crashes and disk faults, and when memory is short. Generated steps compare the server's refusals, records, holds, disposals and history with a plain model's, and the scripts in test/ run the built program with the largest move, disposal and voiding, and with its memory full.

@@ -1,7 +1,9 @@
 // The routes that take a disposal from its proposal to its end.
 
+import error
 import json { Json }
-import server/http { Created, Reply, Request, Response, SignedIn }
+import url
+import server/http { Body, Created, Later, Reply, Request, Response, SignedIn }
 import server/verbs { Verbs }
 import ../access { Approver, Archivist }
 import ../catalog { RecordId }
@@ -77,7 +79,27 @@ fn propose(archivist: Archivist, request: Request, proposal: Proposal) -> Respon
   })
 }
 
-fn approve(approver: Approver, request: Request, id: Str) -> Response {
+data NoFields is Json {}
+
+// Anything more may be a "no" or a "not yet", and mustn't be taken for a yes. The library ignores
+// a query or a body that a handler doesn't read.
+fn refuse_if_says_more(request: Request, body: Body, fields: Later<NoFields>) {
+  if not body.bytes.is_empty() { _ = fields.read() }
+
+  (_, query) = request.target().cut('?')
+  if query is some(text) and not url.parse_query(text).is_empty() {
+    fail error.bad_request("This takes no query parameters.")
+  }
+}
+
+fn approve(
+  approver: Approver,
+  request: Request,
+  id: Str,
+  body: Body,
+  fields: Later<NoFields>,
+) -> Response {
+  refuse_if_says_more(request, body, fields)
   database.write(request, approver.caller, (state, tx) => {
     disposals.approve(edit state, tx, id)
     http.json_of(200, current(state, id))
@@ -100,7 +122,14 @@ fn withdraw(archivist: Archivist, request: Request, id: Str, why: Explanation) -
   })
 }
 
-fn destroy(archivist: Archivist, request: Request, id: Str) -> Response {
+fn destroy(
+  archivist: Archivist,
+  request: Request,
+  id: Str,
+  body: Body,
+  fields: Later<NoFields>,
+) -> Response {
+  refuse_if_says_more(request, body, fields)
   database.write(request, archivist.caller, (state, tx) => {
     disposals.destroy(edit state, tx, id)
     http.json_of(200, current(state, id))
