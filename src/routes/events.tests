@@ -1,5 +1,9 @@
+import json
 import server/scenarios { day, move_clock }
-import ../scene { add_record, add_rule, ann, enter_event, give_rule, is_due, outcome, with_server }
+import ../scene {
+  add_record, add_rule, ann, due_box, enter_event, give_rule, is_due, outcome, propose_disposal,
+  status_of, with_server,
+}
 
 with scenarios
 
@@ -64,6 +68,24 @@ test "an event can be corrected or retracted, but can't be in the future" {
     }
 
     expect not is_due(box)
+  })
+}
+
+test "an event can't be corrected to a date before the year 1000" {
+  with_server(() => {
+    box = due_box()
+    id = propose_disposal(box)
+    for date in ["0001-01-01", "0025-06-30", "0999-12-31"] {
+      body = json.object().put("trigger", "closed").put("date", date).finish()
+      expect outcome(ann().post("/records/{box}/events", body)) == "400 bad_request"
+    }
+
+    expect ann().get("/records/{box}").text_at("keep_through") == "2022-06-30"
+    expect status_of(id) == "pending"
+
+    enter_event(box, "closed", "1000-01-01")
+    expect ann().get("/records/{box}").text_at("keep_through") == "1007-01-01"
+    expect status_of(id) == "voided"
   })
 }
 

@@ -1,5 +1,5 @@
 import server/scenarios
-import ../scene { add_record, add_rule, ann, give_rule, object, with_server }
+import ../scene { add_record, add_rule, ann, enter_event, give_rule, object, outcome, with_server }
 
 with scenarios
 
@@ -23,6 +23,22 @@ test "a rule needs a plain trigger and a period that isn't negative" {
     ] {
       expect ann().post("/rules", body).status() == 400
     }
+  })
+}
+
+test "a period that was never filled in is refused, but an explicit zero is fine" {
+  with_server(() => {
+    rules = ann().get("/rules").body
+    expect outcome(ann().post("/rules", `{"name":"R","trigger":"closed","period":{}}`))
+      == "400 bad_request"
+    expect ann().get("/rules").body == rules
+
+    zero = ann().post("/rules", `{"name":"R","trigger":"closed","period":{"days":0}}`)
+    expect zero.status() == 201
+    box = add_record()
+    give_rule(box, zero.text_at("id"))
+    enter_event(box, "closed", "2015-06-30")
+    expect ann().get("/records/{box}").text_at("keep_through") == "2015-06-30"
   })
 }
 
