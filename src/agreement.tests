@@ -9,12 +9,14 @@ import ./scene { add_rule, ann, object, outcome, person, relist, with_server }
 type Pick = Int where 0 <= it < 8
 type DaysLater = Int where 0 <= it <= 7
 
-// An event is dated in the week that starts on one of these days. Each week has the end of a short
-// month, and periods that run from it end around the scene's first days.
+// An event is dated in the week that starts on one of these days. The first three have the end of
+// a short month, and periods that run from them end around the scene's first days. The last has the
+// earliest date that's allowed.
 table Week   | year: Int | month: Int | day: Int {
   this_week  | 2027      | 2          | 23
   last_month | 2027      | 1          | 27
   leap_year  | 2024      | 2          | 26
+  year_1000  | 999       | 12         | 28
 }
 
 table Signer | role: Int {

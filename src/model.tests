@@ -7,9 +7,11 @@ import json { Json }
 pub data Day { year: Int, month: Int, day: Int }
 pub Day is Ordered
 
-pub fn Day.written(self) -> Text { "{@year}-{@month.zero_pad(2)}-{@day.zero_pad(2)}" }
+pub fn Day.written(self) -> Text {
+  "{@year.zero_pad(4)}-{@month.zero_pad(2)}-{@day.zero_pad(2)}"
+}
 
-// The scenes stay far from the year 2100.
+// No scene steps over the end of February in a year such as 1000 or 2100.
 fn days_in(year: Int, month: Int) -> Int {
   if month == 2 {
     return if year % 4 == 0 { 29 } else { 28 }
@@ -178,6 +180,7 @@ fn Model.void_around(edit self, record: Int) {
 }
 
 pub table Refusal  | status: Int {
+  bad_request      | 400
   future_event     | 400
   own_proposal     | 403
   not_found        | 404
@@ -227,8 +230,11 @@ pub fn Model.set_rule(edit self, record: Int, rule: Kind?) -> Verdict {
   :done
 }
 
+const earliest_event = Day { year: 1000, month: 1, day: 1 }
+
 pub fn Model.enter(edit self, record: Int, trigger: Str, day: Day) -> Verdict {
   if @items[record].is_destroyed() { return :refused(:destroyed) }
+  if day < earliest_event { return :refused(:bad_request) }
   if day > @today { return :refused(:future_event) }
   if @items[record].events.get(trigger) == day { return :idle }
   @items[record].events[trigger] = day

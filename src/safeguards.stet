@@ -97,6 +97,11 @@ pub fn is_kept_at(state: State, lineage: Lineage) -> Bool {
     and record.lineage == lineage
 }
 
+// An older release saved earlier dates, and those may stay.
+pub fn new_events_are_from_1000(before: State, after: State) -> Bool {
+  after.events.all_new_values(before.events, date => date, date => date.year >= 1000)
+}
+
 // ## Holds
 
 pub fn holds_are_only_lifted(before: State, after: State, stamp: Stamp) -> Bool {

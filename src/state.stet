@@ -64,6 +64,10 @@ pub State is saved_state.Stored {
     kept_terms_stay = tx.keeps_rule("a retention rule is never edited or removed", terms_stay)
     proved require kept_terms_stay
 
+    from_1000 = safeguards.new_events_are_from_1000(before, after)
+    kept_from_1000 = tx.keeps_rule("no new event is dated before the year 1000", from_1000)
+    proved require kept_from_1000
+
     only_lifted = safeguards.holds_are_only_lifted(before, after, stamp)
     kept_only_lifted =
       tx.keeps_rule("a hold is placed and then only lifted, each in the caller's name", only_lifted)

@@ -115,6 +115,29 @@ test "a retention rule can't be shortened" {
   }) == "a retention rule is never edited or removed"
 }
 
+test "no event is given a date before the year 1000, but one that has it still counts" {
+  Shelf { state, box, folder, .. } = shelf()
+  var before = state
+  early = time.Date { year: 999, month: 12, day: 30 }
+  before.events.put((box, "closed"), early)
+  expect schedule.is_due(before, [box], time.Date { year: 1000, month: 12, day: 31 })
+
+  for record in [box, folder] {
+    expect broken_by_recorded(before, :archivist, draft => {
+      draft.events.put((record, "closed"), time.Date { ..early, day: 31 })
+    }) == "no new event is dated before the year 1000"
+  }
+
+  corrected = time.Date { year: 1000, month: 1, day: 1 }
+  expect broken_by(before, :archivist, (draft, tx) => {
+    schedule.enter_event(edit draft, tx, box, "closed", corrected)
+  }) is none
+
+  expect broken_by(before, :archivist, (draft, tx) => {
+    schedule.retract_event(edit draft, tx, box, "closed")
+  }) is none
+}
+
 test "only legal staff place a hold" {
   Shelf { state: before, box, .. } = shelf()
   duty = each(Duty.all)

@@ -42,6 +42,27 @@ test "a period that was never filled in is refused, but an explicit zero is fine
   })
 }
 
+test "a period is accepted just if it has a number, and nothing that isn't one" {
+  ways: List<Text?> = [none, "null", `""`, "0", "7"]  // The first leaves the field out.
+  years = each(ways)
+  with_server(() => {
+    for months in ways {
+      for days in ways {
+        fields = [("years", years), ("months", months), ("days", days)]
+        given = fields.filter_map(((name, value)) => value.map(it => "\"{name}\":{it}"))
+        body = `{"name":"R","trigger":"closed","period":{` + given.join(",") + "}}"
+        reply = ann().post("/rules", body)
+
+        if given.is_empty() or fields.any(((_, value)) => (value else "0").to_int() is none) {
+          expect outcome(reply) == "400 bad_request"
+        } else {
+          for (name, value) in fields { expect reply.json_at("period.{name}") == (value else "0") }
+        }
+      }
+    }
+  })
+}
+
 // The rule that governs a record, and the record that it comes from.
 fn governing(record: Str) -> (Text, Text) {
   shown = ann().get("/records/{record}")
