@@ -7,7 +7,6 @@ Each says what the program does. Where another answer would keep records longer,
 2. **Does destroying a box destroy what's in it?** Yes, so a box can't go until everything in it is due as well.
 3. **What else does a hold freeze?** Moves. Otherwise a record could be carried out from under its hold and destroyed. A held record's rule can still be shortened, and approvals from before a hold count again once it's lifted. Instead, a hold could freeze rules and events, and void approvals.
 4. **Are reads and refused requests "actions"?** No. The history has everything that changed the archive, and nothing else.
-5. **Should a period or a date that looks like a mistake be refused?** No. A period of `{}` is no time at all, and an event may be dated 0001-01-01, as some programs send for a date that isn't set. Either makes a record due once its event's day is past. Instead, a period could need an explicit number, and dates an earliest year.
 
 ## What must always hold
 1. Nothing is destroyed before its period has run, and a record whose trigger hasn't happened is never due.
@@ -19,6 +18,7 @@ Each says what the program does. Where another answer would keep records longer,
 7. Nothing is destroyed while memory is too short for a hold.
 8. Nothing is approved or destroyed while the proposer or an approver of its disposal is missing from the tokens file, so renaming someone never lets them sign twice.
 9. A request to approve or destroy that says anything more is refused, and changes nothing.
+10. No new rule lacks a number in its period, and no new event is dated before the year 1000.
 
 ## Other rules
 - Moving a record voids the open disposals on, above or within it, and one on or above the place where it goes. So does filing a record inside what's proposed, or changing a rule or an event on, above or within it. A voided disposal has to be proposed and approved again.
@@ -27,6 +27,7 @@ Each says what the program does. Where another answer would keep records longer,
 - A period's last day is kept whole, so a record is due from the next midnight in UTC. Years and months are added first, and end on the month's last day if it's too short: a year from February 29 is kept through February 28. A period that ends after the year 9999 never runs.
 - A record with no rule on or above it is never due. To keep something for good, give it a rule whose trigger is never entered.
 - An event can't be dated after today in UTC, and a record has one date for each trigger. A trigger's name has only lower-case letters, digits and underscores.
+- A saved event that's dated before the year 1000 still counts, and can be corrected or retracted. Entering its date again is refused.
 - A rule can't be edited. Enter a new one, and give it to the records.
 - A record is in at most one open disposal, which takes exactly two approvals. Any archivist may withdraw it or carry it out, and anyone in legal may lift any hold.
 - A destroyed record can still be read by its id, with its title and last parent. It's left out of lists, and refuses every action.

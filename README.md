@@ -68,6 +68,8 @@ An open disposal can be approved or carried out only while its proposer, and eve
 | any role | `GET /records/:id`, `/rules/:id`, `/holds/:id`, `/disposals/:id` | | Shows one |
 | no token | `GET /healthz` | | Says that it's up |
 
+A period has to give at least one of its three numbers, which may be 0. An event can't be dated before 1000-01-01, but no other mistaken date in the past is noticed.
+
 Approve and destroy take no body, an empty one or `{}`, and no query parameter. Anything else gets 400 and changes nothing, so there is no dry run.
 
 A record shows the rule that governs it, `triggered_on`, `keep_through`, `is_due`, `is_held` and `destroyed_by`. A disposal's `status` is pending, approved, destroyed, rejected, withdrawn or voided. A list is `{"items":[…],"next":…}`, and takes `limit` (up to 500) and `from`, which is the last page's `next`. A refusal is `{"error":"held","message":"…"}`. A write that repeats an `Idempotency-Key` header within a day isn't done again. Each person may use 100,000 keys a day, and gets 429 after that.
@@ -83,6 +85,7 @@ The data is held in memory as well as on disk, and 300,000 records with their hi
 - No disposal is approved or carried out while its proposer, or anyone who has already approved it, is missing from the names that the server started with.
 - No record is destroyed, or given another parent, while there's a hold in force on it, above it or within it.
 - What's destroyed is what was signed for. A disposal's `record_count` is right when it's proposed. For as long as it's open, it covers the same records, in the same places, under the same rules and events. It ends as destroyed just when its records are destroyed, and that's all of them and no others.
+- No event is entered or corrected with a date before the year 1000.
 - A proposal never takes a top-level record past 10,000 open disposals.
 - The list of containers that each kept record, hold in force and open disposal stores is always right, and no record is in two open disposals.
 - A hold is placed and lifted, and a disposal is proposed, approved and ended, only in the caller's own name. Neither is otherwise edited or removed.
@@ -100,4 +103,4 @@ The data is held in memory as well as on disk, and 300,000 records with their hi
 - A disposal is voided only by a change on, above or within it.
 - The history's numbers have no gaps, and a change doesn't say anything twice.
 
-**Only tested:** that fair requests are accepted, which refusal is given, that a held record can't be proposed or approved, that approve and destroy refuse a request that says more, what replies and lists show, and what happens in races, crashes and disk faults, and when memory is short. Generated steps compare the server's refusals, records, holds, disposals and history with a plain model's, and the scripts in test/ run the built program with the largest move, disposal and voiding, and with its memory full.
+**Only tested:** that fair requests are accepted, which refusal is given, that a held record can't be proposed or approved, that approve and destroy refuse a request that says more, that a new rule's period has a number, what replies and lists show, and what happens in races, crashes and disk faults, and when memory is short. Generated steps compare the server's refusals, records, holds, disposals and history with a plain model's, and the scripts in test/ run the built program with the largest move, disposal and voiding, and with its memory full.

@@ -15,6 +15,9 @@ import ./state { State }
 // The day on which each kind of event happened to a record.
 pub type Events = store.Table<(RecordId, Trigger), Date>
 
+// An earlier date was never filled in, as 0001-01-01, or lost its century, as 0025-06-30.
+const earliest_year = 1000
+
 // Enters an event, or corrects its date.
 pub fn enter_event(edit state: State, tx: Tx, record: Str, trigger: Trigger, date: Date) {
   claim if succeeds and is_valid(old state) { is_valid(state) }
@@ -23,6 +26,10 @@ pub fn enter_event(edit state: State, tx: Tx, record: Str, trigger: Trigger, dat
   }
 
   lineage = catalog.find_kept(state, record).lineage
+  if date.year < earliest_year {
+    fail error.bad_request("An event can't be dated before the year {earliest_year}.")
+  }
+
   if date > time.date(tx.now) {
     fail error.bad_request(
       "An event can't be entered before it has happened.",

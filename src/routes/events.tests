@@ -26,7 +26,7 @@ test "without a rule, or without its trigger, a record is never due" {
   with_server(() => {
     (unruled, untriggered) = (add_record(), add_record())
     enter_event(unruled, "closed", "1900-01-01")
-    give_rule(untriggered, add_rule("closed", "\{}"))
+    give_rule(untriggered, add_rule("closed", `{"days":0}`))
     enter_event(untriggered, "opened", "1900-01-01")
 
     move_clock(day * 3650)

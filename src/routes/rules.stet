@@ -6,7 +6,7 @@ import server/http { Created, Reply, Request, Response, SignedIn }
 import server/verbs { Verbs }
 import ../access { Archivist }
 import ../catalog { Title }
-import ../period { Period }
+import ../period { Count, Period }
 import ../retention { Rule, RuleId, Trigger }
 import ../state { database }
 import ./pages { Page, PageSize }
@@ -36,10 +36,19 @@ fn show(_: SignedIn<Text>, request: Request, id: Str) -> RuleView {
   database.read(request, state => view(id, retention.find_rule(state, id)))
 }
 
-data NewRule is Json { name: Title, trigger: Trigger, period: Period }
+// A period with no number was more likely never filled in than meant as no time at all.
+data NewPeriod { years: Count?, months: Count?, days: Count? }
+  where @years is not none or @months is not none or @days is not none,
+    "must give years, months or days"
+
+NewPeriod is Json { null_is_none = false }
+
+data NewRule is Json { name: Title, trigger: Trigger, period: NewPeriod }
 
 fn add(archivist: Archivist, request: Request, new: NewRule) -> Response {
-  rule = Rule { name: new.name, trigger: new.trigger, period: new.period }
+  NewPeriod { years, months, days } = new.period
+  period = Period { years: years else 0, months: months else 0, days: days else 0 }
+  rule = Rule { name: new.name, trigger: new.trigger, period }
   database.write(request, archivist.caller, (state, tx) => {
     Created(view(retention.add_rule(edit state, edit tx, rule), rule)).respond()
   })
