@@ -1,12 +1,7 @@
 # Notes
 
 ## Open questions about the spec
-Each says what the program does. Where another answer would keep records longer, that's given too.
-
-1. **How far does an event reach?** The spec says only that rules are inherited. An event counts for the record that it's entered on and for those inside it, but it stops at a record that has its own rule, which needs an event of its own. If several count, the period runs from the latest. So a folder with no event of its own is due at once if it's filed or moved into a box that's due, and a later event above a record's own rule doesn't delay it. Instead, each record could need its own event, or later events above could count.
-2. **Does destroying a box destroy what's in it?** Yes, so a box can't go until everything in it is due as well.
-3. **What else does a hold freeze?** Moves. Otherwise a record could be carried out from under its hold and destroyed. A held record's rule can still be shortened, and approvals from before a hold count again once it's lifted. Instead, a hold could freeze rules and events, and void approvals.
-4. **Are reads and refused requests "actions"?** No. The history has everything that changed the archive, and nothing else.
+**Should the other writes refuse what they don't read?** Only approve and destroy refuse a query, and the three `DELETE` routes ignore a body. So `?dry_run=true` doesn't stop a move, a change of rule or the lifting of a hold. None of those destroys anything by itself. Instead, every write could refuse both.
 
 ## What must always hold
 1. Nothing is destroyed before its period has run, and a record whose trigger hasn't happened is never due.
@@ -21,8 +16,10 @@ Each says what the program does. Where another answer would keep records longer,
 10. No new rule lacks a number in its period, and no new event is dated before the year 1000.
 
 ## Other rules
+- An event counts for the record that it's entered on and for those inside it, but it stops at a record that has its own rule, which needs an event of its own. If several count, the period runs from the latest. So a folder with no event of its own is due at once if it's filed or moved into a box that's due, and a later event above a record's own rule doesn't delay it.
+- Destroying a box destroys what's in it, so a box can't go until everything in it is due as well.
 - Moving a record voids the open disposals on, above or within it, and one on or above the place where it goes. So does filing a record inside what's proposed, or changing a rule or an event on, above or within it. A voided disposal has to be proposed and approved again.
-- A held record can't be proposed or approved either.
+- A held record can't be moved, proposed or approved. Its rule can still be shortened, and approvals from before a hold count again once it's lifted.
 - Records can still be filed or moved into a held container.
 - A period's last day is kept whole, so a record is due from the next midnight in UTC. Years and months are added first, and end on the month's last day if it's too short: a year from February 29 is kept through February 28. A period that ends after the year 9999 never runs.
 - A record with no rule on or above it is never due. To keep something for good, give it a rule whose trigger is never entered.
@@ -32,6 +29,7 @@ Each says what the program does. Where another answer would keep records longer,
 - A record is in at most one open disposal, which takes exactly two approvals. Any archivist may withdraw it or carry it out, and anyone in legal may lift any hold.
 - A destroyed record can still be read by its id, with its title and last parent. It's left out of lists, and refuses every action.
 - If several refusals apply, the reply names the first of these: a missing duty, short memory, a body that can't be read or a query on approve or destroy, that the record is destroyed or the disposal closed, that a signer is unlisted, what's wrong with the request or its approvals, a hold, that it isn't due, that it's already proposed, and last that there are too many open disposals. But a move names a hold before it says that it's too large or too deep.
+- The history has everything that changed the archive, and no reads or refused requests.
 - A request that would change nothing, such as moving a record to where it is, succeeds, voids nothing and isn't in the history.
 - The server won't start on saved data whose records, holds and open disposals disagree about what's where.
 - People are told apart by their names in the tokens file, apart from case, how an accent is typed and characters that don't show. The Turkish ı counts as i, since I is the capital of both.
