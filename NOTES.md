@@ -1,7 +1,9 @@
 # Notes
 
 ## Open questions about the spec
-**Should the other writes refuse what they don't read?** Only approve and destroy refuse a query, and the three `DELETE` routes ignore a body. So `?dry_run=true` doesn't stop a move, a change of rule or the lifting of a hold. None of those destroys anything by itself. Instead, every write could refuse both.
+**Should a run look above `within`?** It takes a record that "isn't inside another that could" be proposed, and only the records on or inside `within` count as such others. So a run within one folder of a box that's wholly due takes that folder. Instead, it could take nothing.
+
+**Should an older destruction show its path after all?** Its certificate has `path` null, as the owner asked. But a destroyed record has always kept its list of containers, and titles never change, so the true path could be shown.
 
 ## What must always hold
 1. Nothing is destroyed before its period has run, and a record whose trigger hasn't happened is never due.
@@ -12,8 +14,11 @@
 6. Only archivists catalog, propose and destroy, only approvers sign off, and only legal staff place and lift holds.
 7. Nothing is destroyed while memory is too short for a hold.
 8. Nothing is approved or destroyed while the proposer or an approver of its disposal is missing from the tokens file, so renaming someone never lets them sign twice.
-9. A request to approve or destroy that says anything more is refused, and changes nothing.
+9. A write with a query parameter is refused, and changes nothing. So is a `DELETE`, or a request to approve or destroy, with any body but an empty one or `{}`.
 10. No new rule lacks a number in its period, and no new event is dated before the year 1000.
+11. Nothing joins a run once it's proposed, and a request on a run does nothing that would be refused on an item by itself.
+12. A certificate lists exactly the records destroyed under it, once each, and a line never changes afterwards.
+13. A request on a run is saved whole or not at all, even in a crash.
 
 ## Other rules
 - An event counts for the record that it's entered on and for those inside it, but it stops at a record that has its own rule, which needs an event of its own. If several count, the period runs from the latest. So a folder with no event of its own is due at once if it's filed or moved into a box that's due, and a later event above a record's own rule doesn't delay it.
@@ -27,8 +32,15 @@
 - A saved event that's dated before the year 1000 still counts, and can be corrected or retracted. Entering its date again is refused.
 - A rule can't be edited. Enter a new one, and give it to the records.
 - A record is in at most one open disposal, which takes exactly two approvals. Any archivist may withdraw it or carry it out, and anyone in legal may lift any hold.
+- A run goes through a container's contents in the order that they were first entered, and finishes each before the next. It stops at the first item that would take it past a limit, even if a later one would fit.
+- A run's `left_out` counts each record whose own period has run, even if it's held, already proposed or holds something that isn't due.
+- A run within a destroyed record gets 409 `destroyed`. One that the limit on open disposals leaves no room for gets 409 `nothing_to_propose`.
+- If a request on a run skips every open item, it gets the first item's refusal.
+- An item's entries in the history name its run, even if it was acted on by itself. A run's own entry is also found by its `within`.
+- A line's `is_held` is its record's, so a line can be free while a hold on another blocks their item.
+- A certificate is in the order of destruction, so new lines only ever come at its end.
 - A destroyed record can still be read by its id, with its title and last parent. It's left out of lists, and refuses every action.
-- If several refusals apply, the reply names the first of these: a missing duty, short memory, a body that can't be read or a query on approve or destroy, that the record is destroyed or the disposal closed, that a signer is unlisted, what's wrong with the request or its approvals, a hold, that it isn't due, that it's already proposed, and last that there are too many open disposals. But a move names a hold before it says that it's too large or too deep.
+- If several refusals apply, the reply names the first of these: a missing duty, short memory, a query on a write, a body that can't be read, that the record is destroyed or the disposal closed, that a signer is unlisted, what's wrong with the request or its approvals, a hold, that it isn't due, that it's already proposed, and last that there are too many open disposals. But a move names a hold before it says that it's too large or too deep.
 - The history has everything that changed the archive, and no reads or refused requests.
 - A request that would change nothing, such as moving a record to where it is, succeeds, voids nothing and isn't in the history.
 - The server won't start on saved data whose records, holds and open disposals disagree about what's where.
