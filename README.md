@@ -70,7 +70,7 @@ An open disposal can be approved or carried out only while its proposer, and eve
 
 A period has to give at least one of its three numbers, which may be 0. An event can't be dated before 1000-01-01, but no other mistaken date in the past is noticed.
 
-Approve and destroy take no body, an empty one or `{}`, and no query parameter. Anything else gets 400 and changes nothing, so there is no dry run.
+No write takes a query parameter. Approve, destroy and each `DELETE` take no body, an empty one or `{}`. Anything else gets 400 and changes nothing, so there is no dry run.
 
 A record shows the rule that governs it, `triggered_on`, `keep_through`, `is_due`, `is_held` and `destroyed_by`. A disposal's `status` is pending, approved, destroyed, rejected, withdrawn or voided. A list is `{"items":[…],"next":…}`, and takes `limit` (up to 500) and `from`, which is the last page's `next`. A refusal is `{"error":"held","message":"…"}`. A write that repeats an `Idempotency-Key` header within a day isn't done again. Each person may use 100,000 keys a day, and gets 429 after that.
 
@@ -103,4 +103,4 @@ The data is held in memory as well as on disk, and 300,000 records with their hi
 - A disposal is voided only by a change on, above or within it.
 - The history's numbers have no gaps, and a change doesn't say anything twice.
 
-**Only tested:** that fair requests are accepted, which refusal is given, that a held record can't be proposed or approved, that approve and destroy refuse a request that says more, that a new rule's period has a number, what replies and lists show, and what happens in races, crashes and disk faults, and when memory is short. Generated steps compare the server's refusals, records, holds, disposals and history with a plain model's, and the scripts in test/ run the built program with the largest move, disposal and voiding, and with its memory full.
+**Only tested:** that fair requests are accepted, which refusal is given, that a held record can't be proposed or approved, that a write refuses a query or a body that it doesn't take, that a new rule's period has a number, what replies and lists show, and what happens in races, crashes and disk faults, and when memory is short. Generated steps compare the server's refusals, records, holds, disposals and history with a plain model's, and the scripts in test/ run the built program with the largest move, disposal and voiding, and with its memory full.

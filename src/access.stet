@@ -3,8 +3,9 @@
 import error
 import settings
 import unicode
+import url
 import server/config
-import server/http { SignedIn }
+import server/http { Request, SignedIn }
 import server/verbs { NoDatabase }
 import ./room
 
@@ -84,14 +85,26 @@ fn Duty.require_of(self, caller: SignedIn<Text>) {
   }
 }
 
+// No write reads a query, and one such as ?dry_run=true mustn't be ignored. Every write takes one
+// of the callers below, so a new route can't forget this.
+fn refuse_if_has_query(request: Request) {
+  (_, query) = request.target().cut('?')
+  if query is some(text) and not url.parse_query(text).is_empty() {
+    fail error.bad_request("This takes no query parameters.")
+  }
+}
+
+pub data Incoming { request: Request }
+
 pub check Archivist { pub readonly caller: SignedIn<Text> }
 
 pub Archivist is verbs.Caller<Text> {
   checks = ["archivist"]
 
-  fn admit(take by: SignedIn<Text>, _given: (), edit _tx: NoDatabase) -> Archivist {
+  fn admit(take by: SignedIn<Text>, given: Incoming, edit _tx: NoDatabase) -> Archivist {
     Duty.archivist.require_of(by)
     room.refuse_if_short()
+    refuse_if_has_query(given.request)
     Archivist { caller: by }
   }
 }
@@ -101,8 +114,9 @@ pub check Legal { pub readonly caller: SignedIn<Text> }
 pub Legal is verbs.Caller<Text> {
   checks = ["legal"]
 
-  fn admit(take by: SignedIn<Text>, _given: (), edit _tx: NoDatabase) -> Legal {
+  fn admit(take by: SignedIn<Text>, given: Incoming, edit _tx: NoDatabase) -> Legal {
     Duty.legal.require_of(by)
+    refuse_if_has_query(given.request)
     Legal { caller: by }
   }
 }
@@ -112,8 +126,9 @@ pub check Approver { pub readonly caller: SignedIn<Text> }
 pub Approver is verbs.Caller<Text> {
   checks = ["approver"]
 
-  fn admit(take by: SignedIn<Text>, _given: (), edit _tx: NoDatabase) -> Approver {
+  fn admit(take by: SignedIn<Text>, given: Incoming, edit _tx: NoDatabase) -> Approver {
     Duty.approver.require_of(by)
+    refuse_if_has_query(given.request)
     Approver { caller: by }
   }
 }

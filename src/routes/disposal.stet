@@ -1,8 +1,6 @@
 // The routes that take a disposal from its proposal to its end.
 
-import error
 import json { Json }
-import url
 import server/http { Body, Created, Later, Reply, Request, Response, SignedIn }
 import server/verbs { Verbs }
 import ../access { Approver, Archivist }
@@ -11,6 +9,7 @@ import ../disposals { Disposal, DisposalId }
 import ../history { Reason, Stamp }
 import ../holds
 import ../state { database, State }
+import ./bodies { NoFields }
 import ./pages { Page, PageSize }
 
 pub fn add_routes(edit router: http.Router<Text>) {
@@ -79,19 +78,6 @@ fn propose(archivist: Archivist, request: Request, proposal: Proposal) -> Respon
   })
 }
 
-data NoFields is Json {}
-
-// Anything more may be a "no" or a "not yet", and mustn't be taken for a yes. The library ignores
-// a query or a body that a handler doesn't read.
-fn refuse_if_says_more(request: Request, body: Body, fields: Later<NoFields>) {
-  if not body.bytes.is_empty() { _ = fields.read() }
-
-  (_, query) = request.target().cut('?')
-  if query is some(text) and not url.parse_query(text).is_empty() {
-    fail error.bad_request("This takes no query parameters.")
-  }
-}
-
 fn approve(
   approver: Approver,
   request: Request,
@@ -99,7 +85,7 @@ fn approve(
   body: Body,
   fields: Later<NoFields>,
 ) -> Response {
-  refuse_if_says_more(request, body, fields)
+  bodies.refuse_unless_empty(body, fields)
   database.write(request, approver.caller, (state, tx) => {
     disposals.approve(edit state, tx, id)
     http.json_of(200, current(state, id))
@@ -129,7 +115,7 @@ fn destroy(
   body: Body,
   fields: Later<NoFields>,
 ) -> Response {
-  refuse_if_says_more(request, body, fields)
+  bodies.refuse_unless_empty(body, fields)
   database.write(request, archivist.caller, (state, tx) => {
     disposals.destroy(edit state, tx, id)
     http.json_of(200, current(state, id))

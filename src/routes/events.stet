@@ -2,13 +2,14 @@
 
 import json { Json }
 import time { Date }
-import server/http { Request, Response, SignedIn }
+import server/http { Body, Later, Request, Response, SignedIn }
 import server/verbs { Verbs }
 import ../access { Archivist }
 import ../catalog
 import ../retention { Trigger }
 import ../schedule
 import ../state { database }
+import ./bodies { NoFields }
 import ./pages { Page, PageSize }
 import ./records
 
@@ -36,7 +37,15 @@ fn enter(archivist: Archivist, request: Request, id: Str, event: Event) -> Respo
   })
 }
 
-fn retract(archivist: Archivist, request: Request, id: Str, trigger: Trigger) -> Response {
+fn retract(
+  archivist: Archivist,
+  request: Request,
+  id: Str,
+  trigger: Trigger,
+  body: Body,
+  fields: Later<NoFields>,
+) -> Response {
+  bodies.refuse_unless_empty(body, fields)
   database.write(request, archivist.caller, (state, tx) => {
     schedule.retract_event(edit state, tx, id, trigger)
     http.json_of(200, records.current(state, id, tx.now))

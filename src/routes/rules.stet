@@ -2,13 +2,14 @@
 
 import format { Flat }
 import json { Json }
-import server/http { Created, Reply, Request, Response, SignedIn }
+import server/http { Body, Later, Created, Reply, Request, Response, SignedIn }
 import server/verbs { Verbs }
 import ../access { Archivist }
 import ../catalog { Title }
 import ../period { Count, Period }
 import ../retention { Rule, RuleId, Trigger }
 import ../state { database }
+import ./bodies { NoFields }
 import ./pages { Page, PageSize }
 import ./records
 
@@ -63,7 +64,14 @@ fn give(archivist: Archivist, request: Request, id: Str, chosen: Chosen) -> Resp
   })
 }
 
-fn take_away(archivist: Archivist, request: Request, id: Str) -> Response {
+fn take_away(
+  archivist: Archivist,
+  request: Request,
+  id: Str,
+  body: Body,
+  fields: Later<NoFields>,
+) -> Response {
+  bodies.refuse_unless_empty(body, fields)
   database.write(request, archivist.caller, (state, tx) => {
     retention.set_rule(edit state, tx, id, none)
     http.json_of(200, records.current(state, id, tx.now))
