@@ -15,6 +15,7 @@ import ./routes/audit
 import ./routes/disposal
 import ./routes/events
 import ./routes/legal
+import ./routes/lines
 import ./routes/records
 import ./routes/refusals
 import ./routes/rules
@@ -31,6 +32,7 @@ fn add_routes(edit router: http.Router<Text>) {
   })
 
   legal.add_routes(edit router)
+  lines.add_routes(edit router)
   audit.add_routes(edit router)
   router.health("/healthz", () => true)
 }

@@ -21,9 +21,9 @@ pub fn add_routes(edit router: http.Router<Text>) {
   router.write("DELETE /records/:id/rule", take_away)
 }
 
-data RuleView is Json { id: RuleId, terms: Flat<Rule> }
+pub data RuleView is Json { id: RuleId, terms: Flat<Rule> }
 
-fn view(id: Str, rule: Rule) -> RuleView { RuleView { id, terms: Flat(rule) } }
+pub fn view(id: Str, rule: Rule) -> RuleView { RuleView { id, terms: Flat(rule) } }
 
 data Wanted is http.Query { from: Text = "", limit: PageSize = pages.usual_size }
 
