@@ -18,7 +18,9 @@ import ./state { State }
 pub type DisposalId = Text
 
 pub type Outcome = withdrawn | rejected | voided | destroyed
-pub data Ending { outcome: Outcome, stamp: Stamp }
+
+// `certifies_paths` is false of what was destroyed before there were certificates.
+pub data Ending { outcome: Outcome, stamp: Stamp, certifies_paths: Bool = false }
 
 // `lineage` is that of the outermost record that it covers. It's open until it has an ending.
 pub data Disposal {
@@ -335,7 +337,7 @@ fn close(edit state: State, tx: Tx, id: Str, outcome: Outcome) -> RecordId {
   disposal = find_open(state, id)
   state.disposals.put(id, Disposal {
     ..disposal,
-    ending: Ending { outcome, stamp: history.stamp(tx) },
+    ending: Ending { outcome, stamp: history.stamp(tx), certifies_paths: outcome == :destroyed },
   })
 
   catalog.id_of(disposal.lineage)

@@ -62,6 +62,14 @@ pub fn records_stay(before: State, after: State) -> Bool {
   })
 }
 
+// A certificate looks up the titles of a destroyed record's containers, which may still be kept.
+pub fn titles_stay(before: State, after: State) -> Bool {
+  after.records.all_changes(
+    before.records,
+    (_, was, now) => was is none or now?.title == was?.title,
+  )
+}
+
 pub fn destroyed_keep_their_terms(before: State, after: State) -> Bool {
   after.own_rules.all_changes(before.own_rules, (id, _, _) => not is_destroyed(after, id))
     and after.events.all_changes(before.events, ((id, _), _, _) => not is_destroyed(after, id))

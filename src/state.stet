@@ -53,6 +53,10 @@ pub State is saved_state.Stored {
     )
     proved require kept_records_stay
 
+    titles_stay = safeguards.titles_stay(before, after)
+    kept_titles_stay = tx.keeps_rule("a record's title never changes", titles_stay)
+    proved require kept_titles_stay
+
     keep_terms = safeguards.destroyed_keep_their_terms(before, after)
     kept_keep_terms = tx.keeps_rule("a destroyed record keeps its own rule and events", keep_terms)
     proved require kept_keep_terms

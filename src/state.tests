@@ -108,6 +108,13 @@ test "a record can't vanish, or disagree with its parent about where it is" {
   }) == "a record's lineage is its parent's, and then itself"
 }
 
+test "a record can't be renamed" {
+  Shelf { state: before, box, .. } = shelf()
+  expect broken_by_recorded(before, :archivist, state => {
+    _ = state.records.update(box, record => { record.title = "Crate" })
+  }) == "a record's title never changes"
+}
+
 test "a retention rule can't be shortened" {
   Shelf { state: before, rule, .. } = shelf()
   expect broken_by_recorded(before, :archivist, state => {

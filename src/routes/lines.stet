@@ -6,6 +6,7 @@ import server/http { Request, SignedIn }
 import server/verbs { Verbs }
 import ../catalog { Record, RecordId }
 import ../disposals { DisposalId }
+import ../history { RecordDestroyed, Stamp }
 import ../holds
 import ../retention
 import ../schedule
@@ -15,6 +16,7 @@ import ./rules { RuleView }
 
 pub fn add_routes(edit router: http.Router<Text>) {
   router.read("GET /disposals/:id/records", list_disposal)
+  router.read("GET /disposals/:id/certificate", certify_disposal)
 }
 
 data Wanted is http.Query { from: Text = "", limit: PageSize = pages.usual_size }
@@ -65,4 +67,63 @@ fn open_lines(state: State, id: Str, from: Str, limit: Int) -> Page<OpenLine> {
 
 fn list_disposal(_: SignedIn<Text>, request: Request, id: Str, wanted: Wanted) -> Page<OpenLine> {
   database.read(request, state => open_lines(state, id, wanted.from, wanted.limit))
+}
+
+// ## What has been destroyed
+
+data CertifiedLine {
+  record: RecordId,
+  title: Text,
+  path: List<Text>?,
+  disposal: DisposalId,
+  rule: RuleView,
+  triggered_on: Date,
+  keep_through: Date?,
+  proposed: Stamp,
+  approvals: List<Stamp>,
+  destroyed: Stamp,
+}
+
+CertifiedLine is Json { writes_null = true }
+
+// A line mustn't change, so this reads only what `State.rules` keeps from changing: an entry in the
+// history, a closed disposal, a destroyed record, a rule's terms, and titles.
+fn certified_line(state: State, entry: RecordDestroyed) -> CertifiedLine {
+  record = catalog.find(state, entry.record)
+  rule = retention.find_rule(state, entry.rule)
+  disposal = disposals.find(state, entry.disposal)
+  ending = disposal.ending else panic("destroying a record ends its disposal")
+  CertifiedLine {
+    record: entry.record,
+    title: record.title,
+    path: if ending.certifies_paths { some(path_of(state, record)) } else { none },
+    disposal: entry.disposal,
+    rule: rules.view(entry.rule, rule),
+    triggered_on: entry.triggered_on,
+    keep_through: rule.period.last_day(entry.triggered_on),
+    proposed: disposal.proposed,
+    approvals: disposal.approvals,
+    destroyed: ending.stamp,
+  }
+}
+
+// The history has one entry for each destroyed record, and those of a disposal are together.
+fn certified_lines(state: State, about: Str, wanted: Wanted) -> Page<CertifiedLine> {
+  entries = state.history.all_with_key(it => it.about, about)
+  Page(entries.page(wanted.from, wanted.limit, (_, entry) => {
+    :record_destroyed(destroyed) = entry.action else return none
+    some(certified_line(state, destroyed))
+  }))
+}
+
+fn certify_disposal(
+  _: SignedIn<Text>,
+  request: Request,
+  id: Str,
+  wanted: Wanted,
+) -> Page<CertifiedLine> {
+  database.read(request, state => {
+    _ = disposals.find(state, id)
+    certified_lines(state, id, wanted)
+  })
 }
