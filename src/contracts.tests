@@ -13,6 +13,7 @@
 //         E, holding E1
 
 import json { Json }
+import server/scenarios { Reply }
 import ./scene { add_rule, ann, enter_event, give_rule, person }
 
 // Each record's title, its parent's, and the date of its event.
@@ -74,3 +75,32 @@ pub fn column(path: Str, field: Str) -> List<Text> {
 }
 
 pub fn titles(path: Str) -> List<Text> { column(path, "title") }
+
+pub fn try_run(within: Str, who: Str = "ann") -> Reply {
+  person(who).post("/runs", json.object().put("name", "Spring").put("within", within).finish())
+}
+
+pub fn Contracts.run(self, who: Str = "ann") -> Text {
+  try_run(@id("Contracts"), who).text_at("id")
+}
+
+// The titles of the records that a run's open items are on.
+pub fn open_items(run: Str) -> List<Text> {
+  items = read_all("/disposals").filter(disposal => disposal.at("run").as_text() == run)
+  records = items.filter_map(item => item.at("record").as_text())
+  records.map(record => ann().get("/records/{record}").text_at("title"))
+}
+
+// The id of the open disposal on a record.
+pub fn Contracts.item(self, title: Str) -> Text {
+  ann().get("/disposals?within={@id(title)}").text_at("items.0.id")
+}
+
+// A run's statuses that aren't 0, as in "3 pending, 1 approved".
+pub fn statuses_of(run: Str) -> Text {
+  statuses = json.try_decode<Map<Text, Int>>(ann().get("/runs/{run}").json_at("statuses"))
+    else panic("statuses is an object of counts")
+  statuses
+    .filter_map((name, count) => if count > 0 { some("{count} {name}") } else { none })
+    .join(", ")
+}

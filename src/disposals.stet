@@ -11,6 +11,7 @@ import ./history_checks
 import ./holds
 import ./integrity { is_clear, is_valid, is_within, place_of, proposed_place }
 import ./retention
+import ./runs { RunId }
 import ./schedule
 import ./signed
 import ./state { State }
@@ -29,6 +30,7 @@ pub data Disposal {
   proposed: Stamp,
   approvals: List<Stamp> = [],
   ending: Ending? = none,
+  run: RunId? = none,
 }
 
 pub fn Disposal.is_approved(self) -> Bool {
@@ -36,8 +38,29 @@ pub fn Disposal.is_approved(self) -> Bool {
   others.any(first => others.any(second => not is_same_person(first.by, second.by)))
 }
 
-// These find only the open disposals.
-pub data DisposalIndexes { on: store.Index<RecordId>, within: store.Index<RecordId> }
+pub type Status = pending | approved | destroyed | rejected | withdrawn | voided
+
+pub fn Disposal.status(self) -> Status {
+  match @ending?.outcome {
+    none => if @is_approved() { :approved } else { :pending }
+    some(:destroyed) => :destroyed
+    some(:rejected) => :rejected
+    some(:withdrawn) => :withdrawn
+    some(:voided) => :voided
+  }
+}
+
+// What an entry in the history says of the disposal.
+fn Disposal.note(self, id: Str, reason: Text? = none) -> DisposalNote {
+  DisposalNote { disposal: id, record: catalog.id_of(@lineage), reason, run: @run }
+}
+
+// `on` and `within` find only the open disposals.
+pub data DisposalIndexes {
+  on: store.Index<RecordId>,
+  within: store.Index<RecordId>,
+  run_and_status: store.Index<(RunId, Text)>,
+}
 
 pub DisposalIndexes is store.Indexes<DisposalId, Disposal> {
   fn add_keys(edit self, _id: DisposalId, disposal: Disposal) {
@@ -52,6 +75,7 @@ pub DisposalIndexes is store.Indexes<DisposalId, Disposal> {
           or (disposal.ending is none and (id == catalog.archive or disposal.lineage.has(id))))
     }
 
+    if disposal.run is some(run) { @run_and_status.add((run, disposal.status().name)) }
     if disposal.ending is not none { return }
     @on.add(catalog.id_of(disposal.lineage))
     @within.add(catalog.archive)
@@ -149,7 +173,7 @@ fn disposable(state: State, lineage: Lineage, now: Moment) -> List<RecordId> {
   covered
 }
 
-pub fn propose(edit state: State, edit tx: Tx, record: Str) -> DisposalId {
+pub fn propose(edit state: State, edit tx: Tx, record: Str, run: RunId? = none) -> DisposalId {
   claim if succeeds and is_valid(old state) { is_valid(state) }
 
   lineage = catalog.find_kept(state, record).lineage
@@ -170,8 +194,8 @@ pub fn propose(edit state: State, edit tx: Tx, record: Str) -> DisposalId {
   }
 
   id = tx.new_id()
-  state.disposals.insert(id, Disposal { lineage, record_count, proposed: history.stamp(tx) })
-  history.add(edit state, tx, :disposal_proposed(DisposalNote { disposal: id, record }))
+  state.disposals.insert(id, Disposal { lineage, record_count, proposed: history.stamp(tx), run })
+  history.add(edit state, tx, :disposal_proposed(DisposalNote { disposal: id, record, run }))
   id
 }
 
@@ -197,8 +221,7 @@ pub fn approve(edit state: State, tx: Tx, id: Str) {
     approvals: disposal.approvals + [history.stamp(tx)],
   })
 
-  record = catalog.id_of(disposal.lineage)
-  history.add(edit state, tx, :disposal_approved(DisposalNote { disposal: id, record }))
+  history.add(edit state, tx, :disposal_approved(disposal.note(id)))
 }
 
 // Holds and periods are tested again here, since a hold may have come after both approvals.
@@ -221,10 +244,10 @@ pub fn destroy(edit state: State, tx: Tx, id: Str) {
   }
 
   covered = disposable(state, disposal.lineage, tx.now)
-  certificates = certify(state, id, covered)
+  certificates = certify(state, id, disposal.run, covered)
 
-  record = close(edit state, tx, id, :destroyed)
-  history.add(edit state, tx, :disposal_carried_out(DisposalNote { disposal: id, record }))
+  closed = close(edit state, tx, id, :destroyed)
+  history.add(edit state, tx, :disposal_carried_out(closed.note(id)))
   spec first = state.history.size() + 1
   history.add_all(edit state, tx, certificates)
   prove state.history.row(first - 1) is some(entry)
@@ -247,12 +270,13 @@ pub fn destroy(edit state: State, tx: Tx, id: Str) {
 }
 
 // One entry for each record, in the same order.
-fn certify(state: State, disposal: Str, records: [RecordId]) -> List<Action> {
+fn certify(state: State, disposal: Str, run: RunId?, records: [RecordId]) -> List<Action> {
   claim if succeeds {
     result.size == records.size and every at in 0..records.size {
       result[at] is :record_destroyed(destroyed)
         and destroyed.record == records[at]
         and destroyed.disposal == disposal
+        and destroyed.run == run
         and state.records.row(records[at]) is some(record)
         and history_checks.gives_grounds(destroyed, state, record)
     }
@@ -260,17 +284,18 @@ fn certify(state: State, disposal: Str, records: [RecordId]) -> List<Action> {
 
   var certificates = List<Action>()
   for record in records {
-    certificates.push(:record_destroyed(certificate(state, disposal, record)))
+    certificates.push(:record_destroyed(certificate(state, disposal, run, record)))
   }
 
   certificates
 }
 
 // Why a record could be destroyed. Its containers' rules and events may change afterward.
-fn certificate(state: State, disposal: Str, record: Str) -> history.RecordDestroyed {
+fn certificate(state: State, disposal: Str, run: RunId?, record: Str) -> history.RecordDestroyed {
   claim if succeeds {
     result.record == record
       and result.disposal == disposal
+      and result.run == run
       and state.records.row(record) is some(found)
       and history_checks.gives_grounds(result, state, found)
   }
@@ -279,17 +304,17 @@ fn certificate(state: State, disposal: Str, record: Str) -> history.RecordDestro
   governing = retention.governing(state, lineage) else panic("a due record has a rule")
   triggered_on = schedule.triggered_on(state, lineage, governing)
     else panic("a due record's trigger has happened")
-  history.RecordDestroyed { record, disposal, rule: governing.id, triggered_on }
+  history.RecordDestroyed { record, disposal, rule: governing.id, triggered_on, run }
 }
 
 pub fn reject(edit state: State, tx: Tx, id: Str, reason: Reason) {
-  record = close(edit state, tx, id, :rejected)
-  history.add(edit state, tx, :disposal_rejected(DisposalNote { disposal: id, record, reason }))
+  closed = close(edit state, tx, id, :rejected)
+  history.add(edit state, tx, :disposal_rejected(closed.note(id, reason)))
 }
 
 pub fn withdraw(edit state: State, tx: Tx, id: Str, reason: Reason) {
-  record = close(edit state, tx, id, :withdrawn)
-  history.add(edit state, tx, :disposal_withdrawn(DisposalNote { disposal: id, record, reason }))
+  closed = close(edit state, tx, id, :withdrawn)
+  history.add(edit state, tx, :disposal_withdrawn(closed.note(id, reason)))
 }
 
 // Ends the open disposals on, above or within a record that has changed, since they may no longer
@@ -321,24 +346,25 @@ pub fn void_around(edit state: State, tx: Tx, changed: Lineage) {
         and entry.action is :disposal_voided(note)
         and proposed_place((old state).disposals, note.disposal) is some(place)
         and place[place.size - 1] == note.record
+        and (old state).disposals.row(note.disposal)?.run == note.run
         and state.disposals.row(note.disposal)?.ending?.outcome == some(:voided))
   }
 
   claim history_checks.records_disposals(old state, state)
 
   for id in overlapping(state, changed) {
-    record = close(edit state, tx, id, :voided)
-    history.add(edit state, tx, :disposal_voided(DisposalNote { disposal: id, record }))
+    closed = close(edit state, tx, id, :voided)
+    history.add(edit state, tx, :disposal_voided(closed.note(id)))
   }
 }
 
-// Returns the outermost record that the disposal covered.
-fn close(edit state: State, tx: Tx, id: Str, outcome: Outcome) -> RecordId {
+// Returns the disposal as it was.
+fn close(edit state: State, tx: Tx, id: Str, outcome: Outcome) -> Disposal {
   disposal = find_open(state, id)
   state.disposals.put(id, Disposal {
     ..disposal,
     ending: Ending { outcome, stamp: history.stamp(tx), certifies_paths: outcome == :destroyed },
   })
 
-  catalog.id_of(disposal.lineage)
+  disposal
 }

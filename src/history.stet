@@ -8,6 +8,7 @@ import ./catalog { RecordId }
 import ./disposals { DisposalId }
 import ./holds { HoldId }
 import ./retention { Rule, RuleId }
+import ./runs { RunId }
 import ./state { State }
 
 pub type Reason = Text where not it.is_blank() and it.size <= 2_000, "must have 1 to 2,000 bytes"
@@ -38,6 +39,7 @@ pub type Action =
   | disposal_voided(DisposalNote)
   | disposal_carried_out(DisposalNote)
   | record_destroyed(RecordDestroyed)
+  | run_proposed(RunProposed)
 
 pub Action is Json { tag = :member("action") }
 
@@ -47,14 +49,23 @@ pub data RuleAdded { rule: RuleId, terms: Rule }
 pub data RuleSet { record: RecordId, rule: RuleId? }
 pub data Event { record: RecordId, trigger: Text, date: Date }
 pub data HoldNote { hold: HoldId, record: RecordId, reason: Text }
-pub data DisposalNote { disposal: DisposalId, record: RecordId, reason: Text? = none }
+
+pub data DisposalNote {
+  disposal: DisposalId,
+  record: RecordId,
+  reason: Text? = none,
+  run: RunId? = none,
+}
 
 pub data RecordDestroyed {
   record: RecordId,
   disposal: DisposalId,
   rule: RuleId,
   triggered_on: Date,
+  run: RunId? = none,
 }
+
+pub data RunProposed { run: RunId, name: Text, within: RecordId }
 
 // The ids that an entry can be found by.
 fn Action.subjects(self) -> List<Text> {
@@ -70,8 +81,10 @@ fn Action.subjects(self) -> List<Text> {
       | :disposal_rejected(note)
       | :disposal_withdrawn(note)
       | :disposal_voided(note)
-      | :disposal_carried_out(note) => [note.disposal, note.record]
-    :record_destroyed(destroyed) => [destroyed.record, destroyed.disposal, destroyed.rule]
+      | :disposal_carried_out(note) => [note.disposal, note.record] + listed(note.run)
+    :record_destroyed(destroyed) =>
+      [destroyed.record, destroyed.disposal, destroyed.rule] + listed(destroyed.run)
+    :run_proposed(proposed) => [proposed.run, proposed.within]
   }
 }
 

@@ -6,6 +6,7 @@ import ./disposals { Disposal, DisposalId, Outcome }
 import ./history { Action, DisposalNote, History, RecordDestroyed }
 import ./holds { HoldId }
 import ./retention { RuleId, Trigger }
+import ./runs { RunId }
 import ./schedule
 import ./state { State }
 
@@ -35,6 +36,7 @@ fn is_true(action: Action, before: State, after: State) -> Bool {
       and was.destroyed_by is none
       and after.records.get(destroyed.record) == Record { ..was, destroyed_by: destroyed.disposal }
       and gives_grounds(destroyed, before, was)
+      and before.disposals.get(destroyed.disposal)?.run == destroyed.run
     :rule_added(added) => not before.retention_rules.has(added.rule)
       and after.retention_rules.get(added.rule) == added.terms
     :rule_set(set) =>
@@ -55,15 +57,19 @@ fn is_true(action: Action, before: State, after: State) -> Bool {
       and after.holds.get(note.hold)?.lifted is not none
     :disposal_proposed(note) => not before.disposals.has(note.disposal)
       and after.disposals.get(note.disposal) is some(now)
-      and catalog.id_of(now.lineage) == note.record
+      and describes(note, now)
     :disposal_approved(note) => before.disposals.get(note.disposal) is some(was)
-      and catalog.id_of(was.lineage) == note.record
+      and describes(note, was)
       and after.disposals.get(note.disposal) is some(now)
       and now.approvals.size > was.approvals.size
     :disposal_rejected(note) => ends_as(:rejected, note, before, after)
     :disposal_withdrawn(note) => ends_as(:withdrawn, note, before, after)
     :disposal_voided(note) => ends_as(:voided, note, before, after)
     :disposal_carried_out(note) => ends_as(:destroyed, note, before, after)
+    :run_proposed(proposed) => not before.runs.has(proposed.run)
+      and after.runs.get(proposed.run) is some(now)
+      and now.name == proposed.name
+      and now.within == proposed.within
   }
 }
 
@@ -78,10 +84,14 @@ pub fn gives_grounds(destroyed: RecordDestroyed, state: State, record: Record) -
     and schedule.triggered_on(state, record.lineage, governing) == destroyed.triggered_on
 }
 
+fn describes(note: DisposalNote, disposal: Disposal) -> Bool {
+  catalog.id_of(disposal.lineage) == note.record and disposal.run == note.run
+}
+
 fn ends_as(outcome: Outcome, note: DisposalNote, before: State, after: State) -> Bool {
   before.disposals.get(note.disposal) is some(was)
     and was.ending is none
-    and catalog.id_of(was.lineage) == note.record
+    and describes(note, was)
     and after.disposals.get(note.disposal)?.ending?.outcome == outcome
 }
 
@@ -95,6 +105,7 @@ pub type Row =
   | event(RecordId, Text)
   | hold(HoldId)
   | disposal(DisposalId)
+  | run(RunId)
 
 // The row that `is_true` compares an entry with.
 pub fn row_of(action: Action) -> Row {
@@ -112,6 +123,7 @@ pub fn row_of(action: Action) -> Row {
       | :disposal_withdrawn(note)
       | :disposal_voided(note)
       | :disposal_carried_out(note) => :disposal(note.disposal)
+    :run_proposed(proposed) => :run(proposed.run)
   }
 }
 
@@ -146,7 +158,16 @@ pub fn recorded_rows(before: State, after: State) -> Set<Row> {
 
 pub fn changes_are_recorded(before: State, after: State, recorded: Set<Row>) -> Bool {
   // A new table won't compile until it's listed here.
-  State { records, retention_rules, own_rules, events, holds: _, disposals: _, history: _ } = after
+  State {
+    records,
+    retention_rules,
+    own_rules,
+    events,
+    holds: _,
+    disposals: _,
+    runs: _,
+    history: _,
+  } = after
 
   records.all_changes(
     before.records,
@@ -160,6 +181,7 @@ pub fn changes_are_recorded(before: State, after: State, recorded: Set<Row>) -> 
     )
     and after.holds.all_changes(before.holds, (id, _, _) => recorded.has(:hold(id)))
     and after.disposals.all_changes(before.disposals, (id, _, _) => recorded.has(:disposal(id)))
+    and after.runs.all_changes(before.runs, (id, _, _) => recorded.has(:run(id)))
 }
 
 // What's inside a moved record has no entry of its own.

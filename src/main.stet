@@ -19,6 +19,7 @@ import ./routes/lines
 import ./routes/records
 import ./routes/refusals
 import ./routes/rules
+import ./routes/run
 import ./startup
 import ./state { database }
 
@@ -29,6 +30,7 @@ fn add_routes(edit router: http.Router<Text>) {
     rules.add_routes(edit group)
     events.add_routes(edit group)
     disposal.add_routes(edit group)
+    run.add_routes(edit group)
   })
 
   legal.add_routes(edit router)

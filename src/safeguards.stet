@@ -23,6 +23,7 @@ pub fn is_within_role(before: State, after: State, role: Int) -> Bool {
     events: _,
     holds: _,
     disposals: _,
+    runs: _,
     history: _,
   } = after
 
@@ -31,6 +32,7 @@ pub fn is_within_role(before: State, after: State, role: Int) -> Bool {
     and after.retention_rules.all_changes(before.retention_rules, (_, _, _) => is_archivist)
     and after.own_rules.all_changes(before.own_rules, (_, _, _) => is_archivist)
     and after.events.all_changes(before.events, (_, _, _) => is_archivist)
+    and after.runs.all_changes(before.runs, (_, _, _) => is_archivist)
     and after.holds.all_changes(before.holds, (_, _, _) => Duty.legal.is_in(role))
     and after.disposals.all_changes(
       before.disposals,
@@ -253,6 +255,19 @@ fn disturbed_places(before: State, after: State) -> List<Lineage> {
 
   ids.filter_map(id => before.records.get(id)?.lineage)
     + ids.filter_map(id => after.records.get(id)?.lineage)
+}
+
+// ## Runs
+
+pub fn runs_stay_as_proposed(before: State, after: State, stamp: Stamp) -> Bool {
+  after.runs.all_changes(before.runs, (_, was, now) => was is none and now?.proposed == stamp)
+}
+
+pub fn nothing_joins_a_run(before: State, after: State) -> Bool {
+  after.disposals.all_changes(before.disposals, (_, was, now) => {
+    run = now?.run else return true
+    was?.run == run or (after.runs.has(run) and not before.runs.has(run))
+  })
 }
 
 // ## Destruction

@@ -10,6 +10,7 @@ import ./history_checks
 import ./holds { Holds }
 import ./integrity { is_valid }
 import ./retention { OwnRules, Rules }
+import ./runs { Runs }
 import ./safeguards
 import ./schedule { Events }
 import ./signed
@@ -21,6 +22,7 @@ pub type State {
   pub events: Events = store.Table(),
   pub holds: Holds = store.Table(),
   pub disposals: Disposals = store.Table(),
+  pub runs: Runs = store.Table(),
   pub history: History = store.Table(),
 }
 
@@ -89,6 +91,15 @@ pub State is saved_state.Stored {
       in_order,
     )
     proved require kept_in_order
+
+    runs_stay = safeguards.runs_stay_as_proposed(before, after, stamp)
+    kept_runs_stay =
+      tx.keeps_rule("a run is proposed in the caller's name, and never changes", runs_stay)
+    proved require kept_runs_stay
+
+    none_join = safeguards.nothing_joins_a_run(before, after)
+    kept_none_join = tx.keeps_rule("nothing joins a run once it's proposed", none_join)
+    proved require kept_none_join
 
     are_listed = safeguards.signers_are_listed(before, after, access.roster())
     kept_are_listed =

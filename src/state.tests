@@ -8,7 +8,7 @@ import ./catalog { Record }
 import ./disposals { Disposal }
 import ./history {
   Action, DisposalNote, Event, HoldNote, RecordAdded, RecordDestroyed, RecordMoved, RuleAdded,
-  RuleSet,
+  RuleSet, RunProposed,
 }
 import ./holds { Hold }
 import ./period
@@ -265,6 +265,31 @@ test "a record can't have more open disposals within it than a change can void" 
     == "a record has no more open disposals than one change can void"
 }
 
+test "a run can't be forged, edited or joined" {
+  Shelf { state, box, folder, .. } = shelf()
+  var before = state
+  letter = before.as_ann((draft, tx) => catalog.add(edit draft, edit tx, "Letter", box))
+  id = before.as_ann((draft, tx) => runs.propose(edit draft, edit tx, "Spring", folder))
+  run = runs.find(before, id)
+
+  stays = "a run is proposed in the caller's name, and never changes"
+  edited = runs.Run { ..run, proposed: before.stamp_of("max") }
+  expect broken_by_recorded(before, :archivist, draft => draft.runs.put("forged", run)) == stays
+  expect broken_by_recorded(before, :archivist, draft => draft.runs.put(id, edited)) == stays
+  expect broken_by_recorded(before, :archivist, draft => draft.runs.remove(id)) == stays
+
+  for joined in [id[..], "a later run"] {
+    expect broken_by(before, :archivist, (draft, tx) => {
+      _ = disposals.propose(edit draft, edit tx, letter, run: joined)
+    }) == "nothing joins a run once it's proposed"
+  }
+
+  alone = before.as_ann((draft, tx) => disposals.propose(edit draft, edit tx, letter))
+  expect broken_by_recorded(before, :archivist, draft => {
+    _ = draft.disposals.update(alone, disposal => { disposal.run = id })
+  }) == out_of_order
+}
+
 test "only an approver signs, and only in their own name" {
   Shelf { state, box, .. } = shelf()
   var before = state
@@ -458,6 +483,7 @@ type Act =
   | place
   | lift
   | propose
+  | propose_run
   | approve
   | reject
   | withdraw
@@ -493,6 +519,7 @@ fn Act.taken(self) -> (State, State, Duty) {
     :place => { _ = holds.place(edit after, edit tx, box, "Suit") }
     :lift => holds.lift(edit after, tx, hold, "Settled")
     :propose => { _ = disposals.propose(edit after, edit tx, other) }
+    :propose_run => { _ = runs.propose(edit after, edit tx, "Spring", other) }
     :approve => disposals.approve(edit after, tx, id)
     :reject => disposals.reject(edit after, tx, id, "No")
     :withdraw => disposals.withdraw(edit after, tx, id, "Oops")
@@ -570,7 +597,13 @@ fn misstatements(action: Action) -> List<Action> {
       :record_destroyed(RecordDestroyed { ..it, record: "x" }),
       :record_destroyed(RecordDestroyed { ..it, disposal: "x" }),
       :record_destroyed(RecordDestroyed { ..it, rule: "x" }),
+      :record_destroyed(RecordDestroyed { ..it, run: "x" }),
       :record_destroyed(RecordDestroyed { ..it, triggered_on: date }),
+    ]
+    :run_proposed(it) => [
+      :run_proposed(RunProposed { ..it, run: "x" }),
+      :run_proposed(RunProposed { ..it, name: "x" }),
+      :run_proposed(RunProposed { ..it, within: "x" }),
     ]
     :rule_added(it) => [
       :rule_added(RuleAdded { ..it, rule: "x" }),
@@ -600,6 +633,8 @@ fn misstatements(action: Action) -> List<Action> {
         it,
         DisposalNote { ..it, record: "x" },
         DisposalNote { ..it, disposal: "x" },
+        DisposalNote { ..it, run: "x" },
+        DisposalNote { ..it, run: none },
       ].flat_map(note => [
         Action.disposal_proposed(note),
         :disposal_approved(note),

@@ -8,6 +8,7 @@ import ../catalog { RecordId }
 import ../disposals { Disposal, DisposalId }
 import ../history { Reason, Stamp }
 import ../holds
+import ../runs { RunId }
 import ../state { database, State }
 import ./bodies { NoFields }
 import ./pages { Page, PageSize }
@@ -31,6 +32,7 @@ data DisposalView {
   proposed: Stamp,
   approvals: List<Stamp>,
   closed: Stamp?,
+  run: RunId?,
 }
 
 DisposalView is Json { writes_null = true }
@@ -40,17 +42,13 @@ fn view(state: State, id: Str, disposal: Disposal) -> DisposalView {
     id,
     record: catalog.id_of(disposal.lineage),
     record_count: disposal.record_count,
-    status: status(disposal),
+    status: disposal.status().name,
     is_held: disposal.ending is none and holds.is_held(state, disposal.lineage),
     proposed: disposal.proposed,
     approvals: disposal.approvals,
     closed: disposal.ending?.stamp,
+    run: disposal.run,
   }
-}
-
-fn status(disposal: Disposal) -> Text {
-  if disposal.ending is some(ending) { return ending.outcome.name }
-  if disposal.is_approved() { "approved" } else { "pending" }
 }
 
 fn current(state: State, id: Str) -> DisposalView { view(state, id, disposals.find(state, id)) }

@@ -1,0 +1,59 @@
+// The routes for runs.
+
+import json { Json }
+import server/http { Created, Reply, Request, Response, SignedIn }
+import server/verbs { Verbs }
+import ../access { Archivist }
+import ../catalog { RecordId, Title }
+import ../disposals { Status }
+import ../history { Stamp }
+import ../runs { Run, RunId }
+import ../state { database, State }
+import ./pages { Page, PageSize }
+
+pub fn add_routes(edit router: http.Router<Text>) {
+  router.read("GET /runs", list)
+  router.read("GET /runs/:id", show)
+  router.write("POST /runs", propose)
+}
+
+data RunView is Json {
+  id: RunId,
+  name: Text,
+  within: RecordId,
+  proposed: Stamp,
+  record_count: Int,
+  left_out: Int,
+  statuses: Map<Text, Int>,
+}
+
+fn view(state: State, id: Str, run: Run) -> RunView {
+  Run { name, within, proposed, record_count, left_out } = run
+  var statuses = Map<Text, Int>()
+  for status in Status.all {
+    statuses[status.name] = state.disposals.count_by(it => it.run_and_status, (id, status.name))
+  }
+
+  RunView { id, name, within, proposed, record_count, left_out, statuses }
+}
+
+data Wanted is http.Query { from: Text = "", limit: PageSize = pages.usual_size }
+
+fn list(_: SignedIn<Text>, request: Request, wanted: Wanted) -> Page<RunView> {
+  database.read(request, state => {
+    Page(state.runs.all().page(wanted.from, wanted.limit, (id, run) => view(state, id, run)))
+  })
+}
+
+fn show(_: SignedIn<Text>, request: Request, id: Str) -> RunView {
+  database.read(request, state => view(state, id, runs.find(state, id)))
+}
+
+data NewRun is Json { name: Title, within: RecordId }
+
+fn propose(archivist: Archivist, request: Request, new: NewRun) -> Response {
+  database.write(request, archivist.caller, (state, tx) => {
+    id = runs.propose(edit state, edit tx, new.name, new.within)
+    Created(view(state, id, runs.find(state, id))).respond()
+  })
+}
