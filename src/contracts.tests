@@ -14,7 +14,7 @@
 
 import json { Json }
 import server/scenarios { Reply }
-import ./scene { add_rule, ann, enter_event, give_rule, person }
+import ./scene { add_rule, ann, enter_event, give_rule, object, outcome, person }
 
 // Each record's title, its parent's, and the date of its event.
 const layout: List<(Text, Text?, Text?)> = [
@@ -103,4 +103,20 @@ pub fn statuses_of(run: Str) -> Text {
   statuses
     .filter_map((name, count) => if count > 0 { some("{count} {name}") } else { none })
     .join(", ")
+}
+
+// Returns the reply's body, or else the refusal's status and code.
+pub fn try_on_run(who: Str, run: Str, verb: Str) -> Text {
+  body = if verb is "reject" | "withdraw" { object("reason", "Of lasting value") } else { "" }
+  reply = person(who).post("/runs/{run}/{verb}", body)
+  if reply.status() == 200 { reply.body } else { outcome(reply) }
+}
+
+// The reply to a request that skipped nothing.
+pub fn all_done(count: Int) -> Text { `{"done":` + "{count}" + `,"skipped":{}}` }
+
+pub fn Contracts.approved_run(self) -> Text {
+  run = @run()
+  for who in ["bo", "cy"] { expect try_on_run(who, run, "approve") == all_done(4) }
+  run
 }

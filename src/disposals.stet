@@ -55,10 +55,11 @@ fn Disposal.note(self, id: Str, reason: Text? = none) -> DisposalNote {
   DisposalNote { disposal: id, record: catalog.id_of(@lineage), reason, run: @run }
 }
 
-// `on` and `within` find only the open disposals.
+// All but the last of these find only the open disposals.
 pub data DisposalIndexes {
   on: store.Index<RecordId>,
   within: store.Index<RecordId>,
+  run: store.Index<RunId>,
   run_and_status: store.Index<(RunId, Text)>,
 }
 
@@ -78,6 +79,7 @@ pub DisposalIndexes is store.Indexes<DisposalId, Disposal> {
     if disposal.run is some(run) { @run_and_status.add((run, disposal.status().name)) }
     if disposal.ending is not none { return }
     @on.add(catalog.id_of(disposal.lineage))
+    if disposal.run is some(run) { @run.add(run) }
     @within.add(catalog.archive)
     for id in disposal.lineage { @within.add(id) }
   }

@@ -3,6 +3,7 @@
 import server/access_test { Customer }
 import server/request_search
 import server/scenarios
+import ./contracts { all_done, try_on_run, try_run }
 import ./scene {
   add_record, add_rule, ann, enter_event, give_rule, place_hold, due_shelf, propose_disposal,
   try_approve, approved_disposal, try_destroy, try_lift, try_move, object, person, with_server,
@@ -22,11 +23,14 @@ fn set_up(name: Str) -> Customer {
   expect try_approve("cy", propose_disposal(due_shelf().box)) == "200"
   expect try_destroy(approved_disposal(due_shelf().box)) == "200"
   _ = approved_disposal(due_shelf().box)
+  run = try_run(due_shelf().box).text_at("id")
+  expect try_on_run("cy", run, "approve") == all_done(1)
+  signing = "/disposals/:id/approve /disposals/:id/reject /runs/:id/approve /runs/:id/reject"
   Customer {
     people: [ann(), bo, lee, rae],
     refused: [
-      (ann(), "POST /holds/* /disposals/:id/approve /disposals/:id/reject"),
-      (bo, "POST PUT DELETE /* except /disposals/:id/approve /disposals/:id/reject"),
+      (ann(), "POST /holds/* {signing}"),
+      (bo, "POST PUT DELETE /* except {signing}"),
       (lee, "POST PUT DELETE /* except /holds/*"),
       (rae, "POST PUT DELETE /*"),
     ],

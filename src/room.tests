@@ -1,6 +1,7 @@
 import json
 import runtime
 import server/scenarios
+import ./contracts { Contracts, all_done, try_on_run, try_run }
 import ./scene {
   add_record, approved_disposal, due_shelf, is_destroyed, outcome, person, try_destroy, with_server,
 }
@@ -23,6 +24,19 @@ test "a record isn't destroyed when there's no room for its hold" {
 
     runtime.simulate_memory_shortage(false)
     expect try_destroy(id) == "200"
+  })
+}
+
+test "a run isn't proposed or destroyed while memory is short" {
+  with_server(() => {
+    made = Contracts()
+    run = made.approved_run()
+    runtime.simulate_memory_shortage(true)
+    expect outcome(try_run(made.id("Contracts"))) == "507 memory"
+    expect try_on_run("ann", run, "destroy") == "507 memory"
+
+    runtime.simulate_memory_shortage(false)
+    expect try_on_run("ann", run, "destroy") == all_done(4)
   })
 }
 

@@ -1,6 +1,7 @@
 // A write refuses whatever it wouldn't read.
 
 import server/scenarios
+import ../contracts { Contracts }
 import ../scene {
   Shelf, add_record, add_rule, ann, approved_disposal, due_box, due_shelf, object, outcome, person,
   place_hold, propose_disposal, with_server,
@@ -26,18 +27,23 @@ test "every write refuses a query, and is accepted without one" {
       ("bo", "POST", "/disposals/{propose_disposal(due_box())}/reject", why),
       ("ann", "POST", "/disposals/{propose_disposal(due_box())}/withdraw", why),
       ("ann", "POST", "/disposals/{approved_disposal(due_box())}/destroy", ""),
+      ("ann", "POST", "/runs", `{"name":"Spring","within":"` + due_box() + `"}`),
+      ("bo", "POST", "/runs/{Contracts().run()}/approve", ""),
+      ("bo", "POST", "/runs/{Contracts().run()}/reject", why),
+      ("ann", "POST", "/runs/{Contracts().run()}/withdraw", why),
+      ("ann", "POST", "/runs/{Contracts().approved_run()}/destroy", ""),
       ("lee", "POST", "/holds", `{"reason":"Suit","record":"` + box + `"}`),
       ("lee", "POST", "/holds/{place_hold(add_record())}/lift", why),
     ]
 
     for (who, method, path, body) in writes {
-      history = ann().get("/history").body
+      history = ann().get("/history?limit=500").body
       expect outcome(person("rae").call(method, "{path}?dry_run=true", body)) == "403 not_allowed"
       for query in ["?dry_run=true", "?dry_run", "?="] {
         expect outcome(person(who).call(method, path + query, body)) == "400 bad_request"
       }
 
-      expect ann().get("/history").body == history
+      expect ann().get("/history?limit=500").body == history
       expect person(who).call(method, "{path}?", body).status() is 200 | 201
     }
   })

@@ -90,7 +90,7 @@ fn approve(
   })
 }
 
-data Explanation is Json { reason: Reason }
+pub data Explanation is Json { reason: Reason }
 
 fn reject(approver: Approver, request: Request, id: Str, why: Explanation) -> Response {
   database.write(request, approver.caller, (state, tx) => {

@@ -1,20 +1,26 @@
 // The routes for runs.
 
 import json { Json }
-import server/http { Created, Reply, Request, Response, SignedIn }
+import server/http { Body, Created, Later, Reply, Request, Response, SignedIn }
 import server/verbs { Verbs }
-import ../access { Archivist }
+import ../access { Approver, Archivist }
 import ../catalog { RecordId, Title }
 import ../disposals { Status }
 import ../history { Stamp }
 import ../runs { Run, RunId }
 import ../state { database, State }
+import ./bodies { NoFields }
+import ./disposal { Explanation }
 import ./pages { Page, PageSize }
 
 pub fn add_routes(edit router: http.Router<Text>) {
   router.read("GET /runs", list)
   router.read("GET /runs/:id", show)
   router.write("POST /runs", propose)
+  router.write("POST /runs/:id/approve", approve)
+  router.write("POST /runs/:id/reject", reject)
+  router.write("POST /runs/:id/withdraw", withdraw)
+  router.write("POST /runs/:id/destroy", destroy)
 }
 
 data RunView is Json {
@@ -55,5 +61,43 @@ fn propose(archivist: Archivist, request: Request, new: NewRun) -> Response {
   database.write(request, archivist.caller, (state, tx) => {
     id = runs.propose(edit state, edit tx, new.name, new.within)
     Created(view(state, id, runs.find(state, id))).respond()
+  })
+}
+
+fn approve(
+  approver: Approver,
+  request: Request,
+  id: Str,
+  body: Body,
+  fields: Later<NoFields>,
+) -> Response {
+  bodies.refuse_unless_empty(body, fields)
+  database.write(request, approver.caller, (state, tx) => {
+    http.json_of(200, runs.approve(edit state, tx, id))
+  })
+}
+
+fn reject(approver: Approver, request: Request, id: Str, why: Explanation) -> Response {
+  database.write(request, approver.caller, (state, tx) => {
+    http.json_of(200, runs.reject(edit state, tx, id, why.reason))
+  })
+}
+
+fn withdraw(archivist: Archivist, request: Request, id: Str, why: Explanation) -> Response {
+  database.write(request, archivist.caller, (state, tx) => {
+    http.json_of(200, runs.withdraw(edit state, tx, id, why.reason))
+  })
+}
+
+fn destroy(
+  archivist: Archivist,
+  request: Request,
+  id: Str,
+  body: Body,
+  fields: Later<NoFields>,
+) -> Response {
+  bodies.refuse_unless_empty(body, fields)
+  database.write(request, archivist.caller, (state, tx) => {
+    http.json_of(200, runs.destroy(edit state, tx, id))
   })
 }

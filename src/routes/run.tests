@@ -1,8 +1,11 @@
 import server/scenarios
-import ../contracts { Contracts, column, open_items, statuses_of, try_run }
+import ../contracts {
+  Contracts, all_done, column, open_items, statuses_of, titles, try_on_run, try_run,
+}
 import ../scene {
-  add_record, ann, approved_disposal, object, outcome, person, place_hold, propose_disposal,
-  try_approve, try_close, try_destroy, with_server,
+  add_record, ann, enter_event, is_destroyed, status_of, try_lift, unlist, approved_disposal,
+  object, outcome, person, place_hold, propose_disposal, try_approve, try_close, try_destroy,
+  with_server,
 }
 
 with scenarios
@@ -40,6 +43,8 @@ test "a run leaves out what's held or already proposed" {
     alone = propose_disposal(made.id("B"))
     run = made.run()
     expect open_items(run) == ["A2", "C", "Box 3"] and counts_of(run) == (5, 4)
+    expect try_on_run("ann", run, "withdraw") == all_done(3) and statuses_of(run) == "3 withdrawn"
+    expect status_of(alone) == "pending" and titles("/disposals/{alone}/records") == ["B"]
     expect ann().get("/disposals/{alone}").json_at("run") == "null"
   })
 }
@@ -84,5 +89,99 @@ test "a run takes an archivist, a name and a record that's still kept" {
     expect try_destroy(approved_disposal(made.id("B"))) == "200"
     expect outcome(try_run(made.id("B"))) == "409 destroyed"
     expect column("/runs", "id").is_empty() and ann().get("/runs/nope").status() == 404
+  })
+}
+
+test "two approvals and a destruction dispose of a whole run" {
+  with_server(() => {
+    run = Contracts().approved_run()
+    expect try_on_run("ann", run, "destroy") == all_done(4) and statuses_of(run) == "4 destroyed"
+    expect titles("/schedule") == ["Contracts", "Box 1", "L", "Box 2", "D"]
+
+    actions = column("/history?about={run}", "action")
+    expect actions.size == 25
+    for (action, count) in [
+      ("run_proposed", 1),
+      ("disposal_proposed", 4),
+      ("disposal_approved", 8),
+      ("disposal_carried_out", 4),
+      ("record_destroyed", 8),
+    ] {
+      expect actions.count(found => found == action) == count
+    }
+  })
+}
+
+test "a request on a run passes over its closed items, and skips those that are held" {
+  with_server(() => {
+    made = Contracts()
+    run = made.run()
+    expect try_on_run("bo", run, "approve") == all_done(4)
+    expect try_close("cy", made.item("B"), "reject") == "200"
+    expect try_on_run("cy", run, "approve") == all_done(3)
+
+    hold = place_hold(made.id("E1"))
+    enter_event(made.id("C"), "ended", "2014-02-01")
+    expect try_on_run("ann", run, "destroy") == `{"done":1,"skipped":{"held":1}}`
+    expect statuses_of(run) == "1 approved, 1 destroyed, 1 rejected, 1 voided"
+    expect try_on_run("ann", run, "destroy") == "409 held"
+    expect try_lift(hold) == "200" and try_on_run("ann", run, "destroy") == all_done(1)
+    expect try_on_run("ann", run, "destroy") == "409 closed"
+  })
+}
+
+test "nothing joins a run" {
+  with_server(() => {
+    var made = Contracts()
+    run = made.approved_run()
+    enter_event(made.id("L"), "ended", "2015-01-01")
+    made.add("A3", "A")
+    again = approved_disposal(made.id("A"))
+    expect try_on_run("ann", run, "destroy") == all_done(3)
+    expect titles("/schedule?within={made.id("Box 1")}") == ["Box 1", "A", "A1", "A2", "L", "A3"]
+    expect try_destroy(again) == "200"
+    expect titles("/disposals/{again}/certificate") == ["A", "A1", "A2", "A3"]
+  })
+}
+
+test "each item of a run needs its own two approvers, who are still listed" {
+  with_server(() => {
+    made = Contracts()
+    run = made.run(who: "mo")
+    expect try_on_run("mo", run, "approve") == "403 own_proposal"
+    expect try_approve("bo", made.item("A")) == "200"
+    expect try_on_run("bo", run, "approve") == `{"done":3,"skipped":{"already_signed":1}}`
+    expect try_on_run("ann", run, "destroy") == "409 not_approved"
+    expect try_approve("di", made.item("B")) == "200"
+    expect try_on_run("cy", run, "approve") == `{"done":3,"skipped":{"already_approved":1}}`
+
+    unlist("di")
+    expect try_on_run("ann", run, "destroy") == `{"done":3,"skipped":{"signer_unlisted":1}}`
+    expect not is_destroyed(made.id("B"))
+    expect ann().post("/runs/{run}/destroy", "").text_at("message").ends_with("Missing: di.")
+    expect try_on_run("bo", run, "reject") == all_done(1)
+    expect statuses_of(run) == "3 destroyed, 1 rejected"
+  })
+}
+
+test "a dry run neither destroys a run, nor lifts a hold, nor retracts an event" {
+  with_server(() => {
+    made = Contracts()
+    run = made.approved_run()
+    dry_run = `{"dry_run":true}`
+    for (who, verb) in [("ann", "destroy"), ("di", "approve")] {
+      expect outcome(person(who).post("/runs/{run}/{verb}", dry_run)) == "400 unknown_name"
+      expect try_on_run(who, "nope", verb) == "404 not_found"
+    }
+
+    for (who, verb) in [("ann", "withdraw"), ("di", "reject")] {
+      expect person(who).post("/runs/{run}/{verb}", `{}`).status() == 400
+    }
+
+    hold = place_hold(made.id("L"))
+    lifted = person("lee").post("/holds/{hold}/lift?dry_run=true", object("reason", "Settled"))
+    retracted = ann().call("DELETE", "/records/{made.id("A")}/events/ended", dry_run)
+    expect lifted.status() == 400 and outcome(retracted) == "400 unknown_name"
+    expect column("/holds", "id") == [hold] and statuses_of(run) == "4 approved"
   })
 }
