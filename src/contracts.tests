@@ -55,13 +55,14 @@ pub fn Contracts.add(edit self, title: Str, inside: Text?) {
 
 data Listed is Json { items: List<json.Tree>, next: Text? }
 
-// All of a paged list, as read three to a page by someone who has no duty.
-pub fn read_all(path: Str) -> List<json.Tree> {
+// All of a paged list, as read by someone who has no duty.
+pub fn read_all(path: Str, limit: Int = 3) -> List<json.Tree> {
   var items = List<json.Tree>(), from = ""
   loop {
-    reply = person("rae").get("{path}{if path.has('?') { "&" } else { "?" }}limit=3&from={from}")
+    reply =
+      person("rae").get("{path}{if path.has('?') { "&" } else { "?" }}limit={limit}&from={from}")
     page = json.decode<Listed>(reply.body) catch e { panic("{path}: {e}") }
-    expect page.items.size <= 3 and (page.items.size == 3 or page.next is none)
+    expect page.items.size <= limit and (page.items.size == limit or page.next is none)
     items += page.items
     from = page.next else return items
   }

@@ -23,8 +23,13 @@ fn set_up(name: Str) -> Customer {
   expect try_approve("cy", propose_disposal(due_shelf().box)) == "200"
   expect try_destroy(approved_disposal(due_shelf().box)) == "200"
   _ = approved_disposal(due_shelf().box)
-  run = try_run(due_shelf().box).text_at("id")
-  expect try_on_run("cy", run, "approve") == all_done(1)
+  for steps in [1, 2, 3] {
+    run = try_run(due_shelf().box).text_at("id")
+    for (who, verb) in [("cy", "approve"), ("bo", "approve"), ("ann", "destroy")][..steps] {
+      expect try_on_run(who, run, verb) == all_done(1)
+    }
+  }
+
   signing = "/disposals/:id/approve /disposals/:id/reject /runs/:id/approve /runs/:id/reject"
   Customer {
     people: [ann(), bo, lee, rae],

@@ -1,4 +1,4 @@
-// The routes that list a disposal's records, one to a line.
+// The routes that list the records of a disposal or a run, one to a line.
 
 import json { Json }
 import time { Date }
@@ -9,6 +9,7 @@ import ../disposals { DisposalId }
 import ../history { RecordDestroyed, Stamp }
 import ../holds
 import ../retention
+import ../runs
 import ../schedule
 import ../state { database, State }
 import ./pages { Page, PageSize }
@@ -17,6 +18,8 @@ import ./rules { RuleView }
 pub fn add_routes(edit router: http.Router<Text>) {
   router.read("GET /disposals/:id/records", list_disposal)
   router.read("GET /disposals/:id/certificate", certify_disposal)
+  router.read("GET /runs/:id/records", list_run)
+  router.read("GET /runs/:id/certificate", certify_run)
 }
 
 data Wanted is http.Query { from: Text = "", limit: PageSize = pages.usual_size }
@@ -67,6 +70,33 @@ fn open_lines(state: State, id: Str, from: Str, limit: Int) -> Page<OpenLine> {
 
 fn list_disposal(_: SignedIn<Text>, request: Request, id: Str, wanted: Wanted) -> Page<OpenLine> {
   database.read(request, state => open_lines(state, id, wanted.from, wanted.limit))
+}
+
+// The lists of a run's open items, one after another. A cursor is an item's id, a dot, and a cursor
+// for that item's list. As in every list, any other gets the first page.
+fn open_lines_of_run(state: State, id: Str, wanted: Wanted) -> Page<OpenLine> {
+  _ = runs.find(state, id)
+  (item, rest) = wanted.from.cut('.')
+  (first, from) = if rest is some(cursor) and state.disposals.get(item)?.run == id {
+    (item, cursor)
+  } else {
+    ("", "")
+  }
+
+  var items = List<OpenLine>()
+  for row in state.disposals.all_with_key(it => it.run, id).from(first) {
+    key = row.key()
+    if items.size == wanted.limit { return Page { items, next: "{key}." } }
+    part = open_lines(state, key, if key == first { from } else { "" }, wanted.limit - items.size)
+    items += part.items
+    if part.next is some(next) { return Page { items, next: "{key}.{next}" } }
+  }
+
+  Page { items, next: none }
+}
+
+fn list_run(_: SignedIn<Text>, request: Request, id: Str, wanted: Wanted) -> Page<OpenLine> {
+  database.read(request, state => open_lines_of_run(state, id, wanted))
 }
 
 // ## What has been destroyed
@@ -124,6 +154,18 @@ fn certify_disposal(
 ) -> Page<CertifiedLine> {
   database.read(request, state => {
     _ = disposals.find(state, id)
+    certified_lines(state, id, wanted)
+  })
+}
+
+fn certify_run(
+  _: SignedIn<Text>,
+  request: Request,
+  id: Str,
+  wanted: Wanted,
+) -> Page<CertifiedLine> {
+  database.read(request, state => {
+    _ = runs.find(state, id)
     certified_lines(state, id, wanted)
   })
 }

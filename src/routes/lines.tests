@@ -1,10 +1,10 @@
 import server/scenarios { start }
 import ../history { Stamp }
 import ../period { Period }
-import ../contracts { Contracts, column, read_all, titles }
+import ../contracts { Contracts, all_done, column, read_all, titles, try_on_run }
 import ../scene {
   add_rule, give_rule, ann, approved_disposal, enter_event, outcome, place_hold, propose_disposal,
-  try_close, try_destroy, with_server,
+  try_close, try_lift, try_destroy, with_server,
 }
 
 with scenarios
@@ -104,4 +104,76 @@ test "what was destroyed before there were certificates has no path" {
   entry = RecordDestroyed { record: "box", disposal: "old", rule: "rule", triggered_on }
   line = json.encode(certified_line(state, entry))
   expect line.contains(`"path":null`) and line.contains(`"keep_through":"1967-06-30"`)
+}
+
+const whole_run: List<Text> = ["A", "A1", "A2", "B", "C", "Box 3", "E", "E1"]
+
+test "a run's lines go from its list to its certificate, and then never change" {
+  with_server(() => {
+    made = Contracts()
+    run = made.approved_run()
+    (list, certificate, a) = ("/runs/{run}/records", "/runs/{run}/certificate", made.item("A"))
+    expect titles(list) == whole_run and titles(certificate).is_empty()
+    expect ann().get(list).json_at("items.3.path") == `["Contracts","Box 1"]`
+    expect ann().get(list).text_at("items.3.keep_through") == "2023-02-28"
+
+    expect try_on_run("ann", run, "destroy") == all_done(4)
+    expect titles(list).is_empty() and titles(certificate) == whole_run
+    shown = ann().get(certificate)
+    expect shown.json_at("items.1").starts_with(start_of_a1(made, a))
+    expect ["proposed", "approvals.0", "approvals.1", "destroyed"].map(
+      field => shown.text_at("items.1.{field}.by")
+    ) == ["ann", "bo", "cy", "ann"]
+
+    lines = read_all(certificate)
+    expect ann().delete("/records/{made.id("Box 1")}/parent").status() == 200
+    expect ann().delete("/records/{made.id("Box 2")}/events/ended").status() == 200
+    give_rule(made.id("Contracts"), add_rule("ended", `{"years":10}`))
+    expect read_all(certificate) == lines
+    start([])
+    expect read_all(certificate) == lines
+
+    for path in ["/runs/{a}/records", "/runs/{a}/certificate", "/disposals/{run}/certificate"] {
+      expect outcome(ann().get(path)) == "404 not_found"
+    }
+  })
+}
+
+test "a run lists only what's open, and certifies only what it destroyed" {
+  with_server(() => {
+    made = Contracts()
+    run = made.approved_run()
+    expect try_close("cy", made.item("B"), "reject") == "200"
+    hold = place_hold(made.id("E1"))
+    enter_event(made.id("C"), "ended", "2014-02-01")
+    expect titles("/runs/{run}/records") == ["A", "A1", "A2", "Box 3", "E", "E1"]
+    expect column("/runs/{run}/records", "is_held")
+      == ["false", "false", "false", "true", "true", "true"]
+
+    expect try_destroy(approved_disposal(made.id("B"))) == "200"
+    expect try_destroy(made.item("A")) == "200"
+    expect try_lift(hold) == "200" and try_on_run("ann", run, "destroy") == all_done(1)
+    expect titles("/runs/{run}/certificate") == ["A", "A1", "A2", "Box 3", "E", "E1"]
+  })
+}
+
+test "a run's list has each line once, whatever the size of its pages" {
+  with_server(() => {
+    list = "/runs/{Contracts().run()}/records"
+    for limit in 1..=9 { expect read_all(list, limit) == read_all(list, limit: 500) }
+    for from in ["zzz", "zzz.", "zzz.zzz", ".", "é.é".percent_encode()] {
+      expect ann().get("{list}?from={from}").body == ann().get(list).body
+    }
+  })
+}
+
+test "a run's list goes on after the item that a page ended in has closed" {
+  with_server(() => {
+    made = Contracts()
+    list = "/runs/{made.run()}/records"
+    next = ann().get("{list}?limit=2").text_at("next")
+    expect try_close("bo", made.item("A"), "reject") == "200"
+    rest = ann().get("{list}?from={next}")
+    expect rest.int_at("items.size") == 5 and rest.text_at("items.0.title") == "B"
+  })
 }

@@ -141,6 +141,7 @@ test "nothing joins a run" {
     expect titles("/schedule?within={made.id("Box 1")}") == ["Box 1", "A", "A1", "A2", "L", "A3"]
     expect try_destroy(again) == "200"
     expect titles("/disposals/{again}/certificate") == ["A", "A1", "A2", "A3"]
+    expect titles("/runs/{run}/certificate") == ["B", "C", "Box 3", "E", "E1"]
   })
 }
 
