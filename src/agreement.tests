@@ -2,7 +2,11 @@
 
 import json { Json }
 import server/scenarios { Reply, day, move_clock, power_loss, start }
-import ./model { Day, Deed, Kind, Model, ShownDisposal, ShownHold, ShownRecord, Verdict }
+import ./contracts { try_run }
+import ./model {
+  Day, Deed, Kind, Model, ShownDisposal, ShownHold, ShownLine, ShownRecord, ShownRun, Tally,
+  Verdict,
+}
 import ./scene { add_rule, ann, object, outcome, person, relist, with_server }
 
 // Picks one of whatever there is at the time.
@@ -26,6 +30,8 @@ table Signer | role: Int {
   max        | 7
 }
 
+type Verb = approve(Signer) | reject | withdraw | destroy
+
 type Step =
   | add(Pick?)
   | move(Pick, Pick?)
@@ -40,6 +46,9 @@ type Step =
   | withdraw(Pick)
   | destroy(Pick)
   | get_approved(Pick)  // Single steps would seldom get this far.
+  | propose_run(Pick)
+  | on_run(Pick, Verb)
+  | get_run_approved(Pick)
   | rename(Signer)
   | next_day
   | power_failure
@@ -51,6 +60,7 @@ type Pair {
   records: List<Text> = [],
   holds: List<Text> = [],
   disposals: List<Text> = [],
+  runs: List<Text> = [],
   deeds_compared: Int = 0,
 }
 
@@ -93,11 +103,29 @@ fn Pair.on_disposal(
   _ = agree(verdict, person(who).post("/disposals/{@disposals[at]}/{verb}", body))
 }
 
+fn Pair.on_run(
+  edit self,
+  pick: Int,
+  who: Str,
+  verb: Str,
+  body: Str,
+  decide: fn(edit Model, Int) -> Verdict,
+) {
+  if @runs.is_empty() { return }
+  at = @runs.size - 1 - pick % @runs.size
+  (verdict, tally) = @model.on_run(at, decide)
+  reply = person(who).post("/runs/{@runs[at]}/{verb}", body)
+  _ = agree(verdict, reply)
+  if verdict == :done { expect json.try_decode<Tally>(reply.body) == tally }
+}
+
 fn Pair.perform(edit self, step: Step) {
   match step {
     :add(pick) => {
       parent = pick.map(n => @record(n))
-      body = json.object().put("title", "Papers").put("parent", parent.map(at => copy @records[at]))
+      body = json.object()
+        .put("title", model.title_of(@records.size))
+        .put("parent", parent.map(at => copy @records[at]))
       made = agree(@model.add(parent), ann().post("/records", body.finish()))
       @records += made
     }
@@ -175,6 +203,39 @@ fn Pair.perform(edit self, step: Step) {
       @perform(:propose(pick))
       for signer in [Signer.bo, :cy] { @perform(:approve(0, signer)) }
     }
+    :propose_run(pick) => {
+      reply = try_run(@records[@record(pick)], who: "max")
+      for run in agree(@model.propose_run(@record(pick), @model.name_of("max")), reply) {
+        @runs.push(run)
+        @disposals += contracts.column("/disposals", "id").filter(id => not @disposals.has(id))
+      }
+    }
+    :on_run(pick, :approve(signer)) => @on_run(
+      pick,
+      signer.name,
+      "approve",
+      "",
+      (plain, at) => plain.approve(at, plain.name_of(signer.name)),
+    )
+    :on_run(pick, :reject) => @on_run(
+      pick,
+      "di",
+      "reject",
+      object("reason", "No"),
+      (plain, at) => plain.close(at, :rejected, plain.name_of("di"), "No"),
+    )
+    :on_run(pick, :withdraw) => @on_run(
+      pick,
+      "ann",
+      "withdraw",
+      object("reason", "Oops"),
+      (plain, at) => plain.close(at, :withdrawn, "ann", "Oops"),
+    )
+    :on_run(pick, :destroy) => @on_run(pick, "ann", "destroy", "", (plain, at) => plain.destroy(at))
+    :get_run_approved(pick) => {
+      @perform(:propose_run(pick))
+      for signer in [Signer.bo, :cy] { @perform(:on_run(0, :approve(signer))) }
+    }
     :rename(signer) => {
       @model.rename(signer.name)
       relist(signer.name, @model.name_of(signer.name), signer.role)
@@ -196,7 +257,7 @@ fn Pair.perform(edit self, step: Step) {
 fn Pair.read<T: Json + Owned>(self, path: Str) -> T {
   var body = ann().get(path).body
   for kind in Kind.all { body = body.replace(@rules[Int(kind)], kind.name) }
-  for ids in [@records, @holds, @disposals] {
+  for ids in [@records, @holds, @disposals, @runs] {
     for at, id in ids { body = body.replace(json.quote(id), "{at}") }
   }
 
@@ -227,12 +288,13 @@ fn Pair.compare_history(edit self) {
 // Expects each entry to be found by every id that it names, and by no other.
 fn Pair.compare_subjects(self) {
   for at, id in @records {
-    @expect_about(id, deed => [deed.record, deed.parent, deed.from, deed.to].has(at))
+    @expect_about(id, deed => [deed.record, deed.parent, deed.from, deed.to, deed.within].has(at))
   }
 
   for kind in Kind.all { @expect_about(@rules[Int(kind)], deed => deed.rule == kind) }
   for at, id in @holds { @expect_about(id, deed => deed.hold == at) }
   for at, id in @disposals { @expect_about(id, deed => deed.disposal == at) }
+  for at, id in @runs { @expect_about(id, deed => deed.run == at) }
 }
 
 fn Pair.expect_about(self, id: Str, names_it: fn(Deed) -> Bool) {
@@ -262,6 +324,26 @@ fn Pair.compare(self) {
       expect @read<ShownDisposal>("/disposals/{@disposals[disposal.id]}") == disposal
     }
   }
+
+  expect @read<Listed<ShownRun>>("/runs").items
+    == List.filled_by(@runs.size, at => @model.shown_run(at))
+}
+
+fn Pair.compare_lines(self) {
+  for at, id in @disposals { @expect_lines("/disposals/{id}", [at]) }
+  for at, id in @runs { @expect_lines("/runs/{id}", @model.items_of(at)) }
+}
+
+fn Pair.expect_lines(self, path: Str, items: [Int]) {
+  expect @read<Listed<ShownLine>>("{path}/records").items
+    == items.flat_map(at => @model.open_lines(at))
+
+  // The items may have been destroyed in any order, but each one's lines come together.
+  certified = @read<Listed<ShownLine>>("{path}/certificate").items
+  var order = certified.map(line => line.disposal)
+  order.dedup()
+  expect order.sorted() == items.filter(at => @model.proposals[at].end == :destroyed)
+  expect certified == order.flat_map(at => @model.proposals[at].certificate)
 }
 
 // Two boxes in a collection that's due, and a folder in the first box.
@@ -311,6 +393,40 @@ test "the server agrees with a plain model" (first: Pick, steps: Steps) with sce
     }
 
     pair.compare()
+    pair.compare_lines()
+    pair.compare_subjects()
+  })
+}
+
+// The collection can't go whole, since its last box isn't due. So a run in it has several items.
+const opening_for_runs: List<Step> = [
+  :add(0),
+  :add(0),
+  :add(4),
+  :add(5),
+  :set_rule(5, :personal),
+  :set_rule(7, :monthly),
+  :enter(7, :monthly, :leap_year, 3),
+]
+
+type FewSteps = List<Step> where it.size <= 12
+
+test "runs agree with the plain model" (earlier: FewSteps, later: FewSteps) with scenarios {
+  set_time_limit(5m)
+  with_server(() => {
+    var pair = Pair.start()
+    for step in opening + opening_for_runs + earlier { pair.perform(step) }
+    signing: List<Step> = [
+      :on_run(0, :approve(:cy)),
+      :on_run(0, :approve(:di)),
+      :on_run(0, :destroy),
+    ]
+    for step in [Step.propose_run(0), :on_run(0, :approve(:bo))] + later + signing {
+      pair.perform(step)
+      pair.compare()
+      pair.compare_lines()
+    }
+
     pair.compare_subjects()
   })
 }

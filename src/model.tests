@@ -1,5 +1,5 @@
 // A slow, plain archive, written from SPEC.md and NOTES.md. It calls nothing of the server's.
-// Records, holds and proposals are known by their positions.
+// Records, holds, proposals and runs are known by their positions.
 
 import json { Json }
 
@@ -73,9 +73,17 @@ pub data Proposal {
   signers: List<Text> = [],
   end: End? = none,
   closer: Text? = none,
+  run: Int? = none,
+  certificate: List<ShownLine> = [],
 }
 
 fn Proposal.is_open(self) -> Bool { @end is none }
+
+fn Proposal.status(self) -> Text {
+  @end?.name else if @signers.size == 2 { "approved" } else { "pending" }
+}
+
+pub data Run { within: Int, proposer: Text, record_count: Int, left_out: Int }
 
 // Who makes every change to the catalog.
 const archivist = "ann"
@@ -95,6 +103,8 @@ pub data Deed is Json {
   hold: Int? = none,
   disposal: Int? = none,
   reason: Text? = none,
+  run: Int? = none,
+  within: Int? = none,
 }
 
 pub data Model {
@@ -102,6 +112,7 @@ pub data Model {
   items: List<Item> = [],
   freezes: List<Freeze> = [],
   proposals: List<Proposal> = [],
+  runs: List<Run> = [],
   today: Day = Day { year: 2027, month: 3, day: 1 },
   unlisted: Set<Text> = Set(),  // the names that have left the tokens file
 }
@@ -179,22 +190,23 @@ fn Model.void_around(edit self, record: Int) {
   }
 }
 
-pub table Refusal  | status: Int {
-  bad_request      | 400
-  future_event     | 400
-  own_proposal     | 403
-  not_found        | 404
-  destroyed        | 409
-  cycle            | 409
-  held             | 409
-  lifted           | 409
-  not_due          | 409
-  already_proposed | 409
-  closed           | 409
-  signer_unlisted  | 409
-  already_signed   | 409
-  already_approved | 409
-  not_approved     | 409
+pub table Refusal    | status: Int {
+  bad_request        | 400
+  future_event       | 400
+  own_proposal       | 403
+  not_found          | 404
+  destroyed          | 409
+  cycle              | 409
+  held               | 409
+  lifted             | 409
+  not_due            | 409
+  already_proposed   | 409
+  closed             | 409
+  signer_unlisted    | 409
+  already_signed     | 409
+  already_approved   | 409
+  not_approved       | 409
+  nothing_to_propose | 409
 }
 
 // A request is idle if it's allowed, but changes nothing and so isn't in the history.
@@ -272,15 +284,22 @@ pub fn Model.lift(edit self, hold: Int, lifter: Str, reason: Str) -> Verdict {
   :done
 }
 
-pub fn Model.propose(edit self, record: Int, proposer: Str) -> Verdict {
+pub fn Model.propose(edit self, record: Int, proposer: Str, run: Int? = none) -> Verdict {
   if @items[record].is_destroyed() { return :refused(:destroyed) }
   if @obstacle(record) is some(refusal) { return :refused(refusal) }
   if @proposals.any(other => other.is_open() and @touch(other.record, record)) {
     return :refused(:already_proposed)
   }
 
-  @deeds.push(Deed { action: "disposal_proposed", by: proposer, disposal: @proposals.size, record })
-  @proposals.push(Proposal { record, proposer, facts: @facts(record) })
+  @deeds.push(Deed {
+    action: "disposal_proposed",
+    by: proposer,
+    disposal: @proposals.size,
+    record,
+    run,
+  })
+
+  @proposals.push(Proposal { record, proposer, facts: @facts(record), run })
   :done
 }
 
@@ -298,6 +317,7 @@ pub fn Model.approve(edit self, at: Int, signer: Str) -> Verdict {
     by: signer,
     disposal: at,
     record: proposal.record,
+    run: proposal.run,
   })
 
   :done
@@ -308,7 +328,15 @@ pub fn Model.close(edit self, at: Int, end: End, closer: Str, reason: Text?) -> 
   @proposals[at].end = end
   @proposals[at].closer = closer
   action = if end == :destroyed { "disposal_carried_out" } else { "disposal_{end}" }
-  @deeds.push(Deed { action, by: closer, disposal: at, record: @proposals[at].record, reason })
+  @deeds.push(Deed {
+    action,
+    by: closer,
+    disposal: at,
+    record: @proposals[at].record,
+    reason,
+    run: @proposals[at].run,
+  })
+
   :done
 }
 
@@ -322,6 +350,14 @@ pub fn Model.destroy(edit self, at: Int) -> Verdict {
   // This is what voiding is for, so it's tested apart from how that's done.
   expect @facts(proposal.record) == proposal.facts
 
+  @proposals[at].certificate = @open_lines(at).map(line => ShownLine {
+    ..line,
+    is_held: none,
+    proposed: Signature { by: proposal.proposer },
+    approvals: proposal.signers.map(by => Signature { by }),
+    destroyed: Signature { by: archivist },
+  })
+
   for fact in proposal.facts {
     @items[fact.record].destroyed_by = at
     @deeds.push(Deed {
@@ -330,10 +366,79 @@ pub fn Model.destroy(edit self, at: Int) -> Verdict {
       disposal: at,
       rule: fact.rule?.id,
       triggered_on: fact.start?.written(),
+      run: proposal.run,
     })
   }
 
   @close(at, :destroyed, archivist, reason: none)
+}
+
+// ## Runs
+// No scene has enough records to reach a run's limits.
+
+// A record's containers from the outermost inward.
+fn Model.containers(self, record: Int) -> List<Int> {
+  var found = List<Int>(), at = record
+  while @items[at].parent is some(parent) {
+    found.insert(0, parent)
+    at = parent
+  }
+
+  found
+}
+
+fn Model.could_propose(self, record: Int) -> Bool {
+  var trial = copy self
+  trial.propose(record, archivist) == :done
+}
+
+pub fn Model.propose_run(edit self, within: Int, proposer: Str) -> Verdict {
+  if @items[within].is_destroyed() { return :refused(:destroyed) }
+  records = @facts(within).map(fact => fact.record)
+  could = records.filter(record => @could_propose(record))
+  taken =
+    could.filter(record => not could.any(other => other != record and @contains(other, record)))
+  if taken.is_empty() { return :refused(:nothing_to_propose) }
+
+  covered = records.filter(record => taken.any(item => @contains(item, record)))
+  left_out = records.count(record => @is_due(record) and not covered.has(record))
+  run = @runs.size
+  @runs.push(Run { within, proposer, record_count: covered.size, left_out })
+  @deeds.push(Deed { action: "run_proposed", by: proposer, run, within })
+  for record in taken.sorted_by(item => @containers(item) + [item]) {
+    _ = @propose(record, proposer, run)
+  }
+
+  :done
+}
+
+pub fn Model.items_of(self, run: Int) -> List<Int> {
+  List.filled_by(@proposals.size, at => at).filter(at => @proposals[at].run == run)
+}
+
+pub data Tally is Json { done: Int, skipped: Map<Text, Int> }
+
+// Each open item gets the verdict that it would get by itself, before any other was acted on.
+pub fn Model.on_run(edit self, run: Int, act: fn(edit Model, Int) -> Verdict) -> (Verdict, Tally) {
+  var accepted = List<Int>(), refusals = List<Refusal>(), skipped = Map<Text, Int>()
+  for at in @items_of(run).filter(item => @proposals[item].is_open()) {
+    var trial = copy self
+    if act(edit trial, at) is :refused(refusal) {
+      refusals.push(refusal)
+      skipped.increment(refusal.name)
+    } else {
+      accepted.push(at)
+    }
+  }
+
+  for at in accepted { expect act(edit self, at) == :done }
+  verdict: Verdict = if accepted.is_empty() {
+    :refused(refusals.first() else :closed)
+  } else {
+    :done
+  }
+
+  (verdict, Tally { done: accepted.size, skipped })
 }
 
 // ## What the server should show
@@ -385,6 +490,7 @@ pub data ShownDisposal is Json {
   proposed: Signature,
   approvals: List<Signature>,
   closed: Signature?,
+  run: Int?,
 }
 
 pub fn Model.shown_disposal(self, id: Int) -> ShownDisposal {
@@ -393,10 +499,63 @@ pub fn Model.shown_disposal(self, id: Int) -> ShownDisposal {
     id,
     record: proposal.record,
     record_count: proposal.facts.size,
-    status: proposal.end?.name else if proposal.signers.size == 2 { "approved" } else { "pending" },
+    status: proposal.status(),
     is_held: proposal.is_open() and @is_held(proposal.record),
     proposed: Signature { by: proposal.proposer },
     approvals: proposal.signers.map(by => Signature { by }),
     closed: signature(proposal.closer),
+    run: proposal.run,
   }
+}
+
+pub data ShownRun is Json {
+  id: Int,
+  within: Int,
+  proposed: Signature,
+  record_count: Int,
+  left_out: Int,
+  statuses: Map<Text, Int>,
+}
+
+pub fn Model.shown_run(self, id: Int) -> ShownRun {
+  Run { within, proposer, record_count, left_out } = @runs[id]
+  var statuses = Map<Text, Int>()
+  for status in ["pending", "approved", "destroyed", "rejected", "withdrawn", "voided"] {
+    statuses[status] = @items_of(id).count(at => @proposals[at].status() == status)
+  }
+
+  ShownRun { id, within, proposed: Signature { by: proposer }, record_count, left_out, statuses }
+}
+
+pub fn title_of(record: Int) -> Text { "Papers {record}" }
+
+pub data NamedRule { id: Kind }
+
+// A line of a list, or of a certificate.
+pub data ShownLine is Json {
+  record: Int,
+  title: Text,
+  path: List<Text>,
+  disposal: Int,
+  rule: NamedRule?,
+  triggered_on: Text?,
+  keep_through: Text?,
+  is_held: Bool?,
+  proposed: Signature? = none,
+  approvals: List<Signature>? = none,
+  destroyed: Signature? = none,
+}
+
+pub fn Model.open_lines(self, disposal: Int) -> List<ShownLine> {
+  if not @proposals[disposal].is_open() { return [] }
+  @proposals[disposal].facts.map(fact => ShownLine {
+    record: fact.record,
+    title: title_of(fact.record),
+    path: @containers(fact.record).map(container => title_of(container)),
+    disposal,
+    rule: fact.rule.map(rule => NamedRule { id: rule.id }),
+    triggered_on: fact.start?.written(),
+    keep_through: @keep_through(fact.record)?.written(),
+    is_held: @is_held(fact.record),
+  })
 }

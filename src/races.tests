@@ -3,6 +3,7 @@
 import json
 import tasks
 import server/scenarios { Reply }
+import ./contracts { Contracts, all_done, column, statuses_of, titles, try_on_run, try_run }
 import ./scene {
   add_record, ann, approved_disposal, due_shelf, is_destroyed, object, outcome, person,
   propose_disposal, try_approve, try_destroy, try_move, with_server,
@@ -88,5 +89,83 @@ test "whatever fails, a destruction and its history are saved whole, and once" {
 
     expect client.post("/disposals/{id}/destroy", "").status() == 200
     expect ann().get("/history?about={id}").int_at("items.size") == 6
+  })
+}
+
+test "of runs that are proposed together, one takes everything" {
+  with_server(() => {
+    within = Contracts().id("Contracts")
+    ends = simulate(only: [], () => tasks.map_index(3, _ => outcome(try_run(within))))
+    expect ends.sorted() == ["201", "409 nothing_to_propose", "409 nothing_to_propose"]
+  })
+}
+
+test "when a hold and an item's own destruction race a run's, each record goes at most once" {
+  with_server(() => {
+    made = Contracts()
+    (run, a) = (made.approved_run(), made.item("A"))
+    (hold, alone, whole) = simulate(
+      only: [],
+      () => tasks.all(
+        () => outcome(try_hold(made.id("E1"))),
+        () => try_destroy(a),
+        () => try_on_run("ann", run, "destroy"),
+      ),
+    )
+
+    is_held = not is_destroyed(made.id("E1"))
+    done = 2 + (if is_held { 0 } else { 1 }) + (if alone == "200" { 0 } else { 1 })
+    expect hold == if is_held { "201" } else { "409 destroyed" }
+    expect alone is "200" | "409 closed"
+    expect whole
+      == if is_held { `{"done":` + "{done}" + `,"skipped":{"held":1}}` } else { all_done(done) }
+    expect titles("/runs/{run}/certificate")
+      == if is_held {
+        ["A", "A1", "A2", "B", "C"]
+      } else {
+        ["A", "A1", "A2", "B", "C", "Box 3", "E", "E1"]
+      }
+  })
+}
+
+test "whatever fails, a run is proposed whole or not at all" {
+  set_time_limit(5m)
+  with_server(() => {
+    within = Contracts().id("Contracts")
+    reply = simulate(() => try_run(within))
+    runs = column("/runs", "id")
+    expect column("/disposals", "id").size == 4 * runs.size
+    expect runs.size == 1 or (runs.is_empty() and reply.end is not :status(201))
+    for run in runs { expect column("/history?about={run}", "action").size == 5 }
+  })
+}
+
+// Each request is sent on a run that Bo has approved, and for a destruction, Cy too.
+table OnRun | who: Str | status: Str | entries: Int {
+  approve   | "cy"     | "approved"  | 4
+  reject    | "cy"     | "rejected"  | 4
+  withdraw  | "ann"    | "withdrawn" | 4
+  destroy   | "ann"    | "destroyed" | 12
+}
+
+test "whatever fails, a request on a run is saved whole or not at all" {
+  set_time_limit(5m)
+  verb = each(OnRun.all)
+  with_server(() => {
+    run = Contracts().run()
+    expect try_on_run("bo", run, "approve") == all_done(4)
+    if verb == :destroy { expect try_on_run("cy", run, "approve") == all_done(4) }
+    (statuses, entries) = (statuses_of(run), ann().get("/history?about={run}").int_at("items.size"))
+
+    body = if verb is :reject | :withdraw { object("reason", "No") } else { "" }
+    reply = simulate(() => person(verb.who).post("/runs/{run}/{verb}", body))
+    is_saved = statuses_of(run) == "4 {verb.status}"
+    expect is_saved or (statuses_of(run) == statuses and reply.end is not :status(200))
+    expect ann().get("/history?about={run}").int_at("items.size")
+      == entries + if is_saved { verb.entries } else { 0 }
+
+    gone = if is_saved and verb == :destroy { 8 } else { 0 }
+    expect ann().get("/runs/{run}/certificate").int_at("items.size") == gone
+    expect ann().get("/schedule").int_at("items.size") == 13 - gone
   })
 }
