@@ -13,9 +13,9 @@ ROLES = {"ann": 1, "bo": 2, "cy": 2, "lee": 4}
 per_thread = threading.local()
 
 
-def start(**settings):
-    with open("tokens", "w") as tokens:
-        tokens.writelines(f"{name} {role} [REDACTED]{name}\n" for name, role in ROLES.items())
+def start(name_suffix="", **settings):
+    with open("tokens", "w", encoding="utf-8") as tokens:
+        tokens.writelines(f"{name}{name_suffix} {role} [REDACTED]{name}\n" for name, role in ROLES.items())
     env = {**os.environ, "TOKENS": "tokens", **settings}
     with open("server.log", "a") as log:
         started = subprocess.Popen([os.environ["PROGRAM"]], env=env, stdout=subprocess.PIPE, stderr=log)
@@ -45,6 +45,16 @@ def timed(name, *request, **expected):
     reply = call(*request, **expected)
     print(f"{name}: {time.monotonic() - began:.2f} s", flush=True)
     return reply
+
+
+def read_all(path):
+    """Returns the items on all of a list's pages."""
+    items, cursor = [], ""
+    while cursor is not None:
+        page = call("ann", "GET", f"{path}?limit=500&from={cursor}")
+        items += page["items"]
+        cursor = page["next"]
+    return items
 
 
 def add(parent):
