@@ -4,7 +4,8 @@ import error
 import time
 import server/saved_state { Tx }
 import server/store
-import ./access { is_same_person }
+import ./access { Roster, is_same_person }
+import ./advanced { is_advanced }
 import ./catalog { Lineage, RecordId }
 import ./history { Action, DisposalNote, Reason, Stamp }
 import ./history_checks
@@ -34,6 +35,8 @@ pub data Disposal {
 }
 
 pub fn Disposal.is_approved(self) -> Bool {
+  claim if result { advanced.is_signed_by_two_others(self) }
+
   others = @approvals.filter(approval => not is_same_person(approval.by, @proposed.by))
   others.any(first => others.any(second => not is_same_person(first.by, second.by)))
 }
@@ -100,9 +103,9 @@ fn find_open(state: State, id: Str) -> Disposal {
   disposal
 }
 
-fn refuse_if_signer_unlisted(disposal: Disposal) {
+fn refuse_if_signer_unlisted(disposal: Disposal, roster: Roster) {
   signers = [disposal.proposed.by] + disposal.approvals.map(approval => approval.by)
-  missing = signers.filter(name => not access.roster().has(name))
+  missing = signers.filter(name => not roster.has(name))
   if not missing.is_empty() {
     fail error.with_sentence(
       error.conflict(code: "signer_unlisted"),
@@ -201,9 +204,9 @@ pub fn propose(edit state: State, edit tx: Tx, record: Str, run: RunId? = none) 
   id
 }
 
-pub fn approve(edit state: State, tx: Tx, id: Str) {
+pub fn approve(edit state: State, tx: Tx, id: Str, roster: Roster) {
   disposal = find_open(state, id)
-  refuse_if_signer_unlisted(disposal)
+  refuse_if_signer_unlisted(disposal, roster)
   if is_same_person(disposal.proposed.by, tx.user_id) {
     fail error.forbidden("You can't approve what you proposed.", code: "own_proposal")
   }
@@ -227,7 +230,26 @@ pub fn approve(edit state: State, tx: Tx, id: Str) {
 }
 
 // Holds and periods are tested again here, since a hold may have come after both approvals.
-pub fn destroy(edit state: State, tx: Tx, id: Str) {
+pub fn destroy(edit state: State, tx: Tx, id: Str, roster: Roster) {
+  claim if fails { identical(state, old state) }
+  claim if succeeds { state.history.size() > (old state).history.size() }
+  claim every other: DisposalId {
+    other == id or identical(state.disposals.row(other), (old state).disposals.row(other))
+  }
+
+  claim if succeeds { advanced.leaves_other_tables(old state, state) }
+  claim if succeeds {
+    advanced.disposals_advance(old state, state, history.stamp(tx), roster)
+  }
+
+  claim if succeeds {
+    advanced.records_are_destroyed_fairly(old state, state, history.stamp(tx))
+  }
+
+  claim if succeeds {
+    advanced.entries_tell_steps(old state, state, history.stamp(tx))
+  }
+
   claim if succeeds and is_valid(old state) { is_valid(state) }
   claim if succeeds and is_valid(old state) { signed.open_disposals_stand(old state, state) }
   claim if succeeds and is_valid(old state) { signed.destroys_what_was_signed(old state, state) }
@@ -240,7 +262,7 @@ pub fn destroy(edit state: State, tx: Tx, id: Str) {
   }
 
   disposal = find_open(state, id)
-  refuse_if_signer_unlisted(disposal)
+  refuse_if_signer_unlisted(disposal, roster)
   if not disposal.is_approved() {
     fail error.conflict("It needs two approvals.", code: "not_approved")
   }
@@ -317,6 +339,27 @@ pub fn reject(edit state: State, tx: Tx, id: Str, reason: Reason) {
 pub fn withdraw(edit state: State, tx: Tx, id: Str, reason: Reason) {
   closed = close(edit state, tx, id, :withdrawn)
   history.add(edit state, tx, :disposal_withdrawn(closed.note(id, reason)))
+}
+
+// A request that takes an open disposal further.
+pub type Step = approve | reject(Reason) | withdraw(Reason) | destroy
+
+pub fn advance(edit state: State, tx: Tx, id: Str, step: Step, roster: Roster) {
+  // A run goes on after a refusal, and catching one undoes nothing.
+  claim if fails { identical(state, old state) }
+  claim if succeeds { state.history.size() > (old state).history.size() }
+  claim every other: DisposalId {
+    other == id or identical(state.disposals.row(other), (old state).disposals.row(other))
+  }
+
+  claim if succeeds { is_advanced(old state, state, history.stamp(tx), roster) }
+
+  match step {
+    :approve => approve(edit state, tx, id, roster)
+    :reject(reason) => reject(edit state, tx, id, reason)
+    :withdraw(reason) => withdraw(edit state, tx, id, reason)
+    :destroy => destroy(edit state, tx, id, roster)
+  }
 }
 
 // Ends the open disposals on, above or within a record that has changed, since they may no longer

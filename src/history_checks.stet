@@ -20,7 +20,7 @@ pub fn entries_are_true(before: State, after: State) -> Bool {
 }
 
 // Only the history has the reason why a hold was lifted or a disposal ended, so that isn't tested.
-fn is_true(action: Action, before: State, after: State) -> Bool {
+pub fn is_true(action: Action, before: State, after: State) -> Bool {
   match action {
     :record_added(added) => not before.records.has(added.record)
       and after.records.get(added.record) is some(now)

@@ -1,14 +1,20 @@
 // Runs, which propose, sign and destroy many disposals at once. Each of those is one of the run's
 // items.
 
+part proofs/runs
+
 import error
 import json { Json }
 import time
 import server/saved_state { Tx }
 import server/store
+import ./access { Roster }
+import ./advanced { is_advanced }
 import ./catalog { RecordId, Title }
-import ./disposals
-import ./history { Reason, Stamp }
+import ./disposals { DisposalId, Step }
+import ./history { Stamp }
+import ./history_checks
+import ./integrity { is_valid }
 import ./state { State }
 import ./survey
 
@@ -37,40 +43,61 @@ pub fn propose(edit state: State, edit tx: Tx, name: Title, within: Str) -> RunI
   id = tx.new_id()
   state.runs.insert(id, Run { name, within, proposed: history.stamp(tx), record_count, left_out })
   history.add(edit state, tx, :run_proposed(history.RunProposed { run: id, name, within }))
-  for record in items { _ = disposals.propose(edit state, edit tx, record, run: id) }
+  propose_items(edit state, edit tx, id, items, top: lineage[0])
   id
+}
+
+// `top` is the top-level record that they're all within, whose open disposals are limited.
+fn propose_items(edit state: State, edit tx: Tx, run: Str, records: [RecordId], top: Str) {
+  spec stamp = history.stamp(old tx)
+  claim history.stamp(tx) == stamp
+  claim if succeeds { are_items_added(old state, state, stamp, run, top) }
+  claim if succeeds { are_items_told(old state, state, stamp) }
+  claim if succeeds { history_checks.records_disposals(old state, state) }
+  claim if succeeds and is_valid(old state) { is_valid(state) }
+
+  for record in records {
+    invariant history.stamp(tx) == stamp
+    invariant are_items_added(old state, state, stamp, run, top)
+    invariant are_items_told(old state, state, stamp)
+    invariant history_checks.records_disposals(old state, state)
+    invariant if is_valid(old state) { is_valid(state) }
+
+    if catalog.find(state, record).lineage[0] != top {
+      panic("a run is within one top-level record")
+    }
+
+    _ = disposals.propose(edit state, edit tx, record, run)
+  }
 }
 
 // What became of a run's open items. Those that were skipped are counted by their refusals.
 pub data Tally is Json { done: Int = 0, skipped: Map<Text, Int> = Map() }
 
-pub fn approve(edit state: State, tx: Tx, id: Str) -> Tally {
-  for_open_items(edit state, id, (draft, item) => disposals.approve(edit draft, tx, item))
-}
+// Takes the step on each open item that accepts it.
+pub fn advance(edit state: State, tx: Tx, id: Str, step: Step, roster: Roster) -> Tally {
+  claim if succeeds { is_advanced(old state, state, history.stamp(tx), roster) }
+  claim if succeeds { state.history.size() > (old state).history.size() }
 
-pub fn reject(edit state: State, tx: Tx, id: Str, reason: Reason) -> Tally {
-  for_open_items(edit state, id, (draft, item) => disposals.reject(edit draft, tx, item, reason))
-}
-
-pub fn withdraw(edit state: State, tx: Tx, id: Str, reason: Reason) -> Tally {
-  for_open_items(edit state, id, (draft, item) => disposals.withdraw(edit draft, tx, item, reason))
-}
-
-pub fn destroy(edit state: State, tx: Tx, id: Str) -> Tally {
-  for_open_items(edit state, id, (draft, item) => disposals.destroy(edit draft, tx, item))
-}
-
-// Catching a refusal undoes nothing, so `act` has to refuse before it edits.
-fn for_open_items(edit state: State, id: Str, act: fn(edit State, Str) fails error.Error) -> Tally {
   _ = find(state, id)
+  items = state.disposals.all_with_key(it => it.run, id).keys()
   var tally = Tally {}, first_refusal: error.Error? = none
-  for item in state.disposals.all_with_key(it => it.run, id).keys() {
-    act(edit state, item) catch refusal {
+  proof advanced.nothing_advances(state, history.stamp(tx), roster)
+  for at, item in items {
+    invariant is_advanced(old state, state, history.stamp(tx), roster)
+    invariant tally.done >= 0 and state.history.size() >= (old state).history.size() + tally.done
+    invariant every later in at..items.size {
+      identical(state.disposals.row(items[later]), (old state).disposals.row(items[later]))
+    }
+
+    spec earlier = state
+    disposals.advance(edit state, tx, item, step, roster) catch refusal {
       tally.skipped.increment(refusal.client_code())
       if first_refusal is none { first_refusal = refusal }
       continue
     }
 
+    proof advanced.steps_add_up(old state, earlier, state, history.stamp(tx), roster)
     tally.done += 1
   }
 

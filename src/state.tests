@@ -297,7 +297,11 @@ test "only an approver signs, and only in their own name" {
 
   duty = each(Duty.all)
   expected = if duty == :approver { none } else { some(lacks_duty) }
-  expect broken_by(before, duty, (draft, tx) => disposals.approve(edit draft, tx, id)) == expected
+  expect broken_by(
+    before,
+    duty,
+    (draft, tx) => disposals.approve(edit draft, tx, id, access.roster()),
+  ) == expected
   expect broken_by(before, duty, (draft, tx) => disposals.reject(edit draft, tx, id, "No"))
     == expected
 
@@ -365,7 +369,11 @@ test "destruction takes two approvers other than the proposer" {
 
 test "an approved disposal can't destroy early, under a hold, in part or twice" {
   (Shelf { state, box, folder, .. }, id) = signed_shelf(["bo", "cy"])
-  expect broken_by(state, :archivist, (draft, tx) => disposals.destroy(edit draft, tx, id)) is none
+  expect broken_by(
+    state,
+    :archivist,
+    (draft, tx) => disposals.destroy(edit draft, tx, id, access.roster()),
+  ) is none
   expect broken_by_destroying(state, [box], id)
     == "what's inside a destroyed record is destroyed too"
 
@@ -377,7 +385,7 @@ test "an approved disposal can't destroy early, under a hold, in part or twice" 
   _ = held.as_ann((draft, tx) => holds.place(edit draft, edit tx, box, "Suit"))
   expect broken_by_destroying(held, [folder], id) == "nothing is destroyed under a hold"
 
-  done.as_ann((draft, tx) => disposals.destroy(edit draft, tx, id))
+  done.as_ann((draft, tx) => disposals.destroy(edit draft, tx, id, access.roster()))
   expect broken_by_destroying(done, [folder], "other")
     == "a record never leaves the catalog, or changes once it's destroyed"
 }
@@ -385,7 +393,7 @@ test "an approved disposal can't destroy early, under a hold, in part or twice" 
 test "a destroyed record's rule and events can't change" {
   (Shelf { state, box, folder, rule }, id) = signed_shelf(["bo", "cy"])
   var before = state
-  before.as_ann((draft, tx) => disposals.destroy(edit draft, tx, id))
+  before.as_ann((draft, tx) => disposals.destroy(edit draft, tx, id, access.roster()))
 
   change = each("give", "take away", "enter", "retract")
   broken = broken_by_recorded(before, :archivist, draft => match change {
@@ -403,8 +411,12 @@ test "a disposal that one person signed under two spellings still needs another"
   var state = made.state
   expect not disposals.find(state, id).is_approved()
 
-  disposals.approve(edit state, state.next_tx("cy", 0), id)
-  expect broken_by(state, :archivist, (draft, tx) => disposals.destroy(edit draft, tx, id)) is none
+  disposals.approve(edit state, state.next_tx("cy", 0), id, access.roster())
+  expect broken_by(
+    state,
+    :archivist,
+    (draft, tx) => disposals.destroy(edit draft, tx, id, access.roster()),
+  ) is none
 }
 
 test "a record that isn't due can't be slipped into a disposal as it's carried out" {
@@ -427,7 +439,7 @@ test "a disposal can only be withdrawn or rejected while any of its signers is u
   listed: List<Text> = ["ann", "bo", "cy", "max"]
   missing = each("ann", "bo", "cy")
   var destroyed = copy state
-  disposals.destroy(edit destroyed, state.next_tx("max", 0), id)
+  disposals.destroy(edit destroyed, state.next_tx("max", 0), id, access.roster())
 
   with settings.Given = settings.give(Roster(listed.filter(name => name != missing))) {
     unlisted = "nothing is approved or destroyed while a signer is unlisted"
@@ -452,14 +464,14 @@ test "a disposal ends as destroyed just when its records are" {
   not_ended = "destroying a record ends its disposal as destroyed"
   expect broken_by_destroying(state, [box, folder], id) == not_ended
   expect broken_by(state, :archivist, (draft, tx) => {
-    disposals.destroy(edit draft, tx, id)
+    disposals.destroy(edit draft, tx, id, access.roster())
     draft.end(id, :withdrawn, stamp)
   }) == not_ended
 
   kept = "a disposal ends as destroyed only if its records are"
   expect broken_by_recorded(state, :archivist, draft => draft.end(id, :destroyed, stamp)) == kept
   expect broken_by(state, :archivist, (draft, tx) => {
-    disposals.destroy(edit draft, tx, id)
+    disposals.destroy(edit draft, tx, id, access.roster())
     _ = draft.records.update(box, record => { record.destroyed_by = none })
   }) == kept
 }
@@ -520,10 +532,10 @@ fn Act.taken(self) -> (State, State, Duty) {
     :lift => holds.lift(edit after, tx, hold, "Settled")
     :propose => { _ = disposals.propose(edit after, edit tx, other) }
     :propose_run => { _ = runs.propose(edit after, edit tx, "Spring", other) }
-    :approve => disposals.approve(edit after, tx, id)
+    :approve => disposals.approve(edit after, tx, id, access.roster())
     :reject => disposals.reject(edit after, tx, id, "No")
     :withdraw => disposals.withdraw(edit after, tx, id, "Oops")
-    :destroy => disposals.destroy(edit after, tx, id)
+    :destroy => disposals.destroy(edit after, tx, id, access.roster())
   }
 
   (

@@ -85,7 +85,7 @@ fn approve(
 ) -> Response {
   bodies.refuse_unless_empty(body, fields)
   database.write(request, approver.caller, (state, tx) => {
-    disposals.approve(edit state, tx, id)
+    disposals.approve(edit state, tx, id, access.roster())
     http.json_of(200, current(state, id))
   })
 }
@@ -115,7 +115,7 @@ fn destroy(
 ) -> Response {
   bodies.refuse_unless_empty(body, fields)
   database.write(request, archivist.caller, (state, tx) => {
-    disposals.destroy(edit state, tx, id)
+    disposals.destroy(edit state, tx, id, access.roster())
     http.json_of(200, current(state, id))
   })
 }

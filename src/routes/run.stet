@@ -5,7 +5,7 @@ import server/http { Body, Created, Later, Reply, Request, Response, SignedIn }
 import server/verbs { Verbs }
 import ../access { Approver, Archivist }
 import ../catalog { RecordId, Title }
-import ../disposals { Status }
+import ../disposals { Status, Step }
 import ../history { Stamp }
 import ../runs { Run, RunId }
 import ../state { database, State }
@@ -72,21 +72,15 @@ fn approve(
   fields: Later<NoFields>,
 ) -> Response {
   bodies.refuse_unless_empty(body, fields)
-  database.write(request, approver.caller, (state, tx) => {
-    http.json_of(200, runs.approve(edit state, tx, id))
-  })
+  advance(approver.caller, request, id, :approve)
 }
 
 fn reject(approver: Approver, request: Request, id: Str, why: Explanation) -> Response {
-  database.write(request, approver.caller, (state, tx) => {
-    http.json_of(200, runs.reject(edit state, tx, id, why.reason))
-  })
+  advance(approver.caller, request, id, :reject(why.reason))
 }
 
 fn withdraw(archivist: Archivist, request: Request, id: Str, why: Explanation) -> Response {
-  database.write(request, archivist.caller, (state, tx) => {
-    http.json_of(200, runs.withdraw(edit state, tx, id, why.reason))
-  })
+  advance(archivist.caller, request, id, :withdraw(why.reason))
 }
 
 fn destroy(
@@ -97,7 +91,11 @@ fn destroy(
   fields: Later<NoFields>,
 ) -> Response {
   bodies.refuse_unless_empty(body, fields)
-  database.write(request, archivist.caller, (state, tx) => {
-    http.json_of(200, runs.destroy(edit state, tx, id))
+  advance(archivist.caller, request, id, :destroy)
+}
+
+fn advance(caller: SignedIn<Text>, request: Request, id: Str, step: Step) -> Response {
+  database.write(request, caller, (state, tx) => {
+    http.json_of(200, runs.advance(edit state, tx, id, step, access.roster()))
   })
 }
