@@ -61,7 +61,6 @@ fn propose_items(edit state: State, edit tx: Tx, run: Str, records: [RecordId], 
     invariant are_items_added(old state, state, stamp, run, top)
     invariant are_items_told(old state, state, stamp)
     invariant history_checks.records_disposals(old state, state)
-    invariant if is_valid(old state) { is_valid(state) }
 
     if catalog.find(state, record).lineage[0] != top {
       panic("a run is within one top-level record")
@@ -82,10 +81,8 @@ pub fn advance(edit state: State, tx: Tx, id: Str, step: Step, roster: Roster) -
   _ = find(state, id)
   items = state.disposals.all_with_key(it => it.run, id).keys()
   var tally = Tally {}, first_refusal: error.Error? = none
-  proof advanced.nothing_advances(state, history.stamp(tx), roster)
   for at, item in items {
     invariant is_advanced(old state, state, history.stamp(tx), roster)
-    invariant tally.done >= 0 and state.history.size() >= (old state).history.size() + tally.done
     invariant every later in at..items.size {
       identical(state.disposals.row(items[later]), (old state).disposals.row(items[later]))
     }

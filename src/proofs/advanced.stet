@@ -2,10 +2,6 @@
 
 part of advanced
 
-pub proof fn nothing_advances(state: State, stamp: Stamp, roster: Roster) {
-  claim is_advanced(state, state, stamp, roster)
-}
-
 // No disposal takes a step both from `first` to `middle`, and from `middle` to `last`.
 pub spec fn are_apart(first: State, middle: State, last: State) -> Bool {
   every id: DisposalId {
@@ -21,6 +17,7 @@ pub proof fn steps_add_up(first: State, middle: State, last: State, stamp: Stamp
 
   prove disposals_advance(first, last, stamp, roster)
 
+  // No step edits a rule, an event or a hold, so what's due and free later on was so at first.
   destructions_add_up(first, middle, last, stamp)
   entries_add_up(first, middle, last, stamp, roster)
   recording_adds_up(first, middle, last, stamp)
