@@ -36,6 +36,25 @@ as ann POST "/disposals/$disposal/destroy"
 as ann GET "/history?about=$box"
 ```
 
+## Disposing of many records in one run
+A run proposes each record, on or inside `within`, that could be proposed by itself now and isn't inside another of those. Each becomes an *item*: an ordinary disposal that shows its `run`, and can still be approved, ended or voided by itself.
+
+```sh
+run=$(as ann POST /runs "{\"name\":\"Spring\",\"within\":\"$collection\"}" | id)
+as bo GET "/runs/$run/records"  # the list to sign
+as bo POST "/runs/$run/approve"
+as cy POST "/runs/$run/approve"
+as ann POST "/runs/$run/destroy"  # {"done":870,"skipped":{"held":2}}
+as ann GET "/runs/$run/certificate"
+```
+
+- **Proposing** stops before the run would pass 10,000 records, or the limit on open disposals. If it takes nothing, it gets 409 `nothing_to_propose`. A run shows its `record_count`, and `left_out`, the due records that it didn't take, both as at the proposal. Its `statuses` counts its items as they are now.
+- **Approving, rejecting, withdrawing or destroying** a run acts on each open item that would accept that by itself. The rest stay open, and `skipped` counts them by their refusal. If all are skipped, the request gets a refusal of theirs, and if none is open, 409 `closed`.
+- **The list** of a run or a disposal has a line for each record that's still open, with `record`, `title`, `path` (its containers' titles, outermost first), `disposal`, `rule`, `triggered_on`, `keep_through` and `is_held`. An item's lines come together.
+- **The certificate** has a line for each record that was destroyed, with those fields as they stood then, apart from `is_held`. It adds `proposed`, `approvals` and `destroyed`. What was destroyed before there were certificates has `path` null.
+
+Once this release has destroyed something or proposed a run, an earlier one won't start on the data.
+
 ## When people are renamed or leave
 An open disposal can be approved or carried out only while its proposer, and everyone who has approved it, is listed in the tokens file. Otherwise both requests get 409 `signer_unlisted`, which names those who are missing. The disposal stays open with its signatures, so it can go on if they're listed again, or be withdrawn or rejected and proposed anew. Any role and any token count as listed, and so does a spelling that differs only in case or in characters that don't show.
 
@@ -57,6 +76,8 @@ An open disposal can be approved or carried out only while its proposer, and eve
 | approver | `POST /disposals/:id/approve` | none | Signs off |
 | approver | `POST /disposals/:id/reject` | `reason` | Ends a proposal, even an approved one |
 | archivist | `POST /disposals/:id/destroy` | none | Carries it out |
+| archivist | `POST /runs` | `name`, `within` | Proposes all that can be, on or inside a record |
+| as on a disposal | `POST /runs/:id/approve`, `/reject`, `/withdraw`, `/destroy` | as on a disposal | Acts on the run's open items |
 | legal | `POST /holds` | `record`, `reason` | Places a hold |
 | legal | `POST /holds/:id/lift` | `reason` | Lifts it |
 | any role | `GET /records` | `parent`? | Lists one level |
@@ -64,8 +85,11 @@ An open disposal can be approved or carried out only while its proposer, and eve
 | any role | `GET /records/:id/events`, `GET /rules` | | Lists a record's own events, or the rules |
 | any role | `GET /holds` | `blocking`? | Lists the holds in force, or those that block a record |
 | any role | `GET /disposals` | `within`? | Lists the open disposals |
-| any role | `GET /history` | `about`? | Lists every action, or those that name a record, rule, hold or disposal |
-| any role | `GET /records/:id`, `/rules/:id`, `/holds/:id`, `/disposals/:id` | | Shows one |
+| any role | `GET /runs` | | Lists all runs |
+| any role | `GET /runs/:id/records`, `/disposals/:id/records` | | Lists the records that are still open |
+| any role | `GET /runs/:id/certificate`, `/disposals/:id/certificate` | | Lists the records that were destroyed |
+| any role | `GET /history` | `about`? | Lists every action, or those that name a record, rule, hold, disposal or run |
+| any role | `GET /records/:id`, `/rules/:id`, `/holds/:id`, `/disposals/:id`, `/runs/:id` | | Shows one |
 | no token | `GET /healthz` | | Says that it's up |
 
 A period has to give at least one of its three numbers, which may be 0. An event can't be dated before 1000-01-01, but no other mistaken date in the past is noticed.
@@ -76,7 +100,9 @@ A record shows the rule that governs it, `triggered_on`, `keep_through`, `is_due
 
 Records nest up to 32 deep, and one move or disposal covers up to 10,000 of them, which takes up to 2 or 3 seconds. A top-level record can have up to 10,000 open disposals within it, since correcting its rule or event voids them all at once.
 
-The data is held in memory as well as on disk, and 300,000 records with their history took 220 MB. Once it takes 70% of the memory limit, archivists get 507 for every change, destruction included, which leaves room for holds. Restart the server with more memory, or with a larger `STET_MEMORY` if you set that.
+A request on a run of 10,000 items takes about a second, or up to 9 with the deepest nesting and the longest texts. Proposing also looks at every record inside `within`, which took 2.5 seconds for 300,000. Other writes wait meanwhile, and a request is stopped after 20 seconds, so past a million records, propose a part at a time.
+
+The data is held in memory as well as on disk, and 300,000 records with their history took 220 MB. Once it takes 70% of the memory limit, archivists get 507 for every change, destruction included, which leaves room for holds. That's tested as a request arrives, so with a small limit, one large run can still take that room. Restart the server with more memory, or with a larger `STET_MEMORY` if you set that.
 
 ## What's proved, checked and tested
 **Proved for every route,** and checked on every change as well:
@@ -89,13 +115,15 @@ The data is held in memory as well as on disk, and 300,000 records with their hi
 - A proposal never takes a top-level record past 10,000 open disposals.
 - The list of containers that each kept record, hold in force and open disposal stores is always right, and no record is in two open disposals.
 - A hold is placed and lifted, and a disposal is proposed, approved and ended, only in the caller's own name. Neither is otherwise edited or removed.
-- Every change to a record, rule, event, hold or disposal has an entry in the history, in the caller's name. That includes each record destroyed and each disposal voided, but what's inside a moved record has no entry of its own. Each entry is of the right kind and about the right thing, and none is edited or removed.
-- A retention rule is never edited, and a record never leaves the catalog. Once it's destroyed, its title, its place and its own rule and events never change.
+- A run is proposed in the caller's name, and is never edited or removed. No disposal joins or leaves it afterwards. A request on a run keeps every rule in this list, and changes nothing for an item that refuses it.
+- Every change to a record, rule, event, hold, disposal or run has an entry in the history, in the caller's name. That includes each record destroyed and each disposal voided, but what's inside a moved record has no entry of its own. Each entry is of the right kind and about the right thing, an item's entries name its run, and none is edited or removed.
+- A retention rule is never edited, and a record never leaves the catalog or gets another title. Once it's destroyed, its place and its own rule and events never change.
 
 **Where the proofs stop:**
 - They take the store, the clock and sign-in on trust. A person is a name in the tokens file, so someone who's listed under two names counts as two. That the server starts with just the names in that file, and which spellings count as one name, are only tested.
 - They start from saved data whose lists of containers are right. The server tests that as it starts, and it's proved that wrong lists can't pass.
 - They're about what's saved, and not about requests or replies. That a hold goes on the record that was asked for, say, is only tested.
+- A certificate is read from the history, closed disposals, destroyed records, rules and titles, which are proved never to change. That it's read rightly, with one line for each record destroyed, is only tested.
 - The rule and date in a destroyed record's entry are proved to be those that the server works out. That it works them out right is only tested, as are the reasons in the entries for lifting, rejecting and withdrawing.
 
 **Checked on every change, and not proved.** A change that fails one of these is refused whole:
@@ -103,4 +131,4 @@ The data is held in memory as well as on disk, and 300,000 records with their hi
 - A disposal is voided only by a change on, above or within it.
 - The history's numbers have no gaps, and a change doesn't say anything twice.
 
-**Only tested:** that fair requests are accepted, which refusal is given, that a held record can't be proposed or approved, that a write refuses a query or a body that it doesn't take, that a new rule's period has a number, what replies and lists show, and what happens in races, crashes and disk faults, and when memory is short. Generated steps compare the server's refusals, records, holds, disposals and history with a plain model's, and the scripts in test/ run the built program with the largest move, disposal and voiding, and with its memory full.
+**Only tested:** that fair requests are accepted, which refusal is given, that a held record can't be proposed or approved, that a write refuses a query or a body that it doesn't take, that a new rule's period has a number, which records a run takes and what its counts are, that a request on a run accepts just the items that would accept it by themselves, what replies and lists show, and what happens in races, crashes and disk faults, and when memory is short. Generated steps compare the server's refusals, records, holds, disposals, runs, lists, certificates and history with a plain model's. The scripts in test/ run the built program with the largest move, disposal, run and voiding, and with its memory full. slow/deepest_run.py, which the gate leaves out, takes a run to every limit at once.
