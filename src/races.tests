@@ -5,7 +5,7 @@ import tasks
 import server/scenarios { Reply }
 import ./contracts { Contracts, all_done, column, statuses_of, titles, try_on_run, try_run }
 import ./scene {
-  add_record, ann, approved_disposal, due_shelf, is_destroyed, object, outcome, person,
+  add_record, ann, approved_disposal, due_box, due_shelf, is_destroyed, object, outcome, person,
   propose_disposal, try_approve, try_destroy, try_move, with_server,
 }
 
@@ -125,6 +125,21 @@ test "when a hold and an item's own destruction race a run's, each record goes a
       } else {
         ["A", "A1", "A2", "B", "C", "Box 3", "E", "E1"]
       }
+  })
+}
+
+// This one is short, so that it's tried in many more orders.
+test "when a hold races the destruction of a run's only item, exactly one of them happens" {
+  with_server(() => {
+    box = due_box()
+    run = try_run(box).text_at("id")
+    for who in ["bo", "cy"] { expect try_on_run(who, run, "approve") == all_done(1) }
+    ends = simulate(
+      only: [],
+      () => tasks.all(() => outcome(try_hold(box)), () => try_on_run("ann", run, "destroy")),
+    )
+    expect ends.0 == if is_destroyed(box) { "409 destroyed" } else { "201" }
+    expect ends.1 == if is_destroyed(box) { all_done(1) } else { "409 held" }
   })
 }
 
