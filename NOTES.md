@@ -1,9 +1,7 @@
 # Notes
 
 ## Open questions about the spec
-**Should a run look above `within`?** It takes a record that "isn't inside another that could" be proposed, and only the records on or inside `within` count as such others. So a run within one folder of a box that's wholly due takes that folder. Instead, it could take nothing.
-
-**Should an older destruction show its path after all?** Its certificate has `path` null, as the owner asked. But a destroyed record has always kept its list of containers, and titles never change, so the true path could be shown.
+**Should correcting a title void an open disposal?** It doesn't, since the disposal still covers the same records, in the same place, under the same rules and events. So its list, and then its certificate, can show a title that the approvers didn't see, and only the history about that record says so. Instead, a correction could void the disposals around it, as a move does.
 
 ## What must always hold
 1. Nothing is destroyed before its period has run, and a record whose trigger hasn't happened is never due.
@@ -19,6 +17,8 @@
 11. Nothing joins a run once it's proposed, and a request on a run does nothing that would be refused on an item by itself.
 12. A certificate lists exactly the records destroyed under it, once each, and a line never changes afterwards.
 13. A request on a run is saved whole or not at all, even in a crash.
+14. Only an archivist changes a title, and each change is in the history with the old title and the new.
+15. A correction of a title never changes when a record is due, or whether it's held.
 
 ## Other rules
 - An event counts for the record that it's entered on and for those inside it, but it stops at a record that has its own rule, which needs an event of its own. If several count, the period runs from the latest. So a folder with no event of its own is due at once if it's filed or moved into a box that's due, and a later event above a record's own rule doesn't delay it.
@@ -32,6 +32,7 @@
 - A saved event that's dated before the year 1000 still counts, and can be corrected or retracted. Entering its date again is refused.
 - A rule can't be edited. Enter a new one, and give it to the records.
 - A record is in at most one open disposal, which takes exactly two approvals. Any archivist may withdraw it or carry it out, and anyone in legal may lift any hold.
+- A run doesn't look above `within`, so a run within one folder of a box that's wholly due takes that folder.
 - A run goes through a container's contents in the order that they were first entered, and finishes each before the next. It stops at the first item that would take it past a limit, even if a later one would fit.
 - A run's `left_out` counts each record whose own period has run, even if it's held, already proposed or holds something that isn't due.
 - A run within a destroyed record gets 409 `destroyed`. One that the limit on open disposals leaves no room for gets 409 `nothing_to_propose`.
@@ -39,6 +40,7 @@
 - An item's entries in the history name its run, even if it was acted on by itself. A run's own entry is also found by its `within`.
 - A line's `is_held` is its record's, so a line can be free while a hold on another blocks their item.
 - A certificate is in the order of destruction, so new lines only ever come at its end.
+- A certificate's `path` has the titles as they were at the destruction, even if a container's is corrected afterwards.
 - A destroyed record can still be read by its id, with its title and last parent. It's left out of lists, and refuses every action.
 - If several refusals apply, the reply names the first of these: a missing duty, short memory, a query on a write, a body that can't be read, that the record is destroyed or the disposal closed, that a signer is unlisted, what's wrong with the request or its approvals, a hold, that it isn't due, that it's already proposed, and last that there are too many open disposals. But a move names a hold before it says that it's too large or too deep.
 - The history has everything that changed the archive, and no reads or refused requests.
