@@ -98,6 +98,16 @@ pub fn add(edit state: State, edit tx: Tx, title: Title, parent: RecordId?) -> R
   id
 }
 
+// This voids no disposal, since each still covers the same records on the same terms.
+pub fn retitle(edit state: State, tx: Tx, id: Str, title: Title) {
+  record = find_kept(state, id)
+  if record.title == title { return }
+
+  state.records.put(id, Record { ..record, title })
+  entry = history.RecordRetitled { record: id, from: record.title, to: title }
+  history.add(edit state, tx, :record_retitled(entry))
+}
+
 // Moves a record, with all that's inside it, into `parent` or else to the top level.
 pub fn move(edit state: State, tx: Tx, id: Str, parent: RecordId?) {
   claim if succeeds and is_valid(old state) { is_valid(state) }

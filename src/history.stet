@@ -40,11 +40,13 @@ pub type Action =
   | disposal_carried_out(DisposalNote)
   | record_destroyed(RecordDestroyed)
   | run_proposed(RunProposed)
+  | record_retitled(RecordRetitled)
 
 pub Action is Json { tag = :member("action") }
 
 pub data RecordAdded { record: RecordId, title: Text, parent: RecordId? }
 pub data RecordMoved { record: RecordId, from: RecordId?, to: RecordId? }
+pub data RecordRetitled { record: RecordId, from: Text, to: Text }
 pub data RuleAdded { rule: RuleId, terms: Rule }
 pub data RuleSet { record: RecordId, rule: RuleId? }
 pub data Event { record: RecordId, trigger: Text, date: Date }
@@ -72,6 +74,7 @@ fn Action.subjects(self) -> List<Text> {
   match self {
     :record_added(added) => [added.record] + listed(added.parent)
     :record_moved(moved) => [moved.record] + listed(moved.from) + listed(moved.to)
+    :record_retitled(retitled) => [retitled.record]
     :rule_added(added) => [added.rule]
     :rule_set(set) => [set.record] + listed(set.rule)
     :event_entered(event) | :event_retracted(event) => [event.record]

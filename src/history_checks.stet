@@ -32,6 +32,12 @@ pub fn is_true(action: Action, before: State, after: State) -> Bool {
       and was.parent() == moved.from
       and now.parent() == moved.to
       and moved.from != moved.to
+    :record_retitled(retitled) => before.records.get(retitled.record) is some(was)
+      and after.records.get(retitled.record) is some(now)
+      and now == Record { ..was, title: now.title }
+      and was.title == retitled.from
+      and now.title == retitled.to
+      and retitled.from != retitled.to
     :record_destroyed(destroyed) => before.records.get(destroyed.record) is some(was)
       and was.destroyed_by is none
       and after.records.get(destroyed.record) == Record { ..was, destroyed_by: destroyed.disposal }
@@ -112,6 +118,7 @@ pub fn row_of(action: Action) -> Row {
   match action {
     :record_added(added) => :record(added.record)
     :record_moved(moved) => :record(moved.record)
+    :record_retitled(retitled) => :record(retitled.record)
     :record_destroyed(destroyed) => :record(destroyed.record)
     :rule_added(added) => :rule(added.rule)
     :rule_set(set) => :own_rule(set.record)

@@ -5,7 +5,7 @@ import time
 import ./access { Duty, Roster, person_key }
 import ./catalog { Lineage, Record }
 import ./disposals { Disposal }
-import ./history { Stamp }
+import ./history { RecordRetitled, Stamp }
 import ./holds { Hold }
 import ./schedule
 import ./state { State }
@@ -64,12 +64,16 @@ pub fn records_stay(before: State, after: State) -> Bool {
   })
 }
 
-// A certificate looks up the titles of a destroyed record's containers, which may still be kept.
-pub fn titles_stay(before: State, after: State) -> Bool {
-  after.records.all_changes(
-    before.records,
-    (_, was, now) => was is none or now?.title == was?.title,
-  )
+// Any other action would need an entry of its own, so a change that corrects a title does no more.
+pub fn titles_change_alone(before: State, after: State) -> Bool {
+  after.records.all_changes(before.records, (record, was, now) => {
+    from = was?.title else return true
+    to = now?.title else return true
+    from == to
+      or (after.history.size() == before.history.size() + 1
+        and after.history.get(after.history.size()) is some(entry)
+        and entry.action == :record_retitled(RecordRetitled { record, from, to }))
+  })
 }
 
 pub fn destroyed_keep_their_terms(before: State, after: State) -> Bool {

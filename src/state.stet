@@ -55,10 +55,6 @@ pub State is saved_state.Stored {
     )
     proved require kept_records_stay
 
-    titles_stay = safeguards.titles_stay(before, after)
-    kept_titles_stay = tx.keeps_rule("a record's title never changes", titles_stay)
-    proved require kept_titles_stay
-
     keep_terms = safeguards.destroyed_keep_their_terms(before, after)
     kept_keep_terms = tx.keeps_rule("a destroyed record keeps its own rule and events", keep_terms)
     proved require kept_keep_terms
@@ -159,6 +155,13 @@ pub State is saved_state.Stored {
 
     is_counted = recorded.size == after.history.size() - before.history.size()
     tx.guard_rule("the history has no gaps, and says nothing twice", is_counted)
+
+    titles_alone = safeguards.titles_change_alone(before, after)
+    kept_titles_alone = tx.keeps_rule(
+      "a title changes by itself, and the history has the old and the new",
+      titles_alone,
+    )
+    proved require kept_titles_alone
 
     // These never run. They're proved of every change from a valid state: the server starts on
     // one, and the first line says that it stays so. Only tests that break rules on purpose skip

@@ -7,8 +7,8 @@ import ./access { Duty, Roster }
 import ./catalog { Record }
 import ./disposals { Disposal }
 import ./history {
-  Action, DisposalNote, Event, HoldNote, RecordAdded, RecordDestroyed, RecordMoved, RuleAdded,
-  RuleSet, RunProposed,
+  Action, DisposalNote, Event, HoldNote, RecordAdded, RecordDestroyed, RecordMoved, RecordRetitled,
+  RuleAdded, RuleSet, RunProposed,
 }
 import ./holds { Hold }
 import ./period
@@ -108,11 +108,35 @@ test "a record can't vanish, or disagree with its parent about where it is" {
   }) == "a record's lineage is its parent's, and then itself"
 }
 
-test "a record can't be renamed" {
-  Shelf { state: before, box, .. } = shelf()
-  expect broken_by_recorded(before, :archivist, state => {
+test "a title can't change without its entry, or along with anything else" {
+  Shelf { state: before, box, folder, .. } = shelf()
+  expect broken_by(before, :archivist, (state, tx) => {
+    _ = catalog.add(edit state, edit tx, "Other", none)
     _ = state.records.update(box, record => { record.title = "Crate" })
-  }) == "a record's title never changes"
+  }) == "each row that changes has its own entry in the history"
+
+  expect broken_by(before, :archivist, (state, tx) => {
+    schedule.retract_event(edit state, tx, box, "closed")
+    catalog.retitle(edit state, tx, box, "Crate")
+  }) == "a title changes by itself, and the history has the old and the new"
+
+  expect broken_by(before, :archivist, (state, tx) => {
+    catalog.retitle(edit state, tx, box, "Crate")
+    state.events.remove((box, "closed"))
+  }) == "each row that changes has its own entry in the history"
+
+  expect broken_by(before, :archivist, (state, tx) => {
+    catalog.retitle(edit state, tx, folder, "File")
+    _ = state.records.update(folder, record => { record.lineage = [folder] })
+  }) == "each entry in the history says what its change did"
+}
+
+test "the history can't have a correction that wasn't made" {
+  Shelf { state: before, box, .. } = shelf()
+  (from, to) = each(("Box", "Crate"), ("Crate", "Box"), ("Box", "Box"))
+  expect broken_by(before, :archivist, (state, tx) => {
+    history.add(edit state, tx, :record_retitled(RecordRetitled { record: box, from, to }))
+  }) == "each entry in the history says what its change did"
 }
 
 test "a retention rule can't be shortened" {
@@ -488,6 +512,7 @@ test "a disposal isn't voided by a change somewhere else" {
 type Act =
   | add
   | move
+  | retitle
   | add_rule
   | set_rule
   | enter
@@ -522,6 +547,7 @@ fn Act.taken(self) -> (State, State, Duty) {
   match self {
     :add => { _ = catalog.add(edit after, edit tx, "Letter", folder) }
     :move => catalog.move(edit after, tx, box, other)
+    :retitle => catalog.retitle(edit after, tx, box, "Crate")
     :add_rule => {
       _ = retention.add_rule(edit after, edit tx, retention.find_rule(before, rule))
     }
@@ -604,6 +630,12 @@ fn misstatements(action: Action) -> List<Action> {
       :record_moved(RecordMoved { ..it, from: "x" }),
       :record_moved(RecordMoved { ..it, to: "x" }),
       :record_added(RecordAdded { record: it.record, title: "Box", parent: it.to }),
+    ]
+    :record_retitled(it) => [
+      :record_retitled(RecordRetitled { ..it, record: "x" }),
+      :record_retitled(RecordRetitled { ..it, from: "x" }),
+      :record_retitled(RecordRetitled { ..it, to: "x" }),
+      :record_added(RecordAdded { record: it.record, title: it.to, parent: none }),
     ]
     :record_destroyed(it) => [
       :record_destroyed(RecordDestroyed { ..it, record: "x" }),
