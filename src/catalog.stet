@@ -108,6 +108,15 @@ pub fn retitle(edit state: State, tx: Tx, id: Str, title: Title) {
   history.add(edit state, tx, :record_retitled(entry))
 }
 
+// The title that a record had when the history gained the entry with this number. That's the one
+// that its next correction replaced, if there has been one.
+pub fn title_at(state: State, id: Str, number: Int) -> Text {
+  next = state.history.all_with_key(it => it.retitled, id).after(number).first()
+    else return find(state, id).title
+  :record_retitled(retitled) = next.value().action else panic("the index has only corrections")
+  retitled.from
+}
+
 // Moves a record, with all that's inside it, into `parent` or else to the top level.
 pub fn move(edit state: State, tx: Tx, id: Str, parent: RecordId?) {
   claim if succeeds and is_valid(old state) { is_valid(state) }

@@ -94,11 +94,14 @@ fn Action.subjects(self) -> List<Text> {
 fn listed(id: Text?) -> List<Text> { [id else return []] }
 
 pub data Entry { stamp: Stamp, action: Action }
-pub data EntryIndexes { about: store.Index<Text> }
+
+// `retitled` finds just the corrections of a record's title.
+pub data EntryIndexes { about: store.Index<Text>, retitled: store.Index<RecordId> }
 
 pub EntryIndexes is store.Indexes<Int, Entry> {
   fn add_keys(edit self, _number: Int, entry: Entry) {
     for id in entry.action.subjects() { @about.add(id) }
+    if entry.action is :record_retitled(retitled) { @retitled.add(retitled.record) }
   }
 }
 

@@ -24,10 +24,8 @@ pub fn add_routes(edit router: http.Router<Text>) {
 
 data Wanted is http.Query { from: Text = "", limit: PageSize = pages.usual_size }
 
-// The titles of a record's containers, from the outermost inward.
-fn path_of(state: State, record: Record) -> List<Text> {
-  record.lineage[..record.lineage.size - 1].map(id => Text(catalog.find(state, id).title))
-}
+// A record's containers, from the outermost inward.
+fn containers_of(record: Record) -> [RecordId] { record.lineage[..record.lineage.size - 1] }
 
 // ## What's still open
 
@@ -52,7 +50,7 @@ fn open_line(state: State, disposal: Str, id: Str, record: Record) -> OpenLine {
   OpenLine {
     record: id,
     title: record.title,
-    path: path_of(state, record),
+    path: containers_of(record).map(container => Text(catalog.find(state, container).title)),
     disposal,
     rule: rules.view(governing.id, governing.rule),
     triggered_on,
@@ -116,9 +114,10 @@ data CertifiedLine {
 
 CertifiedLine is Json { writes_null = true }
 
-// A line mustn't change, so this reads only what `State.rules` keeps from changing: an entry in the
-// history, a closed disposal, a destroyed record, a rule's terms, and titles.
-fn certified_line(state: State, entry: RecordDestroyed) -> CertifiedLine {
+// A line mustn't change, so this reads what `State.rules` keeps from changing: the history, a
+// closed disposal, a destroyed record and a rule's terms. A container may still be kept, and be
+// corrected, so its title is taken as at the entry.
+fn certified_line(state: State, number: Int, entry: RecordDestroyed) -> CertifiedLine {
   record = catalog.find(state, entry.record)
   rule = retention.find_rule(state, entry.rule)
   disposal = disposals.find(state, entry.disposal)
@@ -126,7 +125,11 @@ fn certified_line(state: State, entry: RecordDestroyed) -> CertifiedLine {
   CertifiedLine {
     record: entry.record,
     title: record.title,
-    path: if ending.certifies_paths { some(path_of(state, record)) } else { none },
+    path: if ending.certifies_paths {
+      some(containers_of(record).map(container => catalog.title_at(state, container, number)))
+    } else {
+      none
+    },
     disposal: entry.disposal,
     rule: rules.view(entry.rule, rule),
     triggered_on: entry.triggered_on,
@@ -140,9 +143,9 @@ fn certified_line(state: State, entry: RecordDestroyed) -> CertifiedLine {
 // The history has one entry for each destroyed record, and those of a disposal are together.
 fn certified_lines(state: State, about: Str, wanted: Wanted) -> Page<CertifiedLine> {
   entries = state.history.all_with_key(it => it.about, about)
-  Page(entries.page(wanted.from, wanted.limit, (_, entry) => {
+  Page(entries.page(wanted.from, wanted.limit, (number, entry) => {
     :record_destroyed(destroyed) = entry.action else return none
-    some(certified_line(state, destroyed))
+    some(certified_line(state, number, destroyed))
   }))
 }
 

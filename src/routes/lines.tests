@@ -102,7 +102,7 @@ test "what was destroyed before there were certificates has no path" {
 
   triggered_on = Date { year: 1960, month: 6, day: 30 }
   entry = RecordDestroyed { record: "box", disposal: "old", rule: "rule", triggered_on }
-  line = json.encode(certified_line(state, entry))
+  line = json.encode(certified_line(state, 1, entry))
   expect line.contains(`"path":null`) and line.contains(`"keep_through":"1967-06-30"`)
 }
 
