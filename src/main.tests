@@ -6,7 +6,8 @@ import server/scenarios
 import ./contracts { all_done, try_on_run, try_run }
 import ./scene {
   add_record, add_rule, ann, enter_event, give_rule, place_hold, due_shelf, propose_disposal,
-  try_approve, approved_disposal, try_destroy, try_lift, try_move, object, person, with_server,
+  try_approve, approved_disposal, try_destroy, try_lift, try_move, try_retitle, object, person,
+  with_server,
 }
 
 with scenarios
@@ -18,6 +19,7 @@ fn set_up(name: Str) -> Customer {
   give_rule(box, add_rule("closed", `{"years":1}`))
   enter_event(box, "closed", "2020-01-01")
   expect try_move(add_record(), box) == "200"
+  expect try_retitle(add_record(), "Letters") == "200"
   expect try_lift(place_hold(box)) == "200"
   _ = place_hold(add_record())
   expect try_approve("cy", propose_disposal(due_shelf().box)) == "200"

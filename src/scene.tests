@@ -87,6 +87,10 @@ pub fn enter_event(record: Str, trigger: Str, date: Str) {
 
 pub fn is_due(record: Str) -> Bool { ann().get("/records/{record}").json_at("is_due") == "true" }
 
+pub fn try_retitle(record: Str, title: Str) -> Text {
+  outcome(ann().put("/records/{record}/title", object("title", title)))
+}
+
 pub fn try_move(record: Str, parent: Str) -> Text {
   outcome(ann().put("/records/{record}/parent", object("parent", parent)))
 }

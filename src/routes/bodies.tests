@@ -15,6 +15,7 @@ test "every write refuses a query, and is accepted without one" {
     why = object("reason", "Settled")
     writes: List<(Text, Text, Text, Text)> = [
       ("ann", "POST", "/records", object("title", "Box")),
+      ("ann", "PUT", "/records/{box}/title", object("title", "Crate")),
       ("ann", "PUT", "/records/{box}/parent", object("parent", other)),
       ("ann", "DELETE", "/records/{box}/parent", ""),
       ("ann", "POST", "/rules", `{"name":"Keep","trigger":"closed","period":{"days":1}}`),

@@ -20,6 +20,7 @@ pub fn add_routes(edit router: http.Router<Text>) {
   router.read("GET /records/:id", show)
   router.read("GET /schedule", search)
   router.write("POST /records", add)
+  router.write("PUT /records/:id/title", retitle)
   router.write("PUT /records/:id/parent", move_inside)
   router.write("DELETE /records/:id/parent", move_to_top)
 }
@@ -109,6 +110,15 @@ fn add(archivist: Archivist, request: Request, new: NewRecord) -> Response {
   database.write(request, archivist.caller, (state, tx) => {
     id = catalog.add(edit state, edit tx, new.title, new.parent)
     Created(current(state, id, tx.now)).respond()
+  })
+}
+
+data Correction is Json { title: Title }
+
+fn retitle(archivist: Archivist, request: Request, id: Str, correction: Correction) -> Response {
+  database.write(request, archivist.caller, (state, tx) => {
+    catalog.retitle(edit state, tx, id, correction.title)
+    http.json_of(200, current(state, id, tx.now))
   })
 }
 
