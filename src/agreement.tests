@@ -34,6 +34,7 @@ type Verb = approve(Signer) | reject | withdraw | destroy
 
 type Step =
   | add(Pick?)
+  | retitle(Pick, Pick)  // The first record gets the title that the second was entered with.
   | move(Pick, Pick?)
   | set_rule(Pick, Kind?)
   | enter(Pick, Kind, Week, DaysLater)
@@ -128,6 +129,11 @@ fn Pair.perform(edit self, step: Step) {
         .put("parent", parent.map(at => copy @records[at]))
       made = agree(@model.add(parent), ann().post("/records", body.finish()))
       @records += made
+    }
+    :retitle(pick, like) => {
+      title = model.title_of(like)
+      reply = ann().put("{@path(pick)}/title", object("title", title))
+      _ = agree(@model.retitle(@record(pick), title), reply)
     }
     :move(pick, to) => {
       path = "{@path(pick)}/parent"
@@ -288,7 +294,9 @@ fn Pair.compare_history(edit self) {
 // Expects each entry to be found by every id that it names, and by no other.
 fn Pair.compare_subjects(self) {
   for at, id in @records {
-    @expect_about(id, deed => [deed.record, deed.parent, deed.from, deed.to, deed.within].has(at))
+    @expect_about(id, deed => {
+      [deed.record, deed.parent, deed.within].has(at) or [deed.from, deed.to].has(:parent(at))
+    })
   }
 
   for kind in Kind.all { @expect_about(@rules[Int(kind)], deed => deed.rule == kind) }
@@ -346,6 +354,13 @@ fn Pair.expect_lines(self, path: Str, items: [Int]) {
   expect certified == order.flat_map(at => @model.proposals[at].certificate)
 }
 
+// Generated steps would seldom correct a container of something that's already destroyed.
+fn Pair.retitle_all_and_compare(edit self) {
+  for pick in 0..min(@records.size, 8) { @perform(:retitle(pick, 7 - pick)) }
+  @compare()
+  @compare_lines()
+}
+
 // Two boxes in a collection that's due, and a folder in the first box.
 const opening: List<Step> = [
   :add(none),
@@ -394,6 +409,7 @@ test "the server agrees with a plain model" (first: Pick, steps: Steps) with sce
 
     pair.compare()
     pair.compare_lines()
+    pair.retitle_all_and_compare()
     pair.compare_subjects()
   })
 }
@@ -427,6 +443,7 @@ test "runs agree with the plain model" (earlier: FewSteps, later: FewSteps) with
       pair.compare_lines()
     }
 
+    pair.retitle_all_and_compare()
     pair.compare_subjects()
   })
 }

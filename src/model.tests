@@ -48,6 +48,7 @@ pub table Kind | trigger: Str | years: Int | months: Int | days: Int {
 }
 
 pub data Item {
+  title: Text,
   parent: Int?,
   rule: Kind? = none,
   events: Map<Text, Day> = Map(),
@@ -88,14 +89,18 @@ pub data Run { within: Int, proposer: Text, record_count: Int, left_out: Int }
 // Who makes every change to the catalog.
 const archivist = "ann"
 
+// What a move or a correction goes from, or to.
+pub type Changed = parent(Int) | title(Text)
+pub Changed is Json { tag = :untagged }
+
 // An entry in the history. It has the fields of the server's, with a position in place of each id.
 pub data Deed is Json {
   action: Text,
   by: Text = archivist,
   record: Int? = none,
   parent: Int? = none,
-  from: Int? = none,
-  to: Int? = none,
+  from: Changed? = none,
+  to: Changed? = none,
   rule: Kind? = none,
   trigger: Text? = none,
   date: Text? = none,
@@ -215,8 +220,22 @@ pub type Verdict = refused(Refusal) | idle | done
 pub fn Model.add(edit self, parent: Int?) -> Verdict {
   if parent is some(record) and @items[record].is_destroyed() { return :refused(:destroyed) }
   @deeds.push(Deed { action: "record_added", record: @items.size, parent })
-  @items.push(Item { parent })
+  @items.push(Item { title: title_of(@items.size), parent })
   @void_around(@items.size - 1)
+  :done
+}
+
+pub fn Model.retitle(edit self, record: Int, title: Str) -> Verdict {
+  if @items[record].is_destroyed() { return :refused(:destroyed) }
+  if @items[record].title == title { return :idle }
+  @deeds.push(Deed {
+    action: "record_retitled",
+    record,
+    from: :title(@items[record].title),
+    to: :title(title),
+  })
+
+  @items[record].title = title
   :done
 }
 
@@ -226,7 +245,14 @@ pub fn Model.move(edit self, record: Int, parent: Int?) -> Verdict {
   if parent is some(to) and @contains(record, to) { return :refused(:cycle) }
   if @items[record].parent == parent { return :idle }
   if @is_held(record) { return :refused(:held) }
-  @deeds.push(Deed { action: "record_moved", record, from: @items[record].parent, to: parent })
+  from = @items[record].parent.map(at => Changed.parent(at))
+  @deeds.push(Deed {
+    action: "record_moved",
+    record,
+    from,
+    to: parent.map(at => Changed.parent(at)),
+  })
+
   @void_around(record)
   @items[record].parent = parent
   @void_around(record)
@@ -450,6 +476,7 @@ fn signature(by: Text?) -> Signature? { Signature { by: try by } }
 
 pub data ShownRecord is Json {
   id: Int,
+  title: Text,
   parent: Int?,
   rule: Inherited? = none,
   triggered_on: Text? = none,
@@ -460,11 +487,12 @@ pub data ShownRecord is Json {
 }
 
 pub fn Model.shown_record(self, id: Int) -> ShownRecord {
-  Item { parent, destroyed_by, .. } = @items[id]
-  if destroyed_by is not none { return ShownRecord { id, parent, destroyed_by } }
+  Item { title, parent, destroyed_by, .. } = @items[id]
+  if destroyed_by is not none { return ShownRecord { id, title, parent, destroyed_by } }
   fact = @fact(id)
   ShownRecord {
     id,
+    title,
     parent,
     rule: fact.rule,
     triggered_on: fact.start?.written(),
@@ -527,6 +555,7 @@ pub fn Model.shown_run(self, id: Int) -> ShownRun {
   ShownRun { id, within, proposed: Signature { by: proposer }, record_count, left_out, statuses }
 }
 
+// The title that a record is entered with.
 pub fn title_of(record: Int) -> Text { "Papers {record}" }
 
 pub data NamedRule { id: Kind }
@@ -550,8 +579,8 @@ pub fn Model.open_lines(self, disposal: Int) -> List<ShownLine> {
   if not @proposals[disposal].is_open() { return [] }
   @proposals[disposal].facts.map(fact => ShownLine {
     record: fact.record,
-    title: title_of(fact.record),
-    path: @containers(fact.record).map(container => title_of(container)),
+    title: @items[fact.record].title,
+    path: @containers(fact.record).map(container => copy @items[container].title),
     disposal,
     rule: fact.rule.map(rule => NamedRule { id: rule.id }),
     triggered_on: fact.start?.written(),

@@ -6,7 +6,7 @@ import server/scenarios { Reply }
 import ./contracts { Contracts, all_done, column, statuses_of, titles, try_on_run, try_run }
 import ./scene {
   add_record, ann, approved_disposal, due_box, due_shelf, is_destroyed, object, outcome, person,
-  propose_disposal, try_approve, try_destroy, try_move, with_server,
+  propose_disposal, try_approve, try_destroy, try_move, try_retitle, with_server,
 }
 
 with scenarios
@@ -37,6 +37,35 @@ test "a record that's moved into a box as it's destroyed doesn't go with it" {
     expect ends
       == if is_destroyed(shelf.box) { ("409 destroyed", "200") } else { ("200", "409 closed") }
     expect not is_destroyed(stray)
+  })
+}
+
+test "corrections that arrive together each record the title that they replaced" {
+  with_server(() => {
+    box = add_record()
+    sent = ["Crate", "Carton"]
+    ends = simulate(only: [], () => tasks.map_index(2, i => try_retitle(box, sent[i])))
+    expect ends == ["200", "200"]
+
+    history = ann().get("/history?about={box}")
+    (first, last) = (history.text_at("items.1.to"), history.text_at("items.2.to"))
+    expect history.text_at("items.1.from") == "Papers" and history.text_at("items.2.from") == first
+    expect first != last and ann().get("/records/{box}").text_at("title") == last
+  })
+}
+
+test "when a correction races a destruction inside it, the certificate follows the history" {
+  with_server(() => {
+    box = due_box()
+    id = approved_disposal(add_record(inside: box))
+    ends =
+      simulate(only: [], () => tasks.all(() => try_retitle(box, "Crate"), () => try_destroy(id)))
+    expect ends == ("200", "200")
+
+    history = ann().get("/history")
+    last = history.text_at("items.{history.int_at("items.size") - 1}.action")
+    expect ann().get("/disposals/{id}/certificate").text_at("items.0.path.0")
+      == if last == "record_retitled" { "Papers" } else { "Crate" }
   })
 }
 
@@ -89,6 +118,16 @@ test "whatever fails, a destruction and its history are saved whole, and once" {
 
     expect client.post("/disposals/{id}/destroy", "").status() == 200
     expect ann().get("/history?about={id}").int_at("items.size") == 6
+  })
+}
+
+test "whatever fails, a correction is saved with its entry or not at all" {
+  with_server(() => {
+    box = add_record()
+    reply = simulate(() => ann().put("/records/{box}/title", object("title", "Crate")))
+    is_saved = ann().get("/records/{box}").text_at("title") == "Crate"
+    expect is_saved or reply.end is not :status(200)
+    expect ann().get("/history?about={box}").int_at("items.size") == if is_saved { 2 } else { 1 }
   })
 }
 
