@@ -1,7 +1,7 @@
 #!/usr/bin/env python3
 """Runs the largest move and disposal that the limits allow through the built server."""
 from support.archive import (
-    LONGEST_REASON, MAX_BATCH, add, add_chain, add_rule, call, for_each, make_due, propose, start, timed,
+    LONGEST_REASON, MAX_BATCH, add, add_chain, add_rule, call, for_each, make_due, propose, read_all, start, timed,
 )
 
 server = start()
@@ -31,10 +31,16 @@ try:
     for approver in ["bo", "cy"]:
         call(approver, "POST", f"{path}/approve")
 
+    as_destroyed = "d" * 500
+    timed("retitle", "ann", "PUT", f"/records/{elsewhere}/title", {"title": as_destroyed})
+
     hold = call("lee", "POST", "/holds", {"record": leaves[-1], "reason": LONGEST_REASON}, 201)["id"]
     assert call("ann", "POST", f"{path}/destroy", status=409)["error"] == "held"
     call("lee", "POST", f"/holds/{hold}/lift", {"reason": LONGEST_REASON})
     timed("destroy", "ann", "POST", f"{path}/destroy")
+
+    # Every line's path starts with this container, however often it's corrected afterward.
+    for_each(lambda n: call("ann", "PUT", f"/records/{elsewhere}/title", {"title": f"{n:0500}"}), range(1_000))
 
     # It's really on the disk.
     server.kill()
@@ -42,6 +48,8 @@ try:
     server = start()
     assert call("ann", "GET", f"/records/{leaves[-1]}")["destroyed_by"] == disposal["id"]
     assert [left["id"] for left in call("ann", "GET", "/schedule")["items"]] == [collection, elsewhere]
+    timed("certificate", "ann", "GET", f"{path}/certificate?limit=500")
+    assert [line["path"][0] for line in read_all(f"{path}/certificate")] == [as_destroyed] * MAX_BATCH
 
     server.terminate()
     assert server.wait(30) == 0, "the server didn't stop cleanly"
