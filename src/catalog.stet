@@ -1,6 +1,7 @@
 // The archive's records, and how they nest.
 
 import error
+import time { Date }
 import server/saved_state { Tx }
 import server/store
 import ./disposals { DisposalId }
@@ -8,6 +9,7 @@ import ./history
 import ./history_checks
 import ./holds
 import ./integrity { is_path, is_tree, is_valid, is_within, place_of }
+import ./schedule
 import ./signed
 import ./state { State }
 
@@ -100,6 +102,25 @@ pub fn add(edit state: State, edit tx: Tx, title: Title, parent: RecordId?) -> R
 
 // This voids no disposal, since each still covers the same records on the same terms.
 pub fn retitle(edit state: State, tx: Tx, id: Str, title: Title) {
+  claim succeeds == (place_of((old state).records, id) is not none)
+  claim if succeeds { state.records.row(id)?.title == title }
+  claim every other: RecordId {
+    place_of(state.records, other) == place_of((old state).records, other)
+  }
+
+  claim every place: Lineage {
+    holds.is_held(state, place) == holds.is_held(old state, place)
+  }
+
+  claim every place: Lineage {
+    every day: Date {
+      schedule.is_due(state, place, day) == schedule.is_due(old state, place, day)
+    }
+  }
+
+  claim identical(state.disposals, (old state).disposals)
+  claim if succeeds and is_valid(old state) { is_valid(state) }
+
   record = find_kept(state, id)
   if record.title == title { return }
 
