@@ -41,6 +41,11 @@ try:
     assert [line["record"] for line in read_all(f"{path}/records")] == papers
     assert timed("destroy", "ann", "POST", f"{path}/destroy") == ALL_DONE
 
+    # Each title in each line's path now has to come from the history.
+    for number in range(100):
+        for container in chain:
+            call("ann", "PUT", f"/records/{container}/title", {"title": f"{number:0500}"})
+
     server.kill()
     server.wait()
     server = start(name_suffix=LONGEST_NAME_SUFFIX)
