@@ -53,7 +53,12 @@ as ann GET "/runs/$run/certificate"
 - **The list** of a run or a disposal has a line for each record that's still open, with `record`, `title`, `path` (its containers' titles, outermost first), `disposal`, `rule`, `triggered_on`, `keep_through` and `is_held`. An item's lines come together.
 - **The certificate** has a line for each record that was destroyed, with those fields as they stood then, apart from `is_held`. It adds `proposed`, `approvals` and `destroyed`. What was destroyed before there were certificates has `path` null.
 
-Once this release has destroyed something or proposed a run, an earlier one won't start on the data.
+Once this release has destroyed something or proposed a run, one from before there were runs won't start on the data.
+
+## Correcting a title
+An archivist can correct the title of any record that hasn't been destroyed, even one that's held or proposed. The history gains `record_retitled`, with the old title in `from` and the new in `to`. Lists show the new title at once, but a line that's already on a certificate stays as it was. An open disposal keeps its approvals.
+
+Once a title has been corrected, an earlier release won't start on the data.
 
 ## When people are renamed or leave
 An open disposal can be approved or carried out only while its proposer, and everyone who has approved it, is listed in the tokens file. Otherwise both requests get 409 `signer_unlisted`, which names those who are missing. The disposal stays open with its signatures, so it can go on if they're listed again, or be withdrawn or rejected and proposed anew. Any role and any token count as listed, and so does a spelling that differs only in case or in characters that don't show.
@@ -66,6 +71,7 @@ An open disposal can be approved or carried out only while its proposer, and eve
 | Who | Route | Body or query | What it does |
 |-|-|-|-|
 | archivist | `POST /records` | `title`, `parent`? | Adds a record |
+| archivist | `PUT /records/:id/title` | `title` | Corrects its title |
 | archivist | `PUT /records/:id/parent` | `parent` | Moves it, with its contents. `DELETE` moves it to the top level |
 | archivist | `POST /rules` | `name`, `trigger`, `period` of `years`, `months` and `days` | Adds a rule |
 | archivist | `PUT /records/:id/rule` | `rule` | Gives a record its own rule. `DELETE` has it inherit again |
@@ -100,7 +106,7 @@ A record shows the rule that governs it, `triggered_on`, `keep_through`, `is_due
 
 Records nest up to 32 deep, and one move or disposal covers up to 10,000 of them, which takes up to 2 or 3 seconds. A top-level record can have up to 10,000 open disposals within it, since correcting its rule or event voids them all at once.
 
-A request on a run of 10,000 items takes about a second, or up to 9 with the deepest nesting and the longest texts. Proposing also looks at every record inside `within`, which took 2.5 seconds for 300,000. Other writes wait meanwhile, and a request is stopped after 20 seconds, so past a million records, propose a part at a time.
+A request on a run of 10,000 items takes about a second, or about 10 with the deepest nesting and the longest texts. Proposing also looks at every record inside `within`, which took 2.5 seconds for 300,000. Other writes wait meanwhile, and a request is stopped after 20 seconds, so past a million records, propose a part at a time.
 
 The data is held in memory as well as on disk, and 300,000 records with their history took 220 MB. Once it takes 70% of the memory limit, archivists get 507 for every change, destruction included, which leaves room for holds. That's tested as a request arrives, so with a small limit, one large run can still take that room. Restart the server with more memory, or with a larger `STET_MEMORY` if you set that.
 
@@ -117,18 +123,21 @@ The data is held in memory as well as on disk, and 300,000 records with their hi
 - A hold is placed and lifted, and a disposal is proposed, approved and ended, only in the caller's own name. Neither is otherwise edited or removed.
 - A run is proposed in the caller's name, and is never edited or removed. No disposal joins or leaves it afterwards. A request on a run keeps every rule in this list, and changes nothing for an item that refuses it.
 - Every change to a record, rule, event, hold, disposal or run has an entry in the history, in the caller's name. That includes each record destroyed and each disposal voided, but what's inside a moved record has no entry of its own. Each entry is of the right kind and about the right thing, an item's entries name its run, and none is edited or removed.
-- A retention rule is never edited, and a record never leaves the catalog or gets another title. Once it's destroyed, its place and its own rule and events never change.
+- A title changes only with an entry in the history that has the old title and the new, and that change does nothing else.
+- A retention rule is never edited, and a record never leaves the catalog. Once it's destroyed, its title, its place and its own rule and events never change.
+
+**Proved of the code that corrects a title:** it accepts just the records that are still kept, and saves the title that it's given. It changes no record's place and no disposal, and never changes when any record is due or whether it's held.
 
 **Where the proofs stop:**
 - They take the store, the clock and sign-in on trust. A person is a name in the tokens file, so someone who's listed under two names counts as two. That the server starts with just the names in that file, and which spellings count as one name, are only tested.
 - They start from saved data whose lists of containers are right. The server tests that as it starts, and it's proved that wrong lists can't pass.
 - They're about what's saved, and not about requests or replies. That a hold goes on the record that was asked for, say, is only tested.
-- A certificate is read from the history, closed disposals, destroyed records, rules and titles, which are proved never to change. That it's read rightly, with one line for each record destroyed, is only tested.
+- A certificate is read from the history, closed disposals, destroyed records and rules, which are proved never to change, and from its containers' titles, which can. The history is proved to keep each title that's replaced. That a certificate is read rightly, with one line for each record destroyed and the titles as they were then, is only tested.
 - The rule and date in a destroyed record's entry are proved to be those that the server works out. That it works them out right is only tested, as are the reasons in the entries for lifting, rejecting and withdrawing.
 
 **Checked on every change, and not proved.** A change that fails one of these is refused whole:
-- The caller has the duty that the change takes.
+- The caller has the duty that the change takes, so only an archivist changes a title.
 - A disposal is voided only by a change on, above or within it.
 - The history's numbers have no gaps, and a change doesn't say anything twice.
 
-**Only tested:** that fair requests are accepted, which refusal is given, that a held record can't be proposed or approved, that a write refuses a query or a body that it doesn't take, that a new rule's period has a number, which records a run takes and what its counts are, that a request on a run accepts just the items that would accept it by themselves, what replies and lists show, and what happens in races, crashes and disk faults, and when memory is short. Generated steps compare the server's refusals, records, holds, disposals, runs, lists, certificates and history with a plain model's. The scripts in test/ run the built program with the largest move, disposal, run and voiding, and with its memory full. slow/deepest_run.py, which the gate leaves out, takes a run to every limit at once.
+**Only tested:** that fair requests are accepted, which refusal is given, that a held record can't be proposed or approved, that a write refuses a query or a body that it doesn't take, that a new rule's period has a number, that sending a record its own title adds nothing to the history, which records a run takes and what its counts are, that a request on a run accepts just the items that would accept it by themselves, what replies and lists show, and what happens in races, crashes and disk faults, and when memory is short. Generated steps compare the server's refusals, records, holds, disposals, runs, lists, certificates and history with a plain model's. The scripts in test/ run the built program with the largest move, disposal, run and voiding, and with its memory full. slow/deepest_run.py, which the gate leaves out, takes a run to every limit at once.
