@@ -111,33 +111,47 @@ A request on a run of 10,000 items takes about a second, or about 10 with the de
 The data is held in memory as well as on disk, and 300,000 records with their history took 220 MB. Once it takes 70% of the memory limit, archivists get 507 for every change, destruction included, which leaves room for holds. That's tested as a request arrives, so with a small limit, one large run can still take that room. Restart the server with more memory, or with a larger `STET_MEMORY` if you set that.
 
 ## What's proved, checked and tested
-**Proved for every route,** and checked on every change as well:
-- No record is destroyed unless, by the server's clock, the nearest rule's trigger has happened and its period has run.
+**Proved for every route,** including those for runs, and checked on every change as well:
+- No record is destroyed unless the nearest rule's trigger has been entered and its period has run.
 - No record is destroyed except under an open disposal of it or of a container, which two different people have approved, neither of them the proposer.
 - No disposal is approved or carried out while its proposer, or anyone who has already approved it, is missing from the names that the server started with.
 - No record is destroyed, or given another parent, while there's a hold in force on it, above it or within it.
-- What's destroyed is what was signed for. A disposal's `record_count` is right when it's proposed. For as long as it's open, it covers the same records, in the same places, under the same rules and events. It ends as destroyed just when its records are destroyed, and that's all of them and no others.
+- While a disposal is open, it covers the same records, in the same places, under the same rules and events. Their titles can still change, even after both approvals.
+- A disposal's `record_count` is right when it's proposed. It ends as destroyed only by destroying all of its records, and no others.
+- No record is in two open disposals, and a proposal never takes a top-level record past 10,000 of them.
 - No event is entered or corrected with a date before the year 1000.
-- A proposal never takes a top-level record past 10,000 open disposals.
-- The list of containers that each kept record, hold in force and open disposal stores is always right, and no record is in two open disposals.
+- Records, holds in force and open disposals always agree about what's inside what.
 - A hold is placed and lifted, and a disposal is proposed, approved and ended, only in the caller's own name. Neither is otherwise edited or removed.
-- A run is proposed in the caller's name, and is never edited or removed. No disposal joins or leaves it afterwards. A request on a run keeps every rule in this list, and changes nothing for an item that refuses it.
-- Every change to a record, rule, event, hold, disposal or run has an entry in the history, in the caller's name. That includes each record destroyed and each disposal voided, but what's inside a moved record has no entry of its own. Each entry is of the right kind and about the right thing, an item's entries name its run, and none is edited or removed.
+- A run is proposed in the caller's name, and is never edited or removed. No disposal joins or leaves it afterwards.
+- Every change to a record, rule, event, hold, disposal or run has an entry in the history, in the caller's name. That includes each record destroyed and each disposal voided, but what's inside a moved record has no entry of its own.
+- Each entry in the history is of the right kind and about the right thing, and an item's entries name its run. No entry is edited or removed.
 - A title changes only with an entry in the history that has the old title and the new, and that change does nothing else.
-- A retention rule is never edited, and a record never leaves the catalog. Once it's destroyed, its title, its place and its own rule and events never change.
+- A retention rule is never edited, and a record never leaves the catalog. Once a record is destroyed, its title, its place and its own rule and events never change.
 
-**Proved of the code that corrects a title:** it accepts just the records that are still kept, and saves the title that it's given. It changes no record's place and no disposal, and never changes when any record is due or whether it's held.
+**Proved of the code that corrects a title:** it accepts any record that hasn't been destroyed, and no other, and saves the title that it's given. It changes no record's place and no disposal, and never changes when any record is due or whether it's held.
+
+**Proved of the code that acts on one item of a run:** if the item refuses, that code changes nothing. That the whole request leaves a skipped item alone, and touches no disposal outside the run, is only tested.
 
 **Where the proofs stop:**
-- They take the store, the clock and sign-in on trust. A person is a name in the tokens file, so someone who's listed under two names counts as two. That the server starts with just the names in that file, and which spellings count as one name, are only tested.
-- They start from saved data whose lists of containers are right. The server tests that as it starts, and it's proved that wrong lists can't pass.
+- A hold is in force only once it's saved, so wait for its 201. While it waits behind a long write, a later request to destroy can go first, and the hold then gets 409 `destroyed` (see REVIEWS.md).
+- The proofs go by the rules and dates that archivists entered. One archivist can make a record due by giving it a shorter rule or an earlier date, so approvers have to check those.
+- They take the store, the server's clock and sign-in on trust. A person is a name in the tokens file, so someone who's listed under two names counts as two. That the server starts with just the names in that file, and which spellings count as one name, are only tested.
+- They suppose that the saved data agrees about what's inside what. The server checks that as it starts, and it's proved that data which disagrees can't pass.
 - They're about what's saved, and not about requests or replies. That a hold goes on the record that was asked for, say, is only tested.
-- A certificate is read from the history, closed disposals, destroyed records and rules, which are proved never to change, and from its containers' titles, which can. The history is proved to keep each title that's replaced. That a certificate is read rightly, with one line for each record destroyed and the titles as they were then, is only tested.
+- All that a certificate is read from is proved never to change, apart from its containers' titles, whose old versions are proved to stay in the history. That it's read rightly, with one line for each record destroyed and the titles as they were then, is only tested.
 - The rule and date in a destroyed record's entry are proved to be those that the server works out. That it works them out right is only tested, as are the reasons in the entries for lifting, rejecting and withdrawing.
 
 **Checked on every change, and not proved.** A change that fails one of these is refused whole:
-- The caller has the duty that the change takes, so only an archivist changes a title.
+- The caller has the duty that the change takes. So only approvers sign off, only legal staff place and lift holds, and only archivists change the catalog, propose and destroy.
 - A disposal is voided only by a change on, above or within it.
 - The history's numbers have no gaps, and a change doesn't say anything twice.
 
-**Only tested:** that fair requests are accepted, which refusal is given, that a held record can't be proposed or approved, that a write refuses a query or a body that it doesn't take, that a new rule's period has a number, that sending a record its own title adds nothing to the history, which records a run takes and what its counts are, that a request on a run accepts just the items that would accept it by themselves, what replies and lists show, and what happens in races, crashes and disk faults, and when memory is short. Generated steps compare the server's refusals, records, holds, disposals, runs, lists, certificates and history with a plain model's. The scripts in test/ run the built program with the largest move, disposal, run and voiding, and with its memory full. slow/deepest_run.py, which the gate leaves out, takes a run to every limit at once.
+**Only tested:**
+- That fair requests are accepted, which refusal the others get, and what replies and lists show.
+- That a held record can't be proposed or approved.
+- That a write refuses a query or a body that it doesn't take, and that a new rule's period has a number.
+- That sending a record its own title adds nothing to the history.
+- Which records a run takes, what its counts are, and that a request on it accepts just the items that would accept it by themselves.
+- What happens in races, crashes and disk faults, and when memory is short.
+
+Generated steps compare the server's refusals, records, holds, disposals, runs, lists, certificates and history with a plain model's. The scripts in test/ run the built program with the largest move, disposal, run and voiding, and with its memory full. slow/deepest_run.py, which the gate leaves out, takes a run to every limit at once.
