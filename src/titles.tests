@@ -1,7 +1,7 @@
 // Scenes in which a title is corrected.
 
 import server/scenarios { start }
-import ./contracts { Contracts, all_done, column, read_all, titles, try_on_run }
+import ./contracts { Contracts, all_done, column, read_all, statuses_of, titles, try_on_run }
 import ./scene {
   add_rule, ann, approved_disposal, enter_event, give_rule, is_due, object, outcome, person,
   place_hold, status_of, try_destroy, try_retitle, with_server,
@@ -94,6 +94,78 @@ test "a title that spells an id isn't found by it" {
     about = read_all("/history?about={deed}")
     for title in [deed[..], "Birch"] { expect try_retitle(made.id("Birch"), title) == "200" }
     expect read_all("/history?about={deed}") == about
+  })
+}
+
+// The same, with Cedar, 2016-06-30, after Birch. Returns an approved run of Acne and Cedar too.
+fn signed_for() -> (Contracts, Text) {
+  var made = mistyped()
+  made.add("Cedar", "Bxo 1")
+  enter_event(made.id("Cedar"), "ended", "2016-06-30")
+  run = made.run()
+  for who in ["bo", "cy"] { expect try_on_run(who, run, "approve") == all_done(2) }
+  (made, run)
+}
+
+test "a correction within an item voids it, and the rest of its run stands" {
+  with_server(() => {
+    (made, run) = signed_for()
+    (acne, entries) = (made.item("Acne"), read_all("/history").size)
+    expect try_retitle(made.id("Deed"), "Board minutes") == "200"
+    expect column("/history", "action")[entries..] == ["record_retitled", "disposal_voided"]
+    for (field, value) in [("by", "ann"), ("disposal", acne[..]), ("run", run[..])] {
+      expect ann().get("/history").text_at("items.{entries + 1}.{field}") == value
+    }
+
+    expect try_destroy(acne) == "409 closed"
+    expect try_on_run("ann", run, "destroy") == all_done(1)
+    certificate = "/runs/{run}/certificate"
+    expect titles(certificate) == ["Cedar"]
+    expect column(certificate, "path") == [`["Contracts","Bxo 1"]`]
+
+    lines = read_all(certificate)
+    expect try_retitle(made.id("Bxo 1"), "Box 1") == "200" and read_all(certificate) == lines
+    start([])
+    expect read_all(certificate) == lines
+  })
+}
+
+test "a correction above a run voids its items, which have to be approved again" {
+  with_server(() => {
+    (made, voided) = signed_for()
+    expect try_retitle(made.id("Bxo 1"), "Box 9") == "200"
+    expect statuses_of(voided) == "2 voided"
+    expect try_on_run("ann", voided, "destroy") == "409 closed"
+
+    run = made.run()
+    expect titles("/runs/{run}/records") == ["Acne", "Deed", "Cedar"]
+    expect column("/runs/{run}/records", "path")
+      == [`["Contracts","Box 9"]`, `["Contracts","Box 9","Acne"]`, `["Contracts","Box 9"]`]
+    for who in ["bo", "cy"] {
+      expect try_on_run("ann", run, "destroy") == "409 not_approved"
+      expect try_on_run(who, run, "approve") == all_done(2)
+    }
+
+    expect try_on_run("ann", run, "destroy") == all_done(2)
+  })
+}
+
+test "only a new title on, above or within an item voids it, even if it's held" {
+  with_server(() => {
+    (made, run) = signed_for()
+    entries = read_all("/history").size
+    expect try_retitle(made.id("Birch"), "Beech") == "200"
+    expect try_retitle(made.id("Acne"), "Acne") == "200"
+    expect column("/history", "action")[entries..] == ["record_retitled"]
+    expect statuses_of(run) == "2 approved"
+
+    (cedar, item) = (made.id("Cedar"), made.item("Cedar"))
+    _ = place_hold(cedar)
+    expect try_retitle(cedar, "Cedar Ltd") == "200" and status_of(item) == "voided"
+    shown = ann().get("/records/{cedar}")
+    expect shown.json_at("is_held") == "true" and is_due(cedar)
+    expect shown.text_at("keep_through") == "2023-06-30"
+    expect status_of(made.item("Acne")) == "approved"
   })
 }
 
