@@ -236,6 +236,7 @@ pub fn Model.retitle(edit self, record: Int, title: Str) -> Verdict {
   })
 
   @items[record].title = title
+  @void_around(record)
   :done
 }
 

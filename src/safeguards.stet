@@ -202,7 +202,7 @@ pub fn records_stay_as_proposed(before: State, after: State) -> Bool {
   same_records = after.records.all_changes(before.records, (_, was, now) => {
     record = now else return true
     if was is some(earlier) {
-      if earlier.parent() == record.parent() { return true }
+      if earlier.parent() == record.parent() and earlier.title == record.title { return true }
       if is_proposed(after, earlier) { return false }
     }
 

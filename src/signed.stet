@@ -18,7 +18,8 @@ pub spec fn open_disposals_stand(before: State, after: State) -> Bool {
   }
 }
 
-// The same records are within `outer`, in the same places, and under the same rules and events.
+// The same records are within `outer`, in the same places, and under the same titles, rules and
+// events.
 pub spec fn is_undisturbed(before: State, after: State, outer: RecordId) -> Bool {
   every id: RecordId {
     if is_within(before.records, id, outer) or is_within(after.records, id, outer) {
@@ -29,9 +30,10 @@ pub spec fn is_undisturbed(before: State, after: State, outer: RecordId) -> Bool
   }
 }
 
-// The record's own rule and events are unchanged.
+// The record's title, and its own rule and events, are unchanged.
 pub spec fn has_same_terms(before: State, after: State, id: RecordId) -> Bool {
-  after.own_rules.contents().get(id) == before.own_rules.contents().get(id)
+  after.records.row(id)?.title == before.records.row(id)?.title
+    and after.own_rules.contents().get(id) == before.own_rules.contents().get(id)
     and every trigger: Trigger {
       after.events.contents().get((id, trigger)) == before.events.contents().get((id, trigger))
     }

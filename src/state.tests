@@ -338,17 +338,19 @@ test "only an approver signs, and only in their own name" {
 test "what an open disposal covers can't change" {
   Shelf { state, box, folder, .. } = shelf()
   var before = state
-  _ = before.as_ann((draft, tx) => disposals.propose(edit draft, edit tx, box))
+  _ = before.as_ann((draft, tx) => disposals.propose(edit draft, edit tx, each(box, folder)))
 
-  change = each("file", "move", "rule", "event")
+  change = each("file", "move", "box's title", "folder's title", "rule", "event")
   broken = broken_by_recorded(before, :archivist, draft => match change {
-    "file" => draft.records.put("new", Record { title: "New", lineage: [box, "new"] })
+    "file" => draft.records.put("new", Record { title: "New", lineage: [box, folder, "new"] })
     "move" => draft.records.put(folder, Record { title: "Folder", lineage: [folder] })
+    "box's title" => draft.records.put(box, Record { title: "Crate", lineage: [box] })
+    "folder's title" => draft.records.put(folder, Record { title: "File", lineage: [box, folder] })
     "rule" => draft.own_rules.remove(box)
     else => draft.events.remove((box, "closed"))
   })
 
-  expect broken == "an open disposal's records keep their places, rules and events"
+  expect broken == "an open disposal's records keep their titles, places, rules and events"
 }
 
 // A shelf whose box Ann has proposed, and these people have signed for. Returns the disposal's id
