@@ -1,13 +1,13 @@
 # Notes
 
 ## Open questions about the spec
-**Should correcting a title void an open disposal?** It doesn't, since the disposal still covers the same records, in the same place, under the same rules and events. So its list, and then its certificate, can show a title that the approvers didn't see, and only the history about that record says so. Instead, a correction could void the disposals around it, as a move does.
+None.
 
 ## What must always hold
 1. Nothing is destroyed before its period has run, and a record whose trigger hasn't happened is never due.
 2. Nothing is destroyed until two different people have approved, and neither of them is the proposer.
 3. Nothing is destroyed while there's a hold on it, on anything containing it or on anything inside it, however late the hold came.
-4. What's destroyed is what the approvers signed for: the same records, in the same place, under the same rules and events.
+4. What's destroyed is what the approvers signed for: the same records, in the same place, under the same rules and events. While a disposal stays open, no title on, above or within it changes.
 5. Every action is in the history, and nothing there is ever changed or removed.
 6. Only archivists catalog, propose and destroy, only approvers sign off, and only legal staff place and lift holds.
 7. Nothing is destroyed while memory is too short for a hold.
@@ -23,7 +23,7 @@
 ## Other rules
 - An event counts for the record that it's entered on and for those inside it, but it stops at a record that has its own rule, which needs an event of its own. If several count, the period runs from the latest. So a folder with no event of its own is due at once if it's filed or moved into a box that's due, and a later event above a record's own rule doesn't delay it.
 - Destroying a box destroys what's in it, so a box can't go until everything in it is due as well.
-- Moving a record voids the open disposals on, above or within it, and one on or above the place where it goes. So does filing a record inside what's proposed, or changing a rule or an event on, above or within it. A voided disposal has to be proposed and approved again.
+- Moving a record voids the open disposals on, above or within it, and one on or above the place where it goes. So does filing a record inside what's proposed, or changing a title, a rule or an event on, above or within it. A voided disposal has to be proposed and approved again.
 - A held record can't be moved, proposed or approved. Its rule can still be shortened, and approvals from before a hold count again once it's lifted.
 - Records can still be filed or moved into a held container.
 - A period's last day is kept whole, so a record is due from the next midnight in UTC. Years and months are added first, and end on the month's last day if it's too short: a year from February 29 is kept through February 28. A period that ends after the year 9999 never runs.

@@ -56,7 +56,9 @@ as ann GET "/runs/$run/certificate"
 Once this release has destroyed something or proposed a run, one from before there were runs won't start on the data.
 
 ## Correcting a title
-An archivist can correct the title of any record that hasn't been destroyed, even one that's held or proposed. The history gains `record_retitled`, with the old title in `from` and the new in `to`. Lists show the new title at once, but a line that's already on a certificate stays as it was. An open disposal keeps its approvals.
+An archivist can correct the title of any record that hasn't been destroyed, even one that's held or proposed. The history gains `record_retitled`, with the old title in `from` and the new in `to`. Approvers sign a list of titles, so a correction voids each open disposal on, above or within the record, approved or not. Other disposals stand, even in the same run, and sending a record its own title voids nothing. A line that's already on a certificate stays as it was.
+
+Earlier releases didn't void on a correction, and what they left open stays open. To see whether such a disposal's titles were corrected after it was approved, look in the history about its records and their containers.
 
 Once a title has been corrected, an earlier release won't start on the data.
 
@@ -104,7 +106,7 @@ No write takes a query parameter. Approve, destroy and each `DELETE` take no bod
 
 A record shows the rule that governs it, `triggered_on`, `keep_through`, `is_due`, `is_held` and `destroyed_by`. A disposal's `status` is pending, approved, destroyed, rejected, withdrawn or voided. A list is `{"items":[…],"next":…}`, and takes `limit` (up to 500) and `from`, which is the last page's `next`. A refusal is `{"error":"held","message":"…"}`. A write that repeats an `Idempotency-Key` header within a day isn't done again. Each person may use 100,000 keys a day, and gets 429 after that.
 
-Records nest up to 32 deep, and one move or disposal covers up to 10,000 of them, which takes up to 2 or 3 seconds. A top-level record can have up to 10,000 open disposals within it, since correcting its rule or event voids them all at once.
+Records nest up to 32 deep, and one move or disposal covers up to 10,000 of them, which takes up to 2 or 3 seconds. A top-level record can have up to 10,000 open disposals within it, since correcting its title, rule or event voids them all at once.
 
 A request on a run of 10,000 items takes about a second, or about 10 with the deepest nesting and the longest texts. Proposing also looks at every record inside `within`, which took 2.5 seconds for 300,000. Other writes wait meanwhile, and a request is stopped after 20 seconds, so past a million records, propose a part at a time.
 
@@ -116,7 +118,7 @@ The data is held in memory as well as on disk, and 300,000 records with their hi
 - No record is destroyed except under an open disposal of it or of a container, which two different people have approved, neither of them the proposer.
 - No disposal is approved or carried out while its proposer, or anyone who has already approved it, is missing from the names that the server started with.
 - No record is destroyed, or given another parent, while there's a hold in force on it, above it or within it.
-- While a disposal is open, it covers the same records, in the same places, under the same rules and events. Their titles can still change, even after both approvals.
+- While a disposal is open, it covers the same records, in the same places, under the same rules and events, and no title on, above or within it changes.
 - A disposal's `record_count` is right when it's proposed. It ends as destroyed only by destroying all of its records, and no others.
 - No record is in two open disposals, and a proposal never takes a top-level record past 10,000 of them.
 - No event is entered or corrected with a date before the year 1000.
@@ -125,10 +127,10 @@ The data is held in memory as well as on disk, and 300,000 records with their hi
 - A run is proposed in the caller's name, and is never edited or removed. No disposal joins or leaves it afterwards.
 - Every change to a record, rule, event, hold, disposal or run has an entry in the history, in the caller's name. That includes each record destroyed and each disposal voided, but what's inside a moved record has no entry of its own.
 - Each entry in the history is of the right kind and about the right thing, and an item's entries name its run. No entry is edited or removed.
-- A title changes only with an entry in the history that has the old title and the new, and that change does nothing else.
+- A title changes only with an entry in the history that has the old title and the new, and that change does nothing else but void disposals.
 - A retention rule is never edited, and a record never leaves the catalog. Once a record is destroyed, its title, its place and its own rule and events never change.
 
-**Proved of the code that corrects a title:** it accepts any record that hasn't been destroyed, and no other, and saves the title that it's given. It changes no record's place and no disposal, and never changes when any record is due or whether it's held.
+**Proved of the code that corrects a title:** it accepts any record that hasn't been destroyed, and no other, and saves the title that it's given. It changes no record's place, and never changes when any record is due or whether it's held.
 
 **Proved of the code that acts on one item of a run:** if the item refuses, that code changes nothing. That the whole request leaves a skipped item alone, and touches no disposal outside the run, is only tested.
 

@@ -37,6 +37,11 @@ try:
     assert call("ann", "GET", path)["statuses"]["voided"] == MAX_BATCH
 
     path = approved_run()
+    timed("retitle", "ann", "PUT", f"/records/{chain[-1]}/title", {"title": "Mistaken"})
+    assert call("ann", "GET", path)["statuses"]["voided"] == MAX_BATCH
+    call("ann", "PUT", f"/records/{chain[-1]}/title", {"title": LONGEST_TITLE})
+
+    path = approved_run()
     timed("list", "ann", "GET", f"{path}/records?limit=500")
     assert [line["record"] for line in read_all(f"{path}/records")] == papers
     assert timed("destroy", "ann", "POST", f"{path}/destroy") == ALL_DONE

@@ -100,7 +100,7 @@ pub fn add(edit state: State, edit tx: Tx, title: Title, parent: RecordId?) -> R
   id
 }
 
-// This voids no disposal, since each still covers the same records on the same terms.
+// Approvers sign a list of titles, so this voids the disposals whose lists have the old one.
 pub fn retitle(edit state: State, tx: Tx, id: Str, title: Title) {
   claim succeeds == (place_of((old state).records, id) is not none)
   claim if succeeds { state.records.row(id)?.title == title }
@@ -118,8 +118,10 @@ pub fn retitle(edit state: State, tx: Tx, id: Str, title: Title) {
     }
   }
 
-  claim identical(state.disposals, (old state).disposals)
   claim if succeeds and is_valid(old state) { is_valid(state) }
+  claim if succeeds and is_valid(old state) { signed.open_disposals_stand(old state, state) } by {
+    signed.others_stand(old state, state, id)
+  }
 
   record = find_kept(state, id)
   if record.title == title { return }
@@ -127,6 +129,7 @@ pub fn retitle(edit state: State, tx: Tx, id: Str, title: Title) {
   state.records.put(id, Record { ..record, title })
   entry = history.RecordRetitled { record: id, from: record.title, to: title }
   history.add(edit state, tx, :record_retitled(entry))
+  disposals.void_around(edit state, tx, record.lineage)
 }
 
 // The title that a record had when the history gained the entry with this number. That's the one

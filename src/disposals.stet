@@ -375,12 +375,8 @@ pub fn void_around(edit state: State, tx: Tx, changed: Lineage) {
           == Disposal { ..was, ending: Ending { outcome: :voided, stamp: history.stamp(tx) } })
   }
 
-  claim if succeeds {
-    every id: DisposalId {
-      if proposed_place(state.disposals, id) is some(place) {
-        not integrity.overlap(place, changed)
-      }
-    }
+  claim every id: DisposalId {
+    if proposed_place(state.disposals, id) is some(place) { not integrity.overlap(place, changed) }
   }
 
   claim every number: Int {
@@ -398,7 +394,10 @@ pub fn void_around(edit state: State, tx: Tx, changed: Lineage) {
   claim history_checks.records_disposals(old state, state)
 
   for id in overlapping(state, changed) {
-    closed = close(edit state, tx, id, :voided)
+    closed = close(edit state, tx, id, :voided) catch _ {
+      panic("the indexes find only open disposals, once each")
+    }
+
     history.add(edit state, tx, :disposal_voided(closed.note(id)))
   }
 }

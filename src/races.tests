@@ -6,7 +6,7 @@ import server/scenarios { Reply }
 import ./contracts { Contracts, all_done, column, statuses_of, titles, try_on_run, try_run }
 import ./scene {
   add_record, ann, approved_disposal, due_box, due_shelf, is_destroyed, object, outcome, person,
-  propose_disposal, try_approve, try_destroy, try_move, try_retitle, with_server,
+  propose_disposal, status_of, try_approve, try_destroy, try_move, try_retitle, with_server,
 }
 
 with scenarios
@@ -54,18 +54,18 @@ test "corrections that arrive together each record the title that they replaced"
   })
 }
 
-test "when a correction races a destruction inside it, the certificate follows the history" {
+test "when a correction races a destruction inside it, the certificate has what was signed" {
   with_server(() => {
     box = due_box()
     id = approved_disposal(add_record(inside: box))
     ends =
       simulate(only: [], () => tasks.all(() => try_retitle(box, "Crate"), () => try_destroy(id)))
-    expect ends == ("200", "200")
-
-    history = ann().get("/history")
-    last = history.text_at("items.{history.int_at("items.size") - 1}.action")
-    expect ann().get("/disposals/{id}/certificate").text_at("items.0.path.0")
-      == if last == "record_retitled" { "Papers" } else { "Crate" }
+    expect (ends, column("/disposals/{id}/certificate", "path"))
+      == if status_of(id) == "voided" {
+        (("200", "409 closed"), [])
+      } else {
+        (("200", "200"), [`["Papers"]`])
+      }
   })
 }
 

@@ -64,15 +64,20 @@ pub fn records_stay(before: State, after: State) -> Bool {
   })
 }
 
-// Any other action would need an entry of its own, so a change that corrects a title does no more.
+// Any other action would need an entry of its own, so a change that corrects a title does no more
+// than void disposals.
 pub fn titles_change_alone(before: State, after: State) -> Bool {
+  first = before.history.size() + 1
   after.records.all_changes(before.records, (record, was, now) => {
     from = was?.title else return true
     to = now?.title else return true
     from == to
-      or (after.history.size() == before.history.size() + 1
-        and after.history.get(after.history.size()) is some(entry)
-        and entry.action == :record_retitled(RecordRetitled { record, from, to }))
+      or (not before.history.has(first)
+        and after.history.get(first) is some(entry)
+        and entry.action == :record_retitled(RecordRetitled { record, from, to })
+        and after.history.all_changes(before.history, (number, _, added) => {
+          number == first or added?.action is some(:disposal_voided(_))
+        }))
   })
 }
 
@@ -239,11 +244,11 @@ pub fn voids_only_disturbed(before: State, after: State) -> Bool {
   })
 }
 
-// Where the change files or moves a record, takes one from, or edits a rule or an event.
+// Where the change files or moves a record, takes one from, or edits a title, a rule or an event.
 fn disturbed_places(before: State, after: State) -> List<Lineage> {
   var ids = List<Text>()
   _ = after.records.all_changes(before.records, (id, was, now) => {
-    if was is none or was?.parent() != now?.parent() { ids.push(id) }
+    if was is none or was?.parent() != now?.parent() or was?.title != now?.title { ids.push(id) }
     true
   })
 

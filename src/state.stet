@@ -113,7 +113,10 @@ pub State is saved_state.Stored {
     proved require kept_can_void
 
     as_proposed = safeguards.records_stay_as_proposed(before, after)
-    tx.guard_rule("an open disposal's records keep their titles, places, rules and events", as_proposed)
+    tx.guard_rule(
+      "an open disposal's records keep their titles, places, rules and events",
+      as_proposed,
+    )
 
     only_disturbed = safeguards.voids_only_disturbed(before, after)
     tx.guard_rule("a disposal is voided only by a change on, above or within it", only_disturbed)

@@ -4,7 +4,7 @@ import server/scenarios { start }
 import ./contracts { Contracts, all_done, column, read_all, statuses_of, titles, try_on_run }
 import ./scene {
   add_rule, ann, approved_disposal, enter_event, give_rule, is_due, object, outcome, person,
-  place_hold, status_of, try_destroy, try_retitle, with_server,
+  place_hold, propose_disposal, status_of, try_destroy, try_retitle, with_server,
 }
 
 with scenarios
@@ -193,12 +193,14 @@ test "a later run's list and certificate have the corrected titles" {
   })
 }
 
-test "an open disposal keeps its approvals, and goes by the corrected titles" {
+test "a disposal is voided even if it's pending, and the next goes by the corrected titles" {
   with_server(() => {
     made = mistyped()
-    id = approved_disposal(made.id("Acne"))
+    pending = propose_disposal(made.id("Acne"))
     correct_both(made)
-    expect status_of(id) == "approved"
+    expect status_of(pending) == "voided"
+
+    id = approved_disposal(made.id("Acne"))
     expect_corrected("/disposals/{id}/records")
     expect try_destroy(id) == "200"
     expect_corrected("/disposals/{id}/certificate")
@@ -214,17 +216,20 @@ test "a certificate's lines each keep the path that they were destroyed under" {
     first = read_all(certificate)
 
     expect try_retitle(box, "Crate") == "200" and read_all(certificate) == first
-    expect try_destroy(made.item("B")) == "200"
+    again = approved_disposal(made.id("B"))
+    expect try_destroy(again) == "200"
+    later = "/disposals/{again}/certificate"
     expect ann().get(certificate).json_at("items.0.path") == `["Contracts","Box 1"]`
-    expect ann().get(certificate).json_at("items.3.path") == `["Contracts","Crate"]`
+    expect ann().get(later).json_at("items.0.path") == `["Contracts","Crate"]`
 
-    lines = read_all(certificate)
+    lines = read_all(certificate) + read_all(later)
     for (record, title) in [(box, "Carton"), (made.id("Contracts"), "Deals"), (box, "Box 1")] {
-      expect try_retitle(record, title) == "200" and read_all(certificate) == lines
+      expect try_retitle(record, title) == "200"
+      expect read_all(certificate) + read_all(later) == lines
     }
 
     start([])
-    expect read_all(certificate) == lines
+    expect read_all(certificate) + read_all(later) == lines
   })
 }
 

@@ -24,15 +24,15 @@ try:
     timed("move and void", "ann", "PUT", f"/records/{box}/parent", {"parent": elsewhere})
     assert call("ann", "GET", "/disposals")["items"] == []
 
+    as_destroyed = "d" * 500
+    timed("retitle", "ann", "PUT", f"/records/{elsewhere}/title", {"title": as_destroyed})
+
     assert timed("search", "ann", "GET", "/schedule?due=false")["items"] == []
     disposal = timed("propose", "ann", "POST", "/disposals", {"record": box}, status=201)
     assert disposal["record_count"] == MAX_BATCH
     path = f"/disposals/{disposal['id']}"
     for approver in ["bo", "cy"]:
         call(approver, "POST", f"{path}/approve")
-
-    as_destroyed = "d" * 500
-    timed("retitle", "ann", "PUT", f"/records/{elsewhere}/title", {"title": as_destroyed})
 
     hold = call("lee", "POST", "/holds", {"record": leaves[-1], "reason": LONGEST_REASON}, 201)["id"]
     assert call("ann", "POST", f"{path}/destroy", status=409)["error"] == "held"
