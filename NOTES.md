@@ -45,6 +45,6 @@ None.
 - If several refusals apply, the reply names the first of these: a missing duty, short memory, a query on a write, a body that can't be read, that the record is destroyed or the disposal closed, that a signer is unlisted, what's wrong with the request or its approvals, a hold, that it isn't due, that it's already proposed, and last that there are too many open disposals. But a move names a hold before it says that it's too large or too deep.
 - The history has everything that changed the archive, and no reads or refused requests.
 - A request that would change nothing, such as moving a record to where it is, succeeds, voids nothing and isn't in the history.
-- The server won't start on saved data whose records, holds and open disposals disagree about what's where.
+- The server won't start on saved data whose records, holds and open disposals disagree about what's where, or whose history has a gap.
 - People are told apart by their names in the tokens file, apart from case, how an accent is typed and characters that don't show. The Turkish ı counts as i, since I is the capital of both.
 - The server won't start if two names in the tokens file count as one person. A role over 7 has no duties.

@@ -126,8 +126,9 @@ The data is held in memory as well as on disk, and 300,000 records with their hi
 - A hold is placed and lifted, and a disposal is proposed, approved and ended, only in the caller's own name. Neither is otherwise edited or removed.
 - A run is proposed in the caller's name, and is never edited or removed. No disposal joins or leaves it afterwards.
 - Every change to a record, rule, event, hold, disposal or run has an entry in the history, in the caller's name. That includes each record destroyed and each disposal voided, but what's inside a moved record has no entry of its own.
-- Each entry in the history is of the right kind and about the right thing, and an item's entries name its run. No entry is edited or removed.
+- Each entry in the history is of the right kind and about the right thing, and an item's entries name its run. No entry is edited or removed, and their numbers have no gaps.
 - A title changes only with an entry in the history that has the old title and the new, and that change does nothing else but void disposals.
+- The `path` on a certificate's line never changes, whatever is corrected afterwards. It's proved to have each container's title as at the destruction, going by the corrections in the history. That holds for what earlier releases destroyed, too.
 - A retention rule is never edited, and a record never leaves the catalog. Once a record is destroyed, its title, its place and its own rule and events never change.
 
 **Proved of the code that corrects a title:** it accepts any record that hasn't been destroyed, and no other, and saves the title that it's given. It changes no record's place, and never changes when any record is due or whether it's held.
@@ -138,15 +139,15 @@ The data is held in memory as well as on disk, and 300,000 records with their hi
 - A hold is in force only once it's saved, so wait for its 201. While it waits behind a long write, a later request to destroy can go first, and the hold then gets 409 `destroyed` (see REVIEWS.md).
 - The proofs go by the rules and dates that archivists entered. One archivist can make a record due by giving it a shorter rule or an earlier date, so approvers have to check those.
 - They take the store, the server's clock and sign-in on trust. A person is a name in the tokens file, so someone who's listed under two names counts as two. That the server starts with just the names in that file, and which spellings count as one name, are only tested.
-- They suppose that the saved data agrees about what's inside what. The server checks that as it starts, and it's proved that data which disagrees can't pass.
+- They suppose that the saved data agrees about what's inside what, and that its history has no gaps. The server checks both as it starts, and it's proved that other data can't pass.
 - They're about what's saved, and not about requests or replies. That a hold goes on the record that was asked for, say, is only tested.
-- All that a certificate is read from is proved never to change, apart from its containers' titles, whose old versions are proved to stay in the history. That it's read rightly, with one line for each record destroyed and the titles as they were then, is only tested.
+- A line's path, and the rows that its other fields are read from, are proved never to change. That a certificate has one line for each record destroyed, and that the reply is put together rightly from those, is only tested.
 - The rule and date in a destroyed record's entry are proved to be those that the server works out. That it works them out right is only tested, as are the reasons in the entries for lifting, rejecting and withdrawing.
 
 **Checked on every change, and not proved.** A change that fails one of these is refused whole:
 - The caller has the duty that the change takes. So only approvers sign off, only legal staff place and lift holds, and only archivists change the catalog, propose and destroy.
 - A disposal is voided only by a change on, above or within it.
-- The history's numbers have no gaps, and a change doesn't say anything twice.
+- A change doesn't say anything twice in the history.
 
 **Only tested:**
 - That fair requests are accepted, which refusal the others get, and what replies and lists show.

@@ -4,8 +4,9 @@ import error
 import time { Date }
 import server/saved_state { Tx }
 import server/store
+import ./certified
 import ./disposals { DisposalId }
-import ./history
+import ./history { History }
 import ./history_checks
 import ./holds
 import ./integrity { is_path, is_tree, is_valid, is_within, place_of }
@@ -135,10 +136,27 @@ pub fn retitle(edit state: State, tx: Tx, id: Str, title: Title) {
 // The title that a record had when the history gained the entry with this number. That's the one
 // that its next correction replaced, if there has been one.
 pub fn title_at(state: State, id: Str, number: Int) -> Text {
-  next = state.history.all_with_key(it => it.retitled, id).after(number).first()
-    else return find(state, id).title
-  :record_retitled(retitled) = next.value().action else panic("the index has only corrections")
+  claim certified.had_title(state, id, number, result)
+
+  next = next_correction(state.history, id, number)
+    else return state.records.get(id)?.title else panic("a record never leaves the catalog")
+  some(:record_retitled(retitled)) =
+    state.history.get(next)?.action else panic("the index has only corrections")
   retitled.from
+}
+
+fn next_correction(entries: History, id: Str, number: Int) -> Int? {
+  claim if result is some(next) {
+    next > number and certified.replaced_title(entries, next, id) is not none
+  }
+
+  claim every later: Int {
+    if later > number and certified.replaced_title(entries, later, id) is not none {
+      result is some(next) and next <= later
+    }
+  }
+
+  entries.all_with_key(it => it.retitled, id).after(number).limit(1).keys().first()
 }
 
 // Moves a record, with all that's inside it, into `parent` or else to the top level.

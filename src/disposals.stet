@@ -10,7 +10,7 @@ import ./catalog { Lineage, RecordId }
 import ./history { Action, DisposalNote, Reason, Stamp }
 import ./history_checks
 import ./holds
-import ./integrity { is_clear, is_valid, is_within, place_of, proposed_place }
+import ./integrity { is_clear, is_numbered, is_valid, is_within, place_of, proposed_place }
 import ./retention
 import ./runs { RunId }
 import ./schedule
@@ -366,6 +366,7 @@ pub fn advance(edit state: State, tx: Tx, id: Str, step: Step, roster: Roster) {
 // cover what was proposed and signed for.
 pub fn void_around(edit state: State, tx: Tx, changed: Lineage) {
   claim state.history.size() >= (old state).history.size()
+  claim if is_numbered((old state).history) { is_numbered(state.history) }
   claim every id: DisposalId {
     identical(state.disposals.row(id), (old state).disposals.row(id))
       or ((old state).disposals.row(id) is some(was)

@@ -100,6 +100,11 @@ pub data EntryIndexes { about: store.Index<Text>, retitled: store.Index<RecordId
 
 pub EntryIndexes is store.Indexes<Int, Entry> {
   fn add_keys(edit self, _number: Int, entry: Entry) {
+    claim every id: RecordId {
+      @retitled.has(id)
+        == (old @retitled.has(id) or (entry.action is :record_retitled(it) and it.record == id))
+    }
+
     for id in entry.action.subjects() { @about.add(id) }
     if entry.action is :record_retitled(retitled) { @retitled.add(retitled.record) }
   }

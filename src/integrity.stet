@@ -1,10 +1,11 @@
-// What it means for the stored lineages to be right. The proofs about holds, periods and approvals
+// What it means for the stored lineages, and the history's numbers, to be right. The other proofs
 // all go by those, so `State.rules` proves that every change keeps them right.
 
 part proofs/tree
 
 import ./catalog { Lineage, RecordId, Records }
 import ./disposals { DisposalId, Disposals }
+import ./history { History }
 import ./holds { HoldId, Holds }
 import ./state { State }
 
@@ -13,6 +14,7 @@ pub spec fn is_valid(state: State) -> Bool {
     and holds_are_in_place(state.holds, state.records)
     and disposals_are_in_place(state.disposals, state.records)
     and disposals_are_apart(state.disposals)
+    and is_numbered(state.history)
 }
 
 pub proof fn new_state_is_valid() { claim is_valid(State {}) }
@@ -98,5 +100,14 @@ pub spec fn disposals_are_apart(disposals: Disposals) -> Bool {
         not overlap(a, b)
       }
     }
+  }
+}
+
+// ## The history
+
+// Its entries are numbered from 1 with no gaps, so a new one comes after all the others.
+pub spec fn is_numbered(history: History) -> Bool {
+  every number: Int {
+    (history.row(number) is not none) == (1 <= number <= history.size())
   }
 }

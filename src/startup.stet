@@ -4,6 +4,7 @@
 import error
 import ./catalog { Lineage, RecordId, Records }
 import ./disposals { DisposalId }
+import ./history { History }
 import ./holds { HoldId }
 import ./integrity { is_in_place, is_tree, is_valid, place_of, proposed_place }
 import ./safeguards { is_kept_at }
@@ -15,6 +16,22 @@ pub fn refuse_if_invalid(state: State) {
   if not (records_nest(state) and holds_fit(state) and disposals_fit(state)) {
     fail error.other("the saved records, holds and disposals disagree about what's where")
   }
+
+  if not has_no_gaps(state.history) { fail error.other("the saved history has a gap") }
+}
+
+fn has_no_gaps(history: History) -> Bool {
+  claim if result { integrity.is_numbered(history) }
+
+  for number in 1..history.size() + 1 {
+    if not history.has(number) { return false }
+  }
+
+  for row in history.all() {
+    if not (1 <= row.key() <= history.size()) { return false }
+  }
+
+  true
 }
 
 fn records_nest(state: State) -> Bool {

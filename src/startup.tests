@@ -54,3 +54,15 @@ test "data whose lineages disagree is refused" {
 
   expect refuse_if_invalid(state) fails error.Error { .. }
 }
+
+test "a history is accepted only if it's numbered from 1 with no gaps" {
+  numbers: List<Int> = each([1, 2], [2], [1, 3], [0, 1])
+  var state = saved()
+  action = history.Action.rule_set(history.RuleSet { record: "box", rule: none })
+  for number in numbers { state.history.put(number, history.Entry { stamp, action }) }
+  if numbers == [1, 2] {
+    expect refuse_if_invalid(state) succeeds
+  } else {
+    expect refuse_if_invalid(state) fails error.Error { .. }
+  }
+}

@@ -4,6 +4,7 @@ import server/saved_state { Tx }
 import server/store
 import ./access
 import ./catalog { Records }
+import ./certified
 import ./disposals { Disposals }
 import ./history { History }
 import ./history_checks
@@ -177,6 +178,11 @@ pub State is saved_state.Stored {
       proved require if is_valid(before) { proposals_match }
       proved require if is_valid(before) { are_true }
       proved require if is_valid(before) { are_recorded }
+
+      proved require certified.entries_stay(before, after)
+      proved require if is_valid(before) { certified.old_titles_are_told(before, after) }
+      proof certified.telling_keeps_past_titles(before, after)
+      proved require if is_valid(before) { certified.past_titles_stand(before, after) }
     }
   }
 }

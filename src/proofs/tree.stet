@@ -73,7 +73,7 @@ pub proof fn destroying_keeps_valid(
       == if is_within(before.records, id, outer) { none } else { place_of(before.records, id) }
   }
 
-  require identical(after.holds, before.holds)
+  require identical(after.holds, before.holds), is_numbered(after.history)
   require is_clear(before.holds, lineage)
   require every id: DisposalId {
     proposed_place(after.disposals, id)

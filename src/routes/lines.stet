@@ -5,6 +5,7 @@ import time { Date }
 import server/http { Request, SignedIn }
 import server/verbs { Verbs }
 import ../catalog { Record, RecordId }
+import ../certified
 import ../disposals { DisposalId }
 import ../history { RecordDestroyed, Stamp }
 import ../holds
@@ -114,9 +115,33 @@ data CertifiedLine {
 
 CertifiedLine is Json { writes_null = true }
 
+// A container may still be kept, and be corrected, so its title is taken as at the entry.
+fn certified_path(state: State, record: Record, number: Int) -> List<Text> {
+  claim result.size == record.lineage.size - 1 and every level in 0..result.size {
+    certified.had_title(state, record.lineage[level], number, result[level])
+  }
+
+  containers_of(record).map(container => catalog.title_at(state, container, number))
+}
+
+// `State.rules` proves `past_titles_stand` of every change.
+pub proof fn path_never_changes(before: State, after: State, record: Record, number: Int) {
+  require certified.past_titles_stand(before, after), number <= before.history.size()
+  claim if certified_path(before, record, number) returns was
+      and certified_path(after, record, number) returns now {
+    now == was
+  }
+
+  if certified_path(before, record, number) returns was
+      and certified_path(after, record, number) returns now {
+    prove every level in 0..was.size { now[level] == was[level] } by {
+      certified.has_same_title(before, after, record.lineage[level], number, was[level], now[level])
+    }
+  }
+}
+
 // A line mustn't change, so this reads what `State.rules` keeps from changing: the history, a
-// closed disposal, a destroyed record and a rule's terms. A container may still be kept, and be
-// corrected, so its title is taken as at the entry.
+// closed disposal, a destroyed record, its path and a rule's terms.
 fn certified_line(state: State, number: Int, entry: RecordDestroyed) -> CertifiedLine {
   record = catalog.find(state, entry.record)
   rule = retention.find_rule(state, entry.rule)
@@ -125,11 +150,7 @@ fn certified_line(state: State, number: Int, entry: RecordDestroyed) -> Certifie
   CertifiedLine {
     record: entry.record,
     title: record.title,
-    path: if ending.certifies_paths {
-      some(containers_of(record).map(container => catalog.title_at(state, container, number)))
-    } else {
-      none
-    },
+    path: if ending.certifies_paths { some(certified_path(state, record, number)) } else { none },
     disposal: entry.disposal,
     rule: rules.view(entry.rule, rule),
     triggered_on: entry.triggered_on,
