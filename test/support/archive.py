@@ -8,7 +8,7 @@ import time
 from concurrent.futures import ThreadPoolExecutor
 
 MAX_BATCH, MAX_DEPTH, LONGEST_TITLE, LONGEST_REASON = 10_000, 32, "t" * 500, "r" * 2000
-ROLES = {"ann": 1, "bo": 2, "cy": 2, "lee": 4}
+ROLES = {"ann": 1, "al": 1, "bo": 2, "cy": 2, "lee": 4}
 
 per_thread = threading.local()
 
@@ -24,14 +24,34 @@ def start(name_suffix="", **settings):
     return started
 
 
-def send(who, method, path, body=None):
-    """Returns the reply's status and its body."""
-    if getattr(per_thread, "connection", None) is None:
-        per_thread.connection = http.client.HTTPConnection("127.0.0.1", int(os.environ["PORT"]))
+def connect():
+    return http.client.HTTPConnection("127.0.0.1", int(os.environ["PORT"]))
+
+
+def begin(who, method, path, body=None, connection=None):
+    """Sends a request in full, on a new connection unless it's given one. Pass the result to `finish`."""
+    connection = connection or connect()
     headers = {"Authorization": f"Bearer [REDACTED]{who}", "Content-Type": "application/json"}
-    per_thread.connection.request(method, path, body and json.dumps(body).encode(), headers)
-    reply = per_thread.connection.getresponse()
+    connection.request(method, path, body and json.dumps(body).encode(), headers)
+    return connection
+
+
+def finish(connection):
+    """Returns the reply's status and its body."""
+    reply = connection.getresponse()
     return reply.status, json.loads(reply.read())
+
+
+def send(who, method, path, body=None):
+    if getattr(per_thread, "connection", None) is None:
+        per_thread.connection = connect()
+    return finish(begin(who, method, path, body, per_thread.connection))
+
+
+def outcome(reply):
+    """A reply's status, and its error code if it's a refusal."""
+    status, body = reply
+    return status, body.get("error")
 
 
 def call(who, method, path, body=None, status=200):
@@ -57,12 +77,23 @@ def read_all(path):
     return items
 
 
-def add(parent):
-    return call("ann", "POST", "/records", {"title": LONGEST_TITLE, "parent": parent}, 201)["id"]
+def add(parent, title=LONGEST_TITLE):
+    return call("ann", "POST", "/records", {"title": title, "parent": parent}, 201)["id"]
 
 
 def propose(record):
     return call("ann", "POST", "/disposals", {"record": record}, 201)["id"]
+
+
+def propose_run(within):
+    return call("ann", "POST", "/runs", {"name": "Spring", "within": within}, 201)["id"]
+
+
+def approved(path):
+    """Gives a disposal or a run both of its approvals, and returns its path."""
+    for approver in ["bo", "cy"]:
+        call(approver, "POST", f"{path}/approve")
+    return path
 
 
 def for_each(action, items):
@@ -87,3 +118,10 @@ def make_due(records, rule):
     call("ann", "PUT", f"/records/{records[0]}/rule", {"rule": rule})
     for record in records:
         call("ann", "POST", f"/records/{record}/events", {"trigger": "closed", "date": "2001-01-01"})
+
+
+def add_due_box(size):
+    """Returns a box that's due, and the folders in it."""
+    box = add(None)
+    make_due([box], add_rule(years=7))
+    return box, for_each(lambda _: add(box, "Folder"), range(size))
