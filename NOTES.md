@@ -19,12 +19,14 @@ None.
 13. A request on a run is saved whole or not at all, even in a crash.
 14. Only an archivist changes a title, and each change is in the history with the old title and the new.
 15. A correction of a title never changes when a record is due, or whether it's held.
+16. No request to destroy overtakes a hold that arrived before it.
 
 ## Other rules
 - An event counts for the record that it's entered on and for those inside it, but it stops at a record that has its own rule, which needs an event of its own. If several count, the period runs from the latest. So a folder with no event of its own is due at once if it's filed or moved into a box that's due, and a later event above a record's own rule doesn't delay it.
 - Destroying a box destroys what's in it, so a box can't go until everything in it is due as well.
 - Moving a record voids the open disposals on, above or within it, and one on or above the place where it goes. So does filing a record inside what's proposed, or changing a title, a rule or an event on, above or within it. A voided disposal has to be proposed and approved again.
 - A held record can't be moved, proposed or approved. Its rule can still be shortened, and approvals from before a hold count again once it's lifted.
+- A hold has arrived once all of it has reached the server. One that arrives after a request to destroy is decided after it.
 - Records can still be filed or moved into a held container.
 - A period's last day is kept whole, so a record is due from the next midnight in UTC. Years and months are added first, and end on the month's last day if it's too short: a year from February 29 is kept through February 28. A period that ends after the year 9999 never runs.
 - A record with no rule on or above it is never due. To keep something for good, give it a rule whose trigger is never entered.

@@ -62,6 +62,9 @@ Earlier releases didn't void on a correction, and what they left open stays open
 
 Once a title has been corrected, an earlier release won't start on the data.
 
+## A hold that races a destruction
+A hold that the server has received in full is decided before any request to destroy that arrives later, even if both wait behind a long write. So each request to destroy first lets every core read what has already reached it. That takes a few milliseconds. A core that's flooded with requests gets only about a tenth of a second to do so, and a hold that it still hasn't read by then can lose.
+
 ## When people are renamed or leave
 An open disposal can be approved or carried out only while its proposer, and everyone who has approved it, is listed in the tokens file. Otherwise both requests get 409 `signer_unlisted`, which names those who are missing. The disposal stays open with its signatures, so it can go on if they're listed again, or be withdrawn or rejected and proposed anew. Any role and any token count as listed, and so does a spelling that differs only in case or in characters that don't show.
 
@@ -136,7 +139,7 @@ The data is held in memory as well as on disk, and 300,000 records with their hi
 **Proved of the code that acts on one item of a run:** if the item refuses, that code changes nothing. That the whole request leaves a skipped item alone, and touches no disposal outside the run, is only tested.
 
 **Where the proofs stop:**
-- A hold is in force only once it's saved, so wait for its 201. While it waits behind a long write, a later request to destroy can go first, and the hold then gets 409 `destroyed` (see REVIEWS.md).
+- A hold is in force only once it's saved, so wait for its 201. That no later request to destroy overtakes it meanwhile is only tested.
 - The proofs go by the rules and dates that archivists entered. One archivist can make a record due by giving it a shorter rule or an earlier date, so approvers have to check those.
 - They take the store, the server's clock and sign-in on trust. A person is a name in the tokens file, so someone who's listed under two names counts as two. That the server starts with just the names in that file, and which spellings count as one name, are only tested.
 - They suppose that the saved data agrees about what's inside what, and that its history has no gaps. The server checks both as it starts, and it's proved that other data can't pass.

@@ -6,11 +6,13 @@
 import cores
 import settings
 import system
+import tasks
 import server/auth
 import server/config
 import server/http
 import server/saved_state
 import ./access
+import ./arrivals { Roll }
 import ./routes/audit
 import ./routes/disposal
 import ./routes/events
@@ -22,6 +24,7 @@ import ./routes/rules
 import ./routes/run
 import ./startup
 import ./state { database }
+import ./writes { Line }
 
 fn add_routes(edit router: http.Router<Text>) {
   // One change here may move, destroy or void the proposals of thousands of records.
@@ -53,16 +56,22 @@ pub fn main() {
   roster = access.Roster(tokens.names())
   with settings.Given = settings.give(roster), saved_state.Store = database.open() {
     startup.refuse_if_invalid(database.state())
-    cores.each(config.core_count(port), _ => {
-      http.serve(
-        host,
-        port,
-        http_config,
-        request => auth.by_token(request.bearer(), tokens),
-        refusals.reply,
-        add_routes,
-        store: database.upkeep(),
+    with Line = writes.Places.new(), Roll = arrivals.RollCalls.new() {
+      cores.each(
+        config.core_count(port),
+        core => tasks.cancel_when(
+          () => http.serve(
+            host,
+            port,
+            http_config,
+            request => auth.by_token(request.bearer(), tokens),
+            refusals.reply,
+            add_routes,
+            store: database.upkeep(),
+          ),
+          () => arrivals.answer_calls(core),
+        ),
       )
-    })
+    }
   }
 }

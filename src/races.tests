@@ -2,7 +2,7 @@
 
 import json
 import tasks
-import server/scenarios { Reply }
+import server/scenarios { Reply, wait }
 import ./contracts { Contracts, all_done, column, statuses_of, titles, try_on_run, try_run }
 import ./scene {
   add_record, ann, approved_disposal, due_box, due_shelf, is_destroyed, object, outcome, person,
@@ -25,6 +25,23 @@ test "when a hold races a destruction, exactly one of them happens" {
     )
     expect ends
       == if is_destroyed(shelf.folder) { ("409 destroyed", "200") } else { ("201", "409 held") }
+  })
+}
+
+test "a hold that hasn't arrived in full, or isn't from legal staff, delays no destruction" {
+  who = each("lee", "bo")
+  with_server(() => {
+    box = due_box()
+    id = approved_disposal(box)
+    body = json.object().put("record", box).put("reason", "Suit").finish()
+    ends = tasks.all(
+      () => outcome(person(who).with_slow_body(4s).post("/holds", body)),
+      () => {
+        wait(1s)
+        outcome(ann().with_timeout(1s).post("/disposals/{id}/destroy", ""))
+      },
+    )
+    expect ends == (if who == "lee" { "409 destroyed" } else { "403 not_allowed" }, "200")
   })
 }
 

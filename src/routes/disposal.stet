@@ -10,6 +10,7 @@ import ../history { Reason, Stamp }
 import ../holds
 import ../runs { RunId }
 import ../state { database, State }
+import ../writes
 import ./bodies { NoFields }
 import ./pages { Page, PageSize }
 
@@ -70,7 +71,7 @@ fn show(_: SignedIn<Text>, request: Request, id: Str) -> DisposalView {
 data Proposal is Json { record: RecordId }
 
 fn propose(archivist: Archivist, request: Request, proposal: Proposal) -> Response {
-  database.write(request, archivist.caller, (state, tx) => {
+  writes.write(request, archivist.caller, :neither, (state, tx) => {
     id = disposals.propose(edit state, edit tx, proposal.record)
     Created(current(state, id)).respond()
   })
@@ -84,7 +85,7 @@ fn approve(
   fields: Later<NoFields>,
 ) -> Response {
   bodies.refuse_unless_empty(body, fields)
-  database.write(request, approver.caller, (state, tx) => {
+  writes.write(request, approver.caller, :neither, (state, tx) => {
     disposals.approve(edit state, tx, id, access.roster())
     http.json_of(200, current(state, id))
   })
@@ -93,14 +94,14 @@ fn approve(
 pub data Explanation is Json { reason: Reason }
 
 fn reject(approver: Approver, request: Request, id: Str, why: Explanation) -> Response {
-  database.write(request, approver.caller, (state, tx) => {
+  writes.write(request, approver.caller, :neither, (state, tx) => {
     disposals.reject(edit state, tx, id, why.reason)
     http.json_of(200, current(state, id))
   })
 }
 
 fn withdraw(archivist: Archivist, request: Request, id: Str, why: Explanation) -> Response {
-  database.write(request, archivist.caller, (state, tx) => {
+  writes.write(request, archivist.caller, :neither, (state, tx) => {
     disposals.withdraw(edit state, tx, id, why.reason)
     http.json_of(200, current(state, id))
   })
@@ -114,7 +115,7 @@ fn destroy(
   fields: Later<NoFields>,
 ) -> Response {
   bodies.refuse_unless_empty(body, fields)
-  database.write(request, archivist.caller, (state, tx) => {
+  writes.write(request, archivist.caller, :destroys, (state, tx) => {
     disposals.destroy(edit state, tx, id, access.roster())
     http.json_of(200, current(state, id))
   })

@@ -9,6 +9,7 @@ import ../catalog
 import ../retention { Trigger }
 import ../schedule
 import ../state { database }
+import ../writes
 import ./bodies { NoFields }
 import ./pages { Page, PageSize }
 import ./records
@@ -31,7 +32,7 @@ fn list(_: SignedIn<Text>, request: Request, id: Str, wanted: Wanted) -> Page<Ev
 }
 
 fn enter(archivist: Archivist, request: Request, id: Str, event: Event) -> Response {
-  database.write(request, archivist.caller, (state, tx) => {
+  writes.write(request, archivist.caller, :neither, (state, tx) => {
     schedule.enter_event(edit state, tx, id, event.trigger, event.date)
     http.json_of(200, records.current(state, id, tx.now))
   })
@@ -46,7 +47,7 @@ fn retract(
   fields: Later<NoFields>,
 ) -> Response {
   bodies.refuse_unless_empty(body, fields)
-  database.write(request, archivist.caller, (state, tx) => {
+  writes.write(request, archivist.caller, :neither, (state, tx) => {
     schedule.retract_event(edit state, tx, id, trigger)
     http.json_of(200, records.current(state, id, tx.now))
   })

@@ -8,13 +8,17 @@ import ../catalog { RecordId }
 import ../history { Reason, Stamp }
 import ../holds { Hold, HoldId }
 import ../state { database }
+import ../writes
 import ./pages { Page, PageSize }
 
 pub fn add_routes(edit router: http.Router<Text>) {
   router.read("GET /holds", list)
   router.read("GET /holds/:id", show)
-  router.write("POST /holds", place)
   router.write("POST /holds/:id/lift", lift)
+
+  // A route with its own time limit has its own slots, so no crowd of other requests can keep a
+  // hold from taking its place in line.
+  router.with(http.Options { time_limit: 30s }, group => group.write("POST /holds", place))
 }
 
 data HoldView { id: HoldId, record: RecordId, reason: Text, placed: Stamp, lifted: Stamp? }
@@ -52,7 +56,7 @@ fn show(_: SignedIn<Text>, request: Request, id: Str) -> HoldView {
 data NewHold is Json { record: RecordId, reason: Reason }
 
 fn place(legal: Legal, request: Request, new: NewHold) -> Response {
-  database.write(request, legal.caller, (state, tx) => {
+  writes.write(request, legal.caller, :stops, (state, tx) => {
     tx.allow_when_full()  // Storage that's nearly full mustn't keep a record from being frozen.
     id = holds.place(edit state, edit tx, new.record, new.reason)
     Created(view(id, holds.find(state, id))).respond()
@@ -62,7 +66,7 @@ fn place(legal: Legal, request: Request, new: NewHold) -> Response {
 data Lifting is Json { reason: Reason }
 
 fn lift(legal: Legal, request: Request, id: Str, lifting: Lifting) -> Response {
-  database.write(request, legal.caller, (state, tx) => {
+  writes.write(request, legal.caller, :neither, (state, tx) => {
     holds.lift(edit state, tx, id, lifting.reason)
     http.json_of(200, view(id, holds.find(state, id)))
   })

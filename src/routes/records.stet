@@ -12,6 +12,7 @@ import ../holds
 import ../retention { Rule, RuleId }
 import ../schedule
 import ../state { database, State }
+import ../writes
 import ./bodies { NoFields }
 import ./pages { Page, PageSize }
 
@@ -107,7 +108,7 @@ fn show(_: SignedIn<Text>, request: Request, id: Str) -> RecordView {
 data NewRecord is Json { title: Title, parent: RecordId? }
 
 fn add(archivist: Archivist, request: Request, new: NewRecord) -> Response {
-  database.write(request, archivist.caller, (state, tx) => {
+  writes.write(request, archivist.caller, :neither, (state, tx) => {
     id = catalog.add(edit state, edit tx, new.title, new.parent)
     Created(current(state, id, tx.now)).respond()
   })
@@ -116,7 +117,7 @@ fn add(archivist: Archivist, request: Request, new: NewRecord) -> Response {
 data Correction is Json { title: Title }
 
 fn retitle(archivist: Archivist, request: Request, id: Str, correction: Correction) -> Response {
-  database.write(request, archivist.caller, (state, tx) => {
+  writes.write(request, archivist.caller, :neither, (state, tx) => {
     catalog.retitle(edit state, tx, id, correction.title)
     http.json_of(200, current(state, id, tx.now))
   })
@@ -140,7 +141,7 @@ fn move_to_top(
 }
 
 fn move(archivist: Archivist, request: Request, id: Str, parent: RecordId?) -> Response {
-  database.write(request, archivist.caller, (state, tx) => {
+  writes.write(request, archivist.caller, :neither, (state, tx) => {
     catalog.move(edit state, tx, id, parent)
     http.json_of(200, current(state, id, tx.now))
   })

@@ -9,6 +9,7 @@ import ../catalog { Title }
 import ../period { Count, Period }
 import ../retention { Rule, RuleId, Trigger }
 import ../state { database }
+import ../writes
 import ./bodies { NoFields }
 import ./pages { Page, PageSize }
 import ./records
@@ -50,7 +51,7 @@ fn add(archivist: Archivist, request: Request, new: NewRule) -> Response {
   NewPeriod { years, months, days } = new.period
   period = Period { years: years else 0, months: months else 0, days: days else 0 }
   rule = Rule { name: new.name, trigger: new.trigger, period }
-  database.write(request, archivist.caller, (state, tx) => {
+  writes.write(request, archivist.caller, :neither, (state, tx) => {
     Created(view(retention.add_rule(edit state, edit tx, rule), rule)).respond()
   })
 }
@@ -58,7 +59,7 @@ fn add(archivist: Archivist, request: Request, new: NewRule) -> Response {
 data Chosen is Json { rule: RuleId }
 
 fn give(archivist: Archivist, request: Request, id: Str, chosen: Chosen) -> Response {
-  database.write(request, archivist.caller, (state, tx) => {
+  writes.write(request, archivist.caller, :neither, (state, tx) => {
     retention.set_rule(edit state, tx, id, chosen.rule)
     http.json_of(200, records.current(state, id, tx.now))
   })
@@ -72,7 +73,7 @@ fn take_away(
   fields: Later<NoFields>,
 ) -> Response {
   bodies.refuse_unless_empty(body, fields)
-  database.write(request, archivist.caller, (state, tx) => {
+  writes.write(request, archivist.caller, :neither, (state, tx) => {
     retention.set_rule(edit state, tx, id, none)
     http.json_of(200, records.current(state, id, tx.now))
   })

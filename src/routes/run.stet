@@ -9,6 +9,7 @@ import ../disposals { Status, Step }
 import ../history { Stamp }
 import ../runs { Run, RunId }
 import ../state { database, State }
+import ../writes
 import ./bodies { NoFields }
 import ./disposal { Explanation }
 import ./pages { Page, PageSize }
@@ -58,7 +59,7 @@ fn show(_: SignedIn<Text>, request: Request, id: Str) -> RunView {
 data NewRun is Json { name: Title, within: RecordId }
 
 fn propose(archivist: Archivist, request: Request, new: NewRun) -> Response {
-  database.write(request, archivist.caller, (state, tx) => {
+  writes.write(request, archivist.caller, :neither, (state, tx) => {
     id = runs.propose(edit state, edit tx, new.name, new.within)
     Created(view(state, id, runs.find(state, id))).respond()
   })
@@ -95,7 +96,8 @@ fn destroy(
 }
 
 fn advance(caller: SignedIn<Text>, request: Request, id: Str, step: Step) -> Response {
-  database.write(request, caller, (state, tx) => {
+  effect: writes.Effect = if step is :destroy { :destroys } else { :neither }
+  writes.write(request, caller, effect, (state, tx) => {
     http.json_of(200, runs.advance(edit state, tx, id, step, access.roster()))
   })
 }
