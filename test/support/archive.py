@@ -2,6 +2,7 @@
 import http.client
 import json
 import os
+import resource
 import subprocess
 import threading
 import time
@@ -13,13 +14,15 @@ ROLES = {"ann": 1, "al": 1, "bo": 2, "cy": 2, "lee": 4}
 per_thread = threading.local()
 
 
-def start(name_suffix="", **settings):
+def start(name_suffix="", max_file_bytes=None, **settings):
     with open("tokens", "w", encoding="utf-8") as tokens:
         tokens.writelines(f"{name}{name_suffix} {role} [REDACTED]{name}\n" for name, role in ROLES.items())
     env = {**os.environ, "TOKENS": "tokens", **settings}
     with open("server.log", "a") as log:
         started = subprocess.Popen([os.environ["PROGRAM"]], env=env, stdout=subprocess.PIPE, stderr=log)
     assert started.stdout.readline(), "the server didn't start"
+    if max_file_bytes:
+        resource.prlimit(started.pid, resource.RLIMIT_FSIZE, (max_file_bytes, max_file_bytes))
     per_thread.connection = None
     return started
 
