@@ -20,6 +20,7 @@ None.
 14. Only an archivist changes a title, and each change is in the history with the old title and the new.
 15. A correction of a title never changes when a record is due, or whether it's held.
 16. No request to destroy overtakes a hold that arrived before it.
+17. Nothing is destroyed just because there was no room to save the request that would have stopped it.
 
 ## Other rules
 - An event counts for the record that it's entered on and for those inside it, but it stops at a record that has its own rule, which needs an event of its own. If several count, the period runs from the latest. So a folder with no event of its own is due at once if it's filed or moved into a box that's due, and a later event above a record's own rule doesn't delay it.
@@ -44,7 +45,7 @@ None.
 - A certificate is in the order of destruction, so new lines only ever come at its end.
 - A certificate's `path` has the titles as they were at the destruction, even if a container's is corrected afterwards.
 - A destroyed record can still be read by its id, with its title and last parent. It's left out of lists, and refuses every action.
-- If several refusals apply, the reply names the first of these: a missing duty, short memory, a query on a write, a body that can't be read, that the record is destroyed or the disposal closed, that a signer is unlisted, what's wrong with the request or its approvals, a hold, that it isn't due, that it's already proposed, and last that there are too many open disposals. But a move names a hold before it says that it's too large or too deep.
+- If several refusals apply, the reply names the first of these: a missing duty, short memory, a query on a write, a body that can't be read, that destruction is halted, that the record is destroyed or the disposal closed, that a signer is unlisted, what's wrong with the request or its approvals, a hold, that it isn't due, that it's already proposed, and last that there are too many open disposals. But a move names a hold before it says that it's too large or too deep.
 - The history has everything that changed the archive, and no reads or refused requests.
 - A request that would change nothing, such as moving a record to where it is, succeeds, voids nothing and isn't in the history.
 - The server won't start on saved data whose records, holds and open disposals disagree about what's where, or whose history has a gap.

@@ -65,6 +65,14 @@ Once a title has been corrected, an earlier release won't start on the data.
 ## A hold that races a destruction
 A hold that the server has received in full is decided before any request to destroy that arrives later, even if both wait behind a long write. So each request to destroy first lets every core read what has already reached it. That takes a few milliseconds. A core that's flooded with requests gets only about a tenth of a second to do so, and a hold that it still hasn't read by then can lose.
 
+## When destruction is halted
+If a hold can't be saved, nothing is destroyed from then until the server is restarted. Each request to destroy gets 507 `halted`, and the log says when that began. That goes for any failure that isn't the request's own fault: storage that's full or failing, short memory, or a wait that ran out. A request that's refused for its own fault, such as a bad body, an unknown record or a missing duty, halts nothing. Other requests go on as before, so holds that can be saved are still accepted.
+
+To recover:
+1. Make room, by freeing storage or raising the memory limit.
+2. Find the requests that failed, in the log or by asking those who sent them. The server doesn't keep them.
+3. Restart the server, and send those again before anyone asks to destroy. Any restart ends the halt, even one after a crash. To be safe, leave the archivist duty out of the tokens file until the holds are in.
+
 ## When people are renamed or leave
 An open disposal can be approved or carried out only while its proposer, and everyone who has approved it, is listed in the tokens file. Otherwise both requests get 409 `signer_unlisted`, which names those who are missing. The disposal stays open with its signatures, so it can go on if they're listed again, or be withdrawn or rejected and proposed anew. Any role and any token count as listed, and so does a spelling that differs only in case or in characters that don't show.
 

@@ -25,6 +25,7 @@ test "a record isn't destroyed when there's no room for its hold" {
     expect try_destroy(id) == "507 memory" and not is_destroyed(folder)
 
     runtime.simulate_memory_shortage(false)
+    start([])
     expect try_destroy(id) == "200"
   })
 }
@@ -65,7 +66,7 @@ test "while memory is short, a hold keeps its record whether or not it's saved" 
     expect not is_destroyed(record)
 
     runtime.simulate_memory_shortage(false)
-    expect try_destroy(id) == if is_saved { "409 held" } else { "200" }
+    expect try_destroy(id) == if is_saved { "409 held" } else { "507 halted" }
   })
 }
 

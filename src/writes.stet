@@ -1,4 +1,5 @@
-// Every write goes through here, since the store takes those that are waiting in any order.
+// Every write goes through here. The store takes those that are waiting in any order, and forgets
+// one that it couldn't save. Neither will do for a request that would have stopped a destruction.
 
 import error
 import tasks
@@ -26,18 +27,46 @@ pub fn write(
     fail error.unavailable("the writes ahead of it didn't finish in time")
   }
 
-  database.write(request, caller, change)
+  // This is refused inside the change, so that a repeat still gets its first reply.
+  is_halted = effect == :destroys and Line.is_halted()
+  response = database.write(request, caller, (state, tx) => {
+    if is_halted { fail halted() }
+    change(edit state, edit tx)
+  }) catch failure {
+    if is_own_fault(failure) { Line.decide(place.number) }
+    fail failure
+  }
+
+  Line.decide(place.number)
+  response
 }
+
+// Not every 4xx is. The store gives 413 and 422 to a change that takes too much memory or time.
+fn is_own_fault(failure: error.Error) -> Bool { failure.status is 400 | 403 | 404 | 409 | 429 }
+
+fn halted() -> error.Error {
+  error.with_client_message(
+    error.new(507, "destruction is halted until a restart", code: "halted"),
+    "A request that could have stopped a destruction wasn't saved, so nothing is destroyed until the server is restarted.",
+  )
+}
+
+// ## The line
 
 const moved = tasks.Notify.new()
 
-pub locked port Line = Places { join, is_clear, leave }
+pub locked port Line = Places { join, is_clear, is_halted, decide, leave }
 
-// The writes that haven't been decided, numbered in the order that they came.
-pub type Places { joined: Int = 0, undecided: Map<Int, Effect> = Map() }
+// `undecided` has the writes that are under way, numbered in the order that they came.
+pub type Places {
+  joined: Int = 0,
+  undecided: Map<Int, Effect> = Map(),
+  has_lost_a_stop: Bool = false,
+}
 
 pub fn Places.new() -> Places { Places {} }
 
+// A request that runs out of memory is ended where it stands, and only its cleanups run.
 unique type Place { number: Int } cleanup Line.leave(number)
 
 fn Places.join(edit self, effect: Effect) -> Place {
@@ -50,7 +79,27 @@ fn Places.is_clear(self, number: Int, effect: Effect) -> Bool {
   not @undecided.any((other, others) => other < number and must_keep_order(others, effect))
 }
 
-fn Places.leave(edit self, number: Int) {
+fn Places.is_halted(self) -> Bool { @has_lost_a_stop }
+
+// The write was saved, or was refused for its own fault.
+fn Places.decide(edit self, number: Int) {
   _ = @undecided.swap_remove(number)
   moved.wake_all()
+}
+
+// A write that leaves before it's decided is lost.
+fn Places.leave(edit self, number: Int) {
+  effect = @undecided.swap_remove(number) else return
+  if effect == :stops { @halt() }
+  moved.wake_all()
+}
+
+fn Places.halt(edit self) {
+  if not @has_lost_a_stop {
+    Log.line(
+      "a request that could have stopped a destruction wasn't saved, so destruction is halted until a restart"
+    )
+  }
+
+  @has_lost_a_stop = true
 }
