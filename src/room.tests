@@ -1,11 +1,10 @@
 import json
 import runtime
-import tasks
-import server/scenarios { set_disk_fault, start, wait }
+import server/scenarios { Call, served_routes, set_disk_fault, start, wait }
 import ./contracts { Contracts, all_done, try_on_run, try_run }
 import ./scene {
-  add_record, ann, approved_disposal, due_box, due_shelf, is_destroyed, outcome, person,
-  try_destroy, with_server,
+  add_record, add_rule, ann, approved_disposal, due_box, due_shelf, is_destroyed, object, outcome,
+  person, place_hold, propose_disposal, try_destroy, try_move, with_server,
 }
 
 with scenarios
@@ -136,5 +135,74 @@ test "a destruction that was done is still acknowledged when it's repeated after
     other = add_record()
     expect Shortage.full_disk.during(() => try_hold(other, "Suit")) == "507 full"
     expect client.post(path, "").body == all_done(1)
+  })
+}
+
+// A request that the route accepts, and that's aimed at the folder if it can be.
+fn Doomed.request(self, method: Str, pattern: Str) -> Call {
+  (spare, reason) = (due_box(), object("reason", "Not yet"))
+  (who, id, body): (Text, Text, Text) = match "{method} {pattern}" {
+    "POST /records" =>
+      ("ann", "", json.object().put("title", "New").put("parent", @folder).finish())
+    "PUT /records/:id/title" => ("ann", @box, object("title", "Crate"))
+    "PUT /records/:id/parent" => ("ann", @folder, object("parent", spare))
+    "DELETE /records/:id/parent" => ("ann", @folder, "")
+    "POST /rules" => ("ann", "", `{"name":"Keep","trigger":"closed","period":{"years":99}}`)
+    "PUT /records/:id/rule" => ("ann", @box, object("rule", add_rule("closed", `{"years":99}`)))
+    "POST /records/:id/events" => ("ann", @box, `{"trigger":"closed","date":"2026-01-01"}`)
+    "DELETE /records/:id/rule" | "DELETE /records/:id/events/:trigger" => ("ann", @box, "")
+    "POST /disposals" => ("ann", "", object("record", spare))
+    "POST /disposals/:id/approve" => ("bo", propose_disposal(spare), "")
+    "POST /disposals/:id/reject" => ("bo", @item, reason)
+    "POST /disposals/:id/withdraw" => ("ann", @item, reason)
+    "POST /disposals/:id/destroy" => ("ann", @item, "")
+    "POST /runs" => ("ann", "", json.object().put("name", "Fall").put("within", spare).finish())
+    "POST /runs/:id/approve" => ("bo", try_run(spare).text_at("id"), "")
+    "POST /runs/:id/reject" => ("bo", @run, reason)
+    "POST /runs/:id/withdraw" => ("ann", @run, reason)
+    "POST /runs/:id/destroy" => ("ann", @run, "")
+    "POST /holds" => ("lee", "", json.object().put("record", @box).put("reason", "Suit").finish())
+    "POST /holds/:id/lift" => ("lee", place_hold(spare), reason)
+    else => panic("{method} {pattern} needs a request here")
+  }
+
+  person(who).new_request(method, pattern.replace(":id", id).replace(":trigger", "closed"), body)
+}
+
+fn Doomed.survives_destruction(self) -> Bool {
+  _ = try_destroy(@item)
+  not is_destroyed(@folder)
+}
+
+// This doesn't say which routes can stop a destruction. It finds out, by trying each with room.
+test "whatever request there's no room for, a record is kept just if it would have been" {
+  set_time_limit(5m)
+  shortage = each(Shortage.all)
+  with_server(() => {
+    for (method, pattern) in served_routes() {
+      if method == "GET" { continue }
+      (with_room, without) = (Doomed(), Doomed())
+      expect with_room.request(method, pattern).send().status() is 200 | 201
+      is_stopped = with_room.survives_destruction()
+
+      request = without.request(method, pattern)
+      _ = shortage.during(() => request.send())
+      expect (pattern, without.survives_destruction()) == (pattern, is_stopped)
+      start([])
+    }
+  })
+}
+
+test "a correction or an ending that's refused for its own fault stops nothing" {
+  with_server(() => {
+    doomed = Doomed()
+    (events, reason) = ("/records/{doomed.box}/events", object("reason", "Not yet"))
+    expect outcome(ann().post(events, `{"trigger":"closed"}`)) == "400 bad_request"
+    expect outcome(ann().post(events, `{"trigger":"closed","date":"2999-01-01"}`))
+      == "400 future_event"
+    expect outcome(ann().post("/runs/nope/withdraw", reason)) == "404 not_found"
+    expect outcome(ann().post("/runs/{doomed.run}/reject", reason)) == "403 not_allowed"
+    expect try_move(doomed.box, doomed.folder) == "409 cycle"
+    expect try_destroy(doomed.item) == "200"
   })
 }
