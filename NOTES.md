@@ -27,7 +27,9 @@ None.
 - Destroying a box destroys what's in it, so a box can't go until everything in it is due as well.
 - Moving a record voids the open disposals on, above or within it, and one on or above the place where it goes. So does filing a record inside what's proposed, or changing a title, a rule or an event on, above or within it. A voided disposal has to be proposed and approved again.
 - A held record can't be moved, proposed or approved. Its rule can still be shortened, and approvals from before a hold count again once it's lifted.
-- A hold has arrived once all of it has reached the server. One that arrives after a request to destroy is decided after it.
+- A hold has arrived once all of it has reached the server. One that arrives after a request to destroy has begun is decided after it.
+- A correction, a withdrawal or a rejection keeps its order with a request to destroy too, since rule 17 needs to know whether it was saved. Like a hold, it counts only once it has been read in full, from someone who has the duty.
+- Short memory is tested before the record is looked up, so a correction that gets 507 `memory` halts destruction even if it would have got 404 or 409.
 - Records can still be filed or moved into a held container.
 - A period's last day is kept whole, so a record is due from the next midnight in UTC. Years and months are added first, and end on the month's last day if it's too short: a year from February 29 is kept through February 28. A period that ends after the year 9999 never runs.
 - A record with no rule on or above it is never due. To keep something for good, give it a rule whose trigger is never entered.
@@ -45,7 +47,7 @@ None.
 - A certificate is in the order of destruction, so new lines only ever come at its end.
 - A certificate's `path` has the titles as they were at the destruction, even if a container's is corrected afterwards.
 - A destroyed record can still be read by its id, with its title and last parent. It's left out of lists, and refuses every action.
-- If several refusals apply, the reply names the first of these: a missing duty, short memory, a query on a write, a body that can't be read, that destruction is halted, that the record is destroyed or the disposal closed, that a signer is unlisted, what's wrong with the request or its approvals, a hold, that it isn't due, that it's already proposed, and last that there are too many open disposals. But a move names a hold before it says that it's too large or too deep.
+- If several refusals apply, the reply names the first of these: a missing duty, a query on a write, a body that can't be read, short memory, that destruction is halted, that the record is destroyed or the disposal closed, that a signer is unlisted, what's wrong with the request or its approvals, a hold, that it isn't due, that it's already proposed, and last that there are too many open disposals. But a move names a hold before it says that it's too large or too deep.
 - The history has everything that changed the archive, and no reads or refused requests.
 - A request that would change nothing, such as moving a record to where it is, succeeds, voids nothing and isn't in the history.
 - The server won't start on saved data whose records, holds and open disposals disagree about what's where, or whose history has a gap.

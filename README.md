@@ -66,12 +66,12 @@ Once a title has been corrected, an earlier release won't start on the data.
 A hold that the server has received in full is decided before any request to destroy that arrives later, even if both wait behind a long write. So each request to destroy first lets every core read what has already reached it. That takes a few milliseconds. A core that's flooded with requests gets only about a tenth of a second to do so, and a hold that it still hasn't read by then can lose.
 
 ## When destruction is halted
-If a hold can't be saved, nothing is destroyed from then until the server is restarted. Each request to destroy gets 507 `halted`, and the log says when that began. That goes for any failure that isn't the request's own fault: storage that's full or failing, short memory, or a wait that ran out. A request that's refused for its own fault, such as a bad body, an unknown record or a missing duty, halts nothing. Other requests go on as before, so holds that can be saved are still accepted.
+If a request that can stop a destruction isn't saved, nothing is destroyed from then until the server is restarted. Those are placing a hold, withdrawing, rejecting, filing or moving a record, and changing a record's title, rule or events, whichever record they're about. Each request to destroy gets 507 `halted`, and the log says when that began. That goes for any failure that isn't the request's own fault: storage that's full or failing, short memory, or a wait that ran out. A request that's refused for its own fault, such as a bad body, an unknown record or a missing duty, halts nothing. Other requests go on as before, so holds that can be saved are still accepted.
 
 To recover:
 1. Make room, by freeing storage or raising the memory limit.
 2. Find the requests that failed, in the log or by asking those who sent them. The server doesn't keep them.
-3. Restart the server, and send those again before anyone asks to destroy. Any restart ends the halt, even one after a crash. To be safe, leave the archivist duty out of the tokens file until the holds are in.
+3. Restart the server, and send those again before anyone asks to destroy. Any restart ends the halt, even one after a crash. To be safe, leave the archivist duty out of the tokens file until the holds are in, and have an approver reject any disposal that a correction was meant to void.
 
 ## When people are renamed or leave
 An open disposal can be approved or carried out only while its proposer, and everyone who has approved it, is listed in the tokens file. Otherwise both requests get 409 `signer_unlisted`, which names those who are missing. The disposal stays open with its signatures, so it can go on if they're listed again, or be withdrawn or rejected and proposed anew. Any role and any token count as listed, and so does a spelling that differs only in case or in characters that don't show.
@@ -121,7 +121,7 @@ Records nest up to 32 deep, and one move or disposal covers up to 10,000 of them
 
 A request on a run of 10,000 items takes about a second, or about 10 with the deepest nesting and the longest texts. Proposing also looks at every record inside `within`, which took 2.5 seconds for 300,000. Other writes wait meanwhile, and a request is stopped after 20 seconds, so past a million records, propose a part at a time.
 
-The data is held in memory as well as on disk, and 300,000 records with their history took 220 MB. Once it takes 70% of the memory limit, archivists get 507 for every change, destruction included, which leaves room for holds. That's tested as a request arrives, so with a small limit, one large run can still take that room. Restart the server with more memory, or with a larger `STET_MEMORY` if you set that.
+The data is held in memory as well as on disk, and 300,000 records with their history took 220 MB. Once it takes 70% of the memory limit, archivists get 507 for every change, destruction included, which leaves room for holds. That's tested as a request arrives, so with a small limit, one large run can still take that room. Voiding or ending a large run can also need more than is left. Either can halt destruction, as above. Restart the server with more memory, or with a larger `STET_MEMORY` if you set that.
 
 ## What's proved, checked and tested
 **Proved for every route,** including those for runs, and checked on every change as well:

@@ -7,7 +7,6 @@ import url
 import server/config
 import server/http { Request, SignedIn }
 import server/verbs { NoDatabase }
-import ./room
 
 // A token's role is the sum of its duties' flags, so one person can have several.
 pub table Duty | flag: Int {
@@ -96,20 +95,22 @@ fn refuse_if_has_query(request: Request) {
 
 pub data Incoming { request: Request }
 
-pub check Archivist { pub readonly caller: SignedIn<Text> }
+// Who a write is made for, and the duty that let them in.
+pub type Writer { pub readonly signed_in: SignedIn<Text>, pub readonly duty: Duty }
+
+pub check Archivist { pub readonly caller: Writer }
 
 pub Archivist is verbs.Caller<Text> {
   checks = ["archivist"]
 
   fn admit(take by: SignedIn<Text>, given: Incoming, edit _tx: NoDatabase) -> Archivist {
     Duty.archivist.require_of(by)
-    room.refuse_if_short()
     refuse_if_has_query(given.request)
-    Archivist { caller: by }
+    Archivist { caller: Writer { signed_in: by, duty: :archivist } }
   }
 }
 
-pub check Legal { pub readonly caller: SignedIn<Text> }
+pub check Legal { pub readonly caller: Writer }
 
 pub Legal is verbs.Caller<Text> {
   checks = ["legal"]
@@ -117,11 +118,11 @@ pub Legal is verbs.Caller<Text> {
   fn admit(take by: SignedIn<Text>, given: Incoming, edit _tx: NoDatabase) -> Legal {
     Duty.legal.require_of(by)
     refuse_if_has_query(given.request)
-    Legal { caller: by }
+    Legal { caller: Writer { signed_in: by, duty: :legal } }
   }
 }
 
-pub check Approver { pub readonly caller: SignedIn<Text> }
+pub check Approver { pub readonly caller: Writer }
 
 pub Approver is verbs.Caller<Text> {
   checks = ["approver"]
@@ -129,6 +130,6 @@ pub Approver is verbs.Caller<Text> {
   fn admit(take by: SignedIn<Text>, given: Incoming, edit _tx: NoDatabase) -> Approver {
     Duty.approver.require_of(by)
     refuse_if_has_query(given.request)
-    Approver { caller: by }
+    Approver { caller: Writer { signed_in: by, duty: :approver } }
   }
 }

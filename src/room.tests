@@ -203,6 +203,7 @@ test "a correction or an ending that's refused for its own fault stops nothing" 
     expect outcome(ann().post("/runs/nope/withdraw", reason)) == "404 not_found"
     expect outcome(ann().post("/runs/{doomed.run}/reject", reason)) == "403 not_allowed"
     expect try_move(doomed.box, doomed.folder) == "409 cycle"
+    expect Shortage.memory.during(() => outcome(ann().post(events, "\{"))) == "400 bad_request"
     expect try_destroy(doomed.item) == "200"
   })
 }

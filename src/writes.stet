@@ -3,12 +3,15 @@
 
 import error
 import tasks
-import server/http { Request, Response, SignedIn }
+import server/http { Request, Response }
 import server/saved_state { Edit }
+import ./access { Writer }
 import ./arrivals
+import ./room
 import ./state { database, State }
 
-// What a write can do to a destruction. `stops` is a hold.
+// What a write can do to a destruction. One that `stops` is a hold, or can end an open disposal in
+// any other way.
 pub type Effect = destroys | stops | neither
 
 fn must_keep_order(a: Effect, b: Effect) -> Bool {
@@ -17,19 +20,22 @@ fn must_keep_order(a: Effect, b: Effect) -> Bool {
 
 pub fn write(
   request: Request,
-  caller: SignedIn<Text>,
+  caller: Writer,
   effect: Effect,
   change: Edit<State, Response>,
 ) -> Response {
   if effect == :destroys { arrivals.wait_for_earlier() }
   place = Line.join(effect)
+
+  // This comes after joining, so that a correction which it turns away counts as lost.
+  if caller.duty == :archivist { room.refuse_if_short() }
   if not moved.wait_until(forever, () => Line.is_clear(place.number, effect)) {
     fail error.unavailable("the writes ahead of it didn't finish in time")
   }
 
   // This is refused inside the change, so that a repeat still gets its first reply.
   is_halted = effect == :destroys and Line.is_halted()
-  response = database.write(request, caller, (state, tx) => {
+  response = database.write(request, caller.signed_in, (state, tx) => {
     if is_halted { fail halted() }
     change(edit state, edit tx)
   }) catch failure {

@@ -94,14 +94,14 @@ fn approve(
 pub data Explanation is Json { reason: Reason }
 
 fn reject(approver: Approver, request: Request, id: Str, why: Explanation) -> Response {
-  writes.write(request, approver.caller, :neither, (state, tx) => {
+  writes.write(request, approver.caller, :stops, (state, tx) => {
     disposals.reject(edit state, tx, id, why.reason)
     http.json_of(200, current(state, id))
   })
 }
 
 fn withdraw(archivist: Archivist, request: Request, id: Str, why: Explanation) -> Response {
-  writes.write(request, archivist.caller, :neither, (state, tx) => {
+  writes.write(request, archivist.caller, :stops, (state, tx) => {
     disposals.withdraw(edit state, tx, id, why.reason)
     http.json_of(200, current(state, id))
   })

@@ -32,7 +32,7 @@ fn list(_: SignedIn<Text>, request: Request, id: Str, wanted: Wanted) -> Page<Ev
 }
 
 fn enter(archivist: Archivist, request: Request, id: Str, event: Event) -> Response {
-  writes.write(request, archivist.caller, :neither, (state, tx) => {
+  writes.write(request, archivist.caller, :stops, (state, tx) => {
     schedule.enter_event(edit state, tx, id, event.trigger, event.date)
     http.json_of(200, records.current(state, id, tx.now))
   })
@@ -47,7 +47,7 @@ fn retract(
   fields: Later<NoFields>,
 ) -> Response {
   bodies.refuse_unless_empty(body, fields)
-  writes.write(request, archivist.caller, :neither, (state, tx) => {
+  writes.write(request, archivist.caller, :stops, (state, tx) => {
     schedule.retract_event(edit state, tx, id, trigger)
     http.json_of(200, records.current(state, id, tx.now))
   })

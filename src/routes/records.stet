@@ -108,7 +108,7 @@ fn show(_: SignedIn<Text>, request: Request, id: Str) -> RecordView {
 data NewRecord is Json { title: Title, parent: RecordId? }
 
 fn add(archivist: Archivist, request: Request, new: NewRecord) -> Response {
-  writes.write(request, archivist.caller, :neither, (state, tx) => {
+  writes.write(request, archivist.caller, :stops, (state, tx) => {
     id = catalog.add(edit state, edit tx, new.title, new.parent)
     Created(current(state, id, tx.now)).respond()
   })
@@ -117,7 +117,7 @@ fn add(archivist: Archivist, request: Request, new: NewRecord) -> Response {
 data Correction is Json { title: Title }
 
 fn retitle(archivist: Archivist, request: Request, id: Str, correction: Correction) -> Response {
-  writes.write(request, archivist.caller, :neither, (state, tx) => {
+  writes.write(request, archivist.caller, :stops, (state, tx) => {
     catalog.retitle(edit state, tx, id, correction.title)
     http.json_of(200, current(state, id, tx.now))
   })
@@ -141,7 +141,7 @@ fn move_to_top(
 }
 
 fn move(archivist: Archivist, request: Request, id: Str, parent: RecordId?) -> Response {
-  writes.write(request, archivist.caller, :neither, (state, tx) => {
+  writes.write(request, archivist.caller, :stops, (state, tx) => {
     catalog.move(edit state, tx, id, parent)
     http.json_of(200, current(state, id, tx.now))
   })

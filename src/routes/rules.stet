@@ -59,7 +59,7 @@ fn add(archivist: Archivist, request: Request, new: NewRule) -> Response {
 data Chosen is Json { rule: RuleId }
 
 fn give(archivist: Archivist, request: Request, id: Str, chosen: Chosen) -> Response {
-  writes.write(request, archivist.caller, :neither, (state, tx) => {
+  writes.write(request, archivist.caller, :stops, (state, tx) => {
     retention.set_rule(edit state, tx, id, chosen.rule)
     http.json_of(200, records.current(state, id, tx.now))
   })
@@ -73,7 +73,7 @@ fn take_away(
   fields: Later<NoFields>,
 ) -> Response {
   bodies.refuse_unless_empty(body, fields)
-  writes.write(request, archivist.caller, :neither, (state, tx) => {
+  writes.write(request, archivist.caller, :stops, (state, tx) => {
     retention.set_rule(edit state, tx, id, none)
     http.json_of(200, records.current(state, id, tx.now))
   })

@@ -3,7 +3,7 @@
 import json { Json }
 import server/http { Body, Created, Later, Reply, Request, Response, SignedIn }
 import server/verbs { Verbs }
-import ../access { Approver, Archivist }
+import ../access { Approver, Archivist, Writer }
 import ../catalog { RecordId, Title }
 import ../disposals { Status, Step }
 import ../history { Stamp }
@@ -95,8 +95,13 @@ fn destroy(
   advance(archivist.caller, request, id, :destroy)
 }
 
-fn advance(caller: SignedIn<Text>, request: Request, id: Str, step: Step) -> Response {
-  effect: writes.Effect = if step is :destroy { :destroys } else { :neither }
+fn advance(caller: Writer, request: Request, id: Str, step: Step) -> Response {
+  effect: writes.Effect = match step {
+    :approve => :neither
+    :reject(_) | :withdraw(_) => :stops
+    :destroy => :destroys
+  }
+
   writes.write(request, caller, effect, (state, tx) => {
     http.json_of(200, runs.advance(edit state, tx, id, step, access.roster()))
   })
