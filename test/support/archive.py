@@ -3,6 +3,7 @@ import http.client
 import json
 import os
 import resource
+import signal
 import subprocess
 import threading
 import time
@@ -61,6 +62,18 @@ def call(who, method, path, body=None, status=200):
     given, reply = send(who, method, path, body)
     assert given == status, (method, path, given, reply)
     return reply
+
+
+def on_busy_machine(server, long_request, others):
+    """Makes a request last over 10 s, by pausing the server, while others wait. Returns every reply."""
+    requests = [begin(*long_request)]
+    time.sleep(0.1)
+    requests += [begin(*other) for other in others]
+    time.sleep(0.1)
+    server.send_signal(signal.SIGSTOP)
+    time.sleep(10)
+    server.send_signal(signal.SIGCONT)
+    return [finish(request) for request in requests]
 
 
 def timed(name, *request, **expected):
