@@ -1,7 +1,7 @@
 # Notes
 
 ## Open questions about the spec
-None.
+**May a request to destroy wait for a correction that's ahead of it?** The owner said that only legal staff's holds can make a destruction wait. It also waits for an earlier correction, withdrawal, rejection or request on a run that's already on its way to the store, much as it did when the store took them one at a time. Otherwise it could go ahead just as a correction fails for memory, which rule 17 forbids. A request that hasn't been read in full, or whose caller lacks the duty, never gets in line.
 
 ## What must always hold
 1. Nothing is destroyed before its period has run, and a record whose trigger hasn't happened is never due.
@@ -28,7 +28,6 @@ None.
 - Moving a record voids the open disposals on, above or within it, and one on or above the place where it goes. So does filing a record inside what's proposed, or changing a title, a rule or an event on, above or within it. A voided disposal has to be proposed and approved again.
 - A held record can't be moved, proposed or approved. Its rule can still be shortened, and approvals from before a hold count again once it's lifted.
 - A hold has arrived once all of it has reached the server. One that arrives after a request to destroy has begun is decided after it.
-- A correction, a withdrawal or a rejection keeps its order with a request to destroy too, since rule 17 needs to know whether it was saved. Like a hold, it counts only once it has been read in full, from someone who has the duty.
 - Short memory is tested before the record is looked up, so a correction that gets 507 `memory` halts destruction even if it would have got 404 or 409.
 - Records can still be filed or moved into a held container.
 - A period's last day is kept whole, so a record is due from the next midnight in UTC. Years and months are added first, and end on the month's last day if it's too short: a year from February 29 is kept through February 28. A period that ends after the year 9999 never runs.

@@ -119,7 +119,9 @@ A record shows the rule that governs it, `triggered_on`, `keep_through`, `is_due
 
 Records nest up to 32 deep, and one move or disposal covers up to 10,000 of them, which takes up to 2 or 3 seconds. A top-level record can have up to 10,000 open disposals within it, since correcting its title, rule or event voids them all at once.
 
-A request on a run of 10,000 items takes about a second, or about 10 with the deepest nesting and the longest texts. Proposing also looks at every record inside `within`, which took 2.5 seconds for 300,000. Other writes wait meanwhile, and a request is stopped after 20 seconds, so past a million records, propose a part at a time.
+A request on a run of 10,000 items takes about a second, or about 10 with the deepest nesting and the longest texts. Proposing also looks at every record inside `within`, which took 2.5 seconds for 300,000. Other writes wait meanwhile. A request is stopped after 20 seconds of processor time, so past a million records, propose a part at a time.
+
+A write gets 503, and nothing of it is saved, if it isn't done 30 seconds after it arrived, counting its wait for others. A hold has 5 minutes. The store also drops a change that has taken over 10 seconds, with 503, if another is waiting for it. No request makes that happen to one on a run, though the store's own upkeep could. It can happen to a large move, disposal or voiding on a very busy machine.
 
 The data is held in memory as well as on disk, and 300,000 records with their history took 220 MB. Once it takes 70% of the memory limit, archivists get 507 for every change, destruction included, which leaves room for holds. That's tested as a request arrives, so with a small limit, one large run can still take that room. Voiding or ending a large run can also need more than is left. Either can halt destruction, as above. Restart the server with more memory, or with a larger `STET_MEMORY` if you set that.
 
@@ -166,6 +168,6 @@ The data is held in memory as well as on disk, and 300,000 records with their hi
 - That a write refuses a query or a body that it doesn't take, and that a new rule's period has a number.
 - That sending a record its own title adds nothing to the history.
 - Which records a run takes, what its counts are, and that a request on it accepts just the items that would accept it by themselves.
-- What happens in races, crashes and disk faults, and when memory is short.
+- What happens in races, crashes and disk faults, and when memory is short. That includes that a hold goes before a later request to destroy, and that destruction is halted when it should be.
 
-Generated steps compare the server's refusals, records, holds, disposals, runs, lists, certificates and history with a plain model's. The scripts in test/ run the built program with the largest move, disposal, run and voiding, and with its memory full. slow/deepest_run.py, which the gate leaves out, takes a run to every limit at once.
+Generated steps compare the server's refusals, records, holds, disposals, runs, lists, certificates and history with a plain model's. The scripts in test/ run the built program with the largest move, disposal, run and voiding, with its memory or its storage full, with holds that race destruction, and with a run that takes over 10 seconds. The gate leaves out slow/, where deepest_run.py takes a run to every limit at once, and long_runs.py makes each request on a run slow.

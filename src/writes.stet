@@ -14,22 +14,28 @@ import ./state { database, State }
 // any other way.
 pub type Effect = destroys | stops | neither
 
-fn must_keep_order(a: Effect, b: Effect) -> Bool {
-  (a, b) is (:destroys, :stops) | (:stops, :destroys)
+data Write { effect: Effect, is_long: Bool }
+
+// Other writes go to the store together, so that they can share a sync. It would drop a change that
+// took over 10 s if any were waiting there, so they wait for a long one here.
+fn must_keep_order(a: Write, b: Write) -> Bool {
+  a.is_long or b.is_long or (a.effect, b.effect) is (:destroys, :stops) | (:stops, :destroys)
 }
 
 pub fn write(
   request: Request,
   caller: Writer,
   effect: Effect,
+  is_long: Bool = false,
   change: Edit<State, Response>,
 ) -> Response {
   if effect == :destroys { arrivals.wait_for_earlier() }
-  place = Line.join(effect)
+  own = Write { effect, is_long }
+  place = Line.join(own)
 
   // This comes after joining, so that a correction which it turns away counts as lost.
   if caller.duty == :archivist { room.refuse_if_short() }
-  if not moved.wait_until(forever, () => Line.is_clear(place.number, effect)) {
+  if not moved.wait_until(forever, () => Line.is_clear(place.number, own)) {
     fail error.unavailable("the writes ahead of it didn't finish in time")
   }
 
@@ -66,7 +72,7 @@ pub locked port Line = Places { join, is_clear, is_halted, decide, leave }
 // `undecided` has the writes that are under way, numbered in the order that they came.
 pub type Places {
   joined: Int = 0,
-  undecided: Map<Int, Effect> = Map(),
+  undecided: Map<Int, Write> = Map(),
   has_lost_a_stop: Bool = false,
 }
 
@@ -75,14 +81,14 @@ pub fn Places.new() -> Places { Places {} }
 // A request that runs out of memory is ended where it stands, and only its cleanups run.
 unique type Place { number: Int } cleanup Line.leave(number)
 
-fn Places.join(edit self, effect: Effect) -> Place {
+fn Places.join(edit self, own: Write) -> Place {
   @joined += 1
-  @undecided[@joined] = effect
+  @undecided[@joined] = own
   Place { number: @joined }
 }
 
-fn Places.is_clear(self, number: Int, effect: Effect) -> Bool {
-  not @undecided.any((other, others) => other < number and must_keep_order(others, effect))
+fn Places.is_clear(self, number: Int, own: Write) -> Bool {
+  not @undecided.any((at, other) => at < number and must_keep_order(other, own))
 }
 
 fn Places.is_halted(self) -> Bool { @has_lost_a_stop }
@@ -95,8 +101,8 @@ fn Places.decide(edit self, number: Int) {
 
 // A write that leaves before it's decided is lost.
 fn Places.leave(edit self, number: Int) {
-  effect = @undecided.swap_remove(number) else return
-  if effect == :stops { @halt() }
+  lost = @undecided.swap_remove(number) else return
+  if lost.effect == :stops { @halt() }
   moved.wake_all()
 }
 

@@ -17,8 +17,8 @@ pub fn add_routes(edit router: http.Router<Text>) {
   router.write("POST /holds/:id/lift", lift)
 
   // A route with its own time limit has its own slots, so no crowd of other requests can keep a
-  // hold from taking its place in line.
-  router.with(http.Options { time_limit: 30s }, group => group.write("POST /holds", place))
+  // hold from taking its place in line. It's longer than theirs, so that it outlasts those ahead.
+  router.with(http.Options { time_limit: 5m }, group => group.write("POST /holds", place))
 }
 
 data HoldView { id: HoldId, record: RecordId, reason: Text, placed: Stamp, lifted: Stamp? }

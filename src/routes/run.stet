@@ -59,7 +59,7 @@ fn show(_: SignedIn<Text>, request: Request, id: Str) -> RunView {
 data NewRun is Json { name: Title, within: RecordId }
 
 fn propose(archivist: Archivist, request: Request, new: NewRun) -> Response {
-  writes.write(request, archivist.caller, :neither, (state, tx) => {
+  writes.write(request, archivist.caller, :neither, is_long: true, (state, tx) => {
     id = runs.propose(edit state, edit tx, new.name, new.within)
     Created(view(state, id, runs.find(state, id))).respond()
   })
@@ -102,7 +102,7 @@ fn advance(caller: Writer, request: Request, id: Str, step: Step) -> Response {
     :destroy => :destroys
   }
 
-  writes.write(request, caller, effect, (state, tx) => {
+  writes.write(request, caller, effect, is_long: true, (state, tx) => {
     http.json_of(200, runs.advance(edit state, tx, id, step, access.roster()))
   })
 }
