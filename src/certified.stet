@@ -31,7 +31,7 @@ pub spec fn past_titles_stand(before: State, after: State) -> Bool {
   every id: RecordId { keeps_past_titles(before, after, id) }
 }
 
-pub spec fn keeps_past_titles(before: State, after: State, id: RecordId) -> Bool {
+spec fn keeps_past_titles(before: State, after: State, id: RecordId) -> Bool {
   opaque
   every number: Int {
     every title: Text {

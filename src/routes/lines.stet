@@ -131,13 +131,6 @@ pub proof fn path_never_changes(before: State, after: State, record: Record, num
       and certified_path(after, record, number) returns now {
     now == was
   }
-
-  if certified_path(before, record, number) returns was
-      and certified_path(after, record, number) returns now {
-    prove every level in 0..was.size { now[level] == was[level] } by {
-      certified.has_same_title(before, after, record.lineage[level], number, was[level], now[level])
-    }
-  }
 }
 
 // A line mustn't change, so this reads what `State.rules` keeps from changing: the history, a
