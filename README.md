@@ -121,7 +121,7 @@ Records nest up to 32 deep, and one move or disposal covers up to 10,000 of them
 
 A request on a run of 10,000 items takes about a second, or about 10 with the deepest nesting and the longest texts. Proposing also looks at every record inside `within`, which took 2.5 seconds for 300,000. Other writes wait meanwhile. A request is stopped after 20 seconds of processor time, so past a million records, propose a part at a time.
 
-A write gets 503, and nothing of it is saved, if it isn't done 30 seconds after it arrived, counting its wait for others. A hold has 5 minutes. The store also drops a change that has taken over 10 seconds, with 503, if another is waiting for it. No request makes that happen to one on a run, though the store's own upkeep could. It can happen to a large move, disposal or voiding on a very busy machine.
+A write gets 503, and nothing of it is saved, if it isn't ready to be saved 30 seconds after it arrived, counting its wait for others. A hold has 5 minutes. The store also drops a change that has taken over 10 seconds, with 503, if another is waiting for it. No request makes that happen to one on a run, though the store's own upkeep could. It can happen to a large move, disposal or voiding on a very busy machine.
 
 The data is held in memory as well as on disk, and 300,000 records with their history took 220 MB. Once it takes 70% of the memory limit, archivists get 507 for every change, destruction included, which leaves room for holds. That's tested as a request arrives, so with a small limit, one large run can still take that room. Voiding or ending a large run can also need more than is left. Either can halt destruction, as above. Restart the server with more memory, or with a larger `STET_MEMORY` if you set that.
 
