@@ -1,54 +1,51 @@
 # Notes
 
-## Open questions about the spec
-**May a request to destroy wait for a correction that's ahead of it?** The owner said that only legal staff's holds can make a destruction wait. It also waits for an earlier correction, withdrawal, rejection or request on a run that's already on its way to the store, much as it did when the store took them one at a time. Otherwise it could go ahead just as a correction fails for memory, which rule 17 forbids. A request that hasn't been read in full, or whose caller lacks the duty, never gets in line.
-
 ## What must always hold
 1. Nothing is destroyed before its period has run, and a record whose trigger hasn't happened is never due.
-2. Nothing is destroyed until two different people have approved, and neither of them is the proposer.
-3. Nothing is destroyed while there's a hold on it, on anything containing it or on anything inside it, however late the hold came.
-4. What's destroyed is what the approvers signed for: the same records, in the same place, under the same rules and events. While a disposal stays open, no title on, above or within it changes.
-5. Every action is in the history, and nothing there is ever changed or removed.
-6. Only archivists catalog, propose and destroy, only approvers sign off, and only legal staff place and lift holds.
-7. Nothing is destroyed while memory is too short for a hold.
-8. Nothing is approved or destroyed while the proposer or an approver of its disposal is missing from the tokens file, so renaming someone never lets them sign twice.
-9. A write with a query parameter is refused, and changes nothing. So is a `DELETE`, or a request to approve or destroy, with any body but an empty one or `{}`.
-10. No new rule lacks a number in its period, and no new event is dated before the year 1000.
-11. Nothing joins a run once it's proposed, and a request on a run does nothing that would be refused on an item by itself.
-12. A certificate lists exactly the records destroyed under it, once each, and a line never changes afterwards.
-13. A request on a run is saved whole or not at all, even in a crash.
-14. Only an archivist changes a title, and each change is in the history with the old title and the new.
-15. A correction of a title never changes when a record is due, or whether it's held.
-16. No request to destroy overtakes a hold that arrived before it.
-17. Nothing is destroyed just because there was no room to save the request that would have stopped it.
+2. Nothing is destroyed until two different people have approved, and neither of them is the proposer. Nothing is approved or destroyed while its proposer or one of its approvers is missing from the tokens file, so renaming someone never lets them sign twice.
+3. Nothing is destroyed while there's a hold on it, on anything containing it or on anything inside it, however late the hold came. No request to destroy overtakes a hold that arrived before it.
+4. Nothing is destroyed while memory is too short for a hold, or just because there was no room to save the request that would have stopped it.
+5. What's destroyed is what the approvers signed for: the same records, in the same place, under the same rules and events. While a disposal stays open, no title on, above or within it changes.
+6. Every action is in the history, a correction with the old title and the new, and nothing there is ever changed or removed.
+7. Only archivists catalog, correct titles, propose and destroy, only approvers sign off, and only legal staff place and lift holds.
+8. A certificate lists exactly the records destroyed under it, once each. A line never changes afterwards, so its `path` keeps the titles as they were at the destruction.
+9. Nothing joins a run once it's proposed. A request on a run does nothing that would be refused on an item by itself, and is saved whole or not at all, even in a crash.
+10. A correction of a title never changes when a record is due, or whether it's held.
+11. No new rule lacks a number in its period, and no new event is dated before the year 1000.
+12. A write with a query parameter is refused, and changes nothing. So is a `DELETE`, or a request to approve or destroy, with any body but an empty one or `{}`.
 
 ## Other rules
+### Rules and events
 - An event counts for the record that it's entered on and for those inside it, but it stops at a record that has its own rule, which needs an event of its own. If several count, the period runs from the latest. So a folder with no event of its own is due at once if it's filed or moved into a box that's due, and a later event above a record's own rule doesn't delay it.
-- Destroying a box destroys what's in it, so a box can't go until everything in it is due as well.
-- Moving a record voids the open disposals on, above or within it, and one on or above the place where it goes. So does filing a record inside what's proposed, or changing a title, a rule or an event on, above or within it. A voided disposal has to be proposed and approved again.
-- A held record can't be moved, proposed or approved. Its rule can still be shortened, and approvals from before a hold count again once it's lifted.
-- A hold has arrived once all of it has reached the server. One that arrives after a request to destroy has begun is decided after it.
-- Short memory is tested before the record is looked up, so a correction that gets 507 `memory` halts destruction even if it would have got 404 or 409.
-- Records can still be filed or moved into a held container.
 - A period's last day is kept whole, so a record is due from the next midnight in UTC. Years and months are added first, and end on the month's last day if it's too short: a year from February 29 is kept through February 28. A period that ends after the year 9999 never runs.
 - A record with no rule on or above it is never due. To keep something for good, give it a rule whose trigger is never entered.
 - An event can't be dated after today in UTC, and a record has one date for each trigger. A trigger's name has only lower-case letters, digits and underscores.
 - A saved event that's dated before the year 1000 still counts, and can be corrected or retracted. Entering its date again is refused.
 - A rule can't be edited. Enter a new one, and give it to the records.
-- A record is in at most one open disposal, which takes exactly two approvals. Any archivist may withdraw it or carry it out, and anyone in legal may lift any hold.
+
+### Disposals and holds
+- Destroying a box destroys what's in it, so a box can't go until everything in it is due as well.
+- Moving a record voids the open disposals on, above or within it, and one on or above the place where it goes. So does filing a record inside what's proposed, or changing a title, a rule or an event on, above or within it. A voided disposal has to be proposed and approved again.
+- A disposal takes exactly two approvals. Any archivist may withdraw it or carry it out, and anyone in legal may lift any hold.
+- A held record can't be moved, proposed or approved. Its rule can be shortened, and records can be filed or moved into it. Approvals from before a hold count again once it's lifted.
+- A request to destroy waits for each hold, correction, ending or request on a run that's ahead of it. A request has arrived once all of it has reached the server, and one whose caller lacks the duty delays nothing. A hold that arrives after a request to destroy has begun is decided after it.
+- A destroyed record can be read by its id, with its title, its last parent and its own events. It's left out of lists, and refuses every action.
+
+### Runs and certificates
 - A run doesn't look above `within`, so a run within one folder of a box that's wholly due takes that folder.
 - A run goes through a container's contents in the order that they were first entered, and finishes each before the next. It stops at the first item that would take it past a limit, even if a later one would fit.
 - A run's `left_out` counts each record whose own period has run, even if it's held, already proposed or holds something that isn't due.
 - A run within a destroyed record gets 409 `destroyed`. One that the limit on open disposals leaves no room for gets 409 `nothing_to_propose`.
 - If a request on a run skips every open item, it gets the first item's refusal.
-- An item's entries in the history name its run, even if it was acted on by itself. A run's own entry is also found by its `within`.
 - A line's `is_held` is its record's, so a line can be free while a hold on another blocks their item.
 - A certificate is in the order of destruction, so new lines only ever come at its end.
-- A certificate's `path` has the titles as they were at the destruction, even if a container's is corrected afterwards.
-- A destroyed record can still be read by its id, with its title and last parent. It's left out of lists, and refuses every action.
+
+### Refusals and the history
 - If several refusals apply, the reply names the first of these: a missing duty, a query on a write, a body that can't be read, short memory, that destruction is halted, that the record is destroyed or the disposal closed, that a signer is unlisted, what's wrong with the request or its approvals, a hold, that it isn't due, that it's already proposed, and last that there are too many open disposals. But a move names a hold before it says that it's too large or too deep.
-- The history has everything that changed the archive, and no reads or refused requests.
-- A request that would change nothing, such as moving a record to where it is, succeeds, voids nothing and isn't in the history.
-- The server won't start on saved data whose records, holds and open disposals disagree about what's where, or whose history has a gap.
+- Short memory is tested before the record is looked up, so a correction that gets 507 `memory` halts destruction even if it would have got 404 or 409.
+- The history has no reads or refused requests. A request that would change nothing, such as moving a record to where it is, succeeds, voids nothing and isn't in the history.
+- An item's entries in the history name its run, even if it was acted on by itself. A run's own entry is also found by its `within`.
+
+### People
 - People are told apart by their names in the tokens file, apart from case, how an accent is typed and characters that don't show. The Turkish ı counts as i, since I is the capital of both.
 - The server won't start if two names in the tokens file count as one person. A role over 7 has no duties.
