@@ -2,12 +2,13 @@
 
 import json { Json }
 import server/scenarios { Reply, day, move_clock, power_loss, start }
-import ./contracts { try_run }
 import ./model {
   Day, Deed, Kind, Model, ShownDisposal, ShownHold, ShownLine, ShownRecord, ShownRun, Tally,
   Verdict,
 }
-import ./scene { add_rule, ann, object, outcome, person, relist, with_server }
+import ./scene {
+  add_rule, ann, column, object, outcome, person, relist, send_hold, try_run, with_server,
+}
 
 // Picks one of whatever there is at the time.
 type Pick = Int where 0 <= it < 8
@@ -169,8 +170,8 @@ fn Pair.perform(edit self, step: Step) {
       _ = agree(@model.retract(@record(pick), kind.trigger), reply)
     }
     :hold(pick) => {
-      body = json.object().put("record", @records[@record(pick)]).put("reason", "Suit").finish()
-      made = agree(@model.hold(@record(pick), "lee", "Suit"), person("lee").post("/holds", body))
+      reply = send_hold(@records[@record(pick)], "Suit")
+      made = agree(@model.hold(@record(pick), "lee", "Suit"), reply)
       @holds += made
     }
     :lift(pick) => if not @holds.is_empty() {
@@ -213,7 +214,7 @@ fn Pair.perform(edit self, step: Step) {
       reply = try_run(@records[@record(pick)], who: "max")
       for run in agree(@model.propose_run(@record(pick), @model.name_of("max")), reply) {
         @runs.push(run)
-        @disposals += contracts.column("/disposals", "id").filter(id => not @disposals.has(id))
+        @disposals += column("/disposals", "id").filter(id => not @disposals.has(id))
       }
     }
     :on_run(pick, :approve(signer)) => @on_run(

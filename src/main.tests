@@ -3,11 +3,10 @@
 import server/access_test { Customer }
 import server/request_search
 import server/scenarios
-import ./contracts { all_done, try_on_run, try_run }
 import ./scene {
-  add_record, add_rule, ann, enter_event, give_rule, place_hold, due_shelf, propose_disposal,
-  try_approve, approved_disposal, try_destroy, try_lift, try_move, try_retitle, object, person,
-  with_server,
+  add_record, add_rule, all_done, ann, approved_disposal, due_shelf, enter_event, give_rule, object,
+  person, place_hold, propose_disposal, try_approve, try_destroy, try_lift, try_move, try_on_run,
+  try_retitle, try_run, with_server,
 }
 
 with scenarios

@@ -1,28 +1,22 @@
 // Each of these runs many times, with the server's tasks in another order or with another fault.
 
-import json
 import tasks
 import server/scenarios { Reply, wait }
-import ./contracts { Contracts, all_done, column, statuses_of, titles, try_on_run, try_run }
+import ./contracts { Contracts }
 import ./scene {
-  add_record, ann, approved_disposal, due_box, due_shelf, is_destroyed, object, outcome, person,
-  propose_disposal, status_of, try_approve, try_destroy, try_move, try_retitle, with_server,
+  add_record, all_done, ann, approve_run, approved_disposal, column, due_box, due_shelf, hold_body,
+  is_destroyed, object, outcome, person, propose_disposal, send_hold, status_of, statuses_of,
+  titles, try_approve, try_destroy, try_hold, try_move, try_on_run, try_retitle, try_run,
+  with_server,
 }
 
 with scenarios
-
-fn try_hold(record: Str) -> Reply {
-  person("lee").post("/holds", json.object().put("record", record).put("reason", "Suit").finish())
-}
 
 test "when a hold races a destruction, exactly one of them happens" {
   with_server(() => {
     shelf = due_shelf()
     id = approved_disposal(shelf.box)
-    ends = simulate(
-      only: [],
-      () => tasks.all(() => outcome(try_hold(shelf.folder)), () => try_destroy(id)),
-    )
+    ends = simulate(only: [], () => tasks.all(() => try_hold(shelf.folder), () => try_destroy(id)))
     expect ends
       == if is_destroyed(shelf.folder) { ("409 destroyed", "200") } else { ("201", "409 held") }
   })
@@ -33,9 +27,8 @@ test "a hold that hasn't arrived in full, or isn't from legal staff, delays no d
   with_server(() => {
     box = due_box()
     id = approved_disposal(box)
-    body = json.object().put("record", box).put("reason", "Suit").finish()
     ends = tasks.all(
-      () => outcome(person(who).with_slow_body(4s).post("/holds", body)),
+      () => outcome(person(who).with_slow_body(4s).post("/holds", hold_body(box))),
       () => {
         wait(1s)
         outcome(ann().with_timeout(1s).post("/disposals/{id}/destroy", ""))
@@ -116,7 +109,7 @@ test "whatever fails, a hold that was acknowledged blocks destruction" {
   with_server(() => {
     shelf = due_shelf()
     id = approved_disposal(shelf.box)
-    reply = simulate(() => try_hold(shelf.folder))
+    reply = simulate(() => send_hold(shelf.folder))
     if reply.end is :status(201) { expect try_destroy(id) == "409 held" }
   })
 }
@@ -163,7 +156,7 @@ test "when a hold and an item's own destruction race a run's, each record goes a
     (hold, alone, whole) = simulate(
       only: [],
       () => tasks.all(
-        () => outcome(try_hold(made.id("E1"))),
+        () => try_hold(made.id("E1")),
         () => try_destroy(a),
         () => try_on_run("ann", run, "destroy"),
       ),
@@ -189,10 +182,10 @@ test "when a hold races the destruction of a run's only item, exactly one of the
   with_server(() => {
     box = due_box()
     run = try_run(box).text_at("id")
-    for who in ["bo", "cy"] { expect try_on_run(who, run, "approve") == all_done(1) }
+    approve_run(run, item_count: 1)
     ends = simulate(
       only: [],
-      () => tasks.all(() => outcome(try_hold(box)), () => try_on_run("ann", run, "destroy")),
+      () => tasks.all(() => try_hold(box), () => try_on_run("ann", run, "destroy")),
     )
     expect ends.0 == if is_destroyed(box) { "409 destroyed" } else { "201" }
     expect ends.1 == if is_destroyed(box) { all_done(1) } else { "409 held" }

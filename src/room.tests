@@ -1,18 +1,14 @@
 import json
 import runtime
 import server/scenarios { Call, served_routes, set_disk_fault, start, wait }
-import ./contracts { Contracts, all_done, try_on_run, try_run }
+import ./contracts { Contracts }
 import ./scene {
-  add_record, add_rule, ann, approved_disposal, due_box, due_shelf, is_destroyed, object, outcome,
-  person, place_hold, propose_disposal, try_destroy, try_move, with_server,
+  add_record, add_rule, all_done, ann, approve_run, approved_disposal, due_box, due_shelf,
+  hold_body, is_destroyed, object, outcome, person, place_hold, propose_disposal, try_destroy,
+  try_hold, try_move, try_on_run, try_run, with_server,
 }
 
 with scenarios
-
-fn try_hold(record: Str, reason: Str) -> Text {
-  body = json.object().put("record", record).put("reason", reason).finish()
-  outcome(person("lee").post("/holds", body))
-}
 
 test "a record isn't destroyed when there's no room for its hold" {
   with_server(() => {
@@ -93,7 +89,7 @@ fn Doomed.new() -> Doomed {
   box = due_box()
   folder = add_record(inside: box)
   run = try_run(folder).text_at("id")
-  for who in ["bo", "cy"] { expect try_on_run(who, run, "approve") == all_done(1) }
+  approve_run(run, item_count: 1)
   Doomed { box, folder, run, item: ann().get("/disposals?within={folder}").text_at("items.0.id") }
 }
 
@@ -109,7 +105,7 @@ test "whatever keeps a hold from being saved, nothing is destroyed until a resta
     expect shortage.during(() => try_hold(disputed.box, "r".repeat(2_000))).starts_with("5")
     disputed.expect_halted()
     other.expect_halted()
-    expect try_hold(disputed.box, "Suit") == "201"
+    expect try_hold(disputed.box) == "201"
 
     start([])
     expect try_destroy(disputed.item) == "409 held" and try_destroy(other.item) == "200"
@@ -119,11 +115,10 @@ test "whatever keeps a hold from being saved, nothing is destroyed until a resta
 test "a hold that's refused for its own fault stops nothing" {
   with_server(() => {
     doomed = Doomed()
-    body = json.object().put("record", doomed.folder)
-    expect outcome(person("lee").post("/holds", body.finish())) == "400 bad_request"
-    expect try_hold("nope", "Suit") == "404 not_found"
-    expect outcome(person("bo").post("/holds", body.put("reason", "Suit").finish()))
-      == "403 not_allowed"
+    expect outcome(person("lee").post("/holds", object("record", doomed.folder)))
+      == "400 bad_request"
+    expect try_hold("nope") == "404 not_found"
+    expect outcome(person("bo").post("/holds", hold_body(doomed.folder))) == "403 not_allowed"
     expect try_destroy(doomed.item) == "200"
   })
 }
@@ -133,7 +128,7 @@ test "a destruction that was done is still acknowledged when it's repeated after
     (client, path) = (ann().with_header("idempotency-key", "once"), "/runs/{Doomed().run}/destroy")
     expect client.post(path, "").body == all_done(1)
     other = add_record()
-    expect Shortage.full_disk.during(() => try_hold(other, "Suit")) == "507 full"
+    expect Shortage.full_disk.during(() => try_hold(other)) == "507 full"
     expect client.post(path, "").body == all_done(1)
   })
 }
@@ -161,7 +156,7 @@ fn Doomed.request(self, method: Str, pattern: Str) -> Call {
     "POST /runs/:id/reject" => ("bo", @run, reason)
     "POST /runs/:id/withdraw" => ("ann", @run, reason)
     "POST /runs/:id/destroy" => ("ann", @run, "")
-    "POST /holds" => ("lee", "", json.object().put("record", @box).put("reason", "Suit").finish())
+    "POST /holds" => ("lee", "", hold_body(@box))
     "POST /holds/:id/lift" => ("lee", place_hold(spare), reason)
     else => panic("{method} {pattern} needs a request here")
   }

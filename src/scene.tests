@@ -1,8 +1,10 @@
 // What the scenes share: a server on a simulated machine, its people, and their usual requests.
 
-import json
+import json { Json }
 import server/scenarios { Reply, TestClient, as_user, read_file, start, write_file }
 import ./main
+
+// ## The server and its people
 
 // Ann is an archivist, Bo, Cy and Di are approvers, Mo is both, Lee is in legal, Max has every
 // duty, and Rae can only read.
@@ -55,6 +57,8 @@ pub fn person(name: Str) -> TestClient {
 
 pub fn ann() -> TestClient { person("ann") }
 
+// ## Bodies, replies and lists
+
 // A reply's status, and then its error code if it's a refusal.
 pub fn outcome(reply: Reply) -> Text {
   if reply.status() < 400 {
@@ -65,6 +69,32 @@ pub fn outcome(reply: Reply) -> Text {
 }
 
 pub fn object(name: Str, value: Str) -> Text { json.object().put(name, value).finish() }
+
+data Listed is Json { items: List<json.Tree>, next: Text? }
+
+// All of a paged list, as read by someone who has no duty.
+pub fn read_all(path: Str, limit: Int = 3) -> List<json.Tree> {
+  var items = List<json.Tree>(), from = ""
+  loop {
+    reply =
+      person("rae").get("{path}{if path.has('?') { "&" } else { "?" }}limit={limit}&from={from}")
+    page = json.decode<Listed>(reply.body) catch e { panic("{path}: {e}") }
+    expect page.items.size <= limit and (page.items.size == limit or page.next is none)
+    items += page.items
+    from = page.next else return items
+  }
+}
+
+// One field of each thing in a list.
+pub fn column(path: Str, field: Str) -> List<Text> {
+  read_all(path).map(
+    item => item.at(field).as_text() else json.encode(item.get(field) else panic("no {field}"))
+  )
+}
+
+pub fn titles(path: Str) -> List<Text> { column(path, "title") }
+
+// ## Records, rules and events
 
 pub fn add_record(inside: Str? = none) -> Text {
   body = json.object().put("title", "Papers").put("parent", inside).finish()
@@ -95,15 +125,6 @@ pub fn try_move(record: Str, parent: Str) -> Text {
   outcome(ann().put("/records/{record}/parent", object("parent", parent)))
 }
 
-pub fn place_hold(record: Str) -> Text {
-  body = json.object().put("record", record).put("reason", "Smith v. Jones").finish()
-  person("lee").post("/holds", body).text_at("id")
-}
-
-pub fn try_lift(hold: Str) -> Text {
-  outcome(person("lee").post("/holds/{hold}/lift", object("reason", "Settled")))
-}
-
 // A folder in a box in a collection, all of which are due.
 pub data Shelf { collection: Text, box: Text, folder: Text }
 
@@ -121,6 +142,30 @@ pub fn due_box() -> Text {
   give_rule(box, add_rule("closed", `{"years":7}`))
   enter_event(box, "closed", "2015-06-30")
   box
+}
+
+// ## Holds
+
+pub fn hold_body(record: Str, reason: Str = "Suit") -> Text {
+  json.object().put("record", record).put("reason", reason).finish()
+}
+
+pub fn send_hold(record: Str, reason: Str = "Suit") -> Reply {
+  person("lee").post("/holds", hold_body(record, reason))
+}
+
+pub fn try_hold(record: Str, reason: Str = "Suit") -> Text { outcome(send_hold(record, reason)) }
+
+pub fn place_hold(record: Str) -> Text { send_hold(record).text_at("id") }
+
+pub fn try_lift(hold: Str) -> Text {
+  outcome(person("lee").post("/holds/{hold}/lift", object("reason", "Settled")))
+}
+
+// ## Disposals
+
+pub fn try_propose(record: Str) -> Text {
+  outcome(ann().post("/disposals", object("record", record)))
 }
 
 pub fn propose_disposal(record: Str, who: Str = "ann") -> Text {
@@ -149,4 +194,43 @@ pub fn status_of(disposal: Str) -> Text { ann().get("/disposals/{disposal}").tex
 
 pub fn is_destroyed(record: Str) -> Bool {
   ann().get("/records/{record}").json_at("destroyed_by") != "null"
+}
+
+// ## Runs
+
+pub fn try_run(within: Str, who: Str = "ann") -> Reply {
+  person(who).post("/runs", json.object().put("name", "Spring").put("within", within).finish())
+}
+
+// The titles of the records that a run's open items are on.
+pub fn open_items(run: Str) -> List<Text> {
+  items = read_all("/disposals").filter(disposal => disposal.at("run").as_text() == run)
+  records = items.filter_map(item => item.at("record").as_text())
+  records.map(record => ann().get("/records/{record}").text_at("title"))
+}
+
+// A run's statuses that aren't 0, as in "3 pending, 1 approved".
+pub fn statuses_of(run: Str) -> Text {
+  statuses = json.try_decode<Map<Text, Int>>(ann().get("/runs/{run}").json_at("statuses"))
+    else panic("statuses is an object of counts")
+  statuses
+    .filter_map((name, count) => if count > 0 { some("{count} {name}") } else { none })
+    .join(", ")
+}
+
+// Returns the reply's body, or else the refusal's status and code.
+pub fn try_on_run(who: Str, run: Str, verb: Str) -> Text {
+  body = if verb is "reject" | "withdraw" { object("reason", "Of lasting value") } else { "" }
+  reply = person(who).post("/runs/{run}/{verb}", body)
+  if reply.status() == 200 { reply.body } else { outcome(reply) }
+}
+
+// The reply to a request that skipped nothing.
+pub fn all_done(count: Int) -> Text { `{"done":` + "{count}" + `,"skipped":{}}` }
+
+// `item_count` is how many items it should have.
+pub fn approve_run(run: Str, item_count: Int) {
+  for who in ["bo", "cy"] {
+    expect try_on_run(who, run, "approve") == all_done(item_count)
+  }
 }

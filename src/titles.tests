@@ -1,10 +1,11 @@
 // Scenes in which a title is corrected.
 
 import server/scenarios { start }
-import ./contracts { Contracts, all_done, column, read_all, statuses_of, titles, try_on_run }
+import ./contracts { Contracts }
 import ./scene {
-  add_rule, ann, approved_disposal, enter_event, give_rule, is_due, object, outcome, person,
-  place_hold, propose_disposal, status_of, try_destroy, try_retitle, with_server,
+  add_rule, all_done, ann, approve_run, approved_disposal, column, enter_event, give_rule, is_due,
+  object, outcome, person, place_hold, propose_disposal, read_all, status_of, statuses_of, titles,
+  try_destroy, try_on_run, try_propose, try_retitle, with_server,
 }
 
 with scenarios
@@ -103,7 +104,7 @@ fn signed_for() -> (Contracts, Text) {
   made.add("Cedar", "Bxo 1")
   enter_event(made.id("Cedar"), "ended", "2016-06-30")
   run = made.run()
-  for who in ["bo", "cy"] { expect try_on_run(who, run, "approve") == all_done(2) }
+  approve_run(run, item_count: 2)
   (made, run)
 }
 
@@ -241,7 +242,7 @@ test "a held record can be corrected, and stays held and due" {
     shown = ann().get("/records/{acne}")
     expect shown.json_at("is_held") == "true" and is_due(acne)
     expect shown.text_at("keep_through") == "2022-06-30"
-    expect outcome(ann().post("/disposals", object("record", acne))) == "409 held"
+    expect try_propose(acne) == "409 held"
   })
 }
 

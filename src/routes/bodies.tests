@@ -3,8 +3,8 @@
 import server/scenarios
 import ../contracts { Contracts }
 import ../scene {
-  Shelf, add_record, add_rule, ann, approved_disposal, due_box, due_shelf, object, outcome, person,
-  place_hold, propose_disposal, with_server,
+  Shelf, add_record, add_rule, ann, approved_disposal, due_box, due_shelf, hold_body, object,
+  outcome, person, place_hold, propose_disposal, with_server,
 }
 
 with scenarios
@@ -33,7 +33,7 @@ test "every write refuses a query, and is accepted without one" {
       ("bo", "POST", "/runs/{Contracts().run()}/reject", why),
       ("ann", "POST", "/runs/{Contracts().run()}/withdraw", why),
       ("ann", "POST", "/runs/{Contracts().approved_run()}/destroy", ""),
-      ("lee", "POST", "/holds", `{"reason":"Suit","record":"` + box + `"}`),
+      ("lee", "POST", "/holds", hold_body(box)),
       ("lee", "POST", "/holds/{place_hold(add_record())}/lift", why),
     ]
 

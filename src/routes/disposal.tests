@@ -1,13 +1,11 @@
 import server/scenarios { day, move_clock }
 import ../scene {
-  add_record, add_rule, ann, due_shelf, enter_event, give_rule, object, outcome, person, place_hold,
-  propose_disposal, try_approve, try_lift, try_move, approved_disposal, is_destroyed, try_destroy,
-  due_box, status_of, try_close, with_server,
+  add_record, add_rule, ann, approved_disposal, due_box, due_shelf, enter_event, give_rule,
+  is_destroyed, outcome, person, place_hold, propose_disposal, status_of, try_approve, try_close,
+  try_destroy, try_hold, try_lift, try_move, try_propose, with_server,
 }
 
 with scenarios
-
-fn try_propose(record: Str) -> Text { outcome(ann().post("/disposals", object("record", record))) }
 
 test "a proposal covers a record and everything inside it" {
   with_server(() => {
@@ -202,10 +200,7 @@ test "a destroyed record refuses every action" {
       outcome(ann().delete("/records/{box}/rule")),
       outcome(ann().post("/records/{box}/events", `{"trigger":"closed","date":"2020-01-01"}`)),
       outcome(ann().delete("/records/{box}/events/closed")),
-      outcome(
-        person("lee")
-          .post("/holds", json.object().put("record", box).put("reason", "Late").finish())
-      ),
+      try_hold(box),
     ] {
       expect refusal == "409 destroyed"
     }

@@ -1,10 +1,10 @@
 import server/scenarios { start }
 import ../history { Stamp }
 import ../period { Period }
-import ../contracts { Contracts, all_done, column, read_all, titles, try_on_run }
+import ../contracts { Contracts }
 import ../scene {
-  add_rule, give_rule, ann, approved_disposal, enter_event, outcome, place_hold, propose_disposal,
-  try_close, try_lift, try_destroy, with_server,
+  add_rule, all_done, ann, approved_disposal, column, enter_event, give_rule, outcome, place_hold,
+  propose_disposal, read_all, titles, try_close, try_destroy, try_lift, try_on_run, with_server,
 }
 
 with scenarios

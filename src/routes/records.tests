@@ -1,5 +1,5 @@
 import server/scenarios
-import ../scene { add_record, add_rule, ann, give_rule, try_move, outcome, with_server }
+import ../scene { add_record, add_rule, ann, give_rule, outcome, try_move, with_server }
 
 with scenarios
 

@@ -1,11 +1,9 @@
 import server/scenarios
-import ../contracts {
-  Contracts, all_done, column, open_items, statuses_of, titles, try_on_run, try_run,
-}
+import ../contracts { Contracts }
 import ../scene {
-  add_record, ann, enter_event, is_destroyed, status_of, try_lift, unlist, approved_disposal,
-  object, outcome, person, place_hold, propose_disposal, try_approve, try_close, try_destroy,
-  with_server,
+  add_record, all_done, ann, approved_disposal, column, enter_event, is_destroyed, object,
+  open_items, outcome, person, place_hold, propose_disposal, status_of, statuses_of, titles,
+  try_approve, try_close, try_destroy, try_lift, try_on_run, try_run, unlist, with_server,
 }
 
 with scenarios
