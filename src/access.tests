@@ -16,6 +16,13 @@ test "a caller needs a listed token" {
   })
 }
 
+test "without a token, the server says that it's up and shows no records" {
+  with_server(() => {
+    expect anonymous().get("/healthz").status() == 200
+    expect anonymous().get("/records").status() == 401
+  })
+}
+
 test "a role grants just the duties that it adds up" {
   lines = List.filled_by(10, role => "p{role} {role} {token_of("p{role}")}\n")
   with_tokens(lines.join(""), autostart: true, () => {

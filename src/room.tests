@@ -112,6 +112,25 @@ test "whatever keeps a hold from being saved, nothing is destroyed until a resta
   })
 }
 
+test "a halt refuses every archivist's request to destroy, and stops nothing else" {
+  with_server(() => {
+    pending = propose_disposal(due_box(closed_on: "2001-01-01"))
+    (finished, unrelated) = (approved_disposal(due_box(closed_on: "2001-01-01")), add_record())
+    expect try_destroy(finished) == "200"
+    expect Shortage.full_disk.during(() => try_hold(unrelated)) == "507 full"
+
+    asked: List<Text> = [pending, finished, "nope"]
+    for id in asked { expect try_destroy(id) == "507 halted" }
+    expect outcome(person("bo").post("/disposals/{pending}/destroy", "")) == "403 not_allowed"
+    later = approved_disposal(due_box(closed_on: "2001-01-01"))
+    expect try_destroy(later) == "507 halted"
+
+    start([])
+    expect asked.map(id => try_destroy(id)) == ["409 not_approved", "409 closed", "404 not_found"]
+    expect try_destroy(later) == "200"
+  })
+}
+
 test "a hold that's refused for its own fault stops nothing" {
   with_server(() => {
     doomed = Doomed()

@@ -101,10 +101,12 @@ pub fn add_record(inside: Str? = none) -> Text {
   ann().post("/records", body).text_at("id")
 }
 
-pub fn add_rule(trigger: Str, period: Str) -> Text {
+pub fn send_rule(trigger: Str, period: Str) -> Reply {
   body = `{"name":"Keep","trigger":"` + trigger + `","period":` + period + "}"
-  ann().post("/rules", body).text_at("id")
+  ann().post("/rules", body)
 }
+
+pub fn add_rule(trigger: Str, period: Str) -> Text { send_rule(trigger, period).text_at("id") }
 
 pub fn give_rule(record: Str, rule: Str) {
   expect ann().put("/records/{record}/rule", object("rule", rule)).status() == 200
@@ -136,11 +138,11 @@ pub fn due_shelf() -> Shelf {
   Shelf { collection, box, folder: add_record(inside: box) }
 }
 
-// A box with a rule and an event of its own, which is kept through 2022-06-30.
-pub fn due_box() -> Text {
+// A box with a seven-year rule and an event of its own. It's usually kept through 2022-06-30.
+pub fn due_box(closed_on: Str = "2015-06-30") -> Text {
   box = add_record()
   give_rule(box, add_rule("closed", `{"years":7}`))
-  enter_event(box, "closed", "2015-06-30")
+  enter_event(box, "closed", closed_on)
   box
 }
 

@@ -1,5 +1,8 @@
 import server/scenarios
-import ../scene { add_record, ann, place_hold, try_lift, try_move, with_server }
+import ../scene {
+  add_record, ann, approved_disposal, column, due_box, hold_body, outcome, person, place_hold,
+  try_destroy, try_hold, try_lift, try_move, with_server,
+}
 
 with scenarios
 
@@ -45,5 +48,20 @@ test "nothing can be moved out from under a hold, or away from one inside it" {
 
     expect try_move(elsewhere, box) == "200" and is_held(elsewhere)
     expect try_lift(hold) == "200" and try_move(folder, collection) == "200"
+  })
+}
+
+test "a hold that's repeated, or whose reason is refused, adds no hold and halts nothing" {
+  with_server(() => {
+    (disposal, other) = (approved_disposal(due_box(closed_on: "2001-01-01")), add_record())
+    keyed = person("lee").with_header("idempotency-key", "once")
+    first = keyed.post("/holds", hold_body(other))
+    again = keyed.post("/holds", hold_body(other))
+    expect first.status() == 201 and again.status() == 201 and again.body == first.body
+    expect outcome(keyed.post("/holds", hold_body(other, "Audit"))) == "409 key_reused"
+
+    for reason in ["   ", "r".repeat(2_001)] { expect try_hold(other, reason) == "400 bad_request" }
+    expect try_hold(other, "r".repeat(70_000)) == "413 too_large"
+    expect column("/holds", "id") == [first.text_at("id")] and try_destroy(disposal) == "200"
   })
 }

@@ -1,5 +1,8 @@
 import server/scenarios
-import ../scene { add_record, add_rule, ann, give_rule, outcome, try_move, with_server }
+import ../scene {
+  add_record, add_rule, ann, approved_disposal, column, due_box, give_rule, outcome, try_destroy,
+  try_move, with_server,
+}
 
 with scenarios
 
@@ -66,5 +69,25 @@ test "a move can't put a record inside itself, or anything too deep" {
     expect try_move(box, chain[30]) == "409 too_deep"
     expect ann().get("/records/{box}").json_at("parent") == "null"
     expect try_move(box, chain[29]) == "200"
+  })
+}
+
+test "lists tell a destroyed record from one that's unknown" {
+  with_server(() => {
+    box = due_box(closed_on: "2001-01-01")
+    expect try_destroy(approved_disposal(box)) == "200"
+
+    for query in ["/records?parent=", "/schedule?within=", "/disposals?within="] {
+      listed = ann().get(query + box)
+      expect listed.status() == 200 and listed.int_at("items.size") == 0
+      expect outcome(ann().get("{query}nope")) == "404 not_found"
+    }
+
+    expect outcome(ann().get("/holds?blocking={box}")) == "409 destroyed"
+    expect outcome(ann().get("/holds?blocking=nope")) == "404 not_found"
+    expect column("/records/{box}/events", "date") == ["2001-01-01"]
+
+    history = ann().get("/history?about=nope")
+    expect history.status() == 200 and history.int_at("items.size") == 0
   })
 }

@@ -1,5 +1,8 @@
 import server/scenarios
-import ../scene { add_record, add_rule, ann, enter_event, give_rule, object, outcome, with_server }
+import ../scene {
+  add_record, add_rule, ann, due_box, enter_event, give_rule, object, outcome, send_rule,
+  try_propose, with_server,
+}
 
 with scenarios
 
@@ -23,6 +26,24 @@ test "a rule needs a plain trigger and a period that isn't negative" {
     ] {
       expect ann().post("/rules", body).status() == 400
     }
+  })
+}
+
+test "the longest period never runs" {
+  with_server(() => {
+    box = due_box(closed_on: "2001-01-01")
+    give_rule(box, add_rule("closed", `{"years":99999}`))
+    shown = ann().get("/records/{box}")
+    expect shown.text_at("triggered_on") == "2001-01-01" and shown.json_at("keep_through") == "null"
+    expect shown.json_at("is_due") == "false" and try_propose(box) == "409 not_due"
+  })
+}
+
+test "a rule has at most 99,999 years, and a trigger of at most 64 letters" {
+  with_server(() => {
+    expect send_rule("closed", `{"years":100000}`).status() == 400
+    expect send_rule("t".repeat(64), `{"years":7}`).status() == 201
+    expect send_rule("t".repeat(65), `{"years":7}`).status() == 400
   })
 }
 
