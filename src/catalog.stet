@@ -166,6 +166,10 @@ pub fn move(edit state: State, tx: Tx, id: Str, parent: RecordId?) {
     signed.others_stand(old state, state, id)
   }
 
+  claim if succeeds and is_valid(old state) {
+    state.records.row(id) is some(now) and now.parent() == parent
+  }
+
   claim if succeeds { history_checks.records_disposals(old state, state) }
   claim if succeeds {
     identical(state, old state)

@@ -164,9 +164,25 @@ pub fn recorded_rows(before: State, after: State) -> Set<Row> {
 }
 
 pub fn changes_are_recorded(before: State, after: State, recorded: Set<Row>) -> Bool {
+  after.records.all_changes(
+    before.records,
+    (id, was, now) => recorded.has(:record(id)) or is_carried_along(was, now),
+  ) and all_other_changes(before, after, row => recorded.has(row))
+}
+
+// This is the least that a change owes the history. Unlike `changes_are_recorded`, it excuses no
+// record for being carried along, and its proof doesn't suppose a valid state.
+pub fn has_entry_or_no_edit(before: State, after: State) -> Bool {
+  after.history.size() > before.history.size()
+    or (after.records.all_changes(before.records, (_, _, _) => false)
+      and all_other_changes(before, after, _ => false))
+}
+
+// Whether each row that differs passes `test`, in every table but the records and the history.
+inline fn all_other_changes(before: State, after: State, test: fn(Row) -> Bool) -> Bool {
   // A new table won't compile until it's listed here.
   State {
-    records,
+    records: _,
     retention_rules,
     own_rules,
     events,
@@ -176,19 +192,12 @@ pub fn changes_are_recorded(before: State, after: State, recorded: Set<Row>) -> 
     history: _,
   } = after
 
-  records.all_changes(
-    before.records,
-    (id, was, now) => recorded.has(:record(id)) or is_carried_along(was, now),
-  )
-    and retention_rules.all_changes(before.retention_rules, (id, _, _) => recorded.has(:rule(id)))
-    and own_rules.all_changes(before.own_rules, (id, _, _) => recorded.has(:own_rule(id)))
-    and events.all_changes(
-      before.events,
-      ((id, trigger), _, _) => recorded.has(:event(id, trigger)),
-    )
-    and after.holds.all_changes(before.holds, (id, _, _) => recorded.has(:hold(id)))
-    and after.disposals.all_changes(before.disposals, (id, _, _) => recorded.has(:disposal(id)))
-    and after.runs.all_changes(before.runs, (id, _, _) => recorded.has(:run(id)))
+  retention_rules.all_changes(before.retention_rules, (id, _, _) => test(:rule(id)))
+    and own_rules.all_changes(before.own_rules, (id, _, _) => test(:own_rule(id)))
+    and events.all_changes(before.events, ((id, trigger), _, _) => test(:event(id, trigger)))
+    and after.holds.all_changes(before.holds, (id, _, _) => test(:hold(id)))
+    and after.disposals.all_changes(before.disposals, (id, _, _) => test(:disposal(id)))
+    and after.runs.all_changes(before.runs, (id, _, _) => test(:run(id)))
 }
 
 // What's inside a moved record has no entry of its own.

@@ -51,11 +51,6 @@ pub fn history_only_grows(before: State, after: State, stamp: Stamp) -> Bool {
   after.history.all_changes(before.history, (_, was, now) => was is none and now?.stamp == stamp)
 }
 
-pub fn is_recorded(before: State, after: State) -> Bool {
-  // Only a change that edits nothing needs no duty.
-  after.history.size() > before.history.size() or is_within_role(before, after, role: 0)
-}
-
 // ## The catalog
 
 pub fn records_stay(before: State, after: State) -> Bool {
@@ -114,6 +109,10 @@ pub fn is_kept_at(state: State, lineage: Lineage) -> Bool {
   state.records.get(catalog.id_of(lineage)) is some(record)
     and record.destroyed_by is none
     and record.lineage == lineage
+}
+
+pub fn retention_rules_stay(before: State, after: State) -> Bool {
+  after.retention_rules.all_old_rows(before.retention_rules, _ => false)
 }
 
 // An older release saved earlier dates, and those may stay.
