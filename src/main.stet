@@ -12,7 +12,6 @@ import server/config
 import server/http
 import server/saved_state
 import ./access
-import ./arrivals { Roll }
 import ./routes/audit
 import ./routes/disposal
 import ./routes/events
@@ -24,7 +23,9 @@ import ./routes/rules
 import ./routes/run
 import ./startup
 import ./state { database }
-import ./writes { Line }
+import ./writes/arrivals { Roll }
+import ./writes/halt { Halt }
+import ./writes/queue { Queue }
 
 fn add_routes(edit router: http.Router<Text>) {
   // One change here may move, destroy or void the proposals of thousands of records.
@@ -56,7 +57,7 @@ pub fn main() {
   roster = access.Roster(tokens.names())
   with settings.Given = settings.give(roster), saved_state.Store = database.open() {
     startup.refuse_if_invalid(database.state())
-    with Line = writes.Places.new(), Roll = arrivals.RollCalls.new() {
+    with Roll = arrivals.RollCalls.new(), Queue = queue.Tickets.new(), Halt = halt.Latch.new() {
       cores.each(
         config.core_count(port),
         core => tasks.cancel_when(

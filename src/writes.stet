@@ -1,26 +1,26 @@
-// Every write goes through here. The store takes those that are waiting in any order, and forgets
-// one that it couldn't save. Neither will do for a request that would have stopped a destruction.
+// Every write goes through here, so that nothing is destroyed past a request that would have
+// stopped it. Left to the store, such a request could fail to do that in three ways:
+//
+// - It could be overtaken. Each core reads its own connections, and the store takes the writes that
+//   are waiting in any order. So a destruction lets every core catch up (arrivals.stet), and then
+//   waits for what's ahead of it in a queue (queue.stet).
+// - It could be crowded out. As memory fills, the store refuses a hold before it refuses a
+//   destruction. So archivists are refused sooner than either (room.stet).
+// - It could be lost. The store forgets a write that it couldn't save. So losing one that `:stops`
+//   halts destruction until a restart (halt.stet).
 
-import error
-import tasks
 import server/http { Request, Response }
 import server/saved_state { Edit }
 import ./access { Writer }
-import ./arrivals
-import ./room
 import ./state { database, State }
+import ./writes/arrivals
+import ./writes/halt { Halt }
+import ./writes/queue { Queue }
+import ./writes/room
 
 // What a write can do to a destruction. One that `stops` is a hold, or can end an open disposal in
 // any other way.
 pub type Effect = destroys | stops | neither
-
-data Write { effect: Effect, is_long: Bool }
-
-// Other writes go to the store together, so that they can share a sync. It would drop a change that
-// took over 10 s if any were waiting there, so they wait for a long one here.
-fn must_keep_order(a: Write, b: Write) -> Bool {
-  a.is_long or b.is_long or (a.effect, b.effect) is (:destroys, :stops) | (:stops, :destroys)
-}
 
 pub fn write(
   request: Request,
@@ -30,88 +30,52 @@ pub fn write(
   change: Edit<State, Response>,
 ) -> Response {
   if effect == :destroys { arrivals.wait_for_earlier() }
-  own = Write { effect, is_long }
-  place = Line.join(own)
+  own = queue.Write { effect, is_long }
+  pending = Pending { ticket: Queue.join(own), effect }  // It's lost unless it's settled below.
 
-  // This comes after joining, so that a correction which it turns away counts as lost.
+  // This comes after joining, so that a correction which it turns away is lost.
   if caller.duty == :archivist { room.refuse_if_short() }
-  if not moved.wait_until(forever, () => Line.is_clear(place.number, own)) {
-    fail error.unavailable("the writes ahead of it didn't finish in time")
-  }
+  queue.wait_for_turn(pending.ticket, own)
 
   // This is refused inside the change, so that a repeat still gets its first reply.
-  is_halted = effect == :destroys and Line.is_halted()
+  is_halted = effect == :destroys and Halt.is_on()
   response = database.write(request, caller.signed_in, (state, tx) => {
-    if is_halted { fail halted() }
+    if is_halted { fail halt.refusal() }
     change(edit state, edit tx)
   }) catch failure {
-    if is_own_fault(failure) { Line.decide(place.number) }
+    if is_own_fault(failure.status) { pending.settle() }
     fail failure
   }
 
-  Line.decide(place.number)
+  pending.settle()
   response
 }
 
-// Not every 4xx is. The store gives 413 and 422 to a change that takes too much memory or time.
-fn is_own_fault(failure: error.Error) -> Bool { failure.status is 400 | 403 | 404 | 409 | 429 }
-
-fn halted() -> error.Error {
-  error.with_client_message(
-    error.new(507, "destruction is halted until a restart", code: "halted"),
-    "A request that could have stopped a destruction wasn't saved, so nothing is destroyed until the server is restarted.",
-  )
+// Whether a request with this refusal was itself at fault, so that more room or time wouldn't have
+// saved it.
+table is_own_fault(status: Int) -> Bool {
+  400  => true   // What it says is wrong, such as an event in the future.
+  403  => true   // This caller may not, such as approve their own proposal.
+  404  => true   // It names something unknown.
+  409  => true   // The archive refuses it, or its idempotency key was used for something else.
+  429  => true   // The caller has used up their idempotency keys.
+  else => false  // That includes 413 and 422, for a change that took too much memory or time.
 }
 
-// ## The line
+// ## How a write ends
 
-const moved = tasks.Notify.new()
+// A write that's in the queue. If it ends in any way without being settled, it's lost. That has to
+// be a cleanup, since a request that runs out of memory is ended where it stands.
+unique type Pending { ticket: Int, effect: Effect } cleanup count_as_lost(ticket, effect)
 
-pub locked port Line = Places { join, is_clear, is_halted, decide, leave }
-
-// `undecided` has the writes that are under way, numbered in the order that they came.
-pub type Places {
-  joined: Int = 0,
-  undecided: Map<Int, Write> = Map(),
-  has_lost_a_stop: Bool = false,
+// It was saved, or was refused for its own fault.
+fn Pending.settle(take self) {
+  Queue.leave(@ticket)
+  @cancel_cleanup()
 }
 
-pub fn Places.new() -> Places { Places {} }
-
-// A request that runs out of memory is ended where it stands, and only its cleanups run.
-unique type Place { number: Int } cleanup Line.leave(number)
-
-fn Places.join(edit self, own: Write) -> Place {
-  @joined += 1
-  @undecided[@joined] = own
-  Place { number: @joined }
-}
-
-fn Places.is_clear(self, number: Int, own: Write) -> Bool {
-  not @undecided.any((at, other) => at < number and must_keep_order(other, own))
-}
-
-fn Places.is_halted(self) -> Bool { @has_lost_a_stop }
-
-// The write was saved, or was refused for its own fault.
-fn Places.decide(edit self, number: Int) {
-  _ = @undecided.swap_remove(number)
-  moved.wake_all()
-}
-
-// A write that leaves before it's decided is lost.
-fn Places.leave(edit self, number: Int) {
-  lost = @undecided.swap_remove(number) else return
-  if lost.effect == :stops { @halt() }
-  moved.wake_all()
-}
-
-fn Places.halt(edit self) {
-  if not @has_lost_a_stop {
-    Log.line(
-      "a request that could have stopped a destruction wasn't saved, so destruction is halted until a restart"
-    )
-  }
-
-  @has_lost_a_stop = true
+fn count_as_lost(ticket: Int, effect: Effect) {
+  // The halt comes first, since leaving lets the destructions behind it go ahead.
+  if effect == :stops { Halt.turn_on() }
+  Queue.leave(ticket)
 }

@@ -17,7 +17,8 @@ pub fn add_routes(edit router: http.Router<Text>) {
   router.write("POST /holds/:id/lift", lift)
 
   // A route with its own time limit has its own slots, so no crowd of other requests can keep a
-  // hold from taking its place in line. It's longer than theirs, so that it outlasts those ahead.
+  // hold from taking its place in the queue. It's longer than theirs, so that it outlasts those
+  // ahead.
   router.with(http.Options { time_limit: 5m }, group => group.write("POST /holds", place))
 }
 

@@ -1,3 +1,5 @@
+// Scenes in which a write isn't saved, for want of storage or memory.
+
 import json
 import runtime
 import server/scenarios { Call, served_routes, set_disk_fault, start, wait }
