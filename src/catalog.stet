@@ -4,20 +4,21 @@ import error
 import time { Date }
 import server/saved_state { Tx }
 import server/store
-import ./certified
 import ./disposals { DisposalId }
 import ./history { History }
 import ./history_checks
 import ./holds
-import ./integrity { is_path, is_tree, is_valid, is_within, place_of }
 import ./schedule
-import ./signed
+import ./specs/integrity { is_path, is_tree, is_valid, is_within, place_of }
+import ./specs/past_titles
+import ./specs/signed
 import ./state { State }
 
 pub const max_depth = 32
 
-// The most records that one move or disposal covers, and the most open disposals within one record,
-// which an edit to it voids. Each of those is a single change, which other writers wait for.
+// The most records that one move, disposal or run covers, and the most open disposals within one
+// record, which an edit to it voids. Each of those is a single change, which other writers wait
+// for.
 pub const max_batch = 10_000
 
 pub type RecordId = Text
@@ -45,6 +46,9 @@ pub fn Record.parent(self) -> RecordId? {
 
   @lineage.get(@lineage.size - 2)
 }
+
+// From the outermost inward.
+pub fn Record.containers(self) -> [RecordId] { @lineage[..@lineage.size - 1] }
 
 // In the indexes, this id stands for the whole archive, as if that were the outermost container.
 pub const archive = ""
@@ -131,32 +135,6 @@ pub fn retitle(edit state: State, tx: Tx, id: Str, title: Title) {
   entry = history.RecordRetitled { record: id, from: record.title, to: title }
   history.add(edit state, tx, :record_retitled(entry))
   disposals.void_around(edit state, tx, record.lineage)
-}
-
-// The title that a record had when the history gained the entry with this number. That's the one
-// that its next correction replaced, if there has been one.
-pub fn title_at(state: State, id: Str, number: Int) -> Text {
-  claim certified.had_title(state, id, number, result)
-
-  next = next_correction(state.history, id, number)
-    else return state.records.get(id)?.title else panic("a record never leaves the catalog")
-  some(:record_retitled(retitled)) =
-    state.history.get(next)?.action else panic("the index has only corrections")
-  retitled.from
-}
-
-fn next_correction(entries: History, id: Str, number: Int) -> Int? {
-  claim if result is some(next) {
-    next > number and certified.replaced_title(entries, next, id) is not none
-  }
-
-  claim every later: Int {
-    if later > number and certified.replaced_title(entries, later, id) is not none {
-      result is some(next) and next <= later
-    }
-  }
-
-  entries.all_with_key(it => it.retitled, id).after(number).limit(1).keys().first()
 }
 
 // Moves a record, with all that's inside it, into `parent` or else to the top level.

@@ -5,16 +5,16 @@ import time
 import server/saved_state { Tx }
 import server/store
 import ./access { Roster, is_same_person }
-import ./advanced { is_advanced }
 import ./catalog { Lineage, RecordId }
 import ./history { Action, DisposalNote, Reason, Stamp }
 import ./history_checks
 import ./holds
-import ./integrity { is_clear, is_numbered, is_valid, is_within, place_of, proposed_place }
 import ./retention
 import ./runs { RunId }
 import ./schedule
-import ./signed
+import ./specs/advanced { is_advanced }
+import ./specs/integrity { is_clear, is_numbered, is_valid, is_within, place_of, proposed_place }
+import ./specs/signed
 import ./state { State }
 
 pub type DisposalId = Text
@@ -268,19 +268,19 @@ pub fn destroy(edit state: State, tx: Tx, id: Str, roster: Roster) {
   }
 
   covered = disposable(state, disposal.lineage, tx.now)
-  certificates = certify(state, id, disposal.run, covered)
+  entries = destruction_entries(state, id, disposal.run, covered)
 
   closed = close(edit state, tx, id, :destroyed)
   history.add(edit state, tx, :disposal_carried_out(closed.note(id)))
   spec first = state.history.size() + 1
-  history.add_all(edit state, tx, certificates)
+  history.add_all(edit state, tx, entries)
   prove state.history.row(first - 1) is some(entry)
     and history_checks.row_of(entry.action) == :disposal(id)
   prove every at in 0..covered.size {
     history_checks.is_recorded((old state).history, state.history, :record(covered[at]))
   } by {
-    prove state.history.row(first + at) is some(certified)
-      and history_checks.row_of(certified.action) == :record(covered[at])
+    prove state.history.row(first + at) is some(told)
+      and history_checks.row_of(told.action) == :record(covered[at])
   }
 
   catalog.mark_destroyed(edit state.records, covered, id)
@@ -293,8 +293,13 @@ pub fn destroy(edit state: State, tx: Tx, id: Str, roster: Roster) {
   }
 }
 
-// One entry for each record, in the same order.
-fn certify(state: State, disposal: Str, run: RunId?, records: [RecordId]) -> List<Action> {
+// The history's entry for each of these records, in the same order.
+fn destruction_entries(
+  state: State,
+  disposal: Str,
+  run: RunId?,
+  records: [RecordId],
+) -> List<Action> {
   claim if succeeds {
     result.size == records.size and every at in 0..records.size {
       result[at] is :record_destroyed(destroyed)
@@ -306,16 +311,21 @@ fn certify(state: State, disposal: Str, run: RunId?, records: [RecordId]) -> Lis
     }
   }
 
-  var certificates = List<Action>()
+  var entries = List<Action>()
   for record in records {
-    certificates.push(:record_destroyed(certificate(state, disposal, run, record)))
+    entries.push(:record_destroyed(destruction_entry(state, disposal, run, record)))
   }
 
-  certificates
+  entries
 }
 
 // Why a record could be destroyed. Its containers' rules and events may change afterward.
-fn certificate(state: State, disposal: Str, run: RunId?, record: Str) -> history.RecordDestroyed {
+fn destruction_entry(
+  state: State,
+  disposal: Str,
+  run: RunId?,
+  record: Str,
+) -> history.RecordDestroyed {
   claim if succeeds {
     result.record == record
       and result.disposal == disposal

@@ -5,7 +5,7 @@ import server/saved_state { Tx }
 import server/store
 import ./catalog { Lineage, RecordId }
 import ./history { Reason, Stamp }
-import ./integrity
+import ./specs/integrity
 import ./state { State }
 
 pub type HoldId = Text

@@ -1,7 +1,8 @@
 // The Retention and Disposal Authority: a catalog that governs when its records may be destroyed.
 //
-// NOTES.md lists what must always hold. `State.rules`, in state.stet, tests those rules on every
-// change, whichever route made it.
+// NOTES.md lists what must always hold. `State.rules`, in state.stet, tests what's saved on every
+// change, whichever route made it. It can't see requests, so the routes and access.stet refuse what
+// a write mustn't be sent, and writes.stet keeps a destruction from passing a request to stop it.
 
 import cores
 import settings

@@ -8,9 +8,9 @@ import ./catalog { Lineage, RecordId, Title }
 import ./disposals
 import ./history
 import ./history_checks
-import ./integrity { is_valid }
 import ./period { Period }
-import ./signed
+import ./specs/integrity { is_valid }
+import ./specs/signed
 import ./state { State }
 
 pub type RuleId = Text

@@ -1,20 +1,19 @@
 // Runs, which propose, sign and destroy many disposals at once. Each of those is one of the run's
 // items.
 
-part proofs/runs
-
 import error
 import json { Json }
 import time
 import server/saved_state { Tx }
 import server/store
 import ./access { Roster }
-import ./advanced { is_advanced }
 import ./catalog { RecordId, Title }
 import ./disposals { DisposalId, Step }
 import ./history { Stamp }
 import ./history_checks
-import ./integrity { is_valid }
+import ./specs/advanced { is_advanced }
+import ./specs/integrity { is_valid }
+import ./specs/proposed { are_items_added, are_items_told }
 import ./state { State }
 import ./survey
 

@@ -7,9 +7,9 @@ import server/store
 import ./catalog { Lineage, RecordId }
 import ./disposals
 import ./history
-import ./integrity { is_valid }
 import ./retention { Governing, Rule, Trigger }
-import ./signed
+import ./specs/integrity { is_valid }
+import ./specs/signed
 import ./state { State }
 
 // The day on which each kind of event happened to a record.

@@ -6,8 +6,8 @@ import ./catalog { Lineage, RecordId, Records }
 import ./disposals { DisposalId }
 import ./history { History }
 import ./holds { HoldId }
-import ./integrity { is_in_place, is_tree, is_valid, place_of, proposed_place }
 import ./safeguards { is_kept_at }
+import ./specs/integrity { is_in_place, is_tree, is_valid, place_of, proposed_place }
 import ./state { State }
 
 pub fn refuse_if_invalid(state: State) {
@@ -35,7 +35,7 @@ fn has_no_gaps(history: History) -> Bool {
 }
 
 fn records_nest(state: State) -> Bool {
-  claim if result { is_tree(state.records) } by { parents_make_a_tree(state.records) }
+  claim if result { is_tree(state.records) } by { integrity.parents_make_a_tree(state.records) }
 
   for row in state.records.all() {
     record = row.value()
@@ -78,30 +78,4 @@ fn disposals_fit(state: State) -> Bool {
   }
 
   true
-}
-
-// Each record's lineage is its parent's, and then itself.
-spec fn follows_parent(records: Records, id: RecordId) -> Bool {
-  lineage = place_of(records, id) else return true
-  lineage[lineage.size - 1] == id
-    and (lineage.size == 1
-      or (place_of(records, lineage[lineage.size - 2]) is some(parent)
-        and parent == lineage[..lineage.size - 1]))
-}
-
-proof fn parents_make_a_tree(records: Records) {
-  require every id: RecordId { follows_parent(records, id) }
-  claim is_tree(records)
-
-  prove every id: RecordId { is_in_place(records, id) } by { parents_make_a_path(records, id) }
-}
-
-proof fn parents_make_a_path(records: Records, id: RecordId) {
-  require every other: RecordId { follows_parent(records, other) }
-  claim is_in_place(records, id)
-  decreases place_of(records, id)?.size else 0
-
-  if place_of(records, id) is some(lineage) and lineage.size > 1 {
-    parents_make_a_path(records, lineage[lineage.size - 2])
-  }
 }

@@ -4,17 +4,17 @@ import server/saved_state { Tx }
 import server/store
 import ./access
 import ./catalog { Records }
-import ./certified
 import ./disposals { Disposals }
 import ./history { History }
 import ./history_checks
 import ./holds { Holds }
-import ./integrity { is_valid }
 import ./retention { OwnRules, Rules }
 import ./runs { Runs }
 import ./safeguards
 import ./schedule { Events }
-import ./signed
+import ./specs/integrity { is_valid }
+import ./specs/past_titles
+import ./specs/signed
 
 pub type State {
   pub records: Records = store.Table(),
@@ -242,8 +242,8 @@ fn title_rules(before: State, after: State, edit tx: Tx) {
   proved require titles_alone
 
   // These never run. The last, which keeps a certificate's paths fixed, follows from the other two.
-  proved require tx.skips_proof or certified.entries_stay(before, after)
-  proved require if starts_valid(before, tx) { certified.old_titles_are_told(before, after) }
-  proof certified.telling_keeps_past_titles(before, after)
-  proved require if starts_valid(before, tx) { certified.past_titles_stand(before, after) }
+  proved require tx.skips_proof or past_titles.entries_stay(before, after)
+  proved require if starts_valid(before, tx) { past_titles.old_titles_are_told(before, after) }
+  proof past_titles.telling_keeps_past_titles(before, after)
+  proved require if starts_valid(before, tx) { past_titles.past_titles_stand(before, after) }
 }

@@ -5,28 +5,26 @@ import time { Date }
 import server/http { Request, SignedIn }
 import server/verbs { Verbs }
 import ../catalog { Record, RecordId }
-import ../certified
 import ../disposals { DisposalId }
 import ../history { RecordDestroyed, Stamp }
 import ../holds
+import ../paths
 import ../retention
 import ../runs
 import ../schedule
+import ../specs/past_titles
 import ../state { database, State }
 import ./pages { Page, PageSize }
 import ./rules { RuleView }
 
 pub fn add_routes(edit router: http.Router<Text>) {
   router.read("GET /disposals/:id/records", list_disposal)
-  router.read("GET /disposals/:id/certificate", certify_disposal)
+  router.read("GET /disposals/:id/certificate", list_disposal_certificate)
   router.read("GET /runs/:id/records", list_run)
-  router.read("GET /runs/:id/certificate", certify_run)
+  router.read("GET /runs/:id/certificate", list_run_certificate)
 }
 
 data Wanted is http.Query { from: Text = "", limit: PageSize = pages.usual_size }
-
-// A record's containers, from the outermost inward.
-fn containers_of(record: Record) -> [RecordId] { record.lineage[..record.lineage.size - 1] }
 
 // ## What's still open
 
@@ -51,7 +49,7 @@ fn open_line(state: State, disposal: Str, id: Str, record: Record) -> OpenLine {
   OpenLine {
     record: id,
     title: record.title,
-    path: containers_of(record).map(container => Text(catalog.find(state, container).title)),
+    path: record.containers().map(container => Text(catalog.find(state, container).title)),
     disposal,
     rule: rules.view(governing.id, governing.rule),
     triggered_on,
@@ -115,24 +113,6 @@ data CertifiedLine {
 
 CertifiedLine is Json { writes_null = true }
 
-// A container may still be kept, and be corrected, so its title is taken as at the entry.
-fn certified_path(state: State, record: Record, number: Int) -> List<Text> {
-  claim result.size == record.lineage.size - 1 and every level in 0..result.size {
-    certified.had_title(state, record.lineage[level], number, result[level])
-  }
-
-  containers_of(record).map(container => catalog.title_at(state, container, number))
-}
-
-// `State.rules` proves `past_titles_stand` of every change.
-pub proof fn path_never_changes(before: State, after: State, record: Record, number: Int) {
-  require certified.past_titles_stand(before, after), number <= before.history.size()
-  claim if certified_path(before, record, number) returns was
-      and certified_path(after, record, number) returns now {
-    now == was
-  }
-}
-
 // A line mustn't change, so this reads what `State.rules` keeps from changing: the history, a
 // closed disposal, a destroyed record, its path and a rule's terms.
 fn certified_line(state: State, number: Int, entry: RecordDestroyed) -> CertifiedLine {
@@ -143,7 +123,7 @@ fn certified_line(state: State, number: Int, entry: RecordDestroyed) -> Certifie
   CertifiedLine {
     record: entry.record,
     title: record.title,
-    path: if ending.certifies_paths { some(certified_path(state, record, number)) } else { none },
+    path: if ending.certifies_paths { some(paths.path_at(state, record, number)) } else { none },
     disposal: entry.disposal,
     rule: rules.view(entry.rule, rule),
     triggered_on: entry.triggered_on,
@@ -163,7 +143,7 @@ fn certified_lines(state: State, about: Str, wanted: Wanted) -> Page<CertifiedLi
   }))
 }
 
-fn certify_disposal(
+fn list_disposal_certificate(
   _: SignedIn<Text>,
   request: Request,
   id: Str,
@@ -175,7 +155,7 @@ fn certify_disposal(
   })
 }
 
-fn certify_run(
+fn list_run_certificate(
   _: SignedIn<Text>,
   request: Request,
   id: Str,

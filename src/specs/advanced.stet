@@ -4,16 +4,16 @@
 part proofs/advanced
 
 import time
-import ./access { Roster, person_key }
-import ./catalog { RecordId }
-import ./disposals { Disposal, DisposalId }
-import ./history { Action, Stamp }
-import ./history_checks { is_recorded, is_true }
-import ./holds
+import ../access { Roster, person_key }
+import ../catalog { RecordId }
+import ../disposals { Disposal, DisposalId }
+import ../history { Action, Stamp }
+import ../history_checks { is_recorded, is_true }
+import ../holds
+import ../schedule
+import ../state { State }
 import ./integrity { is_valid, proposed_place }
-import ./schedule
 import ./signed
-import ./state { State }
 
 pub spec fn is_advanced(before: State, after: State, stamp: Stamp, roster: Roster) -> Bool {
   leaves_other_tables(before, after)

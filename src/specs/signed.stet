@@ -3,11 +3,11 @@
 
 part proofs/signed
 
-import ./catalog { Lineage, RecordId, Records }
-import ./disposals { DisposalId, Disposals }
+import ../catalog { Lineage, RecordId, Records }
+import ../disposals { DisposalId, Disposals }
+import ../retention { Trigger }
+import ../state { State }
 import ./integrity { is_place, is_tree, is_valid, is_within, overlap, place_of, proposed_place }
-import ./retention { Trigger }
-import ./state { State }
 
 // The change disturbs no disposal that it leaves open.
 pub spec fn open_disposals_stand(before: State, after: State) -> Bool {

@@ -1,4 +1,4 @@
-// Why filing, destroying and moving each leave the catalog a tree.
+// Why filing, destroying and moving each leave the catalog a tree, and why a saved one is.
 
 part of integrity
 
@@ -83,4 +83,31 @@ pub proof fn destroying_keeps_valid(
   claim is_valid(after)
 
   destroying_keeps_tree(before.records, after.records, outer)
+}
+
+// Each record's lineage is its parent's, and then itself.
+pub spec fn extends_parent(records: Records, id: RecordId) -> Bool {
+  lineage = place_of(records, id) else return true
+  lineage[lineage.size - 1] == id
+    and (lineage.size == 1
+      or (place_of(records, lineage[lineage.size - 2]) is some(parent)
+        and parent == lineage[..lineage.size - 1]))
+}
+
+// The server tests each record against its parent as it starts, and that's enough.
+pub proof fn parents_make_a_tree(records: Records) {
+  require every id: RecordId { extends_parent(records, id) }
+  claim is_tree(records)
+
+  prove every id: RecordId { is_in_place(records, id) } by { parents_make_a_path(records, id) }
+}
+
+proof fn parents_make_a_path(records: Records, id: RecordId) {
+  require every other: RecordId { extends_parent(records, other) }
+  claim is_in_place(records, id)
+  decreases place_of(records, id)?.size else 0
+
+  if place_of(records, id) is some(lineage) and lineage.size > 1 {
+    parents_make_a_path(records, lineage[lineage.size - 2])
+  }
 }

@@ -1,9 +1,14 @@
 // What proposing a run's items does, for the proofs of `State.rules`.
 
-part of runs
+import ../catalog
+import ../disposals { DisposalId }
+import ../history { Stamp }
+import ../history_checks
+import ../state { State }
+import ./integrity { is_valid }
 
 // Each disposal that differs is a new item of the run, and agrees with the catalog.
-spec fn are_items_added(before: State, after: State, stamp: Stamp, run: Str, top: Str) -> Bool {
+pub spec fn are_items_added(before: State, after: State, stamp: Stamp, run: Str, top: Str) -> Bool {
   every id: DisposalId {
     identical(after.disposals.row(id), before.disposals.row(id))
       or (before.disposals.row(id) is none
@@ -20,7 +25,7 @@ spec fn are_items_added(before: State, after: State, stamp: Stamp, run: Str, top
 }
 
 // Each entry that differs is new, and says that one of those was proposed.
-spec fn are_items_told(before: State, after: State, stamp: Stamp) -> Bool {
+pub spec fn are_items_told(before: State, after: State, stamp: Stamp) -> Bool {
   after.history.size() >= before.history.size() and every number: Int {
     identical(after.history.row(number), before.history.row(number))
       or (before.history.row(number) is none

@@ -3,11 +3,11 @@
 
 part proofs/tree
 
-import ./catalog { Lineage, RecordId, Records }
-import ./disposals { DisposalId, Disposals }
-import ./history { History }
-import ./holds { HoldId, Holds }
-import ./state { State }
+import ../catalog { Lineage, RecordId, Records }
+import ../disposals { DisposalId, Disposals }
+import ../history { History }
+import ../holds { HoldId, Holds }
+import ../state { State }
 
 pub spec fn is_valid(state: State) -> Bool {
   is_tree(state.records)

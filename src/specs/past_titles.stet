@@ -1,11 +1,13 @@
-// What it means that a certificate's path never changes. `State.rules` proves it of every change.
+// What title a record had at an entry in the history, and what it means that this never changes.
+// `State.rules` proves that of every change. A certificate's path is made of such titles.
 
-part proofs/certified
+part proofs/past_titles
 
-import ./catalog { RecordId }
-import ./history { History }
+import ../catalog { Record, RecordId }
+import ../history { History }
+import ../paths
+import ../state { State }
 import ./integrity { is_numbered }
-import ./state { State }
 
 // The title that an entry replaced, if it's a correction of this record.
 pub spec fn replaced_title(history: History, number: Int, id: RecordId) -> Text? {
