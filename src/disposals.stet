@@ -204,7 +204,7 @@ pub fn propose(edit state: State, edit tx: Tx, record: Str, run: RunId? = none) 
   id
 }
 
-pub fn approve(edit state: State, tx: Tx, id: Str, roster: Roster) {
+fn approve(edit state: State, tx: Tx, id: Str, roster: Roster) {
   disposal = find_open(state, id)
   refuse_if_signer_unlisted(disposal, roster)
   if is_same_person(disposal.proposed.by, tx.user_id) {
@@ -230,7 +230,7 @@ pub fn approve(edit state: State, tx: Tx, id: Str, roster: Roster) {
 }
 
 // Holds and periods are tested again here, since a hold may have come after both approvals.
-pub fn destroy(edit state: State, tx: Tx, id: Str, roster: Roster) {
+fn destroy(edit state: State, tx: Tx, id: Str, roster: Roster) {
   claim if fails { identical(state, old state) }
   claim if succeeds { state.history.size() > (old state).history.size() }
   claim every other: DisposalId {
@@ -341,12 +341,12 @@ fn destruction_entry(
   history.RecordDestroyed { record, disposal, rule: governing.id, triggered_on, run }
 }
 
-pub fn reject(edit state: State, tx: Tx, id: Str, reason: Reason) {
+fn reject(edit state: State, tx: Tx, id: Str, reason: Reason) {
   closed = close(edit state, tx, id, :rejected)
   history.add(edit state, tx, :disposal_rejected(closed.note(id, reason)))
 }
 
-pub fn withdraw(edit state: State, tx: Tx, id: Str, reason: Reason) {
+fn withdraw(edit state: State, tx: Tx, id: Str, reason: Reason) {
   closed = close(edit state, tx, id, :withdrawn)
   history.add(edit state, tx, :disposal_withdrawn(closed.note(id, reason)))
 }

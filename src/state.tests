@@ -34,6 +34,10 @@ fn State.as_ann<T>(edit self, make_edit: fn(edit State, edit Tx) -> T) -> T {
   make_edit(edit self, edit tx)
 }
 
+fn take_step(edit state: State, tx: Tx, disposal: Str, step: disposals.Step) {
+  disposals.advance(edit state, tx, disposal, step, access.roster())
+}
+
 const lacks_duty = "a change is made by someone who has the duty"
 
 test "only an archivist changes the catalog" {
@@ -231,7 +235,7 @@ test "a disposal can't be erased, redirected or reopened" {
     lineage: [box],
   })) == out_of_order
 
-  before.as_ann((draft, tx) => disposals.withdraw(edit draft, tx, id, "Too soon"))
+  before.as_ann((draft, tx) => take_step(edit draft, tx, id, :withdraw("Too soon")))
   expect broken_by_recorded(before, :archivist, draft => draft.disposals.put(id, open))
     == out_of_order
 }
@@ -321,12 +325,8 @@ test "only an approver signs, and only in their own name" {
 
   duty = each(Duty.all)
   expected = if duty == :approver { none } else { some(lacks_duty) }
-  expect broken_by(
-    before,
-    duty,
-    (draft, tx) => disposals.approve(edit draft, tx, id, access.roster()),
-  ) == expected
-  expect broken_by(before, duty, (draft, tx) => disposals.reject(edit draft, tx, id, "No"))
+  expect broken_by(before, duty, (draft, tx) => take_step(edit draft, tx, id, :approve)) == expected
+  expect broken_by(before, duty, (draft, tx) => take_step(edit draft, tx, id, :reject("No")))
     == expected
 
   forged = history.Stamp { by: "bo", at: Moment.epoch() }
@@ -395,11 +395,8 @@ test "destruction takes two approvers other than the proposer" {
 
 test "an approved disposal can't destroy early, under a hold, in part or twice" {
   (Shelf { state, box, folder, .. }, id) = signed_shelf(["bo", "cy"])
-  expect broken_by(
-    state,
-    :archivist,
-    (draft, tx) => disposals.destroy(edit draft, tx, id, access.roster()),
-  ) is none
+  expect broken_by(state, :archivist, (draft, tx) => take_step(edit draft, tx, id, :destroy))
+    is none
   expect broken_by_destroying(state, [box], id)
     == "what's inside a destroyed record is destroyed too"
 
@@ -411,7 +408,7 @@ test "an approved disposal can't destroy early, under a hold, in part or twice" 
   _ = held.as_ann((draft, tx) => holds.place(edit draft, edit tx, box, "Suit"))
   expect broken_by_destroying(held, [folder], id) == "nothing is destroyed under a hold"
 
-  done.as_ann((draft, tx) => disposals.destroy(edit draft, tx, id, access.roster()))
+  done.as_ann((draft, tx) => take_step(edit draft, tx, id, :destroy))
   expect broken_by_destroying(done, [folder], "other")
     == "a record never leaves the catalog, or changes once it's destroyed"
 }
@@ -419,7 +416,7 @@ test "an approved disposal can't destroy early, under a hold, in part or twice" 
 test "a destroyed record's rule and events can't change" {
   (Shelf { state, box, folder, rule }, id) = signed_shelf(["bo", "cy"])
   var before = state
-  before.as_ann((draft, tx) => disposals.destroy(edit draft, tx, id, access.roster()))
+  before.as_ann((draft, tx) => take_step(edit draft, tx, id, :destroy))
 
   change = each("give", "take away", "enter", "retract")
   broken = broken_by_recorded(before, :archivist, draft => match change {
@@ -437,12 +434,9 @@ test "a disposal that one person signed under two spellings still needs another"
   var state = made.state
   expect not disposals.find(state, id).is_approved()
 
-  disposals.approve(edit state, state.next_tx("cy", 0), id, access.roster())
-  expect broken_by(
-    state,
-    :archivist,
-    (draft, tx) => disposals.destroy(edit draft, tx, id, access.roster()),
-  ) is none
+  take_step(edit state, state.next_tx("cy", 0), id, :approve)
+  expect broken_by(state, :archivist, (draft, tx) => take_step(edit draft, tx, id, :destroy))
+    is none
 }
 
 test "a record that isn't due can't be slipped into a disposal as it's carried out" {
@@ -465,7 +459,7 @@ test "a disposal can only be withdrawn or rejected while any of its signers is u
   listed: List<Text> = ["ann", "bo", "cy", "max"]
   missing = each("ann", "bo", "cy")
   var destroyed = copy state
-  disposals.destroy(edit destroyed, state.next_tx("max", 0), id, access.roster())
+  take_step(edit destroyed, state.next_tx("max", 0), id, :destroy)
 
   with settings.Given = settings.give(Roster(listed.filter(name => name != missing))) {
     unlisted = "nothing is approved or destroyed while a signer is unlisted"
@@ -474,12 +468,12 @@ test "a disposal can only be withdrawn or rejected while any of its signers is u
       _ = draft.disposals.update(id, disposal => disposal.approvals.push(state.stamp_of("max")))
     }) == unlisted
 
-    expect broken_by(state, :approver, (draft, tx) => disposals.reject(edit draft, tx, id, "No"))
+    expect broken_by(state, :approver, (draft, tx) => take_step(edit draft, tx, id, :reject("No")))
       is none
     expect broken_by(
       state,
       :archivist,
-      (draft, tx) => disposals.withdraw(edit draft, tx, id, "Oops"),
+      (draft, tx) => take_step(edit draft, tx, id, :withdraw("Oops")),
     ) is none
   }
 }
@@ -490,14 +484,14 @@ test "a disposal ends as destroyed just when its records are" {
   not_ended = "destroying a record ends its disposal as destroyed"
   expect broken_by_destroying(state, [box, folder], id) == not_ended
   expect broken_by(state, :archivist, (draft, tx) => {
-    disposals.destroy(edit draft, tx, id, access.roster())
+    take_step(edit draft, tx, id, :destroy)
     draft.end(id, :withdrawn, stamp)
   }) == not_ended
 
   kept = "a disposal ends as destroyed only if its records are"
   expect broken_by_recorded(state, :archivist, draft => draft.end(id, :destroyed, stamp)) == kept
   expect broken_by(state, :archivist, (draft, tx) => {
-    disposals.destroy(edit draft, tx, id, access.roster())
+    take_step(edit draft, tx, id, :destroy)
     _ = draft.records.update(box, record => { record.destroyed_by = none })
   }) == kept
 }
@@ -560,10 +554,10 @@ fn Act.taken(self) -> (State, State, Duty) {
     :lift => holds.lift(edit after, tx, hold, "Settled")
     :propose => { _ = disposals.propose(edit after, edit tx, other) }
     :propose_run => { _ = runs.propose(edit after, edit tx, "Spring", other) }
-    :approve => disposals.approve(edit after, tx, id, access.roster())
-    :reject => disposals.reject(edit after, tx, id, "No")
-    :withdraw => disposals.withdraw(edit after, tx, id, "Oops")
-    :destroy => disposals.destroy(edit after, tx, id, access.roster())
+    :approve => take_step(edit after, tx, id, :approve)
+    :reject => take_step(edit after, tx, id, :reject("No"))
+    :withdraw => take_step(edit after, tx, id, :withdraw("Oops"))
+    :destroy => take_step(edit after, tx, id, :destroy)
   }
 
   (

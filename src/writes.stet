@@ -12,6 +12,7 @@
 import server/http { Request, Response }
 import server/saved_state { Edit }
 import ./access { Writer }
+import ./disposals { Step }
 import ./state { database, State }
 import ./writes/arrivals
 import ./writes/halt { Halt }
@@ -21,6 +22,14 @@ import ./writes/room
 // What a write can do to a destruction. One that `stops` is a hold, or can end an open disposal in
 // any other way.
 pub type Effect = destroys | stops | neither
+
+pub fn effect_of(step: Step) -> Effect {
+  match step {
+    :approve => :neither
+    :reject(_) | :withdraw(_) => :stops
+    :destroy => :destroys
+  }
+}
 
 pub fn write(
   request: Request,

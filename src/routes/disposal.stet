@@ -3,15 +3,15 @@
 import json { Json }
 import server/http { Body, Created, Later, Reply, Request, Response, SignedIn }
 import server/verbs { Verbs }
-import ../access { Approver, Archivist }
+import ../access { Approver, Archivist, Writer }
 import ../catalog { RecordId }
-import ../disposals { Disposal, DisposalId }
-import ../history { Reason, Stamp }
+import ../disposals { Disposal, DisposalId, Step }
+import ../history { Stamp }
 import ../holds
 import ../runs { RunId }
 import ../state { database, State }
 import ../writes
-import ./bodies { NoFields }
+import ./bodies { Explanation, NoFields }
 import ./pages { Page, PageSize }
 
 pub fn add_routes(edit router: http.Router<Text>) {
@@ -85,26 +85,15 @@ fn approve(
   fields: Later<NoFields>,
 ) -> Response {
   bodies.refuse_unless_empty(body, fields)
-  writes.write(request, approver.caller, :neither, (state, tx) => {
-    disposals.approve(edit state, tx, id, access.roster())
-    http.json_of(200, current(state, id))
-  })
+  advance(approver.caller, request, id, :approve)
 }
 
-pub data Explanation is Json { reason: Reason }
-
 fn reject(approver: Approver, request: Request, id: Str, why: Explanation) -> Response {
-  writes.write(request, approver.caller, :stops, (state, tx) => {
-    disposals.reject(edit state, tx, id, why.reason)
-    http.json_of(200, current(state, id))
-  })
+  advance(approver.caller, request, id, :reject(why.reason))
 }
 
 fn withdraw(archivist: Archivist, request: Request, id: Str, why: Explanation) -> Response {
-  writes.write(request, archivist.caller, :stops, (state, tx) => {
-    disposals.withdraw(edit state, tx, id, why.reason)
-    http.json_of(200, current(state, id))
-  })
+  advance(archivist.caller, request, id, :withdraw(why.reason))
 }
 
 fn destroy(
@@ -115,8 +104,12 @@ fn destroy(
   fields: Later<NoFields>,
 ) -> Response {
   bodies.refuse_unless_empty(body, fields)
-  writes.write(request, archivist.caller, :destroys, (state, tx) => {
-    disposals.destroy(edit state, tx, id, access.roster())
+  advance(archivist.caller, request, id, :destroy)
+}
+
+fn advance(caller: Writer, request: Request, id: Str, step: Step) -> Response {
+  writes.write(request, caller, writes.effect_of(step), (state, tx) => {
+    disposals.advance(edit state, tx, id, step, access.roster())
     http.json_of(200, current(state, id))
   })
 }

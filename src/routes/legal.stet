@@ -9,6 +9,7 @@ import ../history { Reason, Stamp }
 import ../holds { Hold, HoldId }
 import ../state { database }
 import ../writes
+import ./bodies { Explanation }
 import ./pages { Page, PageSize }
 
 pub fn add_routes(edit router: http.Router<Text>) {
@@ -64,11 +65,9 @@ fn place(legal: Legal, request: Request, new: NewHold) -> Response {
   })
 }
 
-data Lifting is Json { reason: Reason }
-
-fn lift(legal: Legal, request: Request, id: Str, lifting: Lifting) -> Response {
+fn lift(legal: Legal, request: Request, id: Str, why: Explanation) -> Response {
   writes.write(request, legal.caller, :neither, (state, tx) => {
-    holds.lift(edit state, tx, id, lifting.reason)
+    holds.lift(edit state, tx, id, why.reason)
     http.json_of(200, view(id, holds.find(state, id)))
   })
 }

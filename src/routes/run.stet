@@ -10,8 +10,7 @@ import ../history { Stamp }
 import ../runs { Run, RunId }
 import ../state { database, State }
 import ../writes
-import ./bodies { NoFields }
-import ./disposal { Explanation }
+import ./bodies { Explanation, NoFields }
 import ./pages { Page, PageSize }
 
 pub fn add_routes(edit router: http.Router<Text>) {
@@ -96,13 +95,7 @@ fn destroy(
 }
 
 fn advance(caller: Writer, request: Request, id: Str, step: Step) -> Response {
-  effect: writes.Effect = match step {
-    :approve => :neither
-    :reject(_) | :withdraw(_) => :stops
-    :destroy => :destroys
-  }
-
-  writes.write(request, caller, effect, is_long: true, (state, tx) => {
+  writes.write(request, caller, writes.effect_of(step), is_long: true, (state, tx) => {
     http.json_of(200, runs.advance(edit state, tx, id, step, access.roster()))
   })
 }
