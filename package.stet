@@ -7,4 +7,5 @@ limits src/main.stet
   // `including` lets an operator link a subfolder to another disk, which they name in MORE_DATA.
   may edit ($DATA or data) including $MORE_DATA
   only src/writes may use saved_state.Database.write, saved_state.Database.change
+  only src/routes/bodies may use http.Request.any_sent
   nobody may use saved_state.Tx.skip_proof

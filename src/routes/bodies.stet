@@ -1,15 +1,25 @@
 // The bodies that several routes take.
 
 import json { Json }
-import server/http { Body, Later }
+import server/http
 import ../history { Reason }
 
 pub data Explanation is Json { reason: Reason }
 
-// For the writes that take no body. The library ignores one that a handler doesn't read.
-pub data NoFields is Json {}
+// A write that takes no body has this parameter, since the library ignores a body that a handler
+// doesn't read. Anything in it may be a "no" or a "not yet", and mustn't be taken for a yes.
+pub type NoBody {}
 
-// Anything in it may be a "no" or a "not yet", and mustn't be taken for a yes.
-pub fn refuse_unless_empty(body: Body, fields: Later<NoFields>) {
-  if not body.bytes.is_empty() { _ = fields.read() }
+data NoFields is Json {}
+
+pub NoBody is http.Input {
+  source = :body
+
+  fn read(request: http.Request, _name: Str) -> NoBody {
+    // An input of our own can only read itself by this opt-out. It reads no names, so loses no
+    // check.
+    sent = request.any_sent()
+    if not sent.body().is_empty() { _ = sent.read<NoFields>() }
+    NoBody {}
+  }
 }

@@ -1,7 +1,7 @@
 // The routes that take a disposal from its proposal to its end.
 
 import json { Json }
-import server/http { Body, Created, Later, Reply, Request, Response, SignedIn }
+import server/http { Created, Reply, Request, Response, SignedIn }
 import server/verbs { Verbs }
 import ../access { Approver, Archivist, Writer }
 import ../catalog { RecordId }
@@ -11,7 +11,7 @@ import ../holds
 import ../runs { RunId }
 import ../state { database, State }
 import ../writes
-import ./bodies { Explanation, NoFields }
+import ./bodies { Explanation, NoBody }
 import ./pages { Page, PageSize }
 
 pub fn add_routes(edit router: http.Router<Text>) {
@@ -77,14 +77,7 @@ fn propose(archivist: Archivist, request: Request, proposal: Proposal) -> Respon
   })
 }
 
-fn approve(
-  approver: Approver,
-  request: Request,
-  id: Str,
-  body: Body,
-  fields: Later<NoFields>,
-) -> Response {
-  bodies.refuse_unless_empty(body, fields)
+fn approve(approver: Approver, request: Request, id: Str, _: NoBody) -> Response {
   advance(approver.caller, request, id, :approve)
 }
 
@@ -96,14 +89,7 @@ fn withdraw(archivist: Archivist, request: Request, id: Str, why: Explanation) -
   advance(archivist.caller, request, id, :withdraw(why.reason))
 }
 
-fn destroy(
-  archivist: Archivist,
-  request: Request,
-  id: Str,
-  body: Body,
-  fields: Later<NoFields>,
-) -> Response {
-  bodies.refuse_unless_empty(body, fields)
+fn destroy(archivist: Archivist, request: Request, id: Str, _: NoBody) -> Response {
   advance(archivist.caller, request, id, :destroy)
 }
 

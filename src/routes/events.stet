@@ -2,7 +2,7 @@
 
 import json { Json }
 import time { Date }
-import server/http { Body, Later, Request, Response, SignedIn }
+import server/http { Request, Response, SignedIn }
 import server/verbs { Verbs }
 import ../access { Archivist }
 import ../catalog
@@ -10,7 +10,7 @@ import ../retention { Trigger }
 import ../schedule
 import ../state { database }
 import ../writes
-import ./bodies { NoFields }
+import ./bodies { NoBody }
 import ./pages { Page, PageSize }
 import ./records
 
@@ -43,10 +43,8 @@ fn retract(
   request: Request,
   id: Str,
   trigger: Trigger,
-  body: Body,
-  fields: Later<NoFields>,
+  _: NoBody,
 ) -> Response {
-  bodies.refuse_unless_empty(body, fields)
   writes.write(request, archivist.caller, :stops, (state, tx) => {
     schedule.retract_event(edit state, tx, id, trigger)
     http.json_of(200, records.current(state, id, tx.now))

@@ -3,7 +3,7 @@
 import format { Flat }
 import json { Json }
 import time { Date }
-import server/http { Body, Later, Created, Reply, Request, Response, SignedIn }
+import server/http { Created, Reply, Request, Response, SignedIn }
 import server/verbs { Verbs }
 import ../access { Archivist }
 import ../catalog { Record, RecordId, Title }
@@ -13,7 +13,7 @@ import ../retention { Rule, RuleId }
 import ../schedule
 import ../state { database, State }
 import ../writes
-import ./bodies { NoFields }
+import ./bodies { NoBody }
 import ./pages { Page, PageSize }
 
 pub fn add_routes(edit router: http.Router<Text>) {
@@ -129,14 +129,7 @@ fn move_inside(archivist: Archivist, request: Request, id: Str, to: Destination)
   move(archivist, request, id, to.parent)
 }
 
-fn move_to_top(
-  archivist: Archivist,
-  request: Request,
-  id: Str,
-  body: Body,
-  fields: Later<NoFields>,
-) -> Response {
-  bodies.refuse_unless_empty(body, fields)
+fn move_to_top(archivist: Archivist, request: Request, id: Str, _: NoBody) -> Response {
   move(archivist, request, id, none)
 }
 

@@ -2,7 +2,7 @@
 
 import format { Flat }
 import json { Json }
-import server/http { Body, Later, Created, Reply, Request, Response, SignedIn }
+import server/http { Created, Reply, Request, Response, SignedIn }
 import server/verbs { Verbs }
 import ../access { Archivist }
 import ../catalog { Title }
@@ -10,7 +10,7 @@ import ../period { Count, Period }
 import ../retention { Rule, RuleId, Trigger }
 import ../state { database }
 import ../writes
-import ./bodies { NoFields }
+import ./bodies { NoBody }
 import ./pages { Page, PageSize }
 import ./records
 
@@ -65,14 +65,7 @@ fn give(archivist: Archivist, request: Request, id: Str, chosen: Chosen) -> Resp
   })
 }
 
-fn take_away(
-  archivist: Archivist,
-  request: Request,
-  id: Str,
-  body: Body,
-  fields: Later<NoFields>,
-) -> Response {
-  bodies.refuse_unless_empty(body, fields)
+fn take_away(archivist: Archivist, request: Request, id: Str, _: NoBody) -> Response {
   writes.write(request, archivist.caller, :stops, (state, tx) => {
     retention.set_rule(edit state, tx, id, none)
     http.json_of(200, records.current(state, id, tx.now))

@@ -1,7 +1,7 @@
 // The routes for runs.
 
 import json { Json }
-import server/http { Body, Created, Later, Reply, Request, Response, SignedIn }
+import server/http { Created, Reply, Request, Response, SignedIn }
 import server/verbs { Verbs }
 import ../access { Approver, Archivist, Writer }
 import ../catalog { RecordId, Title }
@@ -10,7 +10,7 @@ import ../history { Stamp }
 import ../runs { Run, RunId }
 import ../state { database, State }
 import ../writes
-import ./bodies { Explanation, NoFields }
+import ./bodies { Explanation, NoBody }
 import ./pages { Page, PageSize }
 
 pub fn add_routes(edit router: http.Router<Text>) {
@@ -64,14 +64,7 @@ fn propose(archivist: Archivist, request: Request, new: NewRun) -> Response {
   })
 }
 
-fn approve(
-  approver: Approver,
-  request: Request,
-  id: Str,
-  body: Body,
-  fields: Later<NoFields>,
-) -> Response {
-  bodies.refuse_unless_empty(body, fields)
+fn approve(approver: Approver, request: Request, id: Str, _: NoBody) -> Response {
   advance(approver.caller, request, id, :approve)
 }
 
@@ -83,14 +76,7 @@ fn withdraw(archivist: Archivist, request: Request, id: Str, why: Explanation) -
   advance(archivist.caller, request, id, :withdraw(why.reason))
 }
 
-fn destroy(
-  archivist: Archivist,
-  request: Request,
-  id: Str,
-  body: Body,
-  fields: Later<NoFields>,
-) -> Response {
-  bodies.refuse_unless_empty(body, fields)
+fn destroy(archivist: Archivist, request: Request, id: Str, _: NoBody) -> Response {
   advance(archivist.caller, request, id, :destroy)
 }
 
