@@ -1,5 +1,6 @@
 // The routes that take a disposal from its proposal to its end.
 
+import format { Flat }
 import json { Json }
 import server/http { Created, Reply, Request, Response, SignedIn }
 import server/verbs { Verbs }
@@ -12,7 +13,7 @@ import ../runs { RunId }
 import ../state { database, State }
 import ../writes
 import ./bodies { Explanation, NoBody }
-import ./pages { Page, PageSize }
+import ./pages { Page, Paging }
 
 pub fn add_routes(edit router: http.Router<Text>) {
   router.read("GET /disposals", list)
@@ -54,13 +55,14 @@ fn view(state: State, id: Str, disposal: Disposal) -> DisposalView {
 
 fn current(state: State, id: Str) -> DisposalView { view(state, id, disposals.find(state, id)) }
 
-data Wanted is http.Query { within: RecordId?, from: Text = "", limit: PageSize = pages.usual_size }
+data Wanted is http.Query { within: RecordId?, paging: Flat<Paging> }
 
 fn list(_: SignedIn<Text>, request: Request, wanted: Wanted) -> Page<DisposalView> {
+  Paging { from, limit } = wanted.paging.value
   database.read(request, state => {
     if wanted.within is some(id) { _ = catalog.find(state, id) }
     open = state.disposals.all_with_key(it => it.within, wanted.within else catalog.archive)
-    Page(open.page(wanted.from, wanted.limit, (id, disposal) => view(state, id, disposal)))
+    Page(open.page(from, limit, (id, disposal) => view(state, id, disposal)))
   })
 }
 

@@ -11,7 +11,7 @@ import ../schedule
 import ../state { database }
 import ../writes
 import ./bodies { NoBody }
-import ./pages { Page, PageSize }
+import ./pages { Page, Paging }
 import ./records
 
 pub fn add_routes(edit router: http.Router<Text>) {
@@ -21,13 +21,12 @@ pub fn add_routes(edit router: http.Router<Text>) {
 }
 
 data Event is Json { trigger: Trigger, date: Date }
-data Wanted is http.Query { from: Text = "", limit: PageSize = pages.usual_size }
 
-fn list(_: SignedIn<Text>, request: Request, id: Str, wanted: Wanted) -> Page<Event> {
+fn list(_: SignedIn<Text>, request: Request, id: Str, paging: Paging) -> Page<Event> {
   database.read(request, state => {
     _ = catalog.find(state, id)
     events = state.events.all().under(id)
-    Page(events.page(wanted.from, wanted.limit, ((_, trigger), date) => Event { trigger, date }))
+    Page(events.page(paging.from, paging.limit, ((_, trigger), date) => Event { trigger, date }))
   })
 }
 

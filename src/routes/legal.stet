@@ -1,5 +1,6 @@
 // The routes for legal holds.
 
+import format { Flat }
 import json { Json }
 import server/http { Created, Reply, Request, Response, SignedIn }
 import server/verbs { Verbs }
@@ -10,7 +11,7 @@ import ../holds { Hold, HoldId }
 import ../state { database }
 import ../writes
 import ./bodies { Explanation }
-import ./pages { Page, PageSize }
+import ./pages { Page, Paging }
 
 pub fn add_routes(edit router: http.Router<Text>) {
   router.read("GET /holds", list)
@@ -31,17 +32,14 @@ fn view(id: Str, hold: Hold) -> HoldView {
   HoldView { id, record: catalog.id_of(lineage), reason, placed, lifted }
 }
 
-data Wanted is http.Query {
-  blocking: RecordId?,
-  from: Text = "",
-  limit: PageSize = pages.usual_size,
-}
+data Wanted is http.Query { blocking: RecordId?, paging: Flat<Paging> }
 
 fn list(_: SignedIn<Text>, request: Request, wanted: Wanted) -> Page<HoldView> {
+  Paging { from, limit } = wanted.paging.value
   database.read(request, state => {
     blocked = if wanted.blocking is some(id) { some(catalog.find_kept(state, id)) } else { none }
     in_force = state.holds.all_with_key(it => it.within, catalog.archive)
-    Page(in_force.page(wanted.from, wanted.limit, (id, hold) => {
+    Page(in_force.page(from, limit, (id, hold) => {
       if blocked is some(record) and not catalog.overlap(record.lineage, hold.lineage) {
         return none
       }

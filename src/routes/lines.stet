@@ -14,7 +14,7 @@ import ../runs
 import ../schedule
 import ../specs/past_titles
 import ../state { database, State }
-import ./pages { Page, PageSize }
+import ./pages { Page, Paging }
 import ./rules { RuleView }
 
 pub fn add_routes(edit router: http.Router<Text>) {
@@ -23,8 +23,6 @@ pub fn add_routes(edit router: http.Router<Text>) {
   router.read("GET /runs/:id/records", list_run)
   router.read("GET /runs/:id/certificate", list_run_certificate)
 }
-
-data Wanted is http.Query { from: Text = "", limit: PageSize = pages.usual_size }
 
 // ## What's still open
 
@@ -65,15 +63,15 @@ fn open_lines(state: State, id: Str, from: Str, limit: Int) -> Page<OpenLine> {
   Page(covered.page(from, limit, (key, record) => open_line(state, id, key, record)))
 }
 
-fn list_disposal(_: SignedIn<Text>, request: Request, id: Str, wanted: Wanted) -> Page<OpenLine> {
-  database.read(request, state => open_lines(state, id, wanted.from, wanted.limit))
+fn list_disposal(_: SignedIn<Text>, request: Request, id: Str, paging: Paging) -> Page<OpenLine> {
+  database.read(request, state => open_lines(state, id, paging.from, paging.limit))
 }
 
 // The lists of a run's open items, one after another. A cursor is an item's id, a dot, and a cursor
 // for that item's list. As in every list, any other gets the first page.
-fn open_lines_of_run(state: State, id: Str, wanted: Wanted) -> Page<OpenLine> {
+fn open_lines_of_run(state: State, id: Str, paging: Paging) -> Page<OpenLine> {
   _ = runs.find(state, id)
-  (item, rest) = wanted.from.cut('.')
+  (item, rest) = paging.from.cut('.')
   (first, from) = if rest is some(cursor) and state.disposals.get(item)?.run == id {
     (item, cursor)
   } else {
@@ -83,8 +81,8 @@ fn open_lines_of_run(state: State, id: Str, wanted: Wanted) -> Page<OpenLine> {
   var items = List<OpenLine>()
   for row in state.disposals.all_with_key(it => it.run, id).from(first) {
     key = row.key()
-    if items.size == wanted.limit { return Page { items, next: "{key}." } }
-    part = open_lines(state, key, if key == first { from } else { "" }, wanted.limit - items.size)
+    if items.size == paging.limit { return Page { items, next: "{key}." } }
+    part = open_lines(state, key, if key == first { from } else { "" }, paging.limit - items.size)
     items += part.items
     if part.next is some(next) { return Page { items, next: "{key}.{next}" } }
   }
@@ -92,8 +90,8 @@ fn open_lines_of_run(state: State, id: Str, wanted: Wanted) -> Page<OpenLine> {
   Page { items, next: none }
 }
 
-fn list_run(_: SignedIn<Text>, request: Request, id: Str, wanted: Wanted) -> Page<OpenLine> {
-  database.read(request, state => open_lines_of_run(state, id, wanted))
+fn list_run(_: SignedIn<Text>, request: Request, id: Str, paging: Paging) -> Page<OpenLine> {
+  database.read(request, state => open_lines_of_run(state, id, paging))
 }
 
 // ## What has been destroyed
@@ -135,9 +133,9 @@ fn certified_line(state: State, number: Int, entry: RecordDestroyed) -> Certifie
 }
 
 // The history has one entry for each destroyed record, and those of a disposal are together.
-fn certified_lines(state: State, about: Str, wanted: Wanted) -> Page<CertifiedLine> {
+fn certified_lines(state: State, about: Str, paging: Paging) -> Page<CertifiedLine> {
   entries = state.history.all_with_key(it => it.about, about)
-  Page(entries.page(wanted.from, wanted.limit, (number, entry) => {
+  Page(entries.page(paging.from, paging.limit, (number, entry) => {
     :record_destroyed(destroyed) = entry.action else return none
     some(certified_line(state, number, destroyed))
   }))
@@ -147,11 +145,11 @@ fn list_disposal_certificate(
   _: SignedIn<Text>,
   request: Request,
   id: Str,
-  wanted: Wanted,
+  paging: Paging,
 ) -> Page<CertifiedLine> {
   database.read(request, state => {
     _ = disposals.find(state, id)
-    certified_lines(state, id, wanted)
+    certified_lines(state, id, paging)
   })
 }
 
@@ -159,10 +157,10 @@ fn list_run_certificate(
   _: SignedIn<Text>,
   request: Request,
   id: Str,
-  wanted: Wanted,
+  paging: Paging,
 ) -> Page<CertifiedLine> {
   database.read(request, state => {
     _ = runs.find(state, id)
-    certified_lines(state, id, wanted)
+    certified_lines(state, id, paging)
   })
 }

@@ -14,7 +14,7 @@ import ../schedule
 import ../state { database, State }
 import ../writes
 import ./bodies { NoBody }
-import ./pages { Page, PageSize }
+import ./pages { Page, Paging }
 
 pub fn add_routes(edit router: http.Router<Text>) {
   router.read("GET /records", list)
@@ -67,30 +67,27 @@ pub fn current(state: State, id: Str, now: Moment) -> RecordView {
   view(state, id, catalog.find(state, id), now)
 }
 
-data Level is http.Query { parent: RecordId?, from: Text = "", limit: PageSize = pages.usual_size }
+data Level is http.Query { parent: RecordId?, paging: Flat<Paging> }
 
 fn list(_: SignedIn<Text>, request: Request, level: Level) -> Page<RecordView> {
+  Paging { from, limit } = level.paging.value
   now = Clock.now()
   database.read(request, state => {
     if level.parent is some(parent) { _ = catalog.find(state, parent) }
     children = state.records.all_with_key(it => it.parent, level.parent else catalog.archive)
-    Page(children.page(level.from, level.limit, (id, record) => view(state, id, record, now)))
+    Page(children.page(from, limit, (id, record) => view(state, id, record, now)))
   })
 }
 
-data Search is http.Query {
-  within: RecordId?,
-  due: Bool?,
-  from: Text = "",
-  limit: PageSize = pages.usual_size,
-}
+data Search is http.Query { within: RecordId?, due: Bool?, paging: Flat<Paging> }
 
 fn search(_: SignedIn<Text>, request: Request, wanted: Search) -> Page<RecordView> {
+  Paging { from, limit } = wanted.paging.value
   now = Clock.now()
   database.read(request, state => {
     if wanted.within is some(id) { _ = catalog.find(state, id) }
     found = state.records.all_with_key(it => it.within, wanted.within else catalog.archive)
-    Page(found.page(wanted.from, wanted.limit, (id, record) => {
+    Page(found.page(from, limit, (id, record) => {
       if wanted.due is some(due) and due != schedule.is_due(state, record.lineage, time.date(now)) {
         return none
       }

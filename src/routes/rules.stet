@@ -11,7 +11,7 @@ import ../retention { Rule, RuleId, Trigger }
 import ../state { database }
 import ../writes
 import ./bodies { NoBody }
-import ./pages { Page, PageSize }
+import ./pages { Page, Paging }
 import ./records
 
 pub fn add_routes(edit router: http.Router<Text>) {
@@ -26,11 +26,9 @@ pub data RuleView is Json { id: RuleId, terms: Flat<Rule> }
 
 pub fn view(id: Str, rule: Rule) -> RuleView { RuleView { id, terms: Flat(rule) } }
 
-data Wanted is http.Query { from: Text = "", limit: PageSize = pages.usual_size }
-
-fn list(_: SignedIn<Text>, request: Request, wanted: Wanted) -> Page<RuleView> {
+fn list(_: SignedIn<Text>, request: Request, paging: Paging) -> Page<RuleView> {
   database.read(request, state => {
-    Page(state.retention_rules.all().page(wanted.from, wanted.limit, (id, rule) => view(id, rule)))
+    Page(state.retention_rules.all().page(paging.from, paging.limit, (id, rule) => view(id, rule)))
   })
 }
 

@@ -11,7 +11,7 @@ import ../runs { Run, RunId }
 import ../state { database, State }
 import ../writes
 import ./bodies { Explanation, NoBody }
-import ./pages { Page, PageSize }
+import ./pages { Page, Paging }
 
 pub fn add_routes(edit router: http.Router<Text>) {
   router.read("GET /runs", list)
@@ -43,11 +43,9 @@ fn view(state: State, id: Str, run: Run) -> RunView {
   RunView { id, name, within, proposed, record_count, left_out, statuses }
 }
 
-data Wanted is http.Query { from: Text = "", limit: PageSize = pages.usual_size }
-
-fn list(_: SignedIn<Text>, request: Request, wanted: Wanted) -> Page<RunView> {
+fn list(_: SignedIn<Text>, request: Request, paging: Paging) -> Page<RunView> {
   database.read(request, state => {
-    Page(state.runs.all().page(wanted.from, wanted.limit, (id, run) => view(state, id, run)))
+    Page(state.runs.all().page(paging.from, paging.limit, (id, run) => view(state, id, run)))
   })
 }
 
