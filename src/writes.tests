@@ -1,16 +1,45 @@
 // Scenes in which a write isn't saved, for want of storage or memory.
 
-import json
 import runtime
-import server/scenarios { Call, served_routes, set_disk_fault, start, wait }
+import server/scenarios { set_disk_fault, start, wait }
 import ./contracts { Contracts }
+import ./every_write { Doomed, write_routes }
 import ./scene {
-  add_record, add_rule, all_done, ann, approve_run, approved_disposal, due_box, due_shelf,
-  hold_body, is_destroyed, object, outcome, person, place_hold, propose_disposal, try_destroy,
-  try_hold, try_move, try_on_run, try_run, with_server,
+  add_record, all_done, ann, approved_disposal, due_box, due_shelf, hold_body, is_destroyed, object,
+  outcome, person, propose_disposal, try_destroy, try_hold, try_move, try_on_run, try_run,
+  with_server,
 }
 
 with scenarios
+
+type Shortage = full_disk | failing_disk | memory
+
+// There's room again afterward, as there would be at once for a write that needs less.
+fn Shortage.during<T>(self, steps: fn() -> T) -> T {
+  match self {
+    :full_disk => set_disk_fault(:full, optional: true)
+    :failing_disk => set_disk_fault(:error, optional: true)
+    :memory => runtime.simulate_memory_shortage(true)
+  }
+
+  ended = steps()
+  set_disk_fault(:ok)
+  runtime.simulate_memory_shortage(false)
+  wait(1m)
+  ended
+}
+
+fn Doomed.expect_halted(self) {
+  expect try_destroy(@item) == "507 halted" and try_on_run("ann", @run, "destroy") == "507 halted"
+  expect not is_destroyed(@folder)
+}
+
+fn Doomed.survives_destruction(self) -> Bool {
+  _ = try_destroy(@item)
+  not is_destroyed(@folder)
+}
+
+// ## Short memory
 
 test "a record isn't destroyed when there's no room for its hold" {
   with_server(() => {
@@ -67,38 +96,7 @@ test "while memory is short, a hold keeps its record whether or not it's saved" 
   })
 }
 
-type Shortage = full_disk | failing_disk | memory
-
-// There's room again afterward, as there would be at once for a write that needs less.
-fn Shortage.during<T>(self, steps: fn() -> T) -> T {
-  match self {
-    :full_disk => set_disk_fault(:full, optional: true)
-    :failing_disk => set_disk_fault(:error, optional: true)
-    :memory => runtime.simulate_memory_shortage(true)
-  }
-
-  ended = steps()
-  set_disk_fault(:ok)
-  runtime.simulate_memory_shortage(false)
-  wait(1m)
-  ended
-}
-
-// A due folder, which is the only item of an approved run.
-data Doomed { box: Text, folder: Text, run: Text, item: Text }
-
-fn Doomed.new() -> Doomed {
-  box = due_box()
-  folder = add_record(inside: box)
-  run = try_run(folder).text_at("id")
-  approve_run(run, item_count: 1)
-  Doomed { box, folder, run, item: ann().get("/disposals?within={folder}").text_at("items.0.id") }
-}
-
-fn Doomed.expect_halted(self) {
-  expect try_destroy(@item) == "507 halted" and try_on_run("ann", @run, "destroy") == "507 halted"
-  expect not is_destroyed(@folder)
-}
+// ## The halt
 
 test "whatever keeps a hold from being saved, nothing is destroyed until a restart" {
   shortage = each(Shortage.all)
@@ -154,49 +152,12 @@ test "a destruction that was done is still acknowledged when it's repeated after
   })
 }
 
-// A request that the route accepts, and that's aimed at the folder if it can be.
-fn Doomed.request(self, method: Str, pattern: Str) -> Call {
-  (spare, reason) = (due_box(), object("reason", "Not yet"))
-  (who, id, body): (Text, Text, Text) = match "{method} {pattern}" {
-    "POST /records" =>
-      ("ann", "", json.object().put("title", "New").put("parent", @folder).finish())
-    "PUT /records/:id/title" => ("ann", @box, object("title", "Crate"))
-    "PUT /records/:id/parent" => ("ann", @folder, object("parent", spare))
-    "DELETE /records/:id/parent" => ("ann", @folder, "")
-    "POST /rules" => ("ann", "", `{"name":"Keep","trigger":"closed","period":{"years":99}}`)
-    "PUT /records/:id/rule" => ("ann", @box, object("rule", add_rule("closed", `{"years":99}`)))
-    "POST /records/:id/events" => ("ann", @box, `{"trigger":"closed","date":"2026-01-01"}`)
-    "DELETE /records/:id/rule" | "DELETE /records/:id/events/:trigger" => ("ann", @box, "")
-    "POST /disposals" => ("ann", "", object("record", spare))
-    "POST /disposals/:id/approve" => ("bo", propose_disposal(spare), "")
-    "POST /disposals/:id/reject" => ("bo", @item, reason)
-    "POST /disposals/:id/withdraw" => ("ann", @item, reason)
-    "POST /disposals/:id/destroy" => ("ann", @item, "")
-    "POST /runs" => ("ann", "", json.object().put("name", "Fall").put("within", spare).finish())
-    "POST /runs/:id/approve" => ("bo", try_run(spare).text_at("id"), "")
-    "POST /runs/:id/reject" => ("bo", @run, reason)
-    "POST /runs/:id/withdraw" => ("ann", @run, reason)
-    "POST /runs/:id/destroy" => ("ann", @run, "")
-    "POST /holds" => ("lee", "", hold_body(@box))
-    "POST /holds/:id/lift" => ("lee", place_hold(spare), reason)
-    else => panic("{method} {pattern} needs a request here")
-  }
-
-  person(who).new_request(method, pattern.replace(":id", id).replace(":trigger", "closed"), body)
-}
-
-fn Doomed.survives_destruction(self) -> Bool {
-  _ = try_destroy(@item)
-  not is_destroyed(@folder)
-}
-
 // This doesn't say which routes can stop a destruction. It finds out, by trying each with room.
 test "whatever request there's no room for, a record is kept just if it would have been" {
   set_time_limit(5m)
   shortage = each(Shortage.all)
   with_server(() => {
-    for (method, pattern) in served_routes() {
-      if method == "GET" { continue }
+    for (method, pattern) in write_routes() {
       (with_room, without) = (Doomed(), Doomed())
       expect with_room.request(method, pattern).send().status() is 200 | 201
       is_stopped = with_room.survives_destruction()
