@@ -31,8 +31,29 @@ table Signer | role: Int {
   max        | 7
 }
 
+// What can be asked of a disposal or a run.
 type Verb = approve(Signer) | reject | withdraw | destroy
 
+// Sends it to the disposal or the run at this path.
+fn Verb.send(self, path: Str) -> Reply {
+  match self {
+    :approve(signer) => person(signer.name).post("{path}/approve", "")
+    :reject => person("di").post("{path}/reject", object("reason", "No"))
+    :withdraw => ann().post("{path}/withdraw", object("reason", "Oops"))
+    :destroy => ann().post("{path}/destroy", "")
+  }
+}
+
+fn Verb.decide(self, edit plain: Model, disposal: Int) -> Verdict {
+  match self {
+    :approve(signer) => plain.approve(disposal, plain.name_of(signer.name))
+    :reject => plain.close(disposal, :rejected, plain.name_of("di"), "No")
+    :withdraw => plain.close(disposal, :withdrawn, "ann", "Oops")
+    :destroy => plain.destroy(disposal)
+  }
+}
+
+// Each verb on a disposal is a case of its own, so that it's drawn as often as any other step.
 type Step =
   | add(Pick?)
   | retitle(Pick, Pick)  // The first record gets the title that the second was entered with.
@@ -91,32 +112,18 @@ fn Pair.record(self, pick: Int) -> Int { pick % @records.size }
 fn Pair.path(self, pick: Int) -> Text { "/records/{@records[@record(pick)]}" }
 
 // Counts back from the newest, which is the likeliest to be open.
-fn Pair.on_disposal(
-  edit self,
-  pick: Int,
-  who: Str,
-  verb: Str,
-  body: Str,
-  decide: fn(edit Model, Int) -> Verdict,
-) {
+fn Pair.on_disposal(edit self, pick: Int, verb: Verb) {
   if @disposals.is_empty() { return }
   at = @disposals.size - 1 - pick % @disposals.size
-  verdict = decide(edit @model, at)
-  _ = agree(verdict, person(who).post("/disposals/{@disposals[at]}/{verb}", body))
+  verdict = verb.decide(edit @model, at)
+  _ = agree(verdict, verb.send("/disposals/{@disposals[at]}"))
 }
 
-fn Pair.on_run(
-  edit self,
-  pick: Int,
-  who: Str,
-  verb: Str,
-  body: Str,
-  decide: fn(edit Model, Int) -> Verdict,
-) {
+fn Pair.on_run(edit self, pick: Int, verb: Verb) {
   if @runs.is_empty() { return }
   at = @runs.size - 1 - pick % @runs.size
-  (verdict, tally) = @model.on_run(at, decide)
-  reply = person(who).post("/runs/{@runs[at]}/{verb}", body)
+  (verdict, tally) = @model.on_run(at, (plain, item) => verb.decide(edit plain, item))
+  reply = verb.send("/runs/{@runs[at]}")
   _ = agree(verdict, reply)
   if verdict == :done { expect json.try_decode<Tally>(reply.body) == tally }
 }
@@ -184,28 +191,10 @@ fn Pair.perform(edit self, step: Step) {
       made = agree(@model.propose(@record(pick), @model.name_of("max")), reply)
       @disposals += made
     }
-    :approve(pick, signer) => @on_disposal(
-      pick,
-      signer.name,
-      "approve",
-      "",
-      (plain, at) => plain.approve(at, plain.name_of(signer.name)),
-    )
-    :reject(pick) => @on_disposal(
-      pick,
-      "di",
-      "reject",
-      object("reason", "No"),
-      (plain, at) => plain.close(at, :rejected, plain.name_of("di"), "No"),
-    )
-    :withdraw(pick) => @on_disposal(
-      pick,
-      "ann",
-      "withdraw",
-      object("reason", "Oops"),
-      (plain, at) => plain.close(at, :withdrawn, "ann", "Oops"),
-    )
-    :destroy(pick) => @on_disposal(pick, "ann", "destroy", "", (plain, at) => plain.destroy(at))
+    :approve(pick, signer) => @on_disposal(pick, :approve(signer))
+    :reject(pick) => @on_disposal(pick, :reject)
+    :withdraw(pick) => @on_disposal(pick, :withdraw)
+    :destroy(pick) => @on_disposal(pick, :destroy)
     :get_approved(pick) => {
       @perform(:propose(pick))
       for signer in [Signer.bo, :cy] { @perform(:approve(0, signer)) }
@@ -217,28 +206,7 @@ fn Pair.perform(edit self, step: Step) {
         @disposals += column("/disposals", "id").filter(id => not @disposals.has(id))
       }
     }
-    :on_run(pick, :approve(signer)) => @on_run(
-      pick,
-      signer.name,
-      "approve",
-      "",
-      (plain, at) => plain.approve(at, plain.name_of(signer.name)),
-    )
-    :on_run(pick, :reject) => @on_run(
-      pick,
-      "di",
-      "reject",
-      object("reason", "No"),
-      (plain, at) => plain.close(at, :rejected, plain.name_of("di"), "No"),
-    )
-    :on_run(pick, :withdraw) => @on_run(
-      pick,
-      "ann",
-      "withdraw",
-      object("reason", "Oops"),
-      (plain, at) => plain.close(at, :withdrawn, "ann", "Oops"),
-    )
-    :on_run(pick, :destroy) => @on_run(pick, "ann", "destroy", "", (plain, at) => plain.destroy(at))
+    :on_run(pick, verb) => @on_run(pick, verb)
     :get_run_approved(pick) => {
       @perform(:propose_run(pick))
       for signer in [Signer.bo, :cy] { @perform(:on_run(0, :approve(signer))) }
@@ -404,7 +372,7 @@ test "the server agrees with a plain model" (first: Pick, steps: Steps) with sce
 
     // Whatever can still be destroyed now is.
     for pick in 0..pair.disposals.size {
-      pair.on_disposal(pick, "ann", "destroy", "", (plain, at) => plain.destroy(at))
+      pair.on_disposal(pick, :destroy)
       pair.compare_history()
     }
 
