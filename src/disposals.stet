@@ -363,6 +363,12 @@ pub fn advance(edit state: State, tx: Tx, id: Str, step: Step, roster: Roster) {
   }
 
   claim if succeeds { is_advanced(old state, state, history.stamp(tx), roster) }
+  claim if succeeds { advanced.steps_are_recorded(old state, state) }
+  claim if succeeds and history_checks.entries_are_true(old state, state) returns are_true {
+    are_true
+  } by {
+    advanced.told_steps_are_true(old state, state, history.stamp(tx))
+  }
 
   match step {
     :approve => approve(edit state, tx, id, roster)
