@@ -170,4 +170,4 @@ The data is held in memory as well as on disk, and 300,000 records with their hi
 - Which records a run takes, what its counts are, and that a request on it accepts just the items that would accept it by themselves.
 - What happens in races, crashes and disk faults, and when memory is short. That includes that a hold goes before a later request to destroy, and that destruction is halted when it should be.
 
-Generated steps compare the server's refusals, records, holds, disposals, runs, lists, certificates and history with a plain model's. The scripts in test/ run the built program with the largest move, disposal, run and voiding, with its memory or its storage full, with holds that race destruction, and with a run that takes over 10 seconds. The gate leaves out slow/, where deepest_run.py takes a run to every limit at once, and long_runs.py makes each request on a run slow.
+Generated steps compare the server's refusals, records, holds, disposals, runs, lists, certificates and history with a plain model's. The scripts in test/ run the built program with the largest move, disposal, run and voiding, with its memory or its storage full, with holds that race destruction, and with a run that takes over 10 seconds. The gate leaves out slow/, where deepest_run.py takes a run to every limit at once, and every_write_waits_for_every_slow_run.py makes each request on a run slow.

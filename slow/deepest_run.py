@@ -9,15 +9,14 @@ import sys
 
 sys.path.insert(0, os.path.join(os.path.dirname(__file__), "..", "test"))
 from support.archive import (
-    LONGEST_REASON, LONGEST_TITLE, MAX_BATCH, add, add_chain, add_rule, call, for_each, make_due, read_all, start,
+    LONGEST_REASON, LONGEST_TITLE, MAX_BATCH, add, add_chain, add_rule, call, for_each, make_due, read_all, running,
     timed,
 )
 
 LONGEST_NAME_SUFFIX = "é" * 126
 ALL_DONE = {"done": MAX_BATCH, "skipped": {}}
 
-server = start(name_suffix=LONGEST_NAME_SUFFIX)
-try:
+with running(name_suffix=LONGEST_NAME_SUFFIX):
     chain = add_chain()
     make_due(chain, add_rule(years=7))
     papers = sorted(for_each(add, [chain[-1]] * (MAX_BATCH + 1)))[:MAX_BATCH]
@@ -51,12 +50,8 @@ try:
         for container in chain:
             call("ann", "PUT", f"/records/{container}/title", {"title": f"{number:0500}"})
 
-    server.kill()
-    server.wait()
-    server = start(name_suffix=LONGEST_NAME_SUFFIX)
+with running(name_suffix=LONGEST_NAME_SUFFIX):
     timed("certificate", "ann", "GET", f"{path}/certificate?limit=500")
     lines = read_all(f"{path}/certificate")
     assert [line["record"] for line in lines] == papers
     assert all(line["path"] == [LONGEST_TITLE] * len(chain) for line in lines)
-finally:
-    server.kill()

@@ -1,4 +1,4 @@
-// A run's limits. test/largest_run.py takes the built server to them.
+// A run's limits. test/run_past_the_record_limit.py takes the built server to them.
 
 import ./catalog { Record }
 import ./disposals { Disposal }

@@ -8,6 +8,7 @@ import subprocess
 import threading
 import time
 from concurrent.futures import ThreadPoolExecutor
+from contextlib import contextmanager
 
 MAX_BATCH, MAX_DEPTH, LONGEST_TITLE, LONGEST_REASON = 10_000, 32, "t" * 500, "r" * 2000
 ROLES = {"ann": 1, "al": 1, "bo": 2, "cy": 2, "lee": 4}
@@ -15,17 +16,28 @@ ROLES = {"ann": 1, "al": 1, "bo": 2, "cy": 2, "lee": 4}
 per_thread = threading.local()
 
 
-def start(name_suffix="", max_file_bytes=None, **settings):
+@contextmanager
+def running(name_suffix="", max_file_bytes=None, **settings):
+    """Runs the server, and kills it as the block ends. The next block finds its data as after a crash."""
     with open("tokens", "w", encoding="utf-8") as tokens:
         tokens.writelines(f"{name}{name_suffix} {role} [REDACTED]{name}\n" for name, role in ROLES.items())
     env = {**os.environ, "TOKENS": "tokens", **settings}
     with open("server.log", "a") as log:
-        started = subprocess.Popen([os.environ["PROGRAM"]], env=env, stdout=subprocess.PIPE, stderr=log)
-    assert started.stdout.readline(), "the server didn't start"
-    if max_file_bytes:
-        resource.prlimit(started.pid, resource.RLIMIT_FSIZE, (max_file_bytes, max_file_bytes))
-    per_thread.connection = None
-    return started
+        server = subprocess.Popen([os.environ["PROGRAM"]], env=env, stdout=subprocess.PIPE, stderr=log)
+    try:
+        assert server.stdout.readline(), "the server didn't start"
+        if max_file_bytes:
+            resource.prlimit(server.pid, resource.RLIMIT_FSIZE, (max_file_bytes, max_file_bytes))
+        per_thread.connection = None
+        yield server
+    finally:
+        server.kill()
+        server.wait()
+
+
+def stop_cleanly(server):
+    server.terminate()
+    assert server.wait(30) == 0, "the server didn't stop cleanly"
 
 
 def connect():

@@ -1,6 +1,6 @@
 #!/usr/bin/env python3
 """Fills the built server's storage with holds, to see that a refused hold still keeps its record."""
-from support.archive import LONGEST_REASON, add_due_box, approved, call, propose, send, start
+from support.archive import LONGEST_REASON, add_due_box, approved, call, propose, running, send
 
 
 def try_hold(record):
@@ -12,19 +12,13 @@ def try_hold(record):
 # Whether a destruction still fits depends on how many bytes are left.
 for kilobytes in range(2048, 2058):
     data = f"data-{kilobytes}"
-    server = start(max_file_bytes=kilobytes * 1024, DATA=data)
-    try:
+    with running(max_file_bytes=kilobytes * 1024, DATA=data):
         _, (folder, free, other) = add_due_box(3)
         disputed, undisputed = [approved(f"/disposals/{propose(record)}") for record in [folder, free]]
         assert not all(try_hold(other) for _ in range(2_000)), "storage never filled"
         try_hold(folder)
         call("ann", "POST", f"{disputed}/destroy", status=507)
 
-        server.kill()
-        server.wait()
-        server = start(DATA=data)
+    with running(DATA=data):
         assert call("ann", "GET", f"/records/{folder}")["destroyed_by"] is None
         call("ann", "POST", f"{undisputed}/destroy")
-    finally:
-        server.kill()
-        server.wait()

@@ -2,7 +2,7 @@
 """Disposes of a box that's too large for one run through the built server, and times that."""
 import time
 
-from support.archive import MAX_BATCH, add, add_rule, call, for_each, read_all, start, timed
+from support.archive import MAX_BATCH, add, add_rule, call, for_each, read_all, running, timed
 
 
 def within_10_seconds(*request, **expected):
@@ -12,8 +12,7 @@ def within_10_seconds(*request, **expected):
     return reply
 
 
-server = start()
-try:
+with running():
     box = add(None)
     call("ann", "PUT", f"/records/{box}/rule", {"rule": add_rule(years=7)})
     call("ann", "POST", f"/records/{box}/events", {"trigger": "closed", "date": "2015-06-30"})
@@ -35,5 +34,3 @@ try:
     run = call("ann", "POST", "/runs", proposal, 201)
     assert (run["statuses"]["pending"], run["record_count"], run["left_out"]) == (1, 2, 0)
     assert [line["record"] for line in read_all(f"/runs/{run['id']}/records")] == [box, papers[-1]]
-finally:
-    server.kill()

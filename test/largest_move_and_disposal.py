@@ -1,11 +1,11 @@
 #!/usr/bin/env python3
 """Runs the largest move and disposal that the limits allow through the built server."""
 from support.archive import (
-    LONGEST_REASON, MAX_BATCH, add, add_chain, add_rule, call, for_each, make_due, propose, read_all, start, timed,
+    LONGEST_REASON, MAX_BATCH, add, add_chain, add_rule, approved, call, for_each, make_due, propose, read_all,
+    running, stop_cleanly, timed,
 )
 
-server = start()
-try:
+with running():
     rule = add_rule(years=7)
 
     # With these, chain[1] is as large and as deep as a batch can be.
@@ -30,9 +30,7 @@ try:
     assert timed("search", "ann", "GET", "/schedule?due=false")["items"] == []
     disposal = timed("propose", "ann", "POST", "/disposals", {"record": box}, status=201)
     assert disposal["record_count"] == MAX_BATCH
-    path = f"/disposals/{disposal['id']}"
-    for approver in ["bo", "cy"]:
-        call(approver, "POST", f"{path}/approve")
+    path = approved(f"/disposals/{disposal['id']}")
 
     hold = call("lee", "POST", "/holds", {"record": leaves[-1], "reason": LONGEST_REASON}, 201)["id"]
     assert call("ann", "POST", f"{path}/destroy", status=409)["error"] == "held"
@@ -42,16 +40,10 @@ try:
     # Every line's path starts with this container, however often it's corrected afterward.
     for_each(lambda n: call("ann", "PUT", f"/records/{elsewhere}/title", {"title": f"{n:0500}"}), range(1_000))
 
-    # It's really on the disk.
-    server.kill()
-    server.wait()
-    server = start()
+# It's really on the disk.
+with running() as server:
     assert call("ann", "GET", f"/records/{leaves[-1]}")["destroyed_by"] == disposal["id"]
     assert [left["id"] for left in call("ann", "GET", "/schedule")["items"]] == [collection, elsewhere]
     timed("certificate", "ann", "GET", f"{path}/certificate?limit=500")
     assert [line["path"][0] for line in read_all(f"{path}/certificate")] == [as_destroyed] * MAX_BATCH
-
-    server.terminate()
-    assert server.wait(30) == 0, "the server didn't stop cleanly"
-finally:
-    server.kill()
+    stop_cleanly(server)

@@ -1,7 +1,8 @@
 #!/usr/bin/env python3
 """Fills the built server's memory, to see that destruction stops before holds do."""
 from support.archive import (
-    LONGEST_REASON, LONGEST_TITLE, add, add_chain, add_rule, call, for_each, make_due, propose, send, start,
+    LONGEST_REASON, LONGEST_TITLE, add, add_chain, add_rule, approved, call, for_each, make_due, propose, running,
+    send, stop_cleanly,
 )
 
 
@@ -14,8 +15,7 @@ def repeat_until_full(who, path, body):
     raise AssertionError("memory never filled")
 
 
-server = start(STET_MEMORY="100M")
-try:
+with running(STET_MEMORY="100M") as server:
     chain = add_chain()
     make_due(chain[:1], add_rule(years=7))
     disputed, other = add(chain[-1]), add(chain[-1])
@@ -26,15 +26,11 @@ try:
     largest_hold = {"record": disputed, "reason": LONGEST_REASON}
     for _ in range(100):
         call("lee", "POST", "/holds", largest_hold, 201)
-    for approver in ["bo", "cy"]:
-        call(approver, "POST", f"{path}/approve")
+    approved(path)
 
     repeat_until_full("lee", "/holds", largest_hold)
     call("ann", "POST", f"{path}/destroy", status=507)
+    stop_cleanly(server)
 
-    server.terminate()
-    assert server.wait(30) == 0, "the server didn't stop cleanly"
-    server = start(STET_MEMORY="200M")
+with running(STET_MEMORY="200M"):
     call("ann", "POST", f"{path}/destroy")
-finally:
-    server.kill()

@@ -7,9 +7,7 @@ import os
 import sys
 
 sys.path.insert(0, os.path.join(os.path.dirname(__file__), "..", "test"))
-from support.archive import (
-    MAX_BATCH, add_due_box, approved, call, on_busy_machine, propose, propose_run, start,
-)
+from support.archive import MAX_BATCH, add_due_box, approved, call, on_busy_machine, propose, propose_run, running
 
 
 def unrelated_writes():
@@ -32,8 +30,7 @@ def slowly(*request):
     return replies[0][1]
 
 
-server = start()
-try:
+with running() as server:
     box, _ = add_due_box(MAX_BATCH + 1)
     for who, verb in [("bo", "reject"), ("ann", "withdraw")]:
         assert slowly(who, "POST", f"/runs/{propose_run(box)}/{verb}", {"reason": "Later"})["done"] == MAX_BATCH
@@ -41,5 +38,3 @@ try:
     path = "/runs/" + slowly("ann", "POST", "/runs", {"name": "Spring", "within": box})["id"]
     for who, verb in [("bo", "approve"), ("cy", "approve"), ("ann", "destroy")]:
         assert slowly(who, "POST", f"{path}/{verb}")["done"] == MAX_BATCH
-finally:
-    server.kill()

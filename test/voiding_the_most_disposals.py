@@ -1,11 +1,10 @@
 #!/usr/bin/env python3
 """Proposes all that the built server will accept in one collection, and then corrects its event."""
 from support.archive import (
-    MAX_BATCH, add, add_chain, add_rule, call, for_each, make_due, propose, send, start, timed,
+    MAX_BATCH, add, add_chain, add_rule, approved, call, for_each, make_due, propose, running, send, timed,
 )
 
-server = start()
-try:
+with running():
     chain, elsewhere = add_chain(), add(None)
     collection = chain[0]
     for record in [collection, elsewhere]:
@@ -23,13 +22,9 @@ try:
     # Another collection has its own limit, and ending a disposal makes room for one.
     unrelated = propose(elsewhere)
     call("ann", "POST", f"/disposals/{accepted[0]}/withdraw", {"reason": "Later"})
-    path = f"/disposals/{propose(add(chain[-1]))}"
-    for approver in ["bo", "cy"]:
-        call(approver, "POST", f"{path}/approve")
+    path = approved(f"/disposals/{propose(add(chain[-1]))}")
 
     # The contract turns out not to have ended.
     timed("retract and void", "ann", "DELETE", f"/records/{collection}/events/closed")
     assert [left["id"] for left in call("ann", "GET", "/disposals")["items"]] == [unrelated]
     assert call("ann", "POST", f"{path}/destroy", status=409)["error"] == "closed"
-finally:
-    server.kill()

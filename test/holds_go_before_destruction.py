@@ -4,7 +4,7 @@ import random
 import time
 
 from support.archive import (
-    MAX_BATCH, add, add_due_box, approved, begin, call, connect, finish, outcome, propose, propose_run, start,
+    MAX_BATCH, add, add_due_box, approved, begin, call, connect, finish, outcome, propose, propose_run, running,
 )
 
 
@@ -44,8 +44,7 @@ def race(count, as_run, is_busy, gap, reuses_connection):
         call("ann", "POST", f"/runs/{run['id']}/withdraw", {"reason": "Later"})
 
 
-server = start()
-try:
+with running():
     elsewhere, _ = add_due_box(MAX_BATCH + 1)
     for count in [3, 8]:
         for as_run in [True, False]:
@@ -61,5 +60,3 @@ try:
             gap=draw.choice([0, 0, 0.001]),
             reuses_connection=draw.random() < 0.5,
         )
-finally:
-    server.kill()
