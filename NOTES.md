@@ -16,18 +16,15 @@
 
 ## Other rules
 ### Rules and events
-- An event counts for the record that it's entered on and for those inside it, but it stops at a record that has its own rule, which needs an event of its own. If several count, the period runs from the latest. So a folder with no event of its own is due at once if it's filed or moved into a box that's due, and a later event above a record's own rule doesn't delay it.
-- A period's last day is kept whole, so a record is due from the next midnight in UTC. Years and months are added first, and end on the month's last day if it's too short: a year from February 29 is kept through February 28. A period that ends after the year 9999 never runs.
-- A record with no rule on or above it is never due. To keep something for good, give it a rule whose trigger is never entered.
-- An event can't be dated after today in UTC, and a record has one date for each trigger. A trigger's name has only lower-case letters, digits and underscores.
-- A saved event that's dated before the year 1000 still counts, and can be corrected or retracted. Entering its date again is refused.
-- A rule can't be edited. Enter a new one, and give it to the records.
+- A folder with no event of its own is due at once if it's filed or moved into a box that's due. A later event above a record's own rule doesn't delay it.
+- A period's numbers may be 0. Years and months are added first, and end on the month's last day if it's too short: a year from February 29 is kept through February 28. A period that ends after the year 9999 never runs.
+- An event can't be dated after today in UTC, and no mistaken date from the year 1000 on is noticed. A record has one date for each trigger. A trigger's name has only lower-case letters, digits and underscores.
 
 ### Disposals and holds
-- Destroying a box destroys what's in it, so a box can't go until everything in it is due as well.
-- Moving a record voids the open disposals on, above or within it, and one on or above the place where it goes. So does filing a record inside what's proposed, or changing a title, a rule or an event on, above or within it. A voided disposal has to be proposed and approved again.
+- Moving a record voids the open disposals on, above or within it, and one on or above the place where it goes. So does filing a record inside what's proposed, or changing a title, a rule or an event on, above or within it. Other disposals stand, even in the same run.
 - A disposal takes exactly two approvals. Any archivist may withdraw it or carry it out, and anyone in legal may lift any hold.
-- A held record can't be moved, proposed or approved. Its rule can be shortened, and records can be filed or moved into it. Approvals from before a hold count again once it's lifted.
+- While a signer is unlisted, a disposal stays open with its signatures, and can be withdrawn or rejected. `signer_unlisted` names those who are missing. Any role and any token count as listed.
+- A held record can't be proposed or approved. Its title can be corrected, its rule can be shortened, and records can be filed or moved into it. Approvals from before a hold count again once it's lifted.
 - A request to destroy waits for each hold, correction, ending or request on a run that's ahead of it. A request has arrived once all of it has reached the server, and one whose caller lacks the duty delays nothing. A hold that arrives after a request to destroy has begun is decided after it.
 - A destroyed record can be read by its id, with its title, its last parent and its own events. It's left out of lists, and refuses every action.
 
@@ -35,16 +32,18 @@
 - A run doesn't look above `within`, so a run within one folder of a box that's wholly due takes that folder.
 - A run goes through a container's contents in the order that they were first entered, and finishes each before the next. It stops at the first item that would take it past a limit, even if a later one would fit.
 - A run's `left_out` counts each record whose own period has run, even if it's held, already proposed or holds something that isn't due.
-- A run within a destroyed record gets 409 `destroyed`. One that the limit on open disposals leaves no room for gets 409 `nothing_to_propose`.
-- If a request on a run skips every open item, it gets the first item's refusal.
+- A run within a destroyed record gets 409 `destroyed`. One that takes nothing gets 409 `nothing_to_propose`, even if that's because of the limit on open disposals.
+- If a request on a run skips every open item, it gets the first item's refusal. If none is open, it gets 409 `closed`.
+- A line has `record`, `title`, `path` (outermost first), `disposal`, `rule`, `triggered_on` and `keep_through`. A certificate's adds `proposed`, `approvals` and `destroyed`, and an open one adds `is_held`.
 - A line's `is_held` is its record's, so a line can be free while a hold on another blocks their item.
-- A certificate is in the order of destruction, so new lines only ever come at its end.
+- An item's lines come together. A certificate is in the order of destruction, so new lines only ever come at its end.
 
 ### Refusals and the history
 - If several refusals apply, the reply names the first of these: a missing duty, a query on a write, a body that can't be read, short memory, that destruction is halted, that the record is destroyed or the disposal closed, that a signer is unlisted, what's wrong with the request or its approvals, a hold, that it isn't due, that it's already proposed, and last that there are too many open disposals. But a move names a hold before it says that it's too large or too deep.
+- The store drops a change that has taken over 10 seconds only if another is waiting for it there. No request does that to one on a run, though the store's own upkeep could.
 - Short memory is tested before the record is looked up, so a correction that gets 507 `memory` halts destruction even if it would have got 404 or 409.
 - The history has no reads or refused requests. A request that would change nothing, such as moving a record to where it is, succeeds, voids nothing and isn't in the history.
-- An item's entries in the history name its run, even if it was acted on by itself. A run's own entry is also found by its `within`.
+- A correction's entry is `record_retitled`, with the old title in `from` and the new in `to`. A run's own entry is also found by its `within`. An item's entries name its run even if it was acted on by itself.
 
 ### People
 - People are told apart by their names in the tokens file, apart from case, how an accent is typed and characters that don't show. The Turkish ı counts as i, since I is the capital of both.

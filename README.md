@@ -1,84 +1,73 @@
 # Retention and Disposal Authority
 
-An HTTP service that stores an archive's catalog, and governs when its records may be destroyed. Archivists enter records, rules and events, and propose disposal of what's due. Two approvers sign off, and then an archivist carries it out, unless legal staff have placed a hold. Every action goes into a permanent history. NOTES.md has the choices that were made where SPEC.md is silent.
+This HTTP service stores an archive's catalog, and governs when its records may be destroyed. Archivists enter records, rules and events, and propose a *disposal* of what's due. Two approvers sign it, neither of them the proposer, and then an archivist carries it out. Legal staff can block that with a *hold* on the record, above it or within it. Every action goes into a permanent history. NOTES.md has the finer rules.
 
-## Running it
-Build it with `stet build`, which writes tmp/main. List the people in a file, each with a name, a role and a secret token, and start it:
+## How a record falls due
+Records nest, like folders in boxes in collections. A record follows its own rule, or else the nearest one above it. A rule says how long to keep something after a *trigger*, such as seven years after `contract_ended`.
+
+An *event* gives the date on which a trigger happened to a record. It also counts for what's inside that record, but it stops at a record that has its own rule. The period runs from the latest event that counts, and the record is due from the midnight in UTC that ends the period's last day. A record with no rule, or with no such event, is never due.
+
+A disposal covers a record and everything inside it, so all of that has to be due. If what the approvers sign for changes, whether a title, a place, a rule or an event, the disposal is *voided*, and has to be proposed and approved again.
+
+## A first run
+A *run* disposes of many records at once. It takes each record, on or inside `within`, that could be proposed by itself now and isn't inside another of those. Each becomes an *item*, which is an ordinary disposal that can also be approved, ended or voided by itself.
+
+Build the server with `stet build`. Then, from the project's top, start it on an empty archive in a new folder. The `umask` keeps the tokens file from other users of the machine.
 
 ```sh
+server=$PWD/tmp/main address=127.0.0.1:${PORT:-8080}
+cd "$(mktemp -d)"
+umask 077
 for person in "ann 1" "bo 2" "cy 2" "lee 4"; do
   echo "$person $(od -An -N24 -tx1 /dev/urandom | tr -d ' \n')"
 done > tokens
-TOKENS=tokens tmp/main &
+TOKENS=tokens "$server" > server.log 2>&1 &
+curl -s --retry 30 --retry-delay 1 --retry-connrefused -o /dev/null "$address/healthz"
+
+send() {  # who, method, path and body
+  awk -v who="$1" '$1 == who { print "Authorization: Bearer " $3 }' tokens |
+    curl -s -H @- -X "$2" "$address$3" --json "$4"
+  echo
+}
+id_of() { cut -d'"' -f4; }
 ```
 
-A role is the sum of a person's duties: 1 for an archivist, 2 for an approver and 4 for legal staff. Everyone who's listed can read everything, so 0 suits an auditor. Restart the server after you edit the file. `HOST`, `PORT` and `DATA` default to 127.0.0.1, 8080 and data/. It speaks plain HTTP, so put it behind a TLS proxy, and set `HOSTS` to its names.
-
-Once it's listening, this takes a box from the catalog to its destruction:
+ann is an archivist. She gives a collection a rule, and files three contracts in it, two of which ended long ago.
 
 ```sh
-as() { curl -s "127.0.0.1:8080$3" -X "$2" --json "$4" -H "Authorization: Bearer $(grep "^$1 " tokens | cut -d' ' -f3)"; echo; }
-id() { cut -d'"' -f4; }
+rule=$(send ann POST /rules '{"name":"Contracts","trigger":"contract_ended","period":{"years":7}}' | id_of)
+collection=$(send ann POST /records '{"title":"Contracts"}' | id_of)
+send ann PUT "/records/$collection/rule" "{\"rule\":\"$rule\"}"
 
-rule=$(as ann POST /rules '{"name":"Contracts","trigger":"contract_ended","period":{"years":7}}' | id)
-box=$(as ann POST /records '{"title":"Acme contract"}' | id)
-as ann PUT "/records/$box/rule" "{\"rule\":\"$rule\"}"
-as ann POST "/records/$box/events" '{"trigger":"contract_ended","date":"2015-06-30"}'
-
-disposal=$(as ann POST /disposals "{\"record\":\"$box\"}" | id)
-as bo POST "/disposals/$disposal/approve"
-as cy POST "/disposals/$disposal/approve"
-
-hold=$(as lee POST /holds "{\"record\":\"$box\",\"reason\":\"Acme v. Us\"}" | id)
-as ann POST "/disposals/$disposal/destroy"  # refused: held
-as lee POST "/holds/$hold/lift" '{"reason":"Settled"}'
-as ann POST "/disposals/$disposal/destroy"
-as ann GET "/history?about=$box"
+file_contract() { send ann POST /records "{\"title\":\"$1\",\"parent\":\"$collection\"}" | id_of; }
+acme=$(file_contract Acme) birch=$(file_contract Birch) cedar=$(file_contract Cedar)
+send ann POST "/records/$acme/events" '{"trigger":"contract_ended","date":"2015-06-30"}'
+send ann POST "/records/$birch/events" '{"trigger":"contract_ended","date":"2016-01-31"}'
 ```
 
-## Disposing of many records in one run
-A run proposes each record, on or inside `within`, that could be proposed by itself now and isn't inside another of those. Each becomes an *item*: an ordinary disposal that shows its `run`, and can still be approved, ended or voided by itself.
+She proposes a run, which takes Acme and Birch. The approvers bo and cy read its list and sign it. lee, in legal, holds Birch for a while, so it goes later than Acme. The certificate then lists both.
 
 ```sh
-run=$(as ann POST /runs "{\"name\":\"Spring\",\"within\":\"$collection\"}" | id)
-as bo GET "/runs/$run/records"  # the list to sign
-as bo POST "/runs/$run/approve"
-as cy POST "/runs/$run/approve"
-as ann POST "/runs/$run/destroy"  # {"done":870,"skipped":{"held":2}}
-as ann GET "/runs/$run/certificate"
+run=$(send ann POST /runs "{\"name\":\"Spring\",\"within\":\"$collection\"}" | id_of)
+send bo GET "/runs/$run/records"
+send bo POST "/runs/$run/approve"   # {"done":2,"skipped":{}}
+send cy POST "/runs/$run/approve"   # {"done":2,"skipped":{}}
+
+hold=$(send lee POST /holds "{\"record\":\"$birch\",\"reason\":\"Birch v. Us\"}" | id_of)
+send ann POST "/runs/$run/destroy"  # {"done":1,"skipped":{"held":1}}
+send lee POST "/holds/$hold/lift" '{"reason":"Settled"}'
+send ann POST "/runs/$run/destroy"  # {"done":1,"skipped":{}}
+
+send ann GET "/runs/$run/certificate"
+kill $!  # This stops the server.
 ```
 
-- **Proposing** stops before the run would pass 10,000 records, or the limit on open disposals. If it takes nothing, it gets 409 `nothing_to_propose`. A run shows its `record_count`, and `left_out`, the due records that it didn't take, both as at the proposal. Its `statuses` counts its items as they are now.
-- **Approving, rejecting, withdrawing or destroying** a run acts on each open item that would accept that by itself. The rest stay open, and `skipped` counts them by their refusal. If all are skipped, the request gets a refusal of theirs, and if none is open, 409 `closed`.
-- **The list** of a run or a disposal has a line for each record that's still open, with `record`, `title`, `path` (its containers' titles, outermost first), `disposal`, `rule`, `triggered_on`, `keep_through` and `is_held`. An item's lines come together.
-- **The certificate** has a line for each record that was destroyed, with those fields as they stood then, apart from `is_held`. It adds `proposed`, `approvals` and `destroyed`. What was destroyed before there were certificates has `path` null.
+## Settings and people
+`HOST`, `PORT` and `DATA` default to 127.0.0.1, 8080 and data/. The server speaks plain HTTP, so put it behind a TLS proxy, and set `HOSTS` to its names.
 
-Once this release has destroyed something or proposed a run, one from before there were runs won't start on the data.
+`TOKENS` names a file that gives each person's name, role and secret token. Restart the server after you edit it. A role is the sum of a person's duties: 1 for an archivist, 2 for an approver and 4 for legal staff. Everyone who's listed can read everything, so 0 suits an auditor.
 
-## Correcting a title
-An archivist can correct the title of any record that hasn't been destroyed, even one that's held or proposed. The history gains `record_retitled`, with the old title in `from` and the new in `to`. Approvers sign a list of titles, so a correction voids each open disposal on, above or within the record, approved or not. Other disposals stand, even in the same run, and sending a record its own title voids nothing. A line that's already on a certificate stays as it was.
-
-Earlier releases didn't void on a correction, and what they left open stays open. To see whether such a disposal's titles were corrected after it was approved, look in the history about its records and their containers.
-
-Once a title has been corrected, an earlier release won't start on the data.
-
-## A hold that races a destruction
-A hold that the server has received in full is decided before any request to destroy that arrives later, even if both wait behind a long write. So each request to destroy first lets every core read what has already reached it. That takes a few milliseconds. A core that's flooded with requests gets only about a tenth of a second to do so, and a hold that it still hasn't read by then can lose.
-
-## When destruction is halted
-If a request that can stop a destruction isn't saved, nothing is destroyed from then until the server is restarted. Those are placing a hold, withdrawing, rejecting, filing or moving a record, and changing a record's title, rule or events, whichever record they're about. Each request to destroy gets 507 `halted`, and the log says when that began. That goes for any failure that isn't the request's own fault: storage that's full or failing, short memory, or a wait that ran out. A request that's refused for its own fault, such as a bad body, an unknown record or a missing duty, halts nothing. Other requests go on as before, so holds that can be saved are still accepted.
-
-To recover:
-1. Make room, by freeing storage or raising the memory limit.
-2. Find the requests that failed, in the log or by asking those who sent them. The server doesn't keep them.
-3. Restart the server, and send those again before anyone asks to destroy. Any restart ends the halt, even one after a crash. To be safe, leave the archivist duty out of the tokens file until the holds are in, and have an approver reject any disposal that a correction was meant to void.
-
-## When people are renamed or leave
-An open disposal can be approved or carried out only while its proposer, and everyone who has approved it, is listed in the tokens file. Otherwise both requests get 409 `signer_unlisted`, which names those who are missing. The disposal stays open with its signatures, so it can go on if they're listed again, or be withdrawn or rejected and proposed anew. Any role and any token count as listed, and so does a spelling that differs only in case or in characters that don't show.
-
-- **To keep a leaver's signatures good,** leave their name in the file until those disposals have closed, with role 0 and a new token that you give to nobody.
-- **If a token was stolen,** remove the name, and withdraw or reject what was signed with it before you list that name again. A new token alone leaves the thief's signatures good.
-- **The server only knows names.** One person who's listed under two names at once counts as two, and a name that's handed to someone else takes its signatures along.
+When someone leaves, keep their name in the file until the disposals that they proposed or approved have closed, with role 0 and a token that nobody has. Otherwise those get 409 `signer_unlisted`. The server only knows names, so someone who's listed under two counts as two people, and a name that's handed on takes its signatures along.
 
 ## Routes
 | Who | Route | Body or query | What it does |
@@ -111,63 +100,66 @@ An open disposal can be approved or carried out only while its proposer, and eve
 | any role | `GET /records/:id`, `/rules/:id`, `/holds/:id`, `/disposals/:id`, `/runs/:id` | | Shows one |
 | no token | `GET /healthz` | | Says that it's up |
 
-A period has to give at least one of its three numbers, which may be 0. An event can't be dated before 1000-01-01, but no other mistaken date in the past is noticed.
+A refusal is `{"error":"held","message":"…"}`. A list is `{"items":[…],"next":…}`, and takes `limit` and `from`, which is the last page's `next`. A write that repeats an `Idempotency-Key` header within a day isn't done again. A write gets 400 for a query, or for a body that it doesn't take, so there is no dry run.
 
-No write takes a query parameter. Approve, destroy and each `DELETE` take no body, an empty one or `{}`. Anything else gets 400 and changes nothing, so there is no dry run.
+A record shows its rule, `triggered_on`, `keep_through`, `is_due`, `is_held` and `destroyed_by`. A disposal's `status` is pending, approved, destroyed, rejected, withdrawn or voided. A run shows its `record_count` and the due records that it `left_out`, both as at the proposal, and its items' current `statuses`.
 
-A record shows the rule that governs it, `triggered_on`, `keep_through`, `is_due`, `is_held` and `destroyed_by`. A disposal's `status` is pending, approved, destroyed, rejected, withdrawn or voided. A list is `{"items":[…],"next":…}`, and takes `limit` (up to 500) and `from`, which is the last page's `next`. A refusal is `{"error":"held","message":"…"}`. A write that repeats an `Idempotency-Key` header within a day isn't done again. Each person may use 100,000 keys a day, and gets 429 after that.
+Each line of a list to sign or a certificate has a record's title, its `path` of containers' titles, its rule and its dates. A certificate's line adds who proposed, approved and destroyed it, and when.
 
-Records nest up to 32 deep, and one move or disposal covers up to 10,000 of them, which takes up to 2 or 3 seconds. A top-level record can have up to 10,000 open disposals within it, since correcting its title, rule or event voids them all at once.
+## Limits
+- **Sizes.** A title has at most 500 bytes, a reason 2,000, a trigger 64 and a body 65,536. A period's numbers go up to 99,999. A page has 100 items, or up to 500 if you ask. Each person may use 100,000 idempotency keys a day, and then gets 429.
+- **Records** nest up to 32 deep. A move, disposal or run covers up to 10,000, and a top-level record can have up to 10,000 open disposals within it. A run stops before it would pass either limit.
+- **Time.** The largest move or disposal takes 2 or 3 seconds. A request on a run of 10,000 items takes about 1, or about 10 at the deepest nesting, and other writes wait for it. Proposing a run looks at everything inside `within`, and a request is stopped after 20 seconds of processor time, so past a million records, propose a part at a time.
+- **Waiting.** A write that isn't ready after 30 seconds, or a hold after 5 minutes, gets 503 and isn't saved. On a very busy machine, so can a large change that takes over 10 seconds.
+- **Memory.** The data is held in memory as well as on disk, and 300,000 records took 220 MB. A run of 10,000 items could be destroyed with `STET_MEMORY` at 150 MB, and not at 100. At the deepest nesting, with the longest texts, it could at 768 MB, and not at 512. Once the data takes 70% of the limit, archivists get 507 for every change, which leaves room for holds. With a small limit, one large run can still take that room, or be too large to void or end.
+- **Races.** A hold is decided before any request to destroy that arrives later. But a core that's flooded gets only about a tenth of a second to read its requests, and a hold that's still unread then can lose.
 
-A request on a run of 10,000 items takes about a second, or about 10 with the deepest nesting and the longest texts. Proposing also looks at every record inside `within`, which took 2.5 seconds for 300,000. Other writes wait meanwhile. A request is stopped after 20 seconds of processor time, so past a million records, propose a part at a time.
+## Recovery
+**If destruction is halted,** each request to destroy gets 507 `halted` until a restart, and the log says when that began. Other requests go on. It's halted when a request that can stop a destruction isn't saved, for any reason but its own fault, such as full storage, short memory or a wait that ran out. Those requests are placing a hold, withdrawing, rejecting, filing or moving a record, and changing a title, a record's rule or an event, whichever record they're about.
+1. Make room, by freeing storage or raising the memory limit.
+2. Find the requests that failed, in the log or by asking those who sent them. The server doesn't keep them.
+3. Restart the server, and send them again before anyone asks to destroy. Any restart ends the halt, even one after a crash. To be safe, leave the archivist duty out of the tokens file until the holds are in, and have an approver reject any disposal that a correction was meant to void.
 
-A write gets 503, and nothing of it is saved, if it isn't ready to be saved 30 seconds after it arrived, counting its wait for others. A hold has 5 minutes. The store also drops a change that has taken over 10 seconds, with 503, if another is waiting for it. No request makes that happen to one on a run, though the store's own upkeep could. It can happen to a large move, disposal or voiding on a very busy machine.
+**If a token was stolen,** remove its name from the tokens file, and withdraw or reject what was signed with it before you list that name again. A new token alone leaves the thief's signatures good. Holds that it lifted don't come back, so find them in the history and place them again before anyone asks to destroy.
 
-The data is held in memory as well as on disk, and 300,000 records with their history took 220 MB. Once it takes 70% of the memory limit, archivists get 507 for every change, destruction included, which leaves room for holds. That's tested as a request arrives, so with a small limit, one large run can still take that room. Voiding or ending a large run can also need more than is left. Either can halt destruction, as above. Restart the server with more memory, or with a larger `STET_MEMORY` if you set that.
+**If `DATA` is mistyped,** the server starts an empty archive there. Once yours exists, set `DATA_THERE=1`, so that it refuses to.
+
+## Upgrading from an earlier release
+This release opens earlier ones' data. A release from before runs won't start on it again once you've proposed a run or destroyed something, nor will one from before corrections once you've corrected a title.
+
+- What was destroyed before there were certificates has `path` null.
+- A saved event that's dated before the year 1000 still counts, and can be corrected or retracted. Entering its date again is refused.
+- An earlier release corrected titles without voiding disposals, and what it left open stays open. To see whether their titles changed after an approval, look in the history about their records and containers.
 
 ## What's proved, checked and tested
-**Proved for every route,** including those for runs, and checked on every change as well:
+**These are proved for every route,** including those for runs:
 - No record is destroyed unless the nearest rule's trigger has been entered and its period has run.
 - No record is destroyed except under an open disposal of it or of a container, which two different people have approved, neither of them the proposer.
-- No disposal is approved or carried out while its proposer, or anyone who has already approved it, is missing from the names that the server started with.
-- No record is destroyed, or given another parent, while there's a hold in force on it, above it or within it.
-- While a disposal is open, it covers the same records, in the same places, under the same rules and events, and no title on, above or within it changes.
-- A disposal's `record_count` is right when it's proposed. It ends as destroyed only by destroying all of its records, and no others.
-- No record is in two open disposals, and a proposal never takes a top-level record past 10,000 of them.
-- No event is entered or corrected with a date before the year 1000.
-- Records, holds in force and open disposals always agree about what's inside what.
-- A hold is placed and lifted, and a disposal is proposed, approved and ended, only in the caller's own name. Neither is otherwise edited or removed.
-- A run is proposed in the caller's name, and is never edited or removed. No disposal joins or leaves it afterwards.
-- Every change to a record, rule, event, hold, disposal or run has an entry in the history, in the caller's name. That includes each record destroyed and each disposal voided, but what's inside a moved record has no entry of its own.
-- Each entry in the history is of the right kind and about the right thing, and an item's entries name its run. No entry is edited or removed, and their numbers have no gaps.
-- A title changes only with an entry in the history that has the old title and the new, and that change does nothing else but void disposals.
-- The `path` on a certificate's line never changes, whatever is corrected afterwards. It's proved to have each container's title as at the destruction, going by the corrections in the history. That holds for what earlier releases destroyed, too.
-- A retention rule is never edited, and a record never leaves the catalog. Once a record is destroyed, its title, its place and its own rule and events never change.
+- No disposal is approved or carried out while its proposer, or an earlier approver, is missing from the names that the server started with.
+- No record is destroyed, or given another parent, while a hold is in force on, above or within it.
+- An open disposal keeps the same records, in the same places, under the same rules and events, and no title on, above or within it changes. Its `record_count` is right, and it ends as destroyed only by destroying just its records.
+- No record is in two open disposals, and no proposal takes a top-level record past 10,000 of them. Records, holds in force and open disposals agree about what's inside what.
+- Holds, disposals and runs are made, approved, lifted and ended only in the caller's name, and are never otherwise edited or removed. No disposal joins or leaves a run once that's proposed.
+- A rule is never edited, and no new event is dated before the year 1000. A record never leaves the catalog, and once it's destroyed, its title, its place and its own rule and events never change.
+- Every change to a record, rule, event, hold, disposal or run has an entry in the history, apart from what's carried inside a moved record. The entry is in the caller's name, of the right kind and about the right thing, and an item's names its run. No entry is edited or removed, and their numbers have no gaps.
+- A title changes only with an entry that has the old title and the new, and that change does nothing else but void disposals.
+- A certificate's `path` has each container's title as at the destruction, going by the history, and never changes.
 
-**Proved of the code that corrects a title:** it accepts any record that hasn't been destroyed, and no other, and saves the title that it's given. It changes no record's place, and never changes when any record is due or whether it's held.
+It's also proved that the code which corrects a title accepts just the records that haven't been destroyed, saves the title that it's given, and doesn't change where any record is, when it's due or whether it's held. The code which acts on one item of a run is proved to change nothing if the item refuses.
 
-**Proved of the code that acts on one item of a run:** if the item refuses, that code changes nothing. That the whole request leaves a skipped item alone, and touches no disposal outside the run, is only tested.
+**The proofs take some things on trust:** the store, the clock, sign-in, and the rules and dates that archivists entered. One archivist can make a record due with a shorter rule or an earlier date, so approvers have to check those. A hold is in force only once it's saved, so wait for its 201. The proofs also suppose that the saved data agrees about what's inside what, and that its history has no gaps. The server won't start otherwise, and it's proved that its check lets no such fault through.
 
-**Where the proofs stop:**
-- A hold is in force only once it's saved, so wait for its 201. That no later request to destroy overtakes it meanwhile is only tested.
-- The proofs go by the rules and dates that archivists entered. One archivist can make a record due by giving it a shorter rule or an earlier date, so approvers have to check those.
-- They take the store, the server's clock and sign-in on trust. A person is a name in the tokens file, so someone who's listed under two names counts as two. That the server starts with just the names in that file, and which spellings count as one name, are only tested.
-- They suppose that the saved data agrees about what's inside what, and that its history has no gaps. The server checks both as it starts, and it's proved that other data can't pass.
-- They're about what's saved, and not about requests or replies. That a hold goes on the record that was asked for, say, is only tested.
-- A line's path, and the rows that its other fields are read from, are proved never to change. That a certificate has one line for each record destroyed, and that the reply is put together rightly from those, is only tested.
-- The rule and date in a destroyed record's entry are proved to be those that the server works out. That it works them out right is only tested, as are the reasons in the entries for lifting, rejecting and withdrawing.
-
-**Checked on every change, and not proved.** A change that fails one of these is refused whole:
-- The caller has the duty that the change takes. So only approvers sign off, only legal staff place and lift holds, and only archivists change the catalog, propose and destroy.
+**These are checked on every change, and not proved.** A change that fails one is refused whole, and most of the proved rules are checked in this way too.
+- The caller has the duty that the change takes.
 - A disposal is voided only by a change on, above or within it.
-- A change doesn't say anything twice in the history.
+- A change says nothing twice in the history.
 
-**Only tested:**
-- That fair requests are accepted, which refusal the others get, and what replies and lists show.
-- That a held record can't be proposed or approved.
-- That a write refuses a query or a body that it doesn't take, and that a new rule's period has a number.
-- That sending a record its own title adds nothing to the history.
-- Which records a run takes, what its counts are, and that a request on it accepts just the items that would accept it by themselves.
-- What happens in races, crashes and disk faults, and when memory is short. That includes that a hold goes before a later request to destroy, and that destruction is halted when it should be.
+**These are only tested,** since the proofs are about what's saved, and not about requests or replies:
+- Fair requests are accepted and act on what they name, others get the right refusal, and replies and lists show the right things. That includes refusing a query, an unwanted body or a period with no number, and refusing to propose or approve what's held.
+- A certificate has one line for each record destroyed, put together rightly from rows that are proved not to change. The server works out the right rule and date for a destroyed record's entry, which is proved to have what it worked out.
+- The history has the right reasons for lifting, rejecting and withdrawing, and gains nothing when a record is sent its own title.
+- A run takes the right records, and its counts are right. A request on it acts on just the items that would accept it alone, and touches no other disposal.
+- The server starts with just the names in the tokens file, and counts respellings of a name as one.
+- The rules hold through races, crashes, disk faults and short memory. That includes that a hold goes before a later request to destroy, and that destruction is halted when it should be.
 
-Generated steps compare the server's refusals, records, holds, disposals, runs, lists, certificates and history with a plain model's. The scripts in test/ run the built program with the largest move, disposal, run and voiding, with its memory or its storage full, with holds that race destruction, and with a run that takes over 10 seconds. The gate leaves out slow/, where deepest_run.py takes a run to every limit at once, and every_write_waits_for_every_slow_run.py makes each request on a run slow.
+The tests compare the server with a plain model, and the scripts in test/ and slow/ take the built program to its limits.
