@@ -180,6 +180,9 @@ fn disposable(state: State, lineage: Lineage, now: Moment) -> List<RecordId> {
 
 pub fn propose(edit state: State, edit tx: Tx, record: Str, run: RunId? = none) -> DisposalId {
   claim if succeeds and is_valid(old state) { is_valid(state) }
+  claim if succeeds and is_valid(old state) {
+    state.disposals.row(result) is some(new) and catalog.id_of(new.lineage) == record
+  }
 
   lineage = catalog.find_kept(state, record).lineage
   record_count = disposable(state, lineage, tx.now).size
@@ -364,11 +367,7 @@ pub fn advance(edit state: State, tx: Tx, id: Str, step: Step, roster: Roster) {
 
   claim if succeeds { is_advanced(old state, state, history.stamp(tx), roster) }
   claim if succeeds { advanced.steps_are_recorded(old state, state) }
-  claim if succeeds and history_checks.entries_are_true(old state, state) returns are_true {
-    are_true
-  } by {
-    advanced.told_steps_are_true(old state, state, history.stamp(tx))
-  }
+  claim if succeeds { history_checks.tells_truth(old state, state) }
 
   match step {
     :approve => approve(edit state, tx, id, roster)

@@ -12,7 +12,18 @@ import ./state { State }
 
 // ## Each entry is true
 
+// What `entries_are_true` tests, in a form that a claim can use.
+pub spec fn tells_truth(before: State, after: State) -> Bool {
+  opaque
+  every number: Int {
+    identical(after.history.row(number), before.history.row(number))
+      or (after.history.row(number) is some(entry) and is_true(entry.action, before, after))
+  }
+}
+
 pub fn entries_are_true(before: State, after: State) -> Bool {
+  claim if tells_truth(before, after) { result }
+
   after.history.all_changes(before.history, (_, _, now) => {
     entry = now else return true
     is_true(entry.action, before, after)

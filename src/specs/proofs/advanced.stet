@@ -55,9 +55,3 @@ proof fn signed_adds_up(first: State, middle: State, last: State, stamp: Stamp, 
   require keeps_what_was_signed(first, middle), keeps_what_was_signed(middle, last)
   claim keeps_what_was_signed(first, last)
 }
-
-// This is the very condition that `State.rules` has, so a route's proof needn't look inside it.
-pub proof fn told_steps_are_true(before: State, after: State, stamp: Stamp) {
-  require entries_tell_steps(before, after, stamp)
-  claim if history_checks.entries_are_true(before, after) returns are_true { are_true }
-}
