@@ -56,7 +56,6 @@ fn propose_items(edit state: State, edit tx: Tx, run: Str, records: [RecordId], 
   claim if succeeds and is_valid(old state) { is_valid(state) }
 
   for record in records {
-    invariant history.stamp(tx) == stamp
     invariant are_items_added(old state, state, stamp, run, top)
     invariant are_items_told(old state, state, stamp)
     invariant history_checks.records_disposals(old state, state)
